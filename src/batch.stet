@@ -1,0 +1,89 @@
+// Reads a batch file, and refuses one that couldn't give a valid result for each of its samples.
+import csv
+import ./vials { Amount, Percent, Position, Role, Vial }
+
+pub data BadBatch { message: Text }
+
+type Kind = sample | blank | standard
+
+data Row is csv.Csv { vial: Position, kind: Kind, name: Text, expected: Text, tolerance: Text }
+
+pub fn parse(text: Str) -> List<Vial> {
+  batch = read_vials(text) catch e {
+    fail match e {
+      BadBatch(bad) => bad
+      csv.ParseError(cause) => BadBatch { message: "{cause}" }
+      csv.RecordError(cause) => BadBatch { message: "{cause}" }
+    }
+  }
+
+  if batch.is_empty() { fail BadBatch { message: "the batch has no vials" } }
+  check_brackets(batch)
+  batch
+}
+
+fn read_vials(text: Str) -> List<Vial> {
+  var reader = csv.named_reader(text, ','), batch = List<Vial>(), positions = Set<Text>()
+  while reader.next() {
+    row = reader.decode<Row>(csv.RecordOptions { trim_cells: true })
+    role = row.role() catch problem {
+      fail BadBatch { message: "line {reader.line}: {problem.message}" }
+    }
+
+    if not positions.add(row.vial) {
+      fail BadBatch { message: "line {reader.line}: vial {row.vial} is listed twice" }
+    }
+
+    batch.push(Vial { position: row.vial, name: row.name, role })
+  }
+
+  batch
+}
+
+table BadLimits   | message: Str {
+  sample_limits   | "a sample has no expected value or tolerance"
+  blank_expected  | "a blank's expected value has to be empty or 0"
+  blank_tolerance | "a blank's tolerance has to be an amount of 0 or more, such as 0.05"
+  concentration   | "a standard's expected value has to be an amount above 0"
+  percentage      | "a standard's tolerance has to be from 0% to under 100%, such as 5%"
+}
+
+fn Row.role(self) -> Role {
+  match @kind {
+    :sample => {
+      // This is probably a standard of the wrong kind, which would go unchecked.
+      if @expected != "" or @tolerance != "" { fail BadLimits.sample_limits }
+      :sample
+    }
+    :blank => {
+      if @expected != "" and Amount.read(@expected) != 0 { fail BadLimits.blank_expected }
+      limit = Amount.read(@tolerance) else fail BadLimits.blank_tolerance
+      if limit < 0 { fail BadLimits.blank_tolerance }
+      :blank(limit)
+    }
+    :standard => {
+      expected = Amount.read(@expected) else fail BadLimits.concentration
+      if expected <= 0 { fail BadLimits.concentration }
+      :standard(expected, parse_percent(@tolerance) else fail BadLimits.percentage)
+    }
+  }
+}
+
+// At 100%, a dead analyzer's reading of 0 would pass.
+fn parse_percent(text: Str) -> Percent? {
+  percent = try Percent.read(try text.strip_suffix("%"))
+  if 0 <= percent < 100 { percent } else { none }
+}
+
+// Each sample needs a standard somewhere before it and after it, so it's enough to look at the
+// ends.
+fn check_brackets(batch: [Vial]) {
+  if batch.first_where(vial => vial.role is not :blank(_)) is some(first)
+      and first.role is :sample {
+    fail BadBatch { message: "the sample in vial {first.position} has no standard before it" }
+  }
+
+  if batch.last_where(vial => vial.role is not :blank(_)) is some(last) and last.role is :sample {
+    fail BadBatch { message: "the sample in vial {last.position} has no standard after it" }
+  }
+}

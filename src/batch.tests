@@ -1,0 +1,51 @@
+const header = "vial,kind,name,expected,tolerance\n"
+
+fn refusal(rows: Str) -> Text {
+  _ = parse("{header}{rows}") catch e { return e.message }
+  "accepted"
+}
+
+test "a batch is read in order" {
+  rows = "B1,blank,Water,,0.05\r\nS1, standard, Low, 10, 2.5%\nA1,sample,\"Well, deep\",,\n"
+  expect parse("{header}{rows}S2,standard,,50,5%") == [
+    Vial { position: "B1", name: "Water", role: :blank(0.05) },
+    Vial { position: "S1", name: "Low", role: :standard(10, 2.5) },
+    Vial { position: "A1", name: "Well, deep", role: :sample },
+    Vial { position: "S2", name: "", role: :standard(50, 5) },
+  ]
+}
+
+test "each sample needs a standard on both sides, and a blank won't do" {
+  expect refusal("B,blank,,,1\nA,sample,,,\nS,standard,,1,5%")
+    == "the sample in vial A has no standard before it"
+  expect refusal("S,standard,,1,5%\nA,sample,,,\nB,blank,,,1")
+    == "the sample in vial A has no standard after it"
+  expect refusal("S,standard,,1,5%\nB,blank,,0,1") == "accepted"
+  expect refusal("") == "the batch has no vials"
+}
+
+test "limits that make no sense are refused" {
+  (row, problem) = each(
+    ("A,sample,,10,5%", BadLimits.sample_limits),
+    ("B,blank,,1,0.05", BadLimits.blank_expected),
+    ("B,blank,,,", BadLimits.blank_tolerance),
+    ("B,blank,,,5%", BadLimits.blank_tolerance),
+    ("B,blank,,,-1", BadLimits.blank_tolerance),
+    ("S,standard,,,5%", BadLimits.concentration),
+    ("S,standard,,0,5%", BadLimits.concentration),
+    ("S,standard,,10,5", BadLimits.percentage),
+    ("S,standard,,10,-5%", BadLimits.percentage),
+    ("S,standard,,10,100%", BadLimits.percentage),
+  )
+  expect refusal(row) == "line 2: {problem.message}"
+}
+
+test "a position is listed once, and can't smuggle in a command" {
+  expect refusal("B,blank,,,1\nB,blank,,,1") == "line 3: vial B is listed twice"
+  position = each("", "B 1", "\"B\nINJECT 1 A\"")
+  expect refusal("{position},blank,,,1").contains("has to be one word of printable ASCII")
+}
+
+test "a row that isn't a vial is refused with its line" {
+  expect refusal(each("B,rinse,,,1", "B,blank", "\"B")).contains("line 2")
+}

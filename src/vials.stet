@@ -1,0 +1,54 @@
+// What a batch is made of, and which readings its checks accept.
+
+// A concentration, in whatever unit the analyzer reports. It's exact, so that a reading which is
+// right on a limit isn't decided by a rounding error.
+pub type Amount = Decimal(6)
+pub type Percent = Decimal(6)
+
+// Blanks and standards are both called checks.
+pub type Role = sample | blank(limit: Amount) | standard(expected: Amount, tolerance: Percent)
+
+// The instrument is sent this as one word of a command.
+pub type Position = Text where is_one_word(it), "has to be one word of printable ASCII"
+
+pub data Vial { position: Position, name: Text, role: Role }
+
+fn is_one_word(text: Str) -> Bool { not text.is_empty() and text.bytes.all(b => b is '!'..='~') }
+
+pub fn Role.is_check(self) -> Bool { self is not :sample }
+
+pub fn Role.kind(self) -> Str {
+  match self {
+    :sample => "sample"
+    :blank(_) => "blank"
+    :standard(_, _) => "standard"
+  }
+}
+
+const hundred_percent: Percent = 100
+
+// Whether a reading is within this vial's limits. A sample has none.
+pub fn Role.accepts(self, reading: Amount) -> Bool {
+  claim if self is :blank(limit) { result == (-limit.units <= reading.units <= limit.units) }
+  claim if self is :standard(expected, tolerance) {
+    result
+      == (expected.units * (100_000_000 - tolerance.units)
+        <= reading.units * 100_000_000
+        <= expected.units * (100_000_000 + tolerance.units))
+  }
+
+  // An analyzer that sees nothing never passes a standard.
+  claim if self is :standard(expected, tolerance) and expected > 0 and tolerance < 100 {
+    if reading <= 0 { not result }
+  }
+
+  match self {
+    :sample => true
+    :blank(limit) => distance(reading, 0) <= i128(limit.units)
+    :standard(expected, tolerance) => distance(reading, expected) * i128(hundred_percent.units)
+      <= i128(expected.units) * i128(tolerance.units)
+  }
+}
+
+// In millionths. Any two amounts can be compared, however wild the reading.
+fn distance(a: Amount, b: Amount) -> i128 { i128(max(a, b).units) - i128(min(a, b).units) }
