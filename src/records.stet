@@ -1,0 +1,109 @@
+// What has happened to one vial: each attempt to inject it, and what came of that.
+import ./vials { Amount, Vial, Role }
+
+// Deadlines are measured from the start of the run.
+pub type Attempt =
+  | injecting(deadline: Duration)
+  | analyzing(deadline: Duration)
+  | unconfirmed  // The injection timed out, though it may have happened.
+  | overdue      // The reading timed out, though it may still come.
+  | faulted(reason: Text)
+  | read(reading: Amount)
+  | unreadable(text: Text)  // The result wasn't a number.
+
+// What the instrument can say about an attempt.
+pub type News = injected | fault(reason: Text) | result(reading: Amount) | garbled(text: Text)
+
+pub fn Attempt.deadline(self) -> Duration? {
+  if self is :injecting(deadline) | :analyzing(deadline) { deadline } else { none }
+}
+
+// Whether the instrument has yet to give its last word on this attempt.
+fn Attempt.is_open(self) -> Bool {
+  self is :injecting(_) | :analyzing(_) | :unconfirmed | :overdue
+}
+
+// A result that isn't a number may be the analyzer's way to say "over range". So it fails a check,
+// since a retry would be one in hopes of a pass.
+pub fn Attempt.fails_check(self, role: Role) -> Bool {
+  claim if self is :read(reading) { result == not role.accepts(reading) }
+  claim if self is :unreadable(_) { result == role.is_check() }
+  claim if self is not (:read(_) | :unreadable(_)) { not result }
+
+  match self {
+    :read(reading) => not role.accepts(reading)
+    :unreadable(_) => role.is_check()
+    :injecting(_) | :analyzing(_) | :unconfirmed | :overdue | :faulted(_) => false
+  }
+}
+
+// Returns what this attempt becomes, or none if the news changes nothing. The instrument's first
+// fault or result stands, unless a later result fails the check.
+fn Attempt.after(self, news: News, role: Role, result_deadline: Duration) -> Attempt? {
+  if @fails_check(role) { return none }
+  next: Attempt = match news {
+    :injected if self is :injecting(_) | :unconfirmed => :analyzing(result_deadline)
+    :injected => return none
+    :fault(reason) => :faulted(reason)
+    :result(reading) => :read(reading)
+    :garbled(text) => :unreadable(text)
+  }
+
+  if @is_open() or next.fails_check(role) { next } else { none }
+}
+
+pub type Record { pub readonly vial: Vial, pub readonly attempts: List<Attempt> = [] }
+  // Nothing takes back a reading or a failure.
+  claim every method {
+    @vial == old @vial
+      and (if (old self).has_failed() { @has_failed() })
+      and (if (old self).has_result() { @has_result() })
+  }
+
+pub fn Record.new(vial: Vial) -> Record { Record { vial } }
+
+pub fn Record.is_check(self) -> Bool { @vial.role.is_check() }
+pub fn Record.is_standard(self) -> Bool { @vial.role is :standard(_, _) }
+pub fn Record.is_injecting(self) -> Bool { @attempts.any(attempt => attempt is :injecting(_)) }
+pub fn Record.is_awaited(self) -> Bool { @attempts.any(attempt => attempt.deadline() is not none) }
+pub fn Record.has_reading(self) -> Bool { @attempts.any(attempt => attempt is :read(_)) }
+pub fn Record.has_result(self) -> Bool { @has_reading() or @has_failed() }
+
+pub fn Record.has_failed(self) -> Bool { @attempts.any(attempt => attempt.fails_check(@vial.role)) }
+
+// A late reading can overtake a retry. The retry could still fail, so it has to end first.
+pub fn Record.has_passed(self) -> Bool {
+  @has_reading() and not @has_failed() and not @is_awaited()
+}
+
+pub fn Record.needs_injection(self, retries: Size) -> Bool {
+  not @has_result() and @attempts.size <= retries
+}
+
+pub fn Record.begin_attempt(edit self, deadline: Duration) { @attempts.push(:injecting(deadline)) }
+
+// Returns whether the news changed anything.
+pub fn Record.hear(edit self, attempt: Size, news: News, result_deadline: Duration) -> Bool {
+  require attempt < @attempts.size
+  claim @attempts.size == old @attempts.size
+
+  // A reading outside a check's limits always fails it, however late it is.
+  claim if news is :result(reading) and not @vial.role.accepts(reading) { @has_failed() }
+
+  @attempts[attempt] = @attempts[attempt].after(news, @vial.role, result_deadline) else return false
+  true
+}
+
+// Stops waiting for this attempt if its deadline has come, and returns whether it did.
+pub fn Record.expire(edit self, attempt: Size, now: Duration) -> Bool {
+  require attempt < @attempts.size
+  claim @attempts.size == old @attempts.size
+
+  @attempts[attempt] = match @attempts[attempt] {
+    :injecting(deadline) if deadline <= now => :unconfirmed
+    :analyzing(deadline) if deadline <= now => :overdue
+    else => return false
+  }
+
+  true
+}
