@@ -1,0 +1,140 @@
+// Decides which vial is injected next, and when to stop waiting. It uses no ports, and its times
+// are measured from the start of the run.
+//
+// Samples overlap: one is injected while earlier ones are still being analyzed. A check runs alone.
+// It waits for the vials before it, and those after it wait for it to pass. So however late a retry
+// comes, it's in the same bracket as the first attempt.
+import ./records { News, Record }
+import ./vials { Vial }
+
+pub data Limits {
+  retries: Size,
+  inject_timeout: Duration,
+  result_timeout: Duration,
+  retry_delay: Duration,
+}
+
+// One attempt at the vial with this index in the batch. Both count from 0.
+pub data Injection { index: Size, attempt: Size }
+
+pub type Run {
+  pub readonly limits: Limits,
+  pub readonly records: List<Record>,
+  paused_until: Duration = 0s,
+}
+  // No vial is injected more often than the retries allow.
+  claim every record in @records { record.attempts.size <= @limits.retries + 1 }
+
+  // Once the run has reached a check or gone past it, nothing on its near side is left to inject.
+  claim every later in 0..@records.size {
+    every earlier in 0..later {
+      if @records[later].attempts.size > 0 and has_check(@records[earlier], @records[later]) {
+        not @records[earlier].needs_injection(@limits.retries)
+      }
+    }
+  }
+
+  // The batch never changes, and a failure is never forgotten.
+  claim every method {
+    @records.size == old @records.size and every i in 0..@records.size {
+      @records[i].vial == (old @records)[i].vial
+        and if (old @records)[i].has_failed() { @records[i].has_failed() }
+    }
+  }
+
+spec fn has_check(a: Record, b: Record) -> Bool { a.is_check() or b.is_check() }
+
+pub fn Run.new(batch: [Vial], limits: Limits) -> Run {
+  claim result.records.size == batch.size
+  claim every i, vial in batch { result.records[i].vial == vial }
+
+  Run { limits, records: batch.map(vial => Record.new(vial)) }
+}
+
+// The vial whose turn it is, or none if the run has to wait or is over.
+fn Run.next_vial(self) -> Size? {
+  if @records.any(record => record.has_failed() or record.is_injecting()) { return none }
+  index = try @records.find_where(record => {
+    record.needs_injection(@limits.retries) and not record.is_awaited()
+  })
+
+  earlier = @records[..index]
+  if earlier.any(record => record.is_check() and not record.has_passed()) { return none }
+  if @records[index].is_check() and earlier.any(record => record.is_awaited()) { return none }
+  index
+}
+
+// Begins the next injection if one may start now. The caller has to send it.
+pub fn Run.start_next(edit self, now: Duration) -> Injection? {
+  // Nothing starts after a check has failed, or during another injection.
+  claim if (old @records).any(record => record.has_failed() or record.is_injecting()) {
+    result is none
+  }
+
+  claim if result is some(Injection { index, attempt }) {
+    index < @records.size
+      and attempt == (old @records)[index].attempts.size
+      and @records[index].attempts.size == attempt + 1
+      and @records[index].is_injecting()
+      // A vial that has a reading, good or bad, isn't injected again.
+      and not (old @records)[index].has_result()
+      // Every check before it has passed.
+      and (every i in 0..index {
+        if @records[i].is_check() { @records[i].has_passed() }
+      })
+      // No retry crosses a check that has been injected, and no check is retried behind later
+      // vials.
+      and every i in index + 1..@records.size {
+        if has_check(@records[index], @records[i]) { @records[i].attempts.is_empty() }
+      }
+  }
+
+  if now < @paused_until { return none }
+  index = try @next_vial()
+  attempt = @records[index].attempts.size
+  @records[index].begin_attempt(now + @limits.inject_timeout)
+  Injection { index, attempt }
+}
+
+// Returns whether the news changed anything. It doesn't if it's stale, or about an injection that
+// was never started.
+pub fn Run.hear(edit self, injection: Injection, news: News, now: Duration) -> Bool {
+  // A reading outside a check's limits always fails it, however late it is.
+  claim if @has_started(injection) and news is :result(reading) {
+    if not @records[injection.index].vial.role.accepts(reading) {
+      @records[injection.index].has_failed()
+    }
+  }
+
+  if not @has_started(injection) { return false }
+  result_deadline = now + @limits.result_timeout
+  is_new = @records[injection.index].hear(injection.attempt, news, result_deadline)
+
+  // A fault is likely to affect the next vial too, so all of them wait.
+  if is_new and news is :fault(_) { @paused_until = now + @limits.retry_delay }
+  is_new
+}
+
+fn Run.has_started(self, injection: Injection) -> Bool {
+  injection.index < @records.size and injection.attempt < @records[injection.index].attempts.size
+}
+
+// Stops waiting for the injections whose deadlines have come, and returns them.
+pub fn Run.expire(edit self, now: Duration) -> List<Injection> {
+  var expired = List<Injection>()
+  for index in 0..@records.size {
+    for attempt in 0..@records[index].attempts.size {
+      if @records[index].expire(attempt, now) { expired.push(Injection { index, attempt }) }
+    }
+  }
+
+  expired
+}
+
+// When there will next be something to do, if the instrument says nothing. It's none once the run
+// is over. A halted run still waits for the readings that are on their way.
+pub fn Run.wake_time(self) -> Duration? {
+  var times = @records.flat_map(record => record.attempts.filter_map(each => each.deadline()))
+  if @next_vial() is not none { times.push(@paused_until) }
+  times.min()
+}

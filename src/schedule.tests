@@ -1,0 +1,86 @@
+import ./fixtures { inject, measure, run_of }
+
+test "samples overlap, and a check runs alone" {
+  var run = run_of("S1 a b S2")
+  opening = inject(edit run, "S1")
+  expect run.start_next(0s) is none
+  _ = run.hear(opening, :result(10), 0s)
+
+  a = inject(edit run, "a")
+  b = inject(edit run, "b")
+  _ = run.hear(b, :result(2), 0s)
+  expect run.start_next(0s) is none
+  _ = run.hear(a, :result(1), 0s)
+
+  measure(edit run, "S2", 10)
+  expect run.wake_time() is none
+}
+
+test "the next vial waits until the last one is in, or has timed out" {
+  var run = run_of("S1 a b S2")
+  measure(edit run, "S1", 10)
+  expect run.start_next(0s) == Injection { index: 1, attempt: 0 }
+  expect run.start_next(59s) is none and run.wake_time() == 1m
+  expect run.expire(1m) == [Injection { index: 1, attempt: 0 }]
+  expect run.start_next(1m) == Injection { index: 1, attempt: 1 }
+}
+
+test "a fault pauses the run, and a sample is given up once its retries are spent" {
+  var run = run_of("S1 a b S2")
+  measure(edit run, "S1", 10)
+  for now in [0s, 30s] {
+    a = inject(edit run, "a", now)
+    _ = run.hear(a, :fault("jam"), now)
+    expect run.start_next(now + 29s) is none and run.wake_time() == now + 30s
+  }
+
+  measure(edit run, "b", 2, 1m)
+}
+
+test "a sample whose reading is lost is retried before the closing standard" {
+  var run = run_of("S1 a b S2")
+  measure(edit run, "S1", 10)
+  _ = inject(edit run, "a")
+  measure(edit run, "b", 2)
+  expect run.wake_time() == 10m and run.expire(10m).size == 1
+  measure(edit run, "a", 1, 10m)
+  measure(edit run, "S2", 10, 10m)
+}
+
+test "a failed check ends the run, and isn't retried" {
+  check = each("S2", "B1")
+  var run = run_of("S1 a {check} b S3")
+  measure(edit run, "S1", 10)
+  measure(edit run, "a", 1)
+  measure(edit run, check, 5)
+  expect run.start_next(1h) is none and run.wake_time() is none
+}
+
+test "a check that never reads ends the run" {
+  var run = run_of("S1 a S2")
+  for now in [0s, 10m] {
+    _ = inject(edit run, "S1", now)
+    _ = run.expire(now + 10m)
+  }
+
+  expect run.start_next(1h) is none and run.wake_time() is none
+}
+
+test "a late failure halts the run, which still collects the readings that are on their way" {
+  var run = run_of("S1 a b S2")
+  first = inject(edit run, "S1")
+  _ = run.expire(10m)
+  measure(edit run, "S1", 10, 10m)
+  a = inject(edit run, "a", 10m)
+
+  expect run.hear(first, :result(12), 11m)
+  expect run.start_next(11m) is none and run.wake_time() == 20m
+  expect run.hear(a, :result(1), 12m) and run.wake_time() is none
+}
+
+test "news of an injection that never started is ignored" {
+  var run = run_of("S1 a S2")
+  _ = inject(edit run, "S1")
+  (index, attempt) = each((0, 1), (2, 0), (3, 0))
+  expect not run.hear(Injection { index, attempt }, :result(10), 0s)
+}
