@@ -15,6 +15,8 @@ pub data Vial { position: Position, name: Text, role: Role }
 
 fn is_one_word(text: Str) -> Bool { not text.is_empty() and text.bytes.all(b => b is '!'..='~') }
 
+pub fn Vial.title(self) -> Text { "{@role.kind()} {@position}" }
+
 pub fn Role.is_check(self) -> Bool { self is not :sample }
 
 pub fn Role.kind(self) -> Str {

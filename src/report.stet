@@ -1,0 +1,144 @@
+// The report: a CSV row for each vial, and a line that says how the run ended.
+import csv
+import ./records { Attempt, Record }
+import ./verdicts { Verdict }
+import ./vials { Amount, Role }
+
+pub type Stage = running | ended | interrupted
+
+// How a run that's no longer running turned out. The text names a check, as in "standard S2".
+pub type Outcome = complete | check_failed(Text) | interrupted | check_unread(Text) | samples_unread
+
+data Row {
+  vial: Text,
+  kind: Text,
+  name: Text,
+  status: Text,
+  reading: Text,
+  note: Text,
+  attempts: Size,
+  history: Text,
+}
+
+pub fn outcome_of(records: [Record], stage: Stage) -> Outcome {
+  claim (result is :check_failed(_)) == records.any(record => record.has_failed())
+  claim if result is :complete {
+    every record in records { record.has_reading() and not record.has_failed() }
+  }
+
+  if records.first_where(each => each.has_failed()) is some(check) {
+    return :check_failed(check.vial.title())
+  }
+
+  if stage is :interrupted { return :interrupted }
+  if records.first_where(each => each.is_check() and not each.has_passed()) is some(check) {
+    return :check_unread(check.vial.title())
+  }
+
+  if records.all(each => each.has_reading()) { :complete } else { :samples_unread }
+}
+
+fn Outcome.describe(self) -> Text {
+  match self {
+    :complete => "the run is complete"
+    :check_failed(check) => "{check} failed"
+    :interrupted => "the run was interrupted"
+    :check_unread(check) => "{check} gave no reading"
+    :samples_unread => "some samples gave no reading"
+  }
+}
+
+// Such as "standard S2 failed: 2 invalid, 1 passed, 1 failed".
+pub fn summary(records: [Record], stage: Stage) -> Text {
+  judged = verdicts.judge(records)
+  counts = Verdict.all
+    .filter(verdict => judged.has(verdict))
+    .map(verdict => "{judged.count(each => each == verdict)} {verdict.name}")
+  "{outcome_of(records, stage).describe()}: {counts.join(", ")}"
+}
+
+pub fn render(records: [Record], stage: Stage) -> Text {
+  var writer = csv.Writer.for_people(',', line_ending: :lf)
+  writer.write_row(["vial", "kind", "name", "status", "reading", "note", "attempts", "history"])
+  for row in rows(records, stage) {
+    Row { vial, kind, name, status, reading, note, attempts, history } = row
+    writer.write_row([vial, kind, name, status, reading, note, "{attempts}", history])
+  }
+
+  writer.take_text()
+}
+
+fn rows(records: [Record], stage: Stage) -> List<Row> {
+  // Every vial has a row, in the batch's order, and that row has the vial's own verdict.
+  claim result.size == records.size
+  claim every i, record in records {
+    verdict = verdicts.judge(records)[i]
+    result[i].vial == record.vial.position
+      and (result[i].status == verdict.name or is_pending(verdict, stage))
+      and (result[i].status == "valid") == (verdict is :valid)
+      and (result[i].status == "invalid") == (verdict is :invalid)
+  }
+
+  judged = verdicts.judge(records)
+  outcome = outcome_of(records, stage)
+  List.filled_by(records.size, i => {
+    record = records[i]
+    pending = is_pending(judged[i], stage)
+    Row {
+      vial: record.vial.position,
+      kind: record.vial.role.kind(),
+      name: record.vial.name,
+      status: if pending { "pending" } else { judged[i].name },
+      reading: reported_reading(record).map(reading => amount_text(reading)) else "",
+      note: if pending { "the run hadn't ended" } else { note_for(record, judged[i], outcome) },
+      attempts: record.attempts.size,
+      history: record.attempts.map(attempt => describe(attempt)).join("; "),
+    }
+  })
+}
+
+// A report that's saved during the run is what a kill leaves behind. It can be a step out of date,
+// so it mustn't say that a vial wasn't run.
+fn is_pending(verdict: Verdict, stage: Stage) -> Bool {
+  stage is :running and verdict is :unverified | :no_reading | :not_run
+}
+
+// A vial has several readings if a late one overtook its retry. A failure comes before any other,
+// and otherwise the earliest injection counts, so that a result is never picked for its value.
+fn reported_reading(record: Record) -> Amount? {
+  attempt = record.attempts.first_where(each => each.fails_check(record.vial.role))
+    else record.attempts.first_where(each => each is :read(_))
+  if attempt is some(:read(reading)) { reading } else { none }
+}
+
+fn note_for(record: Record, verdict: Verdict, outcome: Outcome) -> Text {
+  match verdict {
+    :valid => ""
+    :passed | :failed => limits_text(record.vial.role)
+    :no_reading => ""  // Its history says why.
+    :invalid | :unverified | :not_run => outcome.describe()
+  }
+}
+
+fn limits_text(role: Role) -> Text {
+  match role {
+    :sample => ""
+    :blank(limit) => "expected 0 within {amount_text(limit)}"
+    :standard(expected, tolerance) =>
+      "expected {amount_text(expected)} within {tolerance.text().without_trailing_zeros()}%"
+  }
+}
+
+fn amount_text(amount: Amount) -> Text { amount.text().without_trailing_zeros() }
+
+pub fn describe(attempt: Attempt) -> Text {
+  match attempt {
+    :injecting(_) => "injection requested"
+    :analyzing(_) => "injected"
+    :unconfirmed => "injection timed out"
+    :overdue => "reading timed out"
+    :faulted(reason) => "fault ({reason})"
+    :read(reading) => "read {amount_text(reading)}"
+    :unreadable(text) => "not a number ({text})"
+  }
+}

@@ -1,0 +1,58 @@
+import ./fixtures { inject, limits, measure, run_of }
+import ./schedule { Run }
+import ./vials { Vial }
+
+test "a halted run's report says what happened to every vial" {
+  var run = run_of("B1 S1 a S2 b S3")
+  measure(edit run, "B1", -0.02)
+  measure(edit run, "S1", 10.1)
+  jammed = inject(edit run, "a")
+  _ = run.hear(jammed, :fault("jam, arm 2"), 0s)
+  measure(edit run, "a", 3.25, 1m)
+  measure(edit run, "S2", 12, 1m)
+
+  // The writer may quote a whole row, as part of keeping formulas out of it.
+  expect render(run.records, :ended) == """
+    vial,kind,name,status,reading,note,attempts,history
+    "B1","blank","","passed","-0.02","expected 0 within 0.1","1","read -0.02"
+    S1,standard,,passed,10.1,expected 10 within 5%,1,read 10.1
+    "a","sample","","invalid","3.25","standard S2 failed","2","fault (jam, arm 2); read 3.25"
+    S2,standard,,failed,12,expected 10 within 5%,1,read 12
+    b,sample,,not_run,,standard S2 failed,0,
+    S3,standard,,not_run,,standard S2 failed,0,
+
+    """
+  expect summary(run.records, :ended)
+    == "standard S2 failed: 1 invalid, 2 passed, 1 failed, 2 not_run"
+
+  // An interrupt doesn't hide the failure.
+  expect outcome_of(run.records, :interrupted) == :check_failed("standard S2")
+}
+
+test "what's undecided is pending until the run ends" {
+  var run = run_of("S1 a b S2")
+  measure(edit run, "S1", 10)
+  measure(edit run, "a", 1)
+  _ = inject(edit run, "b")
+  expect rows(run.records, :running).map(row => row.status).join(" ")
+    == "passed pending pending pending"
+  expect rows(run.records, :interrupted).map(row => row.status).join(" ")
+    == "passed unverified no_reading not_run"
+}
+
+test "of two readings, a failure is reported, or else the earlier injection's" {
+  (position, first, second, reported) =
+    each(("a", Amount(1), Amount(2), "1"), ("S", Amount(10), Amount(12), "12"))
+  var run = run_of(position)
+  late = inject(edit run, position)
+  _ = run.expire(10m)
+  measure(edit run, position, second, 10m)
+  _ = run.hear(late, :result(first), 11m)
+  expect rows(run.records, :ended)[0].reading == reported
+}
+
+test "no name adds a row, or runs as a formula" (name: Text) {
+  run = Run.new([Vial { position: "1", name: "={name}", role: :sample }], limits)
+  table_rows = csv.rows(render(run.records, :ended), ',')
+  expect table_rows.size == 2 and table_rows[1].size == 8 and table_rows[1][2].starts_with("'=")
+}
