@@ -1,0 +1,87 @@
+// The TCP connection to the instrument, which is opened again whenever it's lost.
+import net
+import settings
+import streams
+import tasks
+
+// No reply comes near this. It only stops a device that never ends its line from filling the
+// memory.
+const max_line_bytes = 4096
+
+// How much is read at once, so that a device that never stops talking can't put off a deadline.
+const max_burst_bytes = 1 << 20
+
+// How often to try for a connection while results are awaited.
+const reconnect_interval = 1s
+
+pub data Unreachable { reason: Text }
+
+pub type Link { peer: settings.Peer, connection: net.Conn? = none, lines: streams.LineReader }
+
+pub fn Link.new(peer: settings.Peer) -> Link {
+  Link { peer, lines: streams.LineReader.new(max_line_bytes) }
+}
+
+fn Link.connect(edit self) {
+  if @connection is not none { return }
+  @connection = net.connect(@peer.host, @peer.port) catch e { fail Unreachable { reason: "{e}" } }
+
+  // Half a line from the last connection mustn't be read: "RESULT x 10" may have been "RESULT x
+  // 105".
+  @lines = streams.LineReader.new(max_line_bytes)
+  Log.line("connected to the instrument")
+}
+
+// Fails only if nothing was sent. A write that breaks may have got through, so that's left for the
+// injection's timeout to settle.
+pub fn Link.send(edit self, command: Str) {
+  @connect()
+  connection = @connection else panic("connect leaves a connection")
+  if Net.write(connection, command) is not :sent { Log.line("a command may not have been sent") }
+}
+
+// Waits up to `patience` for something to arrive, and returns all the whole lines that have.
+pub fn Link.receive(edit self, patience: Duration) -> List<Text> {
+  var bytes = List<u8>()
+  if patience > 0s {
+    tasks.limit_waits(patience, () => @wait_for_bytes(edit bytes))
+  }
+
+  @read_waiting_bytes(edit bytes)
+
+  var lines = List<Text>()
+  loop {
+    has_line = @lines.next_from_buffer(edit bytes, false) catch _ {
+      Log.line("ignored a line of over {max_line_bytes} bytes")
+      continue
+    }
+
+    if not has_line { return lines }
+    lines.push(@lines.line().utf8_lossy())
+  }
+}
+
+fn Link.wait_for_bytes(edit self, edit bytes: List<u8>) {
+  while @connection is none {
+    if tasks.sleep(reconnect_interval) is not :woke { return }
+    @connect() catch _ {}  // The injections that are waiting will time out if this goes on.
+  }
+
+  connection = @connection else panic("the loop ends with a connection")
+  if Net.read(connection, edit bytes, max_burst_bytes) is :closed | :malformed { @disconnect() }
+}
+
+fn Link.read_waiting_bytes(edit self, edit bytes: List<u8>) {
+  while @connection is some(connection) and bytes.size < max_burst_bytes {
+    match Net.read_some(connection, edit bytes, max_burst_bytes) {
+      :ok(0) => return
+      :ok(_) => {}
+      :closed | :broken => @disconnect()
+    }
+  }
+}
+
+fn Link.disconnect(edit self) {
+  @connection = none
+  Log.line("lost the connection to the instrument")
+}

@@ -1,0 +1,47 @@
+import fake_net
+
+with fake_net
+
+fn new_link() -> Link {
+  Link.new(settings.parse_peer("127.0.0.1:7000") else panic("it's valid"))
+}
+
+fn accept(listener: net.Conn) -> net.Conn {
+  :ok(connection) = take Net.accept(listener) else panic("nobody connected")
+  connection
+}
+
+test "nothing is sent if the instrument isn't there" {
+  var link = new_link()
+  expect link.send("hello\n") fails Unreachable { .. }
+  expect link.receive(5s).is_empty()
+}
+
+test "lines are put together from pieces, and all that have arrived are returned" {
+  listener = net.listen("127.0.0.1", 7000)
+  var link = new_link()
+  link.send("hello\n")
+  instrument = accept(listener)
+  instrument.add("on")
+  expect link.receive(1s).is_empty()
+
+  for piece in ["e\r\n", "x".repeat(max_line_bytes + 1), "\ntwo\n"] { instrument.add(piece) }
+  _ = tasks.sleep(1s)
+  expect link.receive(0s) == ["one", "two"]
+}
+
+test "a lost connection is opened again, and the line that it cut short is dropped" {
+  listener = net.listen("127.0.0.1", 7000)
+  var link = new_link()
+  link.send("hello\n")
+  first = accept(listener)
+  first.add("whole\nRESULT x 10")
+  Net.shutdown(first)
+  _ = tasks.sleep(1s)
+  expect link.receive(1s) == ["whole"]
+
+  expect link.receive(5s).is_empty()
+  second = accept(listener)
+  second.add("RESULT x 105\n")
+  expect link.receive(1s) == ["RESULT x 105"]
+}
