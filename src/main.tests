@@ -1,17 +1,118 @@
-// These tests run the real main on a simulated machine.
-import server/scenarios { CommandResult, run_command }
+// These tests run the real main on a simulated machine, against a fake instrument.
+import server/scenarios { CommandResult, checkpoint, run_command }
+import ./fake_instrument { Bench, Instrument, faults, loses_result, reads, stays_silent }
 
-test "a batch that's missing or wrong is refused" with scenarios {
-  files: [(Str, [u8])] = [("bad.csv", "vial,kind,name,expected,tolerance\nA1,sample,,,\n")]
-  scenarios.run(main, autostart: false, files: files, () => {
-    expect run_command("nowhere.csv") == CommandResult {
+with scenarios, Instrument = Bench.new()
+
+const command = "batch.csv --instrument 127.0.0.1:7000"
+
+// The batch has a vial for each word. S is a standard of 10 within 5%, and B is a blank.
+fn with_batch(positions: Str, scene: fn()) {
+  var text = "vial,kind,name,expected,tolerance\n"
+  for position in positions.words() {
+    text += match position[0] {
+      'S' => "{position},standard,,10,5%\n"
+      'B' => "{position},blank,,,0.1\n"
+      else => "{position},sample,,,\n"
+    }
+  }
+
+  files: [(Str, [u8])] = [("batch.csv", text)]
+  scenarios.run(main, autostart: false, files: files, beside: fake_instrument.serve, scene)
+}
+
+fn expect_run(exit_code: Int, summary: Str, options: Str = "") {
+  result = run_command("{command} {options}")
+  expect result.stdout == "{summary}\n"
+  expect result.exit_code == exit_code
+}
+
+test "samples are injected while earlier results are awaited, and those may come in any order" {
+  with_batch("B1 S1 a b c S2", () => {
+    Instrument.plan("a", [reads("1", 9m)])
+    Instrument.plan("b", [reads("2", 8m)])
+    Instrument.plan("c", [reads("3", 7m)])
+    began = Clock.monotonic()
+    expect_run(0, "the run is complete: 3 valid, 3 passed")
+    expect Instrument.injected() == "B1 S1 a b c S2"
+    expect Clock.monotonic() - began < 16m  // One at a time, they would take 30 minutes.
+  })
+}
+
+test "a check that fails halts the run, and isn't retried" {
+  (check, kind) = each(("S3", "standard"), ("B1", "blank"))
+  with_batch("S1 a S2 b c {check} d S4", () => {
+    Instrument.plan(check, [reads(each("10.500001", "OVER"))])
+    expect_run(1, "{kind} {check} failed: 1 valid, 2 invalid, 2 passed, 1 failed, 2 not_run")
+    expect Instrument.injected() == "S1 a S2 b c {check}"
+  })
+}
+
+test "faults and timeouts are retried" {
+  with_batch("S1 a S2", () => {
+    trouble = each(faults("jam"), loses_result(), stays_silent())
+    Instrument.plan("a", [trouble])
+    Instrument.plan("S2", [trouble, trouble])
+    expect_run(0, "the run is complete: 1 valid, 2 passed")
+    expect Instrument.injected() == "S1 a a S2 S2 S2"
+  })
+}
+
+test "a sample that runs out of retries is left behind" {
+  with_batch("S1 a b S2", () => {
+    Instrument.plan("a", [loses_result(), faults("empty")])
+    expect_run(4, "some samples gave no reading: 1 valid, 2 passed, 1 no_reading", "--retries 1")
+    expect Instrument.injected() == "S1 a b a S2"
+  })
+}
+
+test "a standard that runs out of retries halts the run" {
+  with_batch("S1 a S2 b S3", () => {
+    Instrument.plan("S2", [loses_result()])
+    summary = "standard S2 gave no reading: 1 unverified, 1 passed, 1 no_reading, 2 not_run"
+    expect_run(4, summary, "--retries 0")
+    expect Instrument.injected() == "S1 a S2"
+  })
+}
+
+test "a standard's failure counts even if it comes after its retry has passed" {
+  with_batch("S1 a S2 b c S3", () => {
+    Instrument.plan("S2", [reads("12", 32m + 15s)])
+    expect_run(1, "standard S2 failed: 2 invalid, 1 passed, 1 failed, 2 not_run")
+    expect Instrument.injected() == "S1 a S2 S2 b"
+  })
+}
+
+test "results are still collected after the connection drops, and noise is ignored" {
+  with_batch("S1 a S2", () => {
+    noise = "RESULT 0000000000-3-1 99"
+    Instrument.plan("a", [[(1s, "INJECTED ID"), (2s, noise), (3s, "HANGUP"), (4s, "RESULT ID 3")]])
+    expect_run(0, "the run is complete: 1 valid, 2 passed")
+    expect Instrument.injected() == "S1 a S2"
+  })
+}
+
+test "an instrument that isn't there uses up the first check's retries" {
+  with_batch("S1 a S2", () => {
+    result = run_command("batch.csv --instrument 127.0.0.1:7001")
+    expect result.stdout == "standard S1 gave no reading: 1 no_reading, 2 not_run\n"
+    expect result.exit_code == 4 and result.stderr.count("can't reach the instrument") == 3
+  })
+}
+
+test "a wrong batch or option is refused before anything is injected" {
+  with_batch("a S1", () => {
+    expect run_command(command) == CommandResult {
+      exit_code: 2,
+      stderr: "autosampler: batch.csv: the sample in vial a has no standard before it\n",
+    }
+
+    expect run_command(command.replace("batch", "nowhere")) == CommandResult {
       exit_code: 2,
       stderr: "autosampler: \"nowhere.csv\": no such file or folder\n",
     }
 
-    expect run_command("bad.csv") == CommandResult {
-      exit_code: 2,
-      stderr: "autosampler: bad.csv: the sample in vial A1 has no standard before it\n",
-    }
+    expect run_command("{command} --result-timeout 0s").stderr.contains("has to be above 0s")
+    expect Instrument.injected() == ""
   })
 }
