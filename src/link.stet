@@ -16,7 +16,12 @@ const reconnect_interval = 1s
 
 pub data Unreachable { reason: Text }
 
-pub type Link { peer: settings.Peer, connection: net.Conn? = none, lines: streams.LineReader }
+pub type Link {
+  peer: settings.Peer,
+  connection: net.Conn? = none,
+  lines: streams.LineReader,
+  is_unanswered: Bool = false,  // Nothing has arrived since the last command.
+}
 
 pub fn Link.new(peer: settings.Peer) -> Link {
   Link { peer, lines: streams.LineReader.new(max_line_bytes) }
@@ -36,6 +41,7 @@ fn Link.connect(edit self) {
 // injection's timeout to settle.
 pub fn Link.send(edit self, command: Str) {
   @connect()
+  @is_unanswered = true
   connection = @connection else panic("connect leaves a connection")
   if Net.write(connection, command) is not :sent { Log.line("a command may not have been sent") }
 }
@@ -48,6 +54,7 @@ pub fn Link.receive(edit self, patience: Duration) -> List<Text> {
   }
 
   @read_waiting_bytes(edit bytes)
+  if not bytes.is_empty() { @is_unanswered = false }
 
   var lines = List<Text>()
   loop {
@@ -78,6 +85,15 @@ fn Link.read_waiting_bytes(edit self, edit bytes: List<u8>) {
       :ok(_) => {}
       :closed | :broken => @disconnect()
     }
+  }
+}
+
+// Call this when a command has timed out. A connection can die without a sign, and every retry
+// would then be lost on it. One that shows any life is kept, since closing it could lose a result.
+pub fn Link.drop_if_silent(edit self) {
+  if @is_unanswered and @connection is some(connection) {
+    Net.reset_on_close(connection)  // Or the system could still deliver that command, out of turn.
+    @disconnect()
   }
 }
 

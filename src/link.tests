@@ -45,3 +45,18 @@ test "a lost connection is opened again, and the line that it cut short is dropp
   second.add("RESULT x 105\n")
   expect link.receive(1s) == ["RESULT x 105"]
 }
+
+test "a connection is given up after a timeout only if it has been silent" {
+  listener = net.listen("127.0.0.1", 7000)
+  var link = new_link()
+  link.send("hello\n")
+  instrument = accept(listener)
+  instrument.add("something\n")
+  _ = link.receive(1s)
+  link.drop_if_silent()
+  expect link.connection is not none
+
+  link.send("hello\n")
+  link.drop_if_silent()
+  expect link.connection is none
+}

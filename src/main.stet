@@ -1,11 +1,12 @@
-// autosampler BATCH --instrument HOST:PORT
+// autosampler BATCH --instrument HOST:PORT --report FILE
 import cli
 import io
 import settings
 import system
 import ./batch
 import ./link { Link }
-import ./report { Outcome }
+import ./records { Record }
+import ./report { Outcome, Stage }
 import ./schedule { Limits, Run }
 import ./supervisor { Supervisor }
 
@@ -13,6 +14,7 @@ import ./supervisor { Supervisor }
 data Options {
   batch: cli.File,
   instrument: settings.Peer,      // where the instrument listens
+  report: cli.File,               // the CSV file to create
   retries: Size = 2,              // how many more attempts a vial gets after a fault or a timeout
   inject_timeout: Timeout = 5m,   // how long an injection may take
   result_timeout: Timeout = 30m,  // how long a reading may take after its injection
@@ -21,7 +23,7 @@ data Options {
 
 Options is cli.Cli {
   batch as "BATCH"
-  instrument as "--instrument HOST:PORT"
+  instrument as "--instrument HOST:PORT", report as "--report FILE"
 }
 
 type Timeout = Duration where it > 0s, "has to be above 0s"
@@ -37,6 +39,35 @@ fn complain(exit_code: u8, message: Str) -> u8 {
   io.report(exit_code, "autosampler: {system.unquoted_line(message)}")
 }
 
+fn run_batch(take run: Run, instrument: settings.Peer, report_path: Path) -> u8 {
+  // The file has to be new, so that neither last night's report nor the batch is overwritten.
+  io.save_new(report_path, report.render(run.records, :running)) catch e {
+    return complain(2, "can't create the report: {e}")
+  }
+
+  var supervisor = Supervisor.new(run, Link.new(instrument), report_path)
+  supervisor.supervise()
+  finish(supervisor.run.records, :ended, report_path)
+}
+
+fn finish(records: [Record], stage: Stage, report_path: Path) -> u8 {
+  text = report.render(records, stage)
+  summary = report.summary(records, stage)
+  io.save(report_path, text) catch e {
+    io.write_stdout(text) catch _ {
+      return complain(3, "the final report was lost: {e}. {summary}")
+    }
+
+    return complain(
+      3,
+      "the final report is on standard output, since it can't be saved: {e}. {summary}",
+    )
+  }
+
+  Console.print(summary)
+  exit_code_of(report.outcome_of(records, stage))
+}
+
 fn main() -> u8 {
   options = cli.read<Options>("autosampler") catch e { return cli.report(e) }
   text = io.read_text(options.batch.path()) catch e { return complain(2, "{e}") }
@@ -48,9 +79,5 @@ fn main() -> u8 {
     retry_delay: options.retry_delay,
   }
 
-  var supervisor = Supervisor.new(Run.new(vials, limits), Link.new(options.instrument))
-  supervisor.supervise()
-  records = supervisor.run.records
-  Console.print(report.summary(records, :ended))
-  exit_code_of(report.outcome_of(records, :ended))
+  run_batch(Run.new(vials, limits), options.instrument, options.report.path())
 }

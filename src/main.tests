@@ -1,10 +1,15 @@
 // These tests run the real main on a simulated machine, against a fake instrument.
-import server/scenarios { CommandResult, checkpoint, run_command }
+import csv
+import tasks
+import server/scenarios {
+  CommandResult, power_loss, read_file, set_disk_fault, start_command, wait, write_file, checkpoint,
+  run_command,
+}
 import ./fake_instrument { Bench, Instrument, faults, loses_result, reads, stays_silent }
 
 with scenarios, Instrument = Bench.new()
 
-const command = "batch.csv --instrument 127.0.0.1:7000"
+const command = "batch.csv --instrument 127.0.0.1:7000 --report report.csv"
 
 // The batch has a vial for each word. S is a standard of 10 within 5%, and B is a blank.
 fn with_batch(positions: Str, scene: fn()) {
@@ -21,6 +26,20 @@ fn with_batch(positions: Str, scene: fn()) {
   scenarios.run(main, autostart: false, files: files, beside: fake_instrument.serve, scene)
 }
 
+// One column of a report, with a space between its cells.
+fn column_of(report_text: Str, name: Str) -> Text {
+  var reader = csv.named_reader(report_text, ','), cells = List<Text>()
+  while reader.next() {
+    cells.push(reader.get(name) else panic("there's no such column"))
+  }
+
+  cells.join(" ")
+}
+
+fn column(name: Str) -> Text {
+  column_of(read_file("report.csv") else panic("there's no report"), name)
+}
+
 fn expect_run(exit_code: Int, summary: Str, options: Str = "") {
   result = run_command("{command} {options}")
   expect result.stdout == "{summary}\n"
@@ -35,6 +54,7 @@ test "samples are injected while earlier results are awaited, and those may come
     began = Clock.monotonic()
     expect_run(0, "the run is complete: 3 valid, 3 passed")
     expect Instrument.injected() == "B1 S1 a b c S2"
+    expect column("reading") == "0 10 1 2 3 10"
     expect Clock.monotonic() - began < 16m  // One at a time, they would take 30 minutes.
   })
 }
@@ -45,6 +65,7 @@ test "a check that fails halts the run, and isn't retried" {
     Instrument.plan(check, [reads(each("10.500001", "OVER"))])
     expect_run(1, "{kind} {check} failed: 1 valid, 2 invalid, 2 passed, 1 failed, 2 not_run")
     expect Instrument.injected() == "S1 a S2 b c {check}"
+    expect column("status") == "passed valid passed invalid invalid failed not_run not_run"
   })
 }
 
@@ -80,6 +101,7 @@ test "a standard's failure counts even if it comes after its retry has passed" {
     Instrument.plan("S2", [reads("12", 32m + 15s)])
     expect_run(1, "standard S2 failed: 2 invalid, 1 passed, 1 failed, 2 not_run")
     expect Instrument.injected() == "S1 a S2 S2 b"
+    expect column("status") == "passed invalid failed invalid not_run not_run"
   })
 }
 
@@ -94,7 +116,7 @@ test "results are still collected after the connection drops, and noise is ignor
 
 test "an instrument that isn't there uses up the first check's retries" {
   with_batch("S1 a S2", () => {
-    result = run_command("batch.csv --instrument 127.0.0.1:7001")
+    result = run_command(command.replace("7000", "7001"))
     expect result.stdout == "standard S1 gave no reading: 1 no_reading, 2 not_run\n"
     expect result.exit_code == 4 and result.stderr.count("can't reach the instrument") == 3
   })
@@ -114,5 +136,70 @@ test "a wrong batch or option is refused before anything is injected" {
 
     expect run_command("{command} --result-timeout 0s").stderr.contains("has to be above 0s")
     expect Instrument.injected() == ""
+  })
+}
+
+test "a file that's already there is never overwritten" {
+  with_batch("S1 a S2", () => {
+    write_file("report.csv", "last night")
+    expect run_command(command.replace("report.csv", each("report.csv", "batch.csv"))).exit_code
+      == 2
+    expect read_file("report.csv") == "last night" and Instrument.injected() == ""
+  })
+}
+
+test "of two runs that are started with one report, only one injects" {
+  with_batch("S1 a S2", () => {
+    codes = simulate(only: [], () => tasks.map_index(2, _ => run_command(command).exit_code))
+    expect codes.sorted() == [0, 2] and Instrument.injected() == "S1 a S2"
+  })
+}
+
+test "a power failure leaves a report with every vial" {
+  with_batch("S1 a S2 b S3", () => {
+    _ = start_command(command)
+    wait(9m)
+    power_loss()
+    expect column("status") == "passed valid passed pending pending"
+    expect column("reading") == "10 3 10 3 "
+  })
+}
+
+test "the run outlasts a full disk, and prints the report that it can't save" {
+  with_batch("S1 a S2", () => {
+    process = start_command(command)
+    wait(1m)
+    set_disk_fault(:full)
+    expect process.wait_for_exit(1h) == 3
+    expect column_of(process.stdout(), "status") == "passed valid passed"
+    expect column("status") == "pending pending pending"
+  })
+}
+
+test "a failure that arrives during a slow save still stops the next injection" {
+  with_batch("S1 a S2", () => {
+    // The retry passes after 32 minutes and 10 seconds, and the failure comes a second later.
+    Instrument.plan("S1", [reads("12", 32m + 11s)])
+    process = start_command(command)
+    _ = tasks.sleep(31m)
+    set_disk_fault(:slow(2s))
+    expect process.wait_for_exit(1h) == 1
+    expect Instrument.injected() == "S1 S1"
+    expect column("history").starts_with("read 12; read 10")
+  })
+}
+
+test "whatever fails, the report has every vial, and calls none valid before a bad standard" {
+  with_batch("S1 a S2 b S3", () => {
+    Instrument.plan("S2", [reads("12"), reads("12"), reads("12")])
+
+    // A simulation allows a silent connection 20 minutes, which is less than the default timeout.
+    _ = simulate(() => run_command("{command} --result-timeout 5m"))
+    if read_file("report.csv") is none {
+      expect Instrument.injected() == ""
+    } else {
+      expect column("vial") == "S1 a S2 b S3" and not column("status").words().has("valid")
+      expect not Instrument.injected().contains("b")
+    }
   })
 }

@@ -1,6 +1,7 @@
 // The event loop. It drives injections, collects the results of earlier ones and watches their
-// deadlines, all in one task, so that nothing can change between a decision and its action.
+// deadlines, all in one task, so that each injection is decided on the latest news.
 import clock
+import io
 import system
 import tasks
 import ./link { Link }
@@ -9,10 +10,18 @@ import ./records { News }
 import ./report
 import ./schedule { Injection, Run }
 
-pub type Supervisor { pub readonly run: Run, link: Link, tag: Text, began: MonotonicTime }
+pub type Supervisor {
+  pub readonly run: Run,
+  link: Link,
+  report_path: Path,
+  tag: Text,
+  began: MonotonicTime,
+  has_unsaved_news: Bool = false,
+}
 
-pub fn Supervisor.new(take run: Run, take link: Link) -> Supervisor {
-  Supervisor { run, link, tag: clock.random_id(1 << 40).hex(10), began: Clock.monotonic() }
+pub fn Supervisor.new(take run: Run, take link: Link, take report_path: Path) -> Supervisor {
+  tag = clock.random_id(1 << 40).hex(10)
+  Supervisor { run, link, report_path, tag, began: Clock.monotonic() }
 }
 
 fn Supervisor.now(self) -> Duration { Clock.monotonic() - @began }
@@ -22,14 +31,33 @@ pub fn Supervisor.supervise(edit self) {
   loop {
     // What has arrived is heard first, since it may forbid the next injection.
     @listen(0s)
-    for injection in @run.expire(@now()) { @log(injection) }
+    @expire()
 
-    if @run.start_next(@now()) is some(injection) {
+    if @has_unsaved_news {
+      @save_progress()  // That takes time, so the loop listens again before it injects.
+    } else if @run.start_next(@now()) is some(injection) {
       @inject(injection)
     } else {
       wake_time = @run.wake_time() else return
       @listen(wake_time - @now())
     }
+  }
+}
+
+// Keeps the report current, in case the process is killed or the power fails. A full disk is no
+// reason to waste the night, since the log has every reading and the last save has a fallback.
+fn Supervisor.save_progress(edit self) {
+  @has_unsaved_news = false
+  io.save(@report_path, report.render(@run.records, :running)) catch e {
+    Log.line("the report is out of date: {e}")
+  }
+}
+
+fn Supervisor.expire(edit self) {
+  for injection in @run.expire(@now()) {
+    @announce(injection)
+    attempt = @run.records[injection.index].attempts[injection.attempt]
+    if attempt is :unconfirmed { @link.drop_if_silent() }
   }
 }
 
@@ -41,7 +69,7 @@ fn Supervisor.inject(edit self, injection: Injection) {
     return
   }
 
-  @log(injection)
+  @announce(injection)
 }
 
 fn Supervisor.listen(edit self, patience: Duration) {
@@ -56,11 +84,13 @@ fn Supervisor.listen(edit self, patience: Duration) {
 
 fn Supervisor.hear(edit self, injection: Injection, news: News) -> Bool {
   is_new = @run.hear(injection, news, @now())
-  if is_new { @log(injection) }
+  if is_new { @announce(injection) }
   is_new
 }
 
-fn Supervisor.log(self, injection: Injection) {
+// Logs what has just happened to this injection, and has the report saved again.
+fn Supervisor.announce(edit self, injection: Injection) {
+  @has_unsaved_news = true
   record = @run.records[injection.index]
   attempt = record.attempts[injection.attempt]
   remark = if attempt.fails_check(record.vial.role) {
