@@ -2,7 +2,9 @@
 import cli
 import io
 import settings
+import sockets
 import system
+import tasks
 import ./batch
 import ./link { Link }
 import ./records { Record }
@@ -29,6 +31,9 @@ Options is cli.Cli {
 type Timeout = Duration where it > 0s, "has to be above 0s"
 type Delay = Duration where it >= 0s, "can't be negative"
 
+// How long the last save may take after a signal.
+const grace = 30s
+
 table exit_code_of(outcome: Outcome) -> u8 {
   :complete        => 0
   :check_failed(_) => 1
@@ -41,13 +46,14 @@ fn complain(exit_code: u8, message: Str) -> u8 {
 
 fn run_batch(take run: Run, instrument: settings.Peer, report_path: Path) -> u8 {
   // The file has to be new, so that neither last night's report nor the batch is overwritten.
-  io.save_new(report_path, report.render(run.records, :running)) catch e {
+  first_report = report.render(run.records, :running)
+  tasks.uncanceled(forever, () => io.save_new(report_path, first_report)) catch e {
     return complain(2, "can't create the report: {e}")
   }
 
   var supervisor = Supervisor.new(run, Link.new(instrument), report_path)
-  supervisor.supervise()
-  finish(supervisor.run.records, :ended, report_path)
+  stage = supervisor.supervise()
+  tasks.uncanceled(forever, () => finish(supervisor.run.records, stage, report_path))
 }
 
 fn finish(records: [Record], stage: Stage, report_path: Path) -> u8 {
@@ -79,5 +85,10 @@ fn main() -> u8 {
     retry_delay: options.retry_delay,
   }
 
-  run_batch(Run.new(vials, limits), options.instrument, options.report.path())
+  (exit_code, received) = sockets.until_signal([:int, :term, :hup, :quit], grace, () => {
+    run_batch(Run.new(vials, limits), options.instrument, options.report.path())
+  })
+
+  if received is some(signal) { Signals.exit_with_signal(signal) }
+  exit_code
 }

@@ -1,6 +1,7 @@
 // These tests run the real main on a simulated machine, against a fake instrument.
 import csv
 import tasks
+import unix
 import server/scenarios {
   CommandResult, power_loss, read_file, set_disk_fault, start_command, wait, write_file, checkpoint,
   run_command,
@@ -201,5 +202,47 @@ test "whatever fails, the report has every vial, and calls none valid before a b
       expect column("vial") == "S1 a S2 b S3" and not column("status").words().has("valid")
       expect not Instrument.injected().contains("b")
     }
+  })
+}
+
+test "an interrupt ends the run at once, with a final report" {
+  (signal, exit_code) = each((unix.SignalKind.int, 130), (:term, 143), (:hup, 129))
+  with_batch("S1 a S2 b c S3", () => {
+    Instrument.plan("c", [loses_result()])
+    process = start_command(command)
+    wait(9m)
+    process.signal(signal)
+    expect process.wait_for_exit(1s) == exit_code
+    expect column("status") == "passed valid passed unverified no_reading not_run"
+    expect process.stdout().starts_with("the run was interrupted: ")
+    expect Instrument.injected() == "S1 a S2 b c"
+  })
+}
+
+test "whenever an interrupt comes, nothing more is injected and no vial is left pending" (
+  seconds: u8,
+) {
+  with_batch("S1 a b S2", () => {
+    Instrument.plan("S1", [reads("10", 20s)])
+    Instrument.plan("a", [faults("jam"), [(1s, "HANGUP"), (9s, "RESULT ID 3")]])
+    process = start_command(command)
+    wait(1s * seconds + 500ms)
+    injected = Instrument.injected()
+    process.signal(:int)
+    expect process.wait_for_exit(1s) is not none
+    expect Instrument.injected() == injected
+    expect column("vial") == "S1 a b S2" and not column("status").contains("pending")
+  })
+}
+
+test "an interrupt during a slow save still gets a final report" {
+  with_batch("S1 a S2", () => {
+    set_disk_fault(:slow(2s))
+    process = start_command(command)
+    (time, injected) = each((1s, ""), (7s, "S1"))  // These are in the first save and the second.
+    wait(time)
+    process.signal(:term)
+    expect process.wait_for_exit(30s) == 143 and Instrument.injected() == injected
+    expect column("vial") == "S1 a S2" and not column("status").contains("pending")
   })
 }

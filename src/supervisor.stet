@@ -7,7 +7,7 @@ import tasks
 import ./link { Link }
 import ./protocol
 import ./records { News }
-import ./report
+import ./report { Stage }
 import ./schedule { Injection, Run }
 
 pub type Supervisor {
@@ -26,11 +26,12 @@ pub fn Supervisor.new(take run: Run, take link: Link, take report_path: Path) ->
 
 fn Supervisor.now(self) -> Duration { Clock.monotonic() - @began }
 
-// Works until the run is over.
-pub fn Supervisor.supervise(edit self) {
+// Works until the run is over or the task is canceled, and says which it was.
+pub fn Supervisor.supervise(edit self) -> Stage {
   loop {
     // What has arrived is heard first, since it may forbid the next injection.
     @listen(0s)
+    if tasks.is_canceled() { return :interrupted }
     @expire()
 
     if @has_unsaved_news {
@@ -38,7 +39,7 @@ pub fn Supervisor.supervise(edit self) {
     } else if @run.start_next(@now()) is some(injection) {
       @inject(injection)
     } else {
-      wake_time = @run.wake_time() else return
+      wake_time = @run.wake_time() else return :ended
       @listen(wake_time - @now())
     }
   }
@@ -49,7 +50,7 @@ pub fn Supervisor.supervise(edit self) {
 fn Supervisor.save_progress(edit self) {
   @has_unsaved_news = false
   io.save(@report_path, report.render(@run.records, :running)) catch e {
-    Log.line("the report is out of date: {e}")
+    if not tasks.is_canceled() { Log.line("the report is out of date: {e}") }
   }
 }
 
