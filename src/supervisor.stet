@@ -28,6 +28,13 @@ fn Supervisor.now(self) -> Duration { Clock.monotonic() - @began }
 
 // Works until the run is over or the task is canceled, and says which it was.
 pub fn Supervisor.supervise(edit self) -> Stage {
+  // Only what the schedule has just started is sent to the instrument.
+  claim before Supervisor.inject(_, injection) {
+    last Run.start_next returned started and started == injection
+  }
+
+  claim never uses Link.send except [Supervisor.inject]
+
   loop {
     // What has arrived is heard first, since it may forbid the next injection.
     @listen(0s)
