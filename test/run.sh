@@ -1,5 +1,76 @@
 #!/bin/sh
-# Tries the built program, $PROGRAM, in an empty folder.
+# Runs the built program, $PROGRAM, against the example instrument, with real sockets and signals.
 set -e
 
-"$PROGRAM" --help | grep -q usage
+example=$(dirname "$0")/../example
+batch=$example/batch.csv
+
+expect_equal() {
+  [ "$1" = "$2" ] || { echo "expected '$2', but got '$1'"; cat log; exit 1; }
+}
+
+wait_for_text() {
+  for _ in $(seq 300); do
+    if grep -qs "$2" "$1"; then return; fi
+    sleep 0.1
+  done
+  echo "'$2' never appeared in $1"
+  exit 1
+}
+
+# Starts the instrument with these outcomes, and then the supervisor.
+start() {
+  rm -f report.csv injected
+  python3 "$example/instrument.py" "$PORT" "$batch" "$@" > injected &
+  instrument=$!
+  wait_for_text injected listening
+  "$PROGRAM" "$batch" --instrument "127.0.0.1:$PORT" --report report.csv --retry-delay 100ms \
+    > summary 2> log &
+  supervisor=$!
+}
+
+expect_exit() {
+  code=0
+  wait "$supervisor" || code=$?
+  wait "$instrument"
+  expect_equal "$code" "$1"
+}
+
+statuses() { tail -n +2 report.csv | cut -d, -f4 | tr -d '"' | paste -sd' ' -; }
+injected() { tail -n +2 injected | paste -sd' ' -; }
+
+# A fault is retried, and a failed standard isn't.
+start 3=fault 8=11.2
+expect_exit 1
+expect_equal "$(injected)" "1 2 3 3 4 5 6 7 8"
+expect_equal "$(statuses)" "passed passed valid valid passed invalid invalid failed not_run not_run"
+
+# Sends this signal while vial 6's reading is awaited.
+stop_with() {
+  start 6=lost
+  wait_for_text report.csv "Creek outlet.*read 2.5"
+  kill "-$1" "$supervisor"
+}
+
+stop_with TERM
+expect_exit 143
+expect_equal "$(statuses)" \
+  "passed passed valid valid passed no_reading unverified not_run not_run not_run"
+
+stop_with KILL
+expect_exit 137
+expect_equal "$(statuses)" "passed passed valid valid passed pending pending pending pending pending"
+
+# Ten trays of 96 samples, which is more than a night's work.
+batch=large.csv
+{
+  echo "vial,kind,name,expected,tolerance"
+  for tray in $(seq 10); do
+    echo "S$tray,standard,,10,5%"
+    for well in $(seq 96); do echo "$tray:$well,sample,,,"; done
+  done
+  echo "S11,standard,,10,5%"
+} > "$batch"
+start
+expect_exit 0
+expect_equal "$(cat summary)" "the run is complete: 960 valid, 11 passed"
