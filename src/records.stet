@@ -73,6 +73,13 @@ pub fn Record.has_failed(self) -> Bool { @attempts.any(attempt => attempt.fails_
 
 // A late reading can overtake a retry. The retry could still fail, so it has to end first.
 pub fn Record.has_passed(self) -> Bool {
+  // A pass takes a real reading, and every reading has to be within the limits.
+  claim if result {
+    (any attempt in @attempts { attempt is :read(_) }) and every attempt in @attempts {
+      if attempt is :read(reading) { @vial.role.accepts(reading) }
+    }
+  }
+
   @has_reading() and not @has_failed() and not @is_awaited()
 }
 
@@ -89,6 +96,15 @@ pub fn Record.hear(edit self, attempt: Size, news: News, result_deadline: Durati
 
   // A reading outside a check's limits always fails it, however late it is.
   claim if news is :result(reading) and not @vial.role.accepts(reading) { @has_failed() }
+
+  // A check that hadn't failed does so only by a bad result, and only a result gives a reading.
+  claim if @has_failed() and not (old self).has_failed() {
+    news is :garbled(_) or (news is :result(reading) and not @vial.role.accepts(reading))
+  }
+
+  claim if @attempts[attempt] is :read(reading) {
+    news == :result(reading) or (old @attempts)[attempt] == :read(reading)
+  }
 
   @attempts[attempt] = @attempts[attempt].after(news, @vial.role, result_deadline) else return false
   true

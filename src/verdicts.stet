@@ -54,9 +54,8 @@ pub fn judge(records: [Record]) -> List<Verdict> {
 
   // The checks are good up to the first one that hasn't passed, and the standards there vouch for
   // the samples between them.
-  good = records[
-    ..records.find_where(each => each.is_check() and not each.has_passed()) else records.size
-  ]
+  first_doubt = records.find_where(each => each.is_check() and not each.has_passed())
+  good = records[..first_doubt else records.size]
   opening = good.find_where(each => each.is_standard()) else 0
   closing = good.find_last_where(each => each.is_standard()) else 0
   has_failure = records.any(each => each.has_failed())

@@ -64,3 +64,14 @@ test "a sample with no standard before it is never valid" {
   measure(edit run, "S1", 10)
   expect verdicts_of(run) == "unverified passed"
 }
+
+test "a standard whose retry is still out vouches for nothing yet" {
+  var run = run_of("S1 a S2")
+  measure(edit run, "S1", 10)
+  measure(edit run, "a", 1)
+  late = inject(edit run, "S2")
+  _ = run.expire(10m)
+  _ = inject(edit run, "S2", 10m)
+  _ = run.hear(late, :result(10), 11m)
+  expect verdicts_of(run) == "passed unverified unverified"
+}
