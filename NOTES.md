@@ -20,3 +20,20 @@
 5. Vials are injected one at a time, no more often than the retries allow, and never outside the
    bracket that the batch puts them in.
 6. However the run ends, the report has one row for every vial.
+
+## Other rules
+- A result that isn't a number of up to six decimal places, such as `OVER`, fails a check. For a
+  sample it uses up an attempt.
+- A late reading counts for as long as the run goes on, but the run doesn't stay open for one whose
+  time is up.
+- If a vial has two readings, the report gives the one that fails its check, or else the earlier
+  injection's. Its history has both.
+- An attempt's first `FAULT` or `RESULT` stands, unless a later `RESULT` fails the check.
+- A line that isn't a reply to this run, or is over 4,096 bytes, is logged and ignored.
+- Failing to connect counts as a fault of the vial whose turn it was.
+- A halted run waits for the readings that are on their way, and an interrupted one doesn't.
+- If the report can't be saved during the run, that's logged and the run goes on.
+- A report that a kill leaves behind can be one step out of date, so a `pending` vial with no attempts
+  may have been injected. A run can't be resumed.
+- A standard's tolerance has to be under 100%, and a sample can't have one.
+- A cell of the report that a spreadsheet would run as a formula gets a `'` in front.

@@ -1,2 +1,88 @@
 # autosampler
-Supervises a lab autosampler's batch of injections. SPEC.md says what it's for.
+Supervises a lab autosampler's batch. It injects vials while it collects earlier results, retries
+faults and timeouts, halts when a standard or a blank fails, and reports which samples are valid.
+
+## Try it
+`stet build` writes the program to tmp/main. Here a pretend instrument jams once on vial 3, and reads
+12% high on the standard in vial 8:
+
+    python3 example/instrument.py 7000 example/batch.csv 3=fault 8=11.2 > /dev/null &
+    sleep 1
+    tmp/main example/batch.csv --instrument 127.0.0.1:7000 --report report.csv --retry-delay 1s
+
+It logs each step on standard error, writes report.csv, and prints:
+
+    standard 8 failed: 2 valid, 2 invalid, 3 passed, 1 failed, 2 not_run
+
+| Option | Default | Meaning |
+|-|-|-|
+| `--instrument HOST:PORT` | required | Where the instrument listens |
+| `--report FILE` | required | The report, which mustn't exist yet |
+| `--retries N` | 2 | How many more attempts each vial gets after a fault or a timeout |
+| `--inject-timeout TIME` | 5m | How long an injection may take |
+| `--result-timeout TIME` | 30m | How long a reading may take after its injection |
+| `--retry-delay TIME` | 30s | How long all injections pause after a fault |
+
+It exits with 0 if every check passed and every sample is valid, 1 if a check failed, 2 if it
+couldn't start, 3 if the final report couldn't be saved (it's then printed), and 4 if a vial gave no
+reading. SIGINT, SIGTERM, SIGHUP or SIGQUIT ends it by that signal, once the report is saved.
+
+## The batch
+A CSV file with a row for each vial, in the order of injection. `vial` is the position that the
+instrument is sent, and each is listed once. Every sample needs a standard somewhere before it and
+after it. Numbers have up to six decimal places.
+
+    vial,kind,name,expected,tolerance
+    1,blank,Reagent water,,0.05
+    2,standard,Nitrate 10 mg/L,10,5%
+    3,sample,North well,,
+    4,standard,Nitrate 10 mg/L,10,5%
+
+Blanks and standards are *checks*. A standard has to read within its percentage of `expected`, and a
+blank within its tolerance of zero. **A dirty blank is treated as a failed standard is.** Samples
+overlap in the analyzer, but a check waits for the vials before it, and has to pass before the run
+goes on. A sample that runs out of retries is left behind, and a check that does so halts the run.
+
+## The report
+A CSV file with each vial's status, reading and history of attempts. It's saved before the first
+injection and after each change, so even a kill or a power failure leaves one that lists every vial.
+
+| Status | Meaning |
+|-|-|
+| `valid` | A sample with a reading. The standards on both sides passed, as did every check before them |
+| `invalid` | A sample that was tried since the last passing standard, in a run where a check failed |
+| `unverified` | It has a reading, but the run ended before the check that settles it |
+| `passed`, `failed` | A check's result |
+| `no_reading` | It was tried, and no usable reading came |
+| `not_run` | It was never tried |
+| `pending` | Undecided when the report was saved. The run is still going, or was killed |
+
+## The instrument
+The instrument, or an adapter for it, listens on TCP and exchanges lines that end in LF.
+
+| Line | Sent by | Meaning |
+|-|-|-|
+| `INJECT id vial` | supervisor | Inject this vial now. Each attempt has a new id |
+| `INJECTED id` | instrument | It's in, and the sampler is ready for another |
+| `RESULT id number` | instrument | Its reading, at any later time and in any order |
+| `FAULT id reason` | instrument | The injection or its analysis failed |
+
+The instrument has to take commands in order, and answer `FAULT` if it's busy, never queue one. A lost
+connection is opened again, and the instrument should then use only the new one, for results that are
+still owed too. The link has no authentication, so keep it on a network that you trust.
+
+## What's proved
+These hold for every batch and any order of replies, given the replies that the schedule is told of:
+- A reading passes a check exactly when it's within the limits.
+- A sample is valid exactly when it has a reading, the standards on both sides have passed, and so
+  has every check before them. When a check fails, exactly the samples that were tried since the last
+  passing standard are invalid.
+- A reading that's out of tolerance fails its check however late it's heard, and the failure is never
+  undone. No injection starts after that.
+- No injection starts until the last one has been answered or has timed out. No vial is injected
+  again once it has a reading, or more often than the retries allow, or out of order with a check.
+- The report's rows are the batch's vials in order, and say `valid` or `invalid` just as judged.
+
+The rest is only tested: that the run moves on and ends, the timeouts, reading the batch and the
+protocol, the connection, signals, and writing and saving the CSV. Tests play the instrument, with
+generated faults, kills and disk failures, and test/run.sh uses real sockets and signals.
