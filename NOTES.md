@@ -1,15 +1,7 @@
 # Notes
 
 ## Open questions
-- **Is it acceptable that a check runs alone?** The sampler waits for a group's readings before it
-  injects the next standard or blank, and for that check to pass before it goes on. That costs some
-  idle time at each check. In return a retry never lands in another bracket, and no sample is used up
-  behind a check that's about to fail.
-- **What if a standard fails after it has passed?** An injection that timed out may report late, after
-  its retry passed. We count the failure, and mark invalid every sample injected since the last
-  passing standard *before* that one, even if later standards have passed in the meantime.
-- **Is a standard that never reads a failure?** We halt the run, but call the samples in its bracket
-  `unverified` and not `invalid`, since nothing showed that they're wrong.
+None.
 
 ## Rules that must always hold
 1. A sample is called valid only if it has a reading, and the standards before and after it passed.
@@ -22,6 +14,15 @@
 6. However the run ends, the report has one row for every vial.
 
 ## Other rules
+The owner has settled these three:
+- **A check runs alone.** The sampler waits for a group's readings before it injects the next standard
+  or blank, and for that check to pass before it goes on.
+- **A late failure counts, and takes back the samples on both sides.** If an injection that timed out
+  reports a failure after its retry has passed, every sample injected since the last passing standard
+  *before* that one is invalid, even if later standards have passed in the meantime.
+- **A standard that never reads leaves its samples `unverified`,** not `invalid`, and halts the run.
+
+The rest:
 - A result that isn't a number of up to six decimal places, such as `OVER`, fails a check. For a
   sample it uses up an attempt.
 - A late reading counts for as long as the run goes on, but the run doesn't stay open for one whose
