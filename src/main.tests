@@ -14,15 +14,20 @@ const command = "batch.csv --instrument 127.0.0.1:7000 --report report.csv"
 
 // The batch has a vial for each word. S is a standard of 10 within 5%, and B is a blank.
 fn with_batch(positions: Str, scene: fn()) {
-  var text = "vial,kind,name,expected,tolerance\n"
+  var rows = ""
   for position in positions.words() {
-    text += match position[0] {
+    rows += match position[0] {
       'S' => "{position},standard,,10,5%\n"
       'B' => "{position},blank,,,0.1\n"
       else => "{position},sample,,,\n"
     }
   }
 
+  with_rows(rows, scene)
+}
+
+fn with_rows(rows: Str, scene: fn()) {
+  text = "vial,kind,name,expected,tolerance\n{rows}"
   files: [(Str, [u8])] = [("batch.csv", text)]
   scenarios.run(main, autostart: false, files: files, beside: fake_instrument.serve, scene)
 }
@@ -67,6 +72,79 @@ test "a check that fails halts the run, and isn't retried" {
     expect_run(1, "{kind} {check} failed: 1 valid, 2 invalid, 2 passed, 1 failed, 2 not_run")
     expect Instrument.injected() == "S1 a S2 b c {check}"
     expect column("status") == "passed valid passed invalid invalid failed not_run not_run"
+  })
+}
+
+// Runs S1, A, a blank B and S2, with one word of `readings` for each, and returns the log.
+fn run_with_readings(readings: Str, exit_code: Int, summary: Str) -> Text {
+  for i, position in ["S1", "A", "B", "S2"] {
+    Instrument.plan(position, [reads(readings.words().get(i) else panic("each vial has a word"))])
+  }
+
+  result = run_command(command)
+  expect result.stdout == "{summary}\n" and result.exit_code == exit_code
+  expect Instrument.injected() == "S1 A B S2"
+  result.stderr
+}
+
+fn four_vials(limits: Str = "10,5%") -> Text {
+  "S1,standard,,{limits}\nA,sample,,,\nB,blank,,,0.05\nS2,standard,,{limits}\n"
+}
+
+const all_good = "the run is complete: 1 valid, 3 passed"
+const last_failed = "standard S2 failed: 1 invalid, 2 passed, 1 failed"
+
+test "a reading with many digits counts, and is reported and logged as it was written" {
+  with_rows(four_vials(), () => {
+    readings = "10 2.3456789 -5.551115123125783e-17 9.999999999999998"
+    log = run_with_readings(readings, 0, all_good)
+    expect column("reading") == readings
+    expect column("history") == readings.words().map(reading => "read {reading}").join(" ")
+    expect readings.words().all(reading => log.contains(": read {reading}\n"))
+  })
+}
+
+test "only a reading that needs over six places is reported as it was written" {
+  with_rows(four_vials(), () => {
+    barely = "9.50000000000000000000000000000000000000001"
+    _ = run_with_readings("{barely} 1.2e-9 0 10.500000000", 0, all_good)
+    expect column("reading") == "{barely} 1.2e-9 0 10.5"
+  })
+}
+
+test "a reading isn't rounded into tolerance" {
+  with_rows(four_vials(), () => {
+    _ = run_with_readings("10 3 0 10.5000001", 1, last_failed)
+    expect column("reading") == "10 3 0 10.5000001"
+    expect column("history") == "read 10 read 3 read 0 read 10.5000001"
+  })
+}
+
+test "a limit that has over six places is exact too" {
+  with_rows(four_vials("0.000003,50%"), () => {
+    _ = run_with_readings("0.0000045 3 0 1.4999999e-6", 1, last_failed)
+    expect column("status") == "passed invalid passed failed"
+  })
+}
+
+test "a batch's numbers can have six places, and no more" {
+  (row, problem) = each(
+    ("S1,standard,Nitrate,10.0000001,5%", "expected"),
+    ("S1,standard,Nitrate,10,5.0000001%", "tolerance"),
+    ("B1,blank,Water,,0.0000001", "tolerance"),
+  )
+  with_rows("{row}\n", () => {
+    result = run_command(command)
+    expect result.exit_code == 2 and result.stdout == "" and result.stderr.contains(problem)
+  })
+}
+
+test "a batch with six places in its limits is run" {
+  rows = "S1,standard,Nitrate,10.000001,2.000001%\nA,sample,Well,,\nS2,standard,Nitrate,10,5%\n"
+  with_rows(rows, () => {
+    result = run_command("{command.replace("7000", "1")} --retries 1 --retry-delay 0s")
+    expect result.stdout == "standard S1 gave no reading: 1 no_reading, 2 not_run\n"
+    expect result.exit_code == 4 and result.stderr.contains("fault")
   })
 }
 
