@@ -12,6 +12,8 @@ None.
 5. Vials are injected one at a time, no more often than the retries allow, and never outside the
    bracket that the batch puts them in.
 6. However the run ends, the report has one row for every vial.
+7. A check's reading passes exactly when the number that the instrument sent is within the limits.
+8. A vial that gave a reading isn't injected again, and the report never changes that reading's value.
 
 ## Other rules
 The owner has settled these three:
@@ -23,8 +25,8 @@ The owner has settled these three:
 - **A standard that never reads leaves its samples `unverified`,** not `invalid`, and halts the run.
 
 The rest:
-- A result that isn't a number of up to six decimal places, such as `OVER`, fails a check. For a
-  sample it uses up an attempt.
+- A result that isn't a number, such as `OVER`, or that's too large, fails a check. For a sample it
+  uses up an attempt. The history calls both "not a number".
 - A late reading counts for as long as the run goes on, but the run doesn't stay open for one whose
   time is up.
 - If a vial has two readings, the report gives the one that fails its check, or else the earlier
@@ -37,4 +39,5 @@ The rest:
 - A report that a kill leaves behind can be one step out of date, so a `pending` vial with no attempts
   may have been injected. A run can't be resumed.
 - A standard's tolerance has to be under 100%, and a sample can't have one.
-- A cell of the report that a spreadsheet would run as a formula gets a `'` in front.
+- A cell of the report that a spreadsheet would run as a formula gets a `'` in front. A reading never
+  does.

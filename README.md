@@ -46,6 +46,8 @@ goes on. A sample that runs out of retries is left behind, and a check that does
 ## The report
 A CSV file with each vial's status, reading and history of attempts. It's saved before the first
 injection and after each change, so even a kill or a power failure leaves one that lists every vial.
+A reading that needs more than six decimal places is given as the instrument wrote it, here and in the
+log. Any other is in plain form, so `10.500000000` and `1.05e1` are both `10.5`.
 
 | Status | Meaning |
 |-|-|
@@ -66,6 +68,10 @@ The instrument, or an adapter for it, listens on TCP and exchanges lines that en
 | `INJECTED id` | instrument | It's in, and the sampler is ready for another |
 | `RESULT id number` | instrument | Its reading, at any later time and in any order |
 | `FAULT id reason` | instrument | The injection or its analysis failed |
+
+A reading can have any number of decimal places, with or without an exponent, as in `2.3456789` or
+`-5.5e-17`. A check is judged on all of its digits, and passes if it's exactly on a limit. The largest
+reading that's taken is 9223372036854.775807, and the lowest is -9223372036854.775808.
 
 The instrument has to take commands in order, and answer `FAULT` if it's busy, never queue one. A lost
 connection is opened again, and the instrument should then use only the new one, for results that are

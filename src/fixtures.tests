@@ -1,4 +1,5 @@
 // Batches and runs for the tests of several modules.
+import ./readings { Reading }
 import ./schedule { Injection, Limits, Run }
 import ./vials { Amount, Role, Vial }
 
@@ -19,6 +20,10 @@ pub fn batch_of(positions: Str) -> List<Vial> {
 
 pub fn run_of(positions: Str) -> Run { Run.new(batch_of(positions), limits) }
 
+pub fn reading_of(amount: Amount) -> Reading {
+  Reading.parse(amount.text()) else panic("every amount is a reading")
+}
+
 // Starts the next injection, which has to be of this vial, and has the instrument confirm it.
 pub fn inject(edit run: Run, position: Str, now: Duration = 0s) -> Injection {
   injection = run.start_next(now) else panic("{position} didn't start")
@@ -29,5 +34,5 @@ pub fn inject(edit run: Run, position: Str, now: Duration = 0s) -> Injection {
 
 pub fn measure(edit run: Run, position: Str, reading: Amount, now: Duration = 0s) {
   injection = inject(edit run, position, now)
-  expect run.hear(injection, :result(reading), now)
+  expect run.hear(injection, :result(reading_of(reading)), now)
 }

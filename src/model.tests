@@ -1,6 +1,6 @@
 // Runs generated batches against an instrument that misbehaves at random, and judges the outcome
 // from the instrument's side alone: by the order of its injections, and the readings that it sent.
-import ./fixtures { limits, run_of }
+import ./fixtures { limits, reading_of, run_of }
 import ./schedule { Injection, Run }
 import ./verdicts
 import ./vials { Amount }
@@ -36,7 +36,7 @@ fn play(edit run: Run, kinds: [Kind], fates: [Fate]) -> List<Shot> {
     for edit shot in shots {
       if shot.due is some(due) and due <= now {
         good = if shot.kind is :blank { Amount(0) } else { Amount(10) }
-        _ = run.hear(shot.injection, :result(if shot.is_bad { 50 } else { good }), now)
+        _ = run.hear(shot.injection, :result(reading_of(if shot.is_bad { 50 } else { good })), now)
         shot.due = none
         shot.was_read = true
       }

@@ -1,7 +1,8 @@
 // The lines that are exchanged with the instrument. README.md describes them.
+import ./readings { Reading }
 import ./records { News }
 import ./schedule { Injection }
-import ./vials { Amount, Position }
+import ./vials { Position }
 
 pub data Reply { injection: Injection, news: News }
 
@@ -29,7 +30,7 @@ pub fn parse_reply(tag: Str, line: Str) -> Reply? {
   news: News = match verb {
     "INJECTED" => :injected
     "FAULT" => :fault(detail)
-    "RESULT" => if Amount.read(detail) is some(reading) {
+    "RESULT" => if Reading.parse(detail) is some(reading) {
       :result(reading)
     } else {
       :garbled(detail)

@@ -1,15 +1,19 @@
+import ./fixtures { reading_of }
+import ./vials { Amount }
+
 fn news_in(line: Str) -> News? { parse_reply("ab", line)?.news }
 
 test "each kind of reply is read" {
   expect news_in("INJECTED ab-1-1") == :injected
   expect news_in("FAULT ab-1-1 needle is blocked") == :fault("needle is blocked")
   expect news_in("FAULT ab-1-1") == :fault("")
-  expect news_in("RESULT ab-1-1 -0.25") == :result(-0.25)
-  expect news_in(" RESULT  ab-1-1  1.5e3 ") == :result(1500)
+  expect news_in("RESULT ab-1-1 -0.25") is some(:result(small)) and small.amount() == -0.25
+  expect news_in(" RESULT  ab-1-1  1.5e3 ") is some(:result(large)) and large.amount() == 1500
+  expect news_in("RESULT ab-1-1 0.1234567") is some(:result(long)) and long.written == "0.1234567"
 }
 
 test "a result that isn't a number is still a result" {
-  text = each("", "OVER", "NaN", "1e99", "10 mg", "0.1234567")
+  text = each("", "OVER", "NaN", "1e99", "10 mg")
   expect news_in("RESULT ab-1-1 {text}") == :garbled(text)
 }
 
@@ -30,5 +34,6 @@ test "other lines, and another run's replies, aren't ours" {
 
 test "a reply goes to the injection that was asked for" (injection: Injection, reading: Amount) {
   id = inject_command("ab", injection, "A1").words().get(1) else panic("a command has an id")
-  expect parse_reply("ab", "RESULT {id} {reading}") == Reply { injection, news: :result(reading) }
+  expect parse_reply("ab", "RESULT {id} {reading}")
+    == Reply { injection, news: :result(reading_of(reading)) }
 }

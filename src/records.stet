@@ -1,5 +1,6 @@
 // What has happened to one vial: each attempt to inject it, and what came of that.
-import ./vials { Amount, Vial, Role }
+import ./readings { Reading }
+import ./vials { Vial, Role }
 
 // Deadlines are measured from the start of the run.
 pub type Attempt =
@@ -8,11 +9,11 @@ pub type Attempt =
   | unconfirmed  // The injection timed out, though it may have happened.
   | overdue      // The reading timed out, though it may still come.
   | faulted(reason: Text)
-  | read(reading: Amount)
-  | unreadable(text: Text)  // The result wasn't a number.
+  | read(reading: Reading)
+  | unreadable(text: Text)  // The result wasn't a number, or was too large.
 
 // What the instrument can say about an attempt.
-pub type News = injected | fault(reason: Text) | result(reading: Amount) | garbled(text: Text)
+pub type News = injected | fault(reason: Text) | result(reading: Reading) | garbled(text: Text)
 
 pub fn Attempt.deadline(self) -> Duration? {
   if self is :injecting(deadline) | :analyzing(deadline) { deadline } else { none }

@@ -1,3 +1,5 @@
+import ./fixtures { reading_of }
+
 const standard = Role.standard(10, 5)
 
 // A vial whose first injection has been asked for, and has a minute to happen.
@@ -13,7 +15,7 @@ test "an attempt times out at its deadline, and a late reading still counts" {
   expect not record.expire(0, 10m - 1us) and record.is_awaited()
   expect record.expire(0, 10m) and record.attempts == [:overdue]
   expect record.needs_injection(1) and not record.needs_injection(0)
-  expect record.hear(0, :result(3), 20m) and not record.needs_injection(1)
+  expect record.hear(0, :result(reading_of(3)), 20m) and not record.needs_injection(1)
 }
 
 test "a late confirmation starts the wait for a reading, but only once" {
@@ -29,7 +31,7 @@ test "a passing retry doesn't make up for a failure, whichever is heard first" {
   record.begin_attempt(2m)
   bad = each(0, 1)
   for attempt in 0..2 {
-    _ = record.hear(attempt, :result(if attempt == bad { 12 } else { 10 }), 9m)
+    _ = record.hear(attempt, :result(reading_of(if attempt == bad { 12 } else { 10 })), 9m)
   }
 
   expect record.has_failed() and not record.has_passed() and not record.needs_injection(9)
@@ -39,16 +41,16 @@ test "a check hasn't passed while its retry could still fail" {
   var record = started(standard)
   _ = record.expire(0, 1m)
   record.begin_attempt(2m)
-  expect record.hear(0, :result(10), 9m) and not record.has_passed()
+  expect record.hear(0, :result(reading_of(10)), 9m) and not record.has_passed()
   expect record.hear(1, :fault("jam"), 9m) and record.has_passed()
 }
 
 test "a result after a fault counts only if it fails the check" {
   var record = started(standard)
   expect record.hear(0, :fault("bubble"), 9m)
-  expect not record.hear(0, :result(10), 9m) and record.needs_injection(1)
-  expect record.hear(0, :result(2), 9m) and record.has_failed()
-  expect not record.hear(0, each(News.result(10), :fault("oops")), 9m)
+  expect not record.hear(0, :result(reading_of(10)), 9m) and record.needs_injection(1)
+  expect record.hear(0, :result(reading_of(2)), 9m) and record.has_failed()
+  expect not record.hear(0, each(News.result(reading_of(10)), :fault("oops")), 9m)
 }
 
 test "a result that isn't a number fails a check, and has a sample retried" {

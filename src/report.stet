@@ -1,5 +1,6 @@
 // The report: a CSV row for each vial, and a line that says how the run ended.
 import csv
+import ./readings { Reading }
 import ./records { Attempt, Record }
 import ./verdicts { Verdict }
 import ./vials { Amount, Role }
@@ -60,12 +61,21 @@ pub fn summary(records: [Record], stage: Stage) -> Text {
 pub fn render(records: [Record], stage: Stage) -> Text {
   var writer = csv.Writer.for_people(',', line_ending: :lf)
   writer.write_row(["vial", "kind", "name", "status", "reading", "note", "attempts", "history"])
+  var text = writer.take_text()
   for row in rows(records, stage) {
     Row { vial, kind, name, status, reading, note, attempts, history } = row
     writer.write_row([vial, kind, name, status, reading, note, "{attempts}", history])
+    line = writer.take_text()
+
+    // The writer takes a number such as -5.e-17 for a formula, and marks it with a '.
+    text += if line.has('\'') {
+      line.replace("\"{status}\",\"'{reading}\"", "\"{status}\",\"{reading}\"")
+    } else {
+      line
+    }
   }
 
-  writer.take_text()
+  text
 }
 
 fn rows(records: [Record], stage: Stage) -> List<Row> {
@@ -89,7 +99,7 @@ fn rows(records: [Record], stage: Stage) -> List<Row> {
       kind: record.vial.role.kind(),
       name: record.vial.name,
       status: if pending { "pending" } else { judged[i].name },
-      reading: reported_reading(record).map(reading => amount_text(reading)) else "",
+      reading: reported_reading(record).map(reading => reading_text(reading)) else "",
       note: if pending { "the run hadn't ended" } else { note_for(record, judged[i], outcome) },
       attempts: record.attempts.size,
       history: record.attempts.map(attempt => describe(attempt)).join("; "),
@@ -105,7 +115,7 @@ fn is_pending(verdict: Verdict, stage: Stage) -> Bool {
 
 // A vial has several readings if a late one overtook its retry. A failure comes before any other,
 // and otherwise the earliest injection counts, so that a result is never picked for its value.
-fn reported_reading(record: Record) -> Amount? {
+fn reported_reading(record: Record) -> Reading? {
   attempt = record.attempts.first_where(each => each.fails_check(record.vial.role))
     else record.attempts.first_where(each => each is :read(_))
   if attempt is some(:read(reading)) { reading } else { none }
@@ -131,6 +141,11 @@ fn limits_text(role: Role) -> Text {
 
 fn amount_text(amount: Amount) -> Text { amount.text().without_trailing_zeros() }
 
+// A reading that needs more than six places is shown as the instrument wrote it.
+fn reading_text(reading: Reading) -> Text {
+  if reading.amount() is some(amount) { amount_text(amount) } else { reading.written }
+}
+
 pub fn describe(attempt: Attempt) -> Text {
   match attempt {
     :injecting(_) => "injection requested"
@@ -138,7 +153,7 @@ pub fn describe(attempt: Attempt) -> Text {
     :unconfirmed => "injection timed out"
     :overdue => "reading timed out"
     :faulted(reason) => "fault ({reason})"
-    :read(reading) => "read {amount_text(reading)}"
+    :read(reading) => "read {reading_text(reading)}"
     :unreadable(text) => "not a number ({text})"
   }
 }

@@ -1,4 +1,4 @@
-import ./fixtures { inject, limits, measure, run_of }
+import ./fixtures { inject, limits, measure, reading_of, run_of }
 import ./schedule { Run }
 import ./vials { Vial }
 
@@ -47,8 +47,17 @@ test "of two readings, a failure is reported, or else the earlier injection's" {
   late = inject(edit run, position)
   _ = run.expire(10m)
   measure(edit run, position, second, 10m)
-  _ = run.hear(late, :result(first), 11m)
+  _ = run.hear(late, :result(reading_of(first)), 11m)
   expect rows(run.records, :ended)[0].reading == reported
+}
+
+test "a reading isn't marked as a formula, though a name that looks like it still is" {
+  sent = each("-5.e-17", "+5.E-17")
+  var run = Run.new([Vial { position: "1", name: sent, role: :sample }], limits)
+  injection = inject(edit run, "1")
+  _ = run.hear(injection, :result(Reading.parse(sent) else panic("it's a number")), 0s)
+  row = csv.rows(render(run.records, :ended), ',')[1]
+  expect row[2] == "'{sent}" and row[4] == sent
 }
 
 test "no name adds a row, or runs as a formula" (name: Text) {

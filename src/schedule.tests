@@ -1,16 +1,16 @@
-import ./fixtures { inject, measure, run_of }
+import ./fixtures { inject, measure, reading_of, run_of }
 
 test "samples overlap, and a check runs alone" {
   var run = run_of("S1 a b S2")
   opening = inject(edit run, "S1")
   expect run.start_next(0s) is none
-  _ = run.hear(opening, :result(10), 0s)
+  _ = run.hear(opening, :result(reading_of(10)), 0s)
 
   a = inject(edit run, "a")
   b = inject(edit run, "b")
-  _ = run.hear(b, :result(2), 0s)
+  _ = run.hear(b, :result(reading_of(2)), 0s)
   expect run.start_next(0s) is none
-  _ = run.hear(a, :result(1), 0s)
+  _ = run.hear(a, :result(reading_of(1)), 0s)
 
   measure(edit run, "S2", 10)
   expect run.wake_time() is none
@@ -73,14 +73,14 @@ test "a late failure halts the run, which still collects the readings that are o
   measure(edit run, "S1", 10, 10m)
   a = inject(edit run, "a", 10m)
 
-  expect run.hear(first, :result(12), 11m)
+  expect run.hear(first, :result(reading_of(12)), 11m)
   expect run.start_next(11m) is none and run.wake_time() == 20m
-  expect run.hear(a, :result(1), 12m) and run.wake_time() is none
+  expect run.hear(a, :result(reading_of(1)), 12m) and run.wake_time() is none
 }
 
 test "news of an injection that never started is ignored" {
   var run = run_of("S1 a S2")
   _ = inject(edit run, "S1")
   (index, attempt) = each((0, 1), (2, 0), (3, 0))
-  expect not run.hear(Injection { index, attempt }, :result(10), 0s)
+  expect not run.hear(Injection { index, attempt }, :result(reading_of(10)), 0s)
 }

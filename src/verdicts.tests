@@ -1,4 +1,4 @@
-import ./fixtures { inject, measure, run_of }
+import ./fixtures { inject, measure, reading_of, run_of }
 import ./schedule { Run }
 
 fn verdicts_of(run: Run) -> Text { judge(run.records).map(verdict => verdict.name).join(" ") }
@@ -10,7 +10,7 @@ test "a sample is valid only once the standard after it has passed" {
   measure(edit run, "a", 1)
   closing = inject(edit run, "S2")
   expect verdicts_of(run) == "passed unverified no_reading"
-  _ = run.hear(closing, :result(10), 0s)
+  _ = run.hear(closing, :result(reading_of(10)), 0s)
   expect verdicts_of(run) == "passed valid passed"
 }
 
@@ -54,7 +54,7 @@ test "a late failure takes back the samples on both sides, even behind a later p
   _ = inject(edit run, "d", 10m)
   expect verdicts_of(run) == "passed valid passed valid passed valid passed no_reading not_run"
 
-  _ = run.hear(late, :result(7), 11m)
+  _ = run.hear(late, :result(reading_of(7)), 11m)
   expect verdicts_of(run) == "passed valid passed invalid failed invalid passed invalid not_run"
 }
 
@@ -72,6 +72,6 @@ test "a standard whose retry is still out vouches for nothing yet" {
   late = inject(edit run, "S2")
   _ = run.expire(10m)
   _ = inject(edit run, "S2", 10m)
-  _ = run.hear(late, :result(10), 11m)
+  _ = run.hear(late, :result(reading_of(10)), 11m)
   expect verdicts_of(run) == "passed unverified unverified"
 }

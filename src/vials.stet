@@ -1,7 +1,8 @@
 // What a batch is made of, and which readings its checks accept.
+import ./readings { Reading, steps_in }
 
-// A concentration, in whatever unit the analyzer reports. It's exact, so that a reading which is
-// right on a limit isn't decided by a rounding error.
+// A concentration in the batch, in whatever unit the analyzer reports. It's exact, so that a
+// reading which is right on a limit isn't decided by a rounding error.
 pub type Amount = Decimal(6)
 pub type Percent = Decimal(6)
 
@@ -27,30 +28,32 @@ pub fn Role.kind(self) -> Str {
   }
 }
 
-const hundred_percent: Percent = 100
-
 // Whether a reading is within this vial's limits. A sample has none.
-pub fn Role.accepts(self, reading: Amount) -> Bool {
-  claim if self is :blank(limit) { result == (-limit.units <= reading.units <= limit.units) }
+pub fn Role.accepts(self, reading: Reading) -> Bool {
+  claim if self is :blank(limit) {
+    result
+      == (-limit.units * 100_000_000 <= reading.floor
+        and reading.ceiling <= limit.units * 100_000_000)
+  }
+
   claim if self is :standard(expected, tolerance) {
     result
-      == (expected.units * (100_000_000 - tolerance.units)
-        <= reading.units * 100_000_000
-        <= expected.units * (100_000_000 + tolerance.units))
+      == (expected.units * (100_000_000 - tolerance.units) <= reading.floor
+        and reading.ceiling <= expected.units * (100_000_000 + tolerance.units))
   }
 
   // An analyzer that sees nothing never passes a standard.
   claim if self is :standard(expected, tolerance) and expected > 0 and tolerance < 100 {
-    if reading <= 0 { not result }
+    if reading.floor <= 0 { not result }
   }
 
   match self {
     :sample => true
-    :blank(limit) => distance(reading, 0) <= i128(limit.units)
-    :standard(expected, tolerance) => distance(reading, expected) * i128(hundred_percent.units)
-      <= i128(expected.units) * i128(tolerance.units)
+    :blank(limit) => reading.is_within(-steps_in(limit), steps_in(limit))
+    :standard(expected, tolerance) => {
+      // A millionth of a percent of a millionth is one step.
+      margin = i128(expected.units) * i128(tolerance.units)
+      reading.is_within(steps_in(expected) - margin, steps_in(expected) + margin)
+    }
   }
 }
-
-// In millionths. Any two amounts can be compared, however wild the reading.
-fn distance(a: Amount, b: Amount) -> i128 { i128(max(a, b).units) - i128(min(a, b).units) }
