@@ -79,7 +79,8 @@ still owed too. The link has no authentication, so keep it on a network that you
 
 ## What's proved
 These hold for every batch and any order of replies, given the replies that the schedule is told of:
-- A reading passes a check exactly when it's within the limits.
+- Every number in the range above is a reading, and it passes a check exactly when it's within the
+  limits, counting all of its digits. Splitting its text into sign, digits and exponent is only tested.
 - A sample is valid exactly when it has a reading, the standards on both sides have passed, and so
   has every check before them. When a check fails, exactly the samples that were tried since the last
   passing standard are invalid.
@@ -90,5 +91,6 @@ These hold for every batch and any order of replies, given the replies that the 
 - The report's rows are the batch's vials in order, and say `valid` or `invalid` just as judged.
 
 The rest is only tested: that the run moves on and ends, the timeouts, reading the batch and the
-protocol, the connection, signals, and writing and saving the CSV. Tests play the instrument, with
-generated faults, kills and disk failures, and test/run.sh uses real sockets and signals.
+protocol, the connection, signals, how a reading is shown, and writing and saving the CSV. Tests play
+the instrument, with generated readings, faults, kills and disk failures, and test/run.sh uses real
+sockets and signals.

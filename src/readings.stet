@@ -23,8 +23,36 @@ pub type Reading {
   pub readonly ceiling: Steps,
 }
 
+// Whether a number, with all of its digits, is from `low` to `high` steps.
+pub spec fn lies_within(number: decimal.Written, low: Int, high: Int) -> Bool {
+  (digits, scale) = number.significant()
+  magnitude = numerator(digits, scale + 14)
+  signed = if number.is_negative { -magnitude } else { magnitude }
+  low * denominator(scale + 14) <= signed <= high * denominator(scale + 14)
+}
+
+// These give digits × 10^shift as a fraction.
+spec fn numerator(digits: [u8], shift: Int) -> Int {
+  value_of_digits(digits, 10) * 10.power(max(shift, 0))
+}
+
+spec fn denominator(shift: Int) -> Int { 10.power(max(-shift, 0)) }
+
 // Returns none if the text isn't a number, or is too large.
 pub fn Reading.parse(text: Str) -> Reading? {
+  // Every number in the range is a reading, however many digits it has.
+  claim (result is not none)
+    == (decimal.split(text) is some(number) and lies_within(number, lowest, highest))
+
+  // Rounding to steps never moves it across a limit.
+  claim if result is some(reading) and decimal.split(text) is some(number) {
+    reading.written == text and every low: Steps {
+      every high: Steps {
+        reading.is_within(low, high) == lies_within(number, low, high)
+      }
+    }
+  }
+
   number = try decimal.split(text)
   (digits, scale) = number.significant()
   (below, above) = try nearest_steps(digits, scale + step_places)
@@ -35,15 +63,76 @@ pub fn Reading.parse(text: Str) -> Reading? {
 
 // The whole numbers on each side of digits × 10^shift, or none if it's too large for a reading.
 fn nearest_steps(digits: [u8], shift: Int) -> (Steps, Steps)? {
+  require every digit in digits { '0' <= digit <= '9' }
+  claim if result is some((below, above)) {
+    below * denominator(shift) <= numerator(digits, shift) < (below + 1) * denominator(shift)
+      and (above - 1) * denominator(shift) < numerator(digits, shift) <= above * denominator(shift)
+  } else {
+    numerator(digits, shift) > -lowest * denominator(shift)
+  }
+
   whole_digits = max(digits.size + shift, 0)
   var below: Steps = 0
   for at in 0..whole_digits {
+    invariant below == leading(digits, at)
+
     below = below * 10 + if at < digits.size { i128(digits[at] - '0') } else { 0 }
-    if below > -lowest { return none }
+    if below > -lowest {
+      proof leading_grows(digits, at + 1, whole_digits)
+      proof cut_at_point(digits, shift)
+      return none
+    }
   }
 
+  proof cut_at_point(digits, shift)
   has_fraction = digits[min(whole_digits, digits.size)..].any(digit => digit != '0')
   (below, if has_fraction { below + 1 } else { below })
+}
+
+// The value of the first `count` digits, with zeros after the last.
+spec fn leading(digits: [u8], count: Int) -> Int {
+  claim result >= 0
+
+  if count <= 0 { return 0 }
+  leading(digits, count - 1) * 10
+    + if count <= digits.size { digit_of(digits[count - 1]) } else { 0 }
+}
+
+proof fn leading_grows(digits: [u8], fewer: Int, more: Int) {
+  require fewer <= more
+  claim leading(digits, fewer) <= leading(digits, more)
+}
+
+proof fn leading_value(digits: [u8], count: Int) {
+  require count >= 0
+  claim leading(digits, count) == numerator(digits[..min(count, digits.size)], count - digits.size)
+
+  if count > 0 { leading_value(digits, count - 1) }
+}
+
+// The last `count` digits add less than one to the rest, and add nothing only if they're zeros.
+proof fn drop_digits(digits: [u8], count: Int) {
+  require count >= 0, every digit in digits { '0' <= digit <= '9' }
+  claim {
+    kept = max(digits.size - count, 0)
+    rest = value_of_digits(digits, 10) - value_of_digits(digits[..kept], 10) * 10.power(count)
+    0 <= rest < 10.power(count) and (rest == 0) == every i in kept..digits.size { digits[i] == '0' }
+  }
+
+  if count > 0 and digits.size > 0 { drop_digits(digits[..digits.size - 1], count - 1) }
+}
+
+proof fn cut_at_point(digits: [u8], shift: Int) {
+  require every digit in digits { '0' <= digit <= '9' }
+  claim {
+    point = max(digits.size + shift, 0)
+    rest = numerator(digits, shift) - leading(digits, point) * denominator(shift)
+    0 <= rest < denominator(shift)
+      and (rest == 0) == every i in point..digits.size { digits[i] == '0' }
+  }
+
+  leading_value(digits, max(digits.size + shift, 0))
+  drop_digits(digits, max(-shift, 0))
 }
 
 pub fn Reading.is_within(self, low: Steps, high: Steps) -> Bool {
@@ -52,6 +141,8 @@ pub fn Reading.is_within(self, low: Steps, high: Steps) -> Bool {
 
 // Returns none if it needs more than six places.
 pub fn Reading.amount(self) -> Amount? {
+  claim if result is some(amount) { @floor == amount.units * 100_000_000 == @ceiling }
+
   if @floor != @ceiling or @floor % steps_per_unit != 0 { return none }
   Amount.units(Int(@floor / steps_per_unit))
 }

@@ -1,5 +1,6 @@
 // What a batch is made of, and which readings its checks accept.
-import ./readings { Reading, steps_in }
+import decimal
+import ./readings { Reading, lies_within, steps_in }
 
 // A concentration in the batch, in whatever unit the analyzer reports. It's exact, so that a
 // reading which is right on a limit isn't decided by a rounding error.
@@ -54,6 +55,22 @@ pub fn Role.accepts(self, reading: Reading) -> Bool {
       // A millionth of a percent of a millionth is one step.
       margin = i128(expected.units) * i128(tolerance.units)
       reading.is_within(steps_in(expected) - margin, steps_in(expected) + margin)
+    }
+  }
+}
+
+// A reading passes exactly when the number that was sent, with all of its digits, is within the
+// limits.
+pub proof fn every_digit_counts(role: Role, sent: Str) {
+  claim if Reading.parse(sent) is some(reading) and decimal.split(sent) is some(number) {
+    role.accepts(reading) == match role {
+      :sample => true
+      :blank(limit) => lies_within(number, -limit.units * 100_000_000, limit.units * 100_000_000)
+      :standard(expected, tolerance) => lies_within(
+        number,
+        expected.units * (100_000_000 - tolerance.units),
+        expected.units * (100_000_000 + tolerance.units),
+      )
     }
   }
 }
