@@ -84,7 +84,7 @@ fn nearest_steps(digits: [u8], shift: Int) -> (Steps, Steps)? {
     }
   }
 
-  proof cut_at_point(digits, shift)
+  proof cut_at_point(digits, shift)  // The digits that are left come to less than one step.
   has_fraction = digits[min(whole_digits, digits.size)..].any(digit => digit != '0')
   (below, if has_fraction { below + 1 } else { below })
 }
@@ -122,6 +122,7 @@ proof fn drop_digits(digits: [u8], count: Int) {
   if count > 0 and digits.size > 0 { drop_digits(digits[..digits.size - 1], count - 1) }
 }
 
+// The digits before the point give the whole part, and the others say whether there's a fraction.
 proof fn cut_at_point(digits: [u8], shift: Int) {
   require every digit in digits { '0' <= digit <= '9' }
   claim {
