@@ -32,7 +32,7 @@ The rest:
 - If a vial has two readings, the report gives the one that fails its check, or else the earlier
   injection's. Its history has both.
 - An attempt's first `FAULT` or `RESULT` stands, unless a later `RESULT` fails the check.
-- A line that isn't a reply to this run, or is over 4,096 bytes, is logged and ignored.
+- A line that isn't a reply to this run, or is over 4,096 bytes with its ending, is logged and ignored.
 - Failing to connect counts as a fault of the vial whose turn it was.
 - A halted run waits for the readings that are on their way, and an interrupted one doesn't.
 - If the report can't be saved during the run, that's logged and the run goes on.

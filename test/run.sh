@@ -74,3 +74,12 @@ batch=large.csv
 start
 expect_exit 0
 expect_equal "$(cat summary)" "the run is complete: 960 valid, 11 passed"
+
+# Readings that fill a line of 4,096 bytes with its LF. The very last digit fails standard 10.
+batch=$example/batch.csv
+zeros=$(printf '%04068d' 0)
+start "3=0.${zeros}01" "5=10.4$(echo "$zeros" | tr 0 9)" "8=10.${zeros}0" "10=10.5${zeros%0}1"
+expect_exit 1
+expect_equal "$(tail -n 1 report.csv | cut -d, -f4,5 | tr -d '"')" "failed,10.5${zeros%0}1"
+expect_equal "$(statuses)" "passed passed valid valid passed valid valid passed invalid failed"
+grep -q "read 0.${zeros}01\$" log
