@@ -61,21 +61,18 @@ pub fn summary(records: [Record], stage: Stage) -> Text {
 pub fn render(records: [Record], stage: Stage) -> Text {
   var writer = csv.Writer.for_people(',', line_ending: :lf)
   writer.write_row(["vial", "kind", "name", "status", "reading", "note", "attempts", "history"])
-  var text = writer.take_text()
+  var text = ""
   for row in rows(records, stage) {
     Row { vial, kind, name, status, reading, note, attempts, history } = row
     writer.write_row([vial, kind, name, status, reading, note, "{attempts}", history])
-    line = writer.take_text()
 
     // The writer takes a number such as -5.e-17 for a formula, and marks it with a '.
-    text += if line.has('\'') {
-      line.replace("\"{status}\",\"'{reading}\"", "\"{status}\",\"{reading}\"")
-    } else {
-      line
+    if reading.contains(".e") or reading.contains(".E") {
+      text += writer.take_text().replace("{status}\",\"'{reading}", "{status}\",\"{reading}")
     }
   }
 
-  text
+  text + writer.take_text()
 }
 
 fn rows(records: [Record], stage: Stage) -> List<Row> {
