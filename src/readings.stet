@@ -42,7 +42,8 @@ spec fn denominator(shift: Int) -> Int { 10.power(max(-shift, 0)) }
 pub fn Reading.parse(text: Str) -> Reading? {
   // Every number in the range is a reading, however many digits it has.
   claim (result is not none)
-    == (decimal.split(text) is some(number) and lies_within(number, lowest, highest))
+    == (decimal.split(text) is some(number)
+      and lies_within(number, Int.min_value() * 100_000_000, Int.max_value() * 100_000_000))
 
   // Rounding to steps never moves it across a limit.
   claim if result is some(reading) and decimal.split(text) is some(number) {
