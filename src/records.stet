@@ -90,6 +90,27 @@ pub fn Record.needs_injection(self, retries: Size) -> Bool {
 
 pub fn Record.begin_attempt(edit self, deadline: Duration) { @attempts.push(:injecting(deadline)) }
 
+// Whether an attempt that `was` one thing may be `now` another, once this news has been heard.
+pub spec fn takes_in(was: Attempt, news: News, now: Attempt, role: Role, due: Duration) -> Bool {
+  match was {
+    // The first result or fault is kept just as it came, even after a timeout.
+    :injecting(_) | :unconfirmed | :analyzing(_) | :overdue => match news {
+      :result(reading) => now == :read(reading)
+      :garbled(text) => now == :unreadable(text)
+      :fault(reason) => now == :faulted(reason)
+      // Saying so twice doesn't put off the reading's deadline.
+      :injected => now == if was is :injecting(_) | :unconfirmed { :analyzing(due) } else { was }
+    }
+    // It then stands, unless a result fails a check that this attempt hadn't failed.
+    :read(_) | :unreadable(_) | :faulted(_) => match news {
+      _ if was.fails_check(role) => now == was
+      :result(reading) if not role.accepts(reading) => now == :read(reading)
+      :garbled(text) if role is not :sample => now == :unreadable(text)
+      else => now == was
+    }
+  }
+}
+
 // Returns whether the news changed anything.
 pub fn Record.hear(edit self, attempt: Size, news: News, result_deadline: Duration) -> Bool {
   require attempt < @attempts.size
@@ -97,6 +118,9 @@ pub fn Record.hear(edit self, attempt: Size, news: News, result_deadline: Durati
 
   // A reading outside a check's limits always fails it, however late it is.
   claim if news is :result(reading) and not @vial.role.accepts(reading) { @has_failed() }
+
+  // So does a result that isn't a number.
+  claim if news is :garbled(_) and @vial.role is not :sample { @has_failed() }
 
   // A check that hadn't failed does so only by a bad result, and only a result gives a reading.
   claim if @has_failed() and not (old self).has_failed() {
@@ -106,6 +130,10 @@ pub fn Record.hear(edit self, attempt: Size, news: News, result_deadline: Durati
   claim if @attempts[attempt] is :read(reading) {
     news == :result(reading) or (old @attempts)[attempt] == :read(reading)
   }
+
+  claim @attempts == (old @attempts).with_item_at(attempt, @attempts[attempt])
+  claim result == (@attempts[attempt] != (old @attempts)[attempt])
+  claim takes_in((old @attempts)[attempt], news, @attempts[attempt], @vial.role, result_deadline)
 
   @attempts[attempt] = @attempts[attempt].after(news, @vial.role, result_deadline) else return false
   true

@@ -58,3 +58,17 @@ test "a result that isn't a number fails a check, and has a sample retried" {
   expect check.hear(0, :garbled("OVER"), 9m) and check.has_failed()
   expect sample.hear(0, :garbled("OVER"), 9m) and sample.needs_injection(1)
 }
+
+test "a reading stands against whatever else is said of its attempt, short of a failure" {
+  var record = started(each(standard, :sample))
+  expect record.hear(0, :result(reading_of(10)), 9m)
+  expect not record.hear(0, each(News.result(reading_of(10.1)), :fault("oops"), :injected), 9m)
+  expect record.attempts == [:read(reading_of(10))]
+}
+
+test "a second result for the same attempt can still fail a check" {
+  var record = started(standard)
+  expect record.hear(0, :result(reading_of(10)), 9m)
+  expect record.hear(0, each(News.result(reading_of(12)), :garbled("OVER")), 9m)
+  expect record.has_failed()
+}

@@ -4,7 +4,7 @@
 // Samples overlap: one is injected while earlier ones are still being analyzed. A check runs alone.
 // It waits for the vials before it, and those after it wait for it to pass. So however late a retry
 // comes, it's in the same bracket as the first attempt.
-import ./records { News, Record }
+import ./records { News, Record, takes_in }
 import ./vials { Vial }
 
 pub data Limits {
@@ -39,6 +39,23 @@ pub type Run {
     @records.size == old @records.size and every i in 0..@records.size {
       @records[i].vial == (old @records)[i].vial
         and if (old @records)[i].has_failed() { @records[i].has_failed() }
+    }
+  }
+
+  // Nor do the limits.
+  claim every method { @limits == old @limits }
+
+  // No reading is lost or altered, except that a check's good one gives way to a failure.
+  claim every method {
+    every i, record in old @records {
+      every k, was in record.attempts {
+        if was is :read(reading) {
+          k < @records[i].attempts.size
+            and (@records[i].attempts[k] == was
+              or (record.vial.role.accepts(reading)
+                and @records[i].attempts[k].fails_check(record.vial.role)))
+        }
+      }
     }
   }
 
@@ -105,6 +122,30 @@ pub fn Run.hear(edit self, injection: Injection, news: News, now: Duration) -> B
       @records[injection.index].has_failed()
     }
   }
+
+  // So does a result that isn't a number.
+  claim if @has_started(injection) and news is :garbled(_) {
+    if @records[injection.index].is_check() { @records[injection.index].has_failed() }
+  }
+
+  // News of one injection leaves every other alone, of this vial or another.
+  claim every i, record in old @records {
+    @records[i].attempts.size == record.attempts.size and every k, was in record.attempts {
+      now_is = @records[i].attempts[k]
+      if i == injection.index and k == injection.attempt {
+        takes_in(was, news, now_is, record.vial.role, now + @limits.result_timeout)
+      } else {
+        now_is == was
+      }
+    }
+  }
+
+  // Every change is owned up to, so that it's logged and saved.
+  claim result == (@records != old @records)
+
+  // A new fault pauses the run for the retry delay, and nothing else does.
+  claim @paused_until
+    == if result and news is :fault(_) { now + @limits.retry_delay } else { old @paused_until }
 
   if not @has_started(injection) { return false }
   result_deadline = now + @limits.result_timeout
