@@ -88,7 +88,11 @@ pub fn Record.needs_injection(self, retries: Size) -> Bool {
   not @has_result() and @attempts.size <= retries
 }
 
-pub fn Record.begin_attempt(edit self, deadline: Duration) { @attempts.push(:injecting(deadline)) }
+pub fn Record.begin_attempt(edit self, deadline: Duration) {
+  claim @attempts == old @attempts + [:injecting(deadline)]
+
+  @attempts.push(:injecting(deadline))
+}
 
 // Whether an attempt that `was` one thing may be `now` another, once this news has been heard.
 pub spec fn takes_in(was: Attempt, news: News, now: Attempt, role: Role, due: Duration) -> Bool {
@@ -139,10 +143,20 @@ pub fn Record.hear(edit self, attempt: Size, news: News, result_deadline: Durati
   true
 }
 
+// What an attempt is at this time, if nothing is heard. It times out at its deadline, and no
+// sooner.
+pub spec fn aged(attempt: Attempt, now: Duration) -> Attempt {
+  if attempt is :injecting(deadline) and now >= deadline { return :unconfirmed }
+  if attempt is :analyzing(deadline) and now >= deadline { return :overdue }
+  attempt
+}
+
 // Stops waiting for this attempt if its deadline has come, and returns whether it did.
 pub fn Record.expire(edit self, attempt: Size, now: Duration) -> Bool {
   require attempt < @attempts.size
   claim @attempts.size == old @attempts.size
+  claim @attempts == (old @attempts).with_item_at(attempt, aged((old @attempts)[attempt], now))
+  claim result == (@attempts[attempt] != (old @attempts)[attempt])
 
   @attempts[attempt] = match @attempts[attempt] {
     :injecting(deadline) if deadline <= now => :unconfirmed

@@ -4,7 +4,7 @@
 // Samples overlap: one is injected while earlier ones are still being analyzed. A check runs alone.
 // It waits for the vials before it, and those after it wait for it to pass. So however late a retry
 // comes, it's in the same bracket as the first attempt.
-import ./records { News, Record, takes_in }
+import ./records { News, Record, aged, takes_in }
 import ./vials { Vial }
 
 pub data Limits {
@@ -24,6 +24,17 @@ pub type Run {
 }
   // No vial is injected more often than the retries allow.
   claim every record in @records { record.attempts.size <= @limits.retries + 1 }
+
+  // At most one injection is in progress.
+  claim every i, one in @records {
+    every j, other in @records {
+      every k, attempt in one.attempts {
+        if attempt is :injecting(_) and other.is_injecting() {
+          i == j and k == one.attempts.size - 1
+        }
+      }
+    }
+  }
 
   // Once the run has reached a check or gone past it, nothing on its near side is left to inject.
   claim every later in 0..@records.size {
@@ -106,6 +117,18 @@ pub fn Run.start_next(edit self, now: Duration) -> Injection? {
       }
   }
 
+  claim if now < old @paused_until { result is none }
+  claim @paused_until == old @paused_until
+
+  // The new attempt has the whole of its time, and no other is touched.
+  claim every i, record in old @records {
+    if result is some(injection) and injection.index == i {
+      @records[i].attempts == record.attempts + [:injecting(now + @limits.inject_timeout)]
+    } else {
+      @records[i] == record
+    }
+  }
+
   if now < @paused_until { return none }
   index = try @next_vial()
   attempt = @records[index].attempts.size
@@ -162,14 +185,51 @@ fn Run.has_started(self, injection: Injection) -> Bool {
 
 // Stops waiting for the injections whose deadlines have come, and returns them.
 pub fn Run.expire(edit self, now: Duration) -> List<Injection> {
+  claim @paused_until == old @paused_until
+  claim every i, record in old @records { has_aged(record, @records[i], now, record.attempts.size) }
+
+  // It returns just those that timed out.
+  claim every injection: Injection {
+    result.has(injection) == is_changed(old @records, @records, injection)
+  }
+
   var expired = List<Injection>()
   for index in 0..@records.size {
+    invariant every i, record in old @records {
+      has_aged(record, @records[i], now, if i < index { record.attempts.size } else { 0 })
+    }
+
+    invariant every injection: Injection {
+      expired.has(injection) == is_changed(old @records, @records, injection)
+    }
+
     for attempt in 0..@records[index].attempts.size {
+      invariant every i, record in old @records {
+        done = if i < index { record.attempts.size } else if i == index { attempt } else { 0 }
+        has_aged(record, @records[i], now, done)
+      }
+
+      invariant every injection: Injection {
+        expired.has(injection) == is_changed(old @records, @records, injection)
+      }
+
       if @records[index].expire(attempt, now) { expired.push(Injection { index, attempt }) }
     }
   }
 
   expired
+}
+
+// Whether time has passed for the first `count` of a record's attempts, and the rest are as before.
+spec fn has_aged(was: Record, record: Record, now: Duration, count: Int) -> Bool {
+  record.attempts.size == was.attempts.size and every k, attempt in was.attempts {
+    record.attempts[k] == if k < count { aged(attempt, now) } else { attempt }
+  }
+}
+
+spec fn is_changed(before: [Record], after: [Record], injection: Injection) -> Bool {
+  before.get(injection.index)?.attempts.get(injection.attempt)
+    != after.get(injection.index)?.attempts.get(injection.attempt)
 }
 
 // When there will next be something to do, if the instrument says nothing. It's none once the run

@@ -84,3 +84,14 @@ test "news of an injection that never started is ignored" {
   (index, attempt) = each((0, 1), (2, 0), (3, 0))
   expect not run.hear(Injection { index, attempt }, :result(reading_of(10)), 0s)
 }
+
+test "each injection times out at its own deadline, and no sooner" {
+  var run = run_of("S1 a b c S2")
+  measure(edit run, "S1", 10)
+  a = inject(edit run, "a", 0s)
+  b = inject(edit run, "b", 1m)
+  c = run.start_next(10m) else panic("c didn't start")
+  expect run.expire(10m - 1us).is_empty() and run.expire(10m) == [a]
+  expect run.expire(11m - 1us).is_empty() and run.expire(11m) == [b, c]
+  expect run.expire(1h).is_empty()
+}
