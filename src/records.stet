@@ -81,11 +81,44 @@ pub fn Record.has_passed(self) -> Bool {
     }
   }
 
+  // That's all that it takes, along with no result that isn't a number, and none still on its way.
+  claim result
+    == ((any attempt in @attempts { attempt is :read(_) }) and every attempt in @attempts {
+      match attempt {
+        :read(reading) => @vial.role.accepts(reading)
+        :unreadable(_) => @vial.role is :sample
+        :injecting(_) | :analyzing(_) => false
+        :unconfirmed | :overdue | :faulted(_) => true
+      }
+    })
+
   @has_reading() and not @has_failed() and not @is_awaited()
 }
 
 pub fn Record.needs_injection(self, retries: Size) -> Bool {
   not @has_result() and @attempts.size <= retries
+}
+
+// Other modules' claims use the same words as their code, so a slip in one would change both. This
+// says what each has to mean.
+pub proof fn words_mean_what_they_say(record: Record, retries: Size) {
+  spec role = record.vial.role
+  spec attempts = record.attempts
+  claim record.is_check() == (role is :blank(_) | :standard(_, _))
+  claim record.is_standard() == (role is not (:sample | :blank(_)))
+  claim record.is_injecting() == any attempt in attempts { attempt is :injecting(_) }
+  claim record.is_awaited() == any attempt in attempts { attempt is :injecting(_) | :analyzing(_) }
+  claim record.has_reading() == any attempt in attempts { attempt is :read(_) }
+  claim record.has_failed()
+    == (role is not :sample and any attempt in attempts {
+      attempt is :unreadable(_) or (attempt is :read(reading) and not role.accepts(reading))
+    })
+
+  claim record.has_result() == any attempt in attempts {
+    attempt is :read(_) or (attempt is :unreadable(_) and role is not :sample)
+  }
+
+  claim record.needs_injection(retries) == (not record.has_result() and attempts.size < 1 + retries)
 }
 
 pub fn Record.begin_attempt(edit self, deadline: Duration) {

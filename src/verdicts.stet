@@ -40,6 +40,31 @@ pub fn judge(records: [Record]) -> List<Verdict> {
         and not any j in i + 1..records.size { vouches(records, j) })
   }
 
+  // Each of the other verdicts is given exactly when it's true.
+  claim every i, record in records {
+    was_tried = record.attempts.size > 0
+    (result[i] is :not_run) == not was_tried
+      and (result[i] is :passed) == (record.is_check() and record.has_passed())
+      and (result[i] is :failed) == record.has_failed()
+      and (result[i] is :no_reading)
+        == (was_tried and not record.has_reading() and result[i] is not (:failed | :invalid))
+      and (result[i] is :unverified)
+        == (record.has_reading() and result[i] is not (:valid | :invalid | :passed | :failed))
+  }
+
+  // A failure is never hidden behind a good verdict: no sample after it is valid.
+  claim every i in 0..records.size {
+    every j in i + 1..records.size { not (result[i] is :failed and result[j] is :valid) }
+  }
+
+  // A reader can confirm a valid sample from the report alone.
+  claim every i in 0..records.size {
+    if result[i] is :valid {
+      (any j in 0..i { records[j].is_standard() and result[j] is :passed })
+        and any j in i + 1..records.size { records[j].is_standard() and result[j] is :passed }
+    }
+  }
+
   // Nobody is told to trust a sample that came after a reading which was out of tolerance, or whose
   // next standard had one.
   claim every i in 0..records.size {
