@@ -79,8 +79,45 @@ pub fn Run.new(batch: [Vial], limits: Limits) -> Run {
   Run { limits, records: batch.map(vial => Record.new(vial)) }
 }
 
+// Whether nothing stands in the way of injecting this vial, except perhaps the pause after a fault.
+spec fn Run.is_ready(self, at: Int) -> Bool {
+  0 <= at < @records.size
+    and @records[at].needs_injection(@limits.retries)
+    and not @records[at].is_awaited()
+    and every i, other in @records {
+      not other.has_failed()
+        and not other.is_injecting()
+        and (if i < at and other.is_check() { other.has_passed() })
+        and if i < at and @records[at].is_check() {
+          not other.is_awaited() and not other.needs_injection(@limits.retries)
+        }
+    }
+}
+
+// Whether this vial has used up its retries without a result.
+spec fn Run.has_given_up_on(self, record: Record) -> Bool {
+  record.attempts.size == @limits.retries + 1 and not record.has_result()
+}
+
+// Whether the run may end. Nothing is awaited, and either a check has stopped it, or every vial has
+// a reading or has had all of its retries.
+pub spec fn Run.is_over(self) -> Bool {
+  is_halted = any record in @records {
+    record.has_failed() or (record.is_check() and @has_given_up_on(record))
+  }
+
+  is_done = every record in @records { record.has_reading() or @has_given_up_on(record) }
+  (is_halted or is_done) and every record in @records { not record.is_awaited() }
+}
+
 // The vial whose turn it is, or none if the run has to wait or is over.
 fn Run.next_vial(self) -> Size? {
+  claim if result is some(index) {
+    @is_ready(index) and every i in 0..index { not @is_ready(i) }
+  } else {
+    every i in 0..@records.size { not @is_ready(i) }
+  }
+
   if @records.any(record => record.has_failed() or record.is_injecting()) { return none }
   index = try @records.find_where(record => {
     record.needs_injection(@limits.retries) and not record.is_awaited()
@@ -117,7 +154,13 @@ pub fn Run.start_next(edit self, now: Duration) -> Injection? {
       }
   }
 
-  claim if now < old @paused_until { result is none }
+  // Something starts whenever a vial is ready and the pause is over. It's the first such vial.
+  claim (result is not none)
+    == (now >= old @paused_until and any i in 0..@records.size { (old self).is_ready(i) })
+  claim if result is some(injection) {
+    every i in 0..=injection.index { (old self).is_ready(i) == (i == injection.index) }
+  }
+
   claim @paused_until == old @paused_until
 
   // The new attempt has the whole of its time, and no other is touched.
@@ -232,9 +275,24 @@ spec fn is_changed(before: [Record], after: [Record], injection: Injection) -> B
     != after.get(injection.index)?.attempts.get(injection.attempt)
 }
 
+// Whether a wait has run out by this time, or a vial can be started.
+pub spec fn Run.has_work_at(self, now: Duration) -> Bool {
+  (any record in @records {
+    any attempt in record.attempts { aged(attempt, now) != attempt }
+  }) or (now >= @paused_until and any i in 0..@records.size { @is_ready(i) })
+}
+
 // When there will next be something to do, if the instrument says nothing. It's none once the run
 // is over. A halted run still waits for the readings that are on their way.
 pub fn Run.wake_time(self) -> Duration? {
+  // The run never ends with work left, and never waits with none.
+  claim (result is none) == @is_over()
+
+  // It sleeps until just the moment when something is due.
+  claim if result is some(time) {
+    every now: Duration { @has_work_at(now) == (now >= time) }
+  }
+
   var times = @records.flat_map(record => record.attempts.filter_map(each => each.deadline()))
   if @next_vial() is not none { times.push(@paused_until) }
   times.min()
