@@ -53,6 +53,19 @@ fn Attempt.after(self, news: News, role: Role, result_deadline: Duration) -> Att
   if @is_open() or next.fails_check(role) { next } else { none }
 }
 
+// How many more times an attempt can change. None ever goes back.
+pub spec fn changes_left(attempt: Attempt, role: Role) -> Int {
+  claim 0 <= result <= 5
+
+  match attempt {
+    :injecting(_) => 5
+    :unconfirmed => 4
+    :analyzing(_) => 3
+    :overdue => 2
+    :faulted(_) | :read(_) | :unreadable(_) => if attempt.fails_check(role) { 0 } else { 1 }
+  }
+}
+
 pub type Record { pub readonly vial: Vial, pub readonly attempts: List<Attempt> = [] }
   // Nothing takes back a reading or a failure.
   claim every method {

@@ -4,7 +4,7 @@
 // Samples overlap: one is injected while earlier ones are still being analyzed. A check runs alone.
 // It waits for the vials before it, and those after it wait for it to pass. So however late a retry
 // comes, it's in the same bracket as the first attempt.
-import ./records { News, Record, aged, takes_in }
+import ./records { News, Record, aged, changes_left, takes_in }
 import ./vials { Vial }
 
 pub data Limits {
@@ -69,6 +69,26 @@ pub type Run {
       }
     }
   }
+
+  // The run can't go on forever, whatever the instrument says: each change uses up some of a
+  // limited number.
+  claim every method {
+    @records == old @records or steps_left(@records, @limits) < steps_left(old @records, @limits)
+  }
+
+// How many more times the records can change. Starting an attempt is one change, and it has 5 more.
+spec fn steps_left(records: [Record], limits: Limits) -> Int {
+  records.sum(record => steps_left_for(record, limits))
+}
+
+spec fn steps_left_for(record: Record, limits: Limits) -> Int {
+  claim result >= 0
+
+  6 * max(limits.retries + 1 - record.attempts.size, 0)
+    + record.attempts.sum(attempt => changes_left(attempt, record.vial.role))
+}
+
+pub proof fn steps_run_out(run: Run) { claim steps_left(run.records, run.limits) >= 0 }
 
 spec fn has_check(a: Record, b: Record) -> Bool { a.is_check() or b.is_check() }
 
@@ -238,6 +258,8 @@ pub fn Run.expire(edit self, now: Duration) -> List<Injection> {
 
   var expired = List<Injection>()
   for index in 0..@records.size {
+    invariant @records == old @records
+      or steps_left(@records, @limits) < steps_left(old @records, @limits)
     invariant every i, record in old @records {
       has_aged(record, @records[i], now, if i < index { record.attempts.size } else { 0 })
     }
@@ -247,6 +269,8 @@ pub fn Run.expire(edit self, now: Duration) -> List<Injection> {
     }
 
     for attempt in 0..@records[index].attempts.size {
+      invariant @records == old @records
+        or steps_left(@records, @limits) < steps_left(old @records, @limits)
       invariant every i, record in old @records {
         done = if i < index { record.attempts.size } else if i == index { attempt } else { 0 }
         has_aged(record, @records[i], now, done)
