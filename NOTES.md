@@ -30,7 +30,8 @@ The rest:
 - A late reading counts for as long as the run goes on, but the run doesn't stay open for one whose
   time is up.
 - If a vial has two readings, the report gives the one that fails its check, or else the earlier
-  injection's. Its history has both.
+  injection's. Its history has both. If a check's earliest failing result isn't a number, its reading
+  is left empty.
 - An attempt's first `FAULT` or `RESULT` stands, unless a later `RESULT` fails the check.
 - A line that isn't a reply to this run, or is over 4,096 bytes with its ending, is logged and ignored.
 - Failing to connect counts as a fault of the vial whose turn it was.

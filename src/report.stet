@@ -86,6 +86,23 @@ fn rows(records: [Record], stage: Stage) -> List<Row> {
       and (result[i].status == "invalid") == (verdict is :invalid)
   }
 
+  // Only a run in progress has pending rows, and they never hide a pass or a failure.
+  claim every i, verdict in verdicts.judge(records) {
+    is_settled = stage is not :running or verdict is :valid | :invalid | :passed | :failed
+    result[i].status == if is_settled { verdict.name } else { "pending" }
+  }
+
+  // The rest of the row is that vial's own too.
+  claim every i, record in records {
+    result[i].name == record.vial.name
+      and result[i].attempts == record.attempts.size
+      and if reported_reading(record) is some(reading) {
+        shows(result[i].reading, reading)
+      } else {
+        result[i].reading == ""
+      }
+  }
+
   judged = verdicts.judge(records)
   outcome = outcome_of(records, stage)
   List.filled_by(records.size, i => {
@@ -113,9 +130,31 @@ fn is_pending(verdict: Verdict, stage: Stage) -> Bool {
 // A vial has several readings if a late one overtook its retry. A failure comes before any other,
 // and otherwise the earliest injection counts, so that a result is never picked for its value.
 fn reported_reading(record: Record) -> Reading? {
+  claim every k, attempt in record.attempts {
+    if counts(record, attempt) and every j in 0..k { not counts(record, record.attempts[j]) } {
+      if attempt is :read(reading) { result == reading } else { result is none }
+    }
+  }
+
+  // It's never made up, and it's left out only if there's none or a check's result wasn't a number.
+  claim if result is some(reading) {
+    record.attempts.has(:read(reading))
+  } else {
+    not record.has_reading()
+      or (record.is_check() and any attempt in record.attempts { attempt is :unreadable(_) })
+  }
+
+  // A failed check is never shown with a reading that's within its limits.
+  claim if result is some(reading) { record.vial.role.accepts(reading) == not record.has_failed() }
+
   attempt = record.attempts.first_where(each => each.fails_check(record.vial.role))
     else record.attempts.first_where(each => each is :read(_))
   if attempt is some(:read(reading)) { reading } else { none }
+}
+
+// Whether the report could give this attempt's result, if no earlier one's comes first.
+spec fn counts(record: Record, attempt: Attempt) -> Bool {
+  if record.has_failed() { attempt.fails_check(record.vial.role) } else { attempt is :read(_) }
 }
 
 fn note_for(record: Record, verdict: Verdict, outcome: Outcome) -> Text {
@@ -136,10 +175,32 @@ fn limits_text(role: Role) -> Text {
   }
 }
 
-fn amount_text(amount: Amount) -> Text { amount.text().without_trailing_zeros() }
+fn amount_text(amount: Amount) -> Text {
+  claim spells(result, amount.units)
+
+  amount.text().without_trailing_zeros()
+}
+
+// Whether a text is this many millionths, leaving out nothing but the point and zeros after it.
+spec fn spells(text: Str, millionths: Int) -> Bool {
+  in_full = fixed_point_text(millionths, 6)
+  left_out = in_full.size - text.size
+  0 <= left_out <= 7 and text + ".000000"[7 - left_out..] == in_full
+}
+
+// Whether a text has exactly this reading's value, in plain form if six places are enough.
+spec fn shows(text: Str, reading: Reading) -> Bool {
+  if reading.floor == reading.ceiling and reading.floor % 100_000_000 == 0 {
+    spells(text, reading.floor / 100_000_000)
+  } else {
+    text == reading.written
+  }
+}
 
 // A reading that needs more than six places is shown as the instrument wrote it.
 fn reading_text(reading: Reading) -> Text {
+  claim shows(result, reading)
+
   if reading.amount() is some(amount) { amount_text(amount) } else { reading.written }
 }
 

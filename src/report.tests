@@ -65,3 +65,14 @@ test "no name adds a row, or runs as a formula" (name: Text) {
   table_rows = csv.rows(render(run.records, :ended), ',')
   expect table_rows.size == 2 and table_rows[1].size == 8 and table_rows[1][2].starts_with("'=")
 }
+
+test "a check's result that isn't a number leaves its reading empty, despite a good retry" {
+  var run = run_of("S")
+  late = inject(edit run, "S")
+  _ = run.expire(10m)
+  measure(edit run, "S", 10, 10m)
+  _ = run.hear(late, :garbled("OVER"), 11m)
+  row = rows(run.records, :ended)[0]
+  expect row.status == "failed" and row.reading == ""
+  expect row.history == "not a number (OVER); read 10"
+}
