@@ -2,6 +2,7 @@
 import csv
 import ./readings { Reading }
 import ./records { Attempt, Record }
+import ./sheet
 import ./verdicts { Verdict }
 import ./vials { Amount, Role }
 
@@ -58,21 +59,47 @@ pub fn summary(records: [Record], stage: Stage) -> Text {
   "{outcome_of(records, stage).describe()}: {counts.join(", ")}"
 }
 
-pub fn render(records: [Record], stage: Stage) -> Text {
-  var writer = csv.Writer.for_people(',', line_ending: :lf)
-  writer.write_row(["vial", "kind", "name", "status", "reading", "note", "attempts", "history"])
-  var text = ""
-  for row in rows(records, stage) {
-    Row { vial, kind, name, status, reading, note, attempts, history } = row
-    writer.write_row([vial, kind, name, status, reading, note, "{attempts}", history])
+const headings: List<Text> = [
+  "vial", "kind", "name", "status", "reading", "note", "attempts", "history",
+]
 
-    // The writer takes a number such as -5.e-17 for a formula, and marks it with a '.
-    if reading.contains(".e") or reading.contains(".E") {
-      text += writer.take_text().replace("{status}\",\"'{reading}", "{status}\",\"{reading}")
+const reading_column = 4
+
+pub fn render(records: [Record], stage: Stage) -> Text {
+  // Whoever reads the text finds the headings, and then each row with its cells in their columns.
+  claim sheet.is_csv(result)
+  claim if csv.rows(result, ',') returns found {
+    found.size == 1 + records.size and every line in found { line.size == 8 }
+  }
+
+  claim if csv.rows(result, ',') returns found {
+    every i, row in rows(records, stage) {
+      is_under(found, i, 0, "vial", row.vial)
+        and is_under(found, i, 1, "kind", row.kind)
+        and is_under(found, i, 2, "name", row.name)
+        and is_under(found, i, 3, "status", row.status)
+        and is_under(found, i, 4, "reading", row.reading)
+        and is_under(found, i, 5, "note", row.note)
+        and is_under(found, i, 6, "attempts", "{row.attempts}")
+        and is_under(found, i, 7, "history", row.history)
     }
   }
 
-  text + writer.take_text()
+  var table: List<List<Text>> = [headings]
+  for row in take rows(records, stage) {
+    Row { vial, kind, name, status, reading, note, attempts, history } = take row
+    table.push([vial, kind, name, status, reading, note, "{attempts}", history])
+  }
+
+  sheet.write(table, reading_column)
+}
+
+// Whether this column has this heading, and this cell in the row of the vial at `index`.
+spec fn is_under(found: [List<Text>], index: Int, column: Int, heading: Str, cell: Str) -> Bool {
+  0 <= index < found.size - 1
+    and 0 <= column < min(found[0].size, found[index + 1].size)
+    and csv.unescape_formula(found[0][column]) == heading
+    and csv.unescape_formula(found[index + 1][column]) == cell
 }
 
 fn rows(records: [Record], stage: Stage) -> List<Row> {
