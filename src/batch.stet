@@ -1,6 +1,6 @@
 // Reads a batch file, and refuses one that couldn't give a valid result for each of its samples.
 import csv
-import ./vials { Amount, Percent, Position, Role, Vial }
+import ./vials { Amount, Percent, Position, Role, Vial, has_brackets }
 
 pub data BadBatch { message: Text }
 
@@ -9,6 +9,10 @@ type Kind = sample | blank | standard
 data Row is csv.Csv { vial: Position, kind: Kind, name: Text, expected: Text, tolerance: Text }
 
 pub fn parse(text: Str) -> List<Vial> {
+  claim if succeeds {
+    result.size > 0 and has_brackets(result) and is_sound(result)
+  }
+
   batch = read_vials(text) catch e {
     fail match e {
       BadBatch(bad) => bad
@@ -22,9 +26,28 @@ pub fn parse(text: Str) -> List<Vial> {
   batch
 }
 
+// Whether each position is listed once, and each check's limits make sense.
+spec fn is_sound(batch: [Vial]) -> Bool {
+  every i, vial in batch {
+    has_sound_limits(vial.role) and every j in 0..i { batch[j].position != vial.position }
+  }
+}
+
+spec fn has_sound_limits(role: Role) -> Bool {
+  match role {
+    :sample => true
+    :blank(limit) => limit >= 0
+    :standard(expected, tolerance) => expected > 0 and 0 <= tolerance < 100
+  }
+}
+
 fn read_vials(text: Str) -> List<Vial> {
+  claim if succeeds { is_sound(result) }
+
   var reader = csv.named_reader(text, ','), batch = List<Vial>(), positions = Set<Text>()
   while reader.next() {
+    invariant is_sound(batch) and every vial in batch { positions.has(vial.position) }
+
     row = reader.decode<Row>(csv.RecordOptions { trim_cells: true })
     role = row.role() catch problem {
       fail BadBatch { message: "line {reader.line}: {problem.message}" }
@@ -49,6 +72,18 @@ table BadLimits   | message: Str {
 }
 
 fn Row.role(self) -> Role {
+  // A check's limits are the ones that the analyst wrote.
+  claim if succeeds {
+    has_sound_limits(result) and match result {
+      :sample => @kind is :sample
+      :blank(limit) => @kind is :blank and Amount.read(@tolerance) == limit
+      :standard(expected, tolerance) => @kind is :standard
+        and Amount.read(@expected) == expected
+        and @tolerance.strip_suffix("%") is some(number)
+        and Percent.read(number) == tolerance
+    }
+  }
+
   match @kind {
     :sample => {
       // This is probably a standard of the wrong kind, which would go unchecked.
@@ -78,6 +113,8 @@ fn parse_percent(text: Str) -> Percent? {
 // Each sample needs a standard somewhere before it and after it, so it's enough to look at the
 // ends.
 fn check_brackets(batch: [Vial]) {
+  claim succeeds == has_brackets(batch)
+
   if batch.first_where(vial => vial.role is not :blank(_)) is some(first)
       and first.role is :sample {
     fail BadBatch { message: "the sample in vial {first.position} has no standard before it" }

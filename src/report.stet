@@ -4,7 +4,7 @@ import ./readings { Reading }
 import ./records { Attempt, Record }
 import ./sheet
 import ./verdicts { Verdict }
-import ./vials { Amount, Role }
+import ./vials { Amount, Role, has_brackets }
 
 pub type Stage = running | ended | interrupted
 
@@ -27,6 +27,15 @@ pub fn outcome_of(records: [Record], stage: Stage) -> Outcome {
   claim if result is :complete {
     every record in records { record.has_reading() and not record.has_failed() }
   }
+
+  // A run that wasn't interrupted is complete exactly when all of its verdicts are good.
+  claim if has_brackets(records.map(record => record.vial)) {
+    (result is :complete)
+      == (stage is not :interrupted
+        and every verdict in verdicts.judge(records) { verdict is :valid | :passed })
+  }
+
+  claim (result is :interrupted) == (stage is :interrupted and result is not :check_failed(_))
 
   if records.first_where(each => each.has_failed()) is some(check) {
     return :check_failed(check.vial.title())

@@ -17,6 +17,16 @@ pub data Vial { position: Position, name: Text, role: Role }
 
 fn is_one_word(text: Str) -> Bool { not text.is_empty() and text.bytes.all(b => b is '!'..='~') }
 
+// Whether every sample has a standard somewhere before it, and another after it.
+pub spec fn has_brackets(batch: [Vial]) -> Bool {
+  every i, vial in batch {
+    if vial.role is :sample {
+      (any j in 0..i { batch[j].role is :standard(_, _) })
+        and any j in i + 1..batch.size { batch[j].role is :standard(_, _) }
+    }
+  }
+}
+
 pub fn Vial.title(self) -> Text { "{@role.kind()} {@position}" }
 
 pub fn Role.is_check(self) -> Bool { self is not :sample }
