@@ -18,6 +18,20 @@ fn parse_id(tag: Str, id: Str) -> Injection? {
 
 fn parse_ordinal(digits: Str) -> Size? { Size.of((try digits.parse_digits(10)) - 1) }
 
+// A reply that quotes an injection's id is never taken for another injection's.
+pub proof fn ids_read_back(tag: Str, injection: Injection) {
+  claim parse_id(tag, id_of(tag, injection)) == injection
+
+  number_reads_back(injection.index + 1, 0)
+  number_reads_back(injection.attempt + 1, 0)
+}
+
+// Nor is a reply to another run taken for one of ours. Tags all have the same length.
+pub proof fn other_runs_are_ignored(tag: Str, other: Str, injection: Injection) {
+  require tag != other, tag.size == other.size
+  claim parse_id(tag, id_of(other, injection)) is none
+}
+
 pub fn inject_command(tag: Str, injection: Injection, position: Position) -> Text {
   "INJECT {id_of(tag, injection)} {position}\n"
 }
@@ -39,4 +53,27 @@ pub fn parse_reply(tag: Str, line: Str) -> Reply? {
   }
 
   Reply { injection: try parse_id(tag, id), news }
+}
+
+// A result reaches its own injection whole, as a reading if it's a number and as garbled if not.
+pub proof fn results_are_passed_on(tag: Str, id: Str, sent: Str, line: Str) {
+  require line == "RESULT " + id + " " + sent
+  require id.size > 0, every byte in id.bytes { byte > ' ' }
+  require sent.size > 0, sent[0] > ' ', sent[sent.size - 1] > ' '
+  claim if parse_id(tag, id) is some(injection) {
+    parse_reply(tag, line) is some(reply)
+      and reply.injection == injection
+      and if Reading.parse(sent) is some(reading) {
+        reply.news == :result(reading)
+      } else {
+        reply.news == :garbled(sent)
+      }
+  }
+
+  rest = id + " " + sent
+  prove line.trim() == line
+  prove line[6] == ' ' and line.cut(' ').0 == "RESULT" and line.cut(' ').1 == rest
+  prove rest.trim() == rest
+  prove rest[id.size] == ' ' and rest.cut(' ').0 == id and rest.cut(' ').1 == sent
+  prove sent.trim() == sent
 }

@@ -18,6 +18,13 @@ pub type Supervisor {
   began: MonotonicTime,
   has_unsaved_news: Bool = false,
 }
+  // The run is never swapped for another, which could forget a failure.
+  claim every method {
+    @run.records.size == old @run.records.size and every i, record in old @run.records {
+      @run.records[i].vial == record.vial
+        and if record.has_failed() { @run.records[i].has_failed() }
+    }
+  }
 
 pub fn Supervisor.new(take run: Run, take link: Link, take report_path: Path) -> Supervisor {
   tag = clock.random_id(1 << 40).hex(10)
@@ -34,6 +41,21 @@ pub fn Supervisor.supervise(edit self) -> Stage {
   }
 
   claim never uses Link.send except [Supervisor.inject]
+
+  // And all that it starts is sent, once.
+  claim Supervisor.inject.calls.size
+    == Run.start_next.calls.count(call => call.result is some(some(_)))
+
+  // It waits only until the schedule has something due.
+  claim before Supervisor.listen(_, patience) {
+    patience == 0s
+      or (last Run.wake_time returned some(time)
+        and last Supervisor.now returned now
+        and patience == time - now)
+  }
+
+  // It stops only when it's interrupted, or has no work left.
+  claim result is :interrupted or (result is :ended and @run.is_over())
 
   loop {
     // What has arrived is heard first, since it may forbid the next injection.
@@ -70,6 +92,13 @@ fn Supervisor.expire(edit self) {
 }
 
 fn Supervisor.inject(edit self, injection: Injection) {
+  // The command names this injection, and its own vial.
+  claim Link.send.calls.size <= 1
+  claim before Link.send(_, sent) {
+    vial = (old @run.records)[injection.index].vial
+    sent == protocol.inject_command(old @tag, injection, vial.position)
+  }
+
   position = @run.records[injection.index].vial.position
   command = protocol.inject_command(@tag, injection, position)
   tasks.limit_waits(@run.limits.inject_timeout, () => @link.send(command)) catch e {
@@ -81,6 +110,17 @@ fn Supervisor.inject(edit self, injection: Injection) {
 }
 
 fn Supervisor.listen(edit self, patience: Duration) {
+  // The schedule is told of every reply, just as it was read.
+  claim after protocol.parse_reply returned some(reply) {
+    Run.hear(_, reply.injection, reply.news, _) called
+  }
+
+  claim before Run.hear(_, injection, news, _) {
+    last protocol.parse_reply returned some(reply)
+      and reply.injection == injection
+      and reply.news == news
+  }
+
   for line in @link.receive(patience) {
     if protocol.parse_reply(@tag, line) is some(reply) and @hear(reply.injection, reply.news) {
       continue
