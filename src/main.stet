@@ -12,6 +12,12 @@ import ./report { Outcome, Stage }
 import ./schedule { Limits, Run }
 import ./supervisor { Supervisor }
 
+// Nothing is injected until there's a report on disk, and nothing but a report is ever written.
+claim before Link.send(_, _) { io.save_new returned _ }
+claim before io.save_new(_, bytes) { last report.render returned text and bytes == text }
+claim before io.save(_, bytes) { last report.render returned text and bytes == text }
+claim never uses files except [files.read, io.save_new, io.save]
+
 // Injects a batch of vials, and reports which samples' results are valid.
 data Options {
   batch: cli.File,
@@ -45,6 +51,14 @@ fn complain(exit_code: u8, message: Str) -> u8 {
 }
 
 fn run_batch(take run: Run, instrument: settings.Peer, report_path: Path) -> u8 {
+  // Each report has all of the batch's vials, and however the run ends, there's a final one.
+  claim before report.render(records, _) {
+    records.size == old run.records.size
+      and every i, record in records { record.vial == (old run.records)[i].vial }
+  }
+
+  claim after Supervisor.supervise returned stage { finish(_, stage, _) called }
+
   // The file has to be new, so that neither last night's report nor the batch is overwritten.
   first_report = report.render(run.records, :running)
   tasks.uncanceled(forever, () => io.save_new(report_path, first_report)) catch e {
@@ -57,6 +71,15 @@ fn run_batch(take run: Run, instrument: settings.Peer, report_path: Path) -> u8 
 }
 
 fn finish(records: [Record], stage: Stage, report_path: Path) -> u8 {
+  claim report.render(records, stage) called and io.save called
+
+  // The exit code is 3 if that wasn't saved, and otherwise says how the run went.
+  claim (result == 3) == not (io.save returned _)
+  claim if result != 3 {
+    (result == 0) == (report.outcome_of(records, stage) is :complete)
+      and (result == 1) == any record in records { record.has_failed() }
+  }
+
   text = report.render(records, stage)
   summary = report.summary(records, stage)
   io.save(report_path, text) catch e {
