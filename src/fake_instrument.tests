@@ -17,9 +17,13 @@ pub fn stays_silent() -> Script { [] }
 
 // A vial whose scripts have run out reads well: 10 for a standard, 0 for a blank and 3 for a
 // sample.
-pub type Bench { scripts: Map<Text, List<Script>> = Map(), positions: List<Text> = [] }
+pub type Bench {
+  scripts: Map<Text, List<Script>> = Map(),
+  positions: List<Text> = [],
+  times: List<MonotonicTime> = [],
+}
 
-pub shared port Instrument = Bench { plan, begin, injected }
+pub shared port Instrument = Bench { plan, begin, injected, gaps }
 
 pub fn Bench.new() -> Bench { Bench {} }
 
@@ -28,8 +32,14 @@ pub fn Bench.plan(edit self, position: Text, scripts: List<Script>) { @scripts[p
 // The vials that it has been asked for, in order.
 pub fn Bench.injected(self) -> Text { @positions.join(" ") }
 
-pub fn Bench.begin(edit self, position: Text) -> Script {
+// The time from each command to the next, to a tenth of a second.
+pub fn Bench.gaps(self) -> List<Duration> {
+  List.filled_by(@times.size - 1, i => (@times[i + 1] - @times[i] + 50ms).round_down(100ms))
+}
+
+pub fn Bench.begin(edit self, position: Text, now: MonotonicTime) -> Script {
   @positions.push(position)
+  @times.push(now)
   if edit @scripts.get(position) is some(scripts) and not scripts.is_empty() {
     return scripts.remove(0)
   }
@@ -69,7 +79,7 @@ fn talk(connection: net.Conn, edit outbox: Outbox) {
     if not is_open { return }
     command = lines.line().utf8_lossy()
     ["INJECT", id, position] = command.words().list() else panic("bad command: {command}")
-    for (delay, line) in Instrument.begin(position) {
+    for (delay, line) in Instrument.begin(position, Clock.monotonic()) {
       outbox.push((Clock.monotonic() + delay, line.replace("ID", id)))
     }
 

@@ -158,6 +158,67 @@ test "faults and timeouts are retried" {
   })
 }
 
+test "each wait lasts as long as its option says, even if a line comes just before its end" {
+  (options, inject_timeout, result_timeout, retry_delay) = each(
+    ("", 5m, 30m, 30s),
+    ("--inject-timeout 40s --result-timeout 7m --retry-delay 3s", 40s, 7m, 3s),
+  )
+  with_batch("S1", () => {
+    Instrument.plan("S1", [
+      [(inject_timeout - 500ms, "BUSY")],
+      [(10s, "INJECTED ID"), (10s + result_timeout - 500ms, "BUSY")],
+      [(1s, "FAULT ID jam"), (1s + retry_delay - 500ms, "BUSY")],
+    ])
+    expect_run(0, "the run is complete: 1 passed", "--retries 3 {options}")
+    expect Instrument.gaps() == [inject_timeout, 10s + result_timeout, 1s + retry_delay]
+    expect column("history") == "injection timed out; reading timed out; fault (jam); read 10"
+  })
+}
+
+test "the report on disk shows each request and each timeout as it happens" {
+  with_batch("S1 a b S2", () => {
+    Instrument.plan("a", [loses_result()])
+    Instrument.plan("b", [stays_silent()])
+    _ = start_command("{command} --retries 0")
+    wait(3m)
+    expect column("history") == "read 10 injected injection requested "
+    wait(5m)
+    expect column("history") == "read 10 injected injection timed out "
+  })
+}
+
+test "lines that arrive together are all heard, in order, before anything is injected" {
+  with_batch("S1 a S2 b S3", () => {
+    Instrument.plan("a", [[(1s, "INJECTED ID\nRESULT ID 1\nRESULT ID 2\nFAULT ID late")]])
+    Instrument.plan("S2", [[(1s, "INJECTED ID\nRESULT ID 10\nBUSY\nRESULT ID 12")]])
+    expect_run(1, "standard S2 failed: 1 invalid, 1 passed, 1 failed, 2 not_run")
+    expect Instrument.injected() == "S1 a S2" and column("reading") == "10 1 12  "
+  })
+}
+
+test "a result that's owed to an earlier run doesn't pass this run's standard" {
+  with_batch("S1 a S2", () => {
+    Instrument.plan("S1", [reads("10", 2m), loses_result()])
+    earlier = start_command(command.replace("report.csv", "earlier.csv"))
+    wait(1m)
+    earlier.signal(:kill)
+
+    result = run_command("{command} --retries 0")
+    expect result.stdout == "standard S1 gave no reading: 1 no_reading, 2 not_run\n"
+    expect result.stderr.count("ignored \"RESULT ") == 1 and Instrument.injected() == "S1 S1"
+  })
+}
+
+test "a reading that times out doesn't cost the connection that the next vial is using" {
+  with_batch("S1 a b S2", () => {
+    Instrument.plan("a", [loses_result()])
+    Instrument.plan("b", [[(4m, "INJECTED ID"), (5m, "RESULT ID 3")]])
+    result = run_command("{command} --result-timeout 3m")
+    expect result.exit_code == 0 and Instrument.injected() == "S1 a b a S2"
+    expect not result.stderr.contains("lost the connection")
+  })
+}
+
 test "a sample that runs out of retries is left behind" {
   with_batch("S1 a b S2", () => {
     Instrument.plan("a", [loses_result(), faults("empty")])
@@ -214,6 +275,7 @@ test "a wrong batch or option is refused before anything is injected" {
     }
 
     expect run_command("{command} --result-timeout 0s").stderr.contains("has to be above 0s")
+    expect run_command("{command} --retry-delay=-1s").stderr.contains("has to be a length of time")
     expect Instrument.injected() == ""
   })
 }
@@ -252,6 +314,7 @@ test "the run outlasts a full disk, and prints the report that it can't save" {
     expect process.wait_for_exit(1h) == 3
     expect column_of(process.stdout(), "status") == "passed valid passed"
     expect column("status") == "pending pending pending"
+    expect process.stderr().contains("the report is out of date: ")
   })
 }
 
@@ -284,7 +347,7 @@ test "whatever fails, the report has every vial, and calls none valid before a b
 }
 
 test "an interrupt ends the run at once, with a final report" {
-  (signal, exit_code) = each((unix.SignalKind.int, 130), (:term, 143), (:hup, 129))
+  (signal, exit_code) = each((unix.SignalKind.int, 130), (:term, 143), (:hup, 129), (:quit, 131))
   with_batch("S1 a S2 b c S3", () => {
     Instrument.plan("c", [loses_result()])
     process = start_command(command)

@@ -46,6 +46,11 @@ pub fn Supervisor.supervise(edit self) -> Stage {
   claim Supervisor.inject.calls.size
     == Run.start_next.calls.count(call => call.result is some(some(_)))
 
+  // The schedule is given the real time.
+  claim before Run.start_next(_, time) { last Supervisor.now returned now and time == now }
+  claim before Run.expire(_, time) { last Supervisor.now returned now and time == now }
+  claim before Run.hear(_, _, _, time) { last Supervisor.now returned now and time == now }
+
   // It waits only until the schedule has something due.
   claim before Supervisor.listen(_, patience) {
     patience == 0s
