@@ -60,3 +60,29 @@ test "a connection is given up after a timeout only if it has been silent" {
   link.drop_if_silent()
   expect link.connection is none
 }
+
+test "a silent connection is reset, so that its command can't be delivered out of turn" {
+  listener = net.listen("127.0.0.1", 7000)
+  var link = new_link()
+  link.send("hello\n")
+  instrument = accept(listener)
+  link.drop_if_silent()
+  _ = tasks.sleep(1s)
+
+  // A clean close would end with :closed.
+  var bytes = List<u8>()
+  _ = Net.read_some(instrument, edit bytes, 100)
+  expect Net.read_some(instrument, edit bytes, 100) is :broken
+}
+
+test "a line can have 4,096 bytes with its ending, and no more" {
+  listener = net.listen("127.0.0.1", 7000)
+  var link = new_link()
+  link.send("hello\n")
+  instrument = accept(listener)
+  ending = each("\n", "\r\n")
+  longest = "x".repeat(4096 - ending.size)
+  instrument.add("{longest}y{ending}{longest}{ending}")
+  _ = tasks.sleep(1s)
+  expect link.receive(0s) == [longest]
+}

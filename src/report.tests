@@ -76,3 +76,28 @@ test "a check's result that isn't a number leaves its reading empty, despite a g
   expect row.status == "failed" and row.reading == ""
   expect row.history == "not a number (OVER); read 10"
 }
+
+test "each row's note says why it isn't valid" {
+  var run = run_of("S1 a S2 b S3")
+  measure(edit run, "S1", 10)
+  measure(edit run, "a", 1)
+  for now in [0s, 10m] {
+    _ = inject(edit run, "S2", now)
+    _ = run.expire(now + 10m)
+  }
+
+  why = "standard S2 gave no reading"
+  expect rows(run.records, :ended).map(row => row.note)
+    == ["expected 10 within 5%", why, "", why, why]
+}
+
+test "of two checks that failed, the earlier is named, since the invalid samples go back to it" {
+  var run = run_of("S1 a S2")
+  late = inject(edit run, "S1")
+  _ = run.expire(10m)
+  measure(edit run, "S1", 10, 10m)
+  measure(edit run, "a", 1, 10m)
+  measure(edit run, "S2", 12, 10m)
+  _ = run.hear(late, :result(reading_of(12)), 11m)
+  expect summary(run.records, :ended) == "standard S1 failed: 1 invalid, 2 failed"
+}
