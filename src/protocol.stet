@@ -21,9 +21,6 @@ fn parse_ordinal(digits: Str) -> Size? { Size.of((try digits.parse_digits(10)) -
 // A reply that quotes an injection's id is never taken for another injection's.
 pub proof fn ids_read_back(tag: Str, injection: Injection) {
   claim parse_id(tag, id_of(tag, injection)) == injection
-
-  number_reads_back(injection.index + 1, 0)
-  number_reads_back(injection.attempt + 1, 0)
 }
 
 // Nor is a reply to another run taken for one of ours. Tags all have the same length.
@@ -70,6 +67,7 @@ pub proof fn results_are_passed_on(tag: Str, id: Str, sent: Str, line: Str) {
       }
   }
 
+  // These follow the line through each trim and cut.
   rest = id + " " + sent
   prove line.trim() == line
   prove line[6] == ' ' and line.cut(' ').0 == "RESULT" and line.cut(' ').1 == rest

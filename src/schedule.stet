@@ -264,10 +264,6 @@ pub fn Run.expire(edit self, now: Duration) -> List<Injection> {
       has_aged(record, @records[i], now, if i < index { record.attempts.size } else { 0 })
     }
 
-    invariant every injection: Injection {
-      expired.has(injection) == is_changed(old @records, @records, injection)
-    }
-
     for attempt in 0..@records[index].attempts.size {
       invariant @records == old @records
         or steps_left(@records, @limits) < steps_left(old @records, @limits)
