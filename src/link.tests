@@ -86,3 +86,26 @@ test "a line can have 4,096 bytes with its ending, and no more" {
   _ = tasks.sleep(1s)
   expect link.receive(0s) == [longest]
 }
+
+// A device that always has more to say.
+type Chatter {}
+
+Chatter is Net {
+  fn read_some(self, _c: net.Conn, edit into: List<u8>, max_bytes: Int) -> Net.read_some {
+    count = min(max_bytes, 4000)
+    into.extend("{"x".repeat(count - 1)}\n")
+    :ok(count)
+  }
+
+  forward connect, write, read, close, listen, listen_as, accept, connect_public, write_pieces
+  forward write_counted, peek, write_some, wait_for_any, wait_for_close, bytes_written
+  forward unacked_bytes, peer_key, cancel_on_close, shutdown, cancel_holder, reset_on_close
+  forward is_open, keep_open, attach_to_task
+}
+
+test "a device that never stops talking can't keep the loop from its deadlines" {
+  _listener = net.listen("127.0.0.1", 7000)
+  var link = new_link()
+  link.send("hello\n")
+  with Net = Chatter {} { expect not link.receive(0s).is_empty() }
+}

@@ -98,7 +98,7 @@ fn Supervisor.expire(edit self) {
 
 fn Supervisor.inject(edit self, injection: Injection) {
   // The command names this injection, and its own vial.
-  claim Link.send.calls.size <= 1
+  claim Link.send.calls.size == 1
   claim before Link.send(_, sent) {
     vial = (old @run.records)[injection.index].vial
     sent == protocol.inject_command(old @tag, injection, vial.position)
