@@ -32,7 +32,11 @@ The rest:
 - If a vial has two readings, the report gives the one that fails its check, or else the earlier
   injection's. Its history has both. If a check's earliest failing result isn't a number, its reading
   is left empty.
-- An attempt's first `FAULT` or `RESULT` stands, unless a later `RESULT` fails the check.
+- An attempt's first `FAULT` or `RESULT` stands, unless a later `RESULT` fails the check. That one then
+  takes its place in the history, and only the log has both.
+- An `INJECTED` that comes after its timeout starts the wait for a reading. A check hasn't passed while
+  any of its readings is awaited, so that can put samples that were valid back to `pending` for a time.
+- If two checks have failed, the summary and the notes name the earlier in the batch.
 - A line that isn't a reply to this run, or is over 4,096 bytes with its ending, is logged and ignored.
 - Failing to connect counts as a fault of the vial whose turn it was.
 - A halted run waits for the readings that are on their way, and an interrupted one doesn't.

@@ -78,19 +78,49 @@ connection is opened again, and the instrument should then use only the new one,
 still owed too. The link has no authentication, so keep it on a network that you trust.
 
 ## What's proved
-These hold for every batch and any order of replies, given the replies that the schedule is told of:
+These hold for every batch, and for any replies in any order. They're about calls that return, so they
+don't rule out a panic.
+
+**Readings**
 - Every number in the range above is a reading, and it passes a check exactly when it's within the
   limits, counting all of its digits. Splitting its text into sign, digits and exponent is only tested.
+- A `RESULT` line that's written as above reaches the injection that it names, whole, and never one of
+  a run with another id. Other spacing, and `INJECTED` and `FAULT` lines, are only tested.
+- News of one injection changes no other. Its first result or fault is kept, even after a timeout, and
+  gives way only to a result that fails the check.
+- A result that's out of tolerance or isn't a number fails its check however late it's heard, and the
+  failure is never undone. No injection starts after that. Hearing what has arrived before each
+  injection is only tested.
+
+**The schedule**
+- No injection starts until the last one has been answered or has timed out, or during the pause after
+  a fault. An attempt times out at its deadline, and no sooner. No vial is injected again once it has
+  a reading, or more often than the retries allow, or out of order with a check.
+- Whenever a vial may be injected, the first such vial is. The link is given one command for it, with
+  its own position, and no others. The run never asks to wait past the time when something is due.
+- Unless it's interrupted, the run ends only when nothing is awaited, and a check has halted it or every
+  vial has a reading or has had all of its retries. Its records can change only a limited number of
+  times, so no replies can keep it going. That the waits themselves end on time is only tested.
+
+**The verdicts**
+- A check has passed exactly when it has a reading, none of its results fails it, and none is awaited.
 - A sample is valid exactly when it has a reading, the standards on both sides have passed, and so
   has every check before them. When a check fails, exactly the samples that were tried since the last
-  passing standard are invalid.
-- A reading that's out of tolerance fails its check however late it's heard, and the failure is never
-  undone. No injection starts after that.
-- No injection starts until the last one has been answered or has timed out. No vial is injected
-  again once it has a reading, or more often than the retries allow, or out of order with a check.
-- The report's rows are the batch's vials in order, and say `valid` or `invalid` just as judged.
+  passing standard are invalid. Each of the other statuses is given exactly when it applies.
+- A batch that's accepted has a standard on both sides of each sample, each position once, and limits
+  that make sense. That its vials are the file's, and that a good file is accepted, are only tested.
 
-The rest is only tested: that the run moves on and ends, the timeouts, reading the batch and the
-protocol, the connection, signals, how a reading is shown, and writing and saving the CSV. Tests play
-the instrument, with generated readings, faults, kills and disk failures, and test/run.sh uses real
-sockets and signals.
+**The report**
+- It has a row for each vial, in order, with that vial's own status and reading. The reading has the
+  value that was sent, and a failed check is never shown with one that's within its limits.
+- The CSV text reads back as those rows, once any `'` that guards a formula is taken off. If it has a
+  reading such as `-5.e-17`, whose `'` has to be removed, that's checked on every save instead, and the
+  `'` would stay if the check failed. Which cells get a `'` is only tested.
+- A report is on disk before anything is injected, and no other text is ever saved. When the run ends
+  or is interrupted, a last save is tried. The exit code is then 3 exactly if that failed, and otherwise
+  1 exactly if a check failed, and 0 exactly if the run wasn't interrupted and every vial is `valid` or
+  `passed`. That each save has the latest news is only tested.
+
+The rest is only tested: the options, the connection and its lines, signals, the log, the summary, the
+report's kinds, notes and histories, and what a kill or a failing disk leaves. Tests play the instrument,
+with generated readings, faults, kills and disk failures, and test/run.sh uses real sockets and signals.

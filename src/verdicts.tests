@@ -75,3 +75,16 @@ test "a standard whose retry is still out vouches for nothing yet" {
   _ = run.hear(late, :result(reading_of(10)), 11m)
   expect verdicts_of(run) == "passed unverified unverified"
 }
+
+test "a late confirmation puts a standard in doubt until its reading has timed out too" {
+  var run = run_of("S1 a S2")
+  measure(edit run, "S1", 10)
+  measure(edit run, "a", 1)
+  late = run.start_next(0s) else panic("S2 didn't start")
+  _ = run.expire(1m)
+  measure(edit run, "S2", 10, 1m)
+  expect verdicts_of(run) == "passed valid passed"
+
+  expect run.hear(late, :injected, 2m) and verdicts_of(run) == "passed unverified unverified"
+  expect run.expire(12m) == [late] and verdicts_of(run) == "passed valid passed"
+}
