@@ -84,8 +84,9 @@ don't rule out a panic.
 **Readings**
 - Every number in the range above is a reading, and it passes a check exactly when it's within the
   limits, counting all of its digits. Splitting its text into sign, digits and exponent is only tested.
-- A `RESULT` line that's written as above reaches the injection that it names, whole, and never one of
-  a run with another id. Other spacing, and `INJECTED` and `FAULT` lines, are only tested.
+- A `RESULT` line that's written as above reaches the injection that it names, whole, and the ids of
+  a run with another prefix name none. That each run has a new prefix, other spacing, and `INJECTED`
+  and `FAULT` lines are only tested.
 - News of one injection changes no other. Its first result or fault is kept, even after a timeout, and
   gives way only to a result that fails the check.
 - A result that's out of tolerance or isn't a number fails its check however late it's heard, and the
@@ -117,9 +118,9 @@ don't rule out a panic.
   reading such as `-5.e-17`, whose `'` has to be removed, that's checked on every save instead, and the
   `'` would stay if the check failed. Which cells get a `'` is only tested.
 - A report is on disk before anything is injected, and no other text is ever saved. When the run ends
-  or is interrupted, a last save is tried. The exit code is then 3 exactly if that failed, and otherwise
-  1 exactly if a check failed, and 0 exactly if the run wasn't interrupted and every vial is `valid` or
-  `passed`. That each save has the latest news is only tested.
+  or is interrupted, a last save is tried. The code chosen for the exit is then 3 exactly if that
+  failed, and otherwise 1 exactly if a check failed, and 0 exactly if the run wasn't interrupted and every
+  vial is `valid` or `passed`. That each save has the latest news, and the exit itself, are only tested.
 
 The rest is only tested: the options, the connection and its lines, signals, the log, the summary, the
 report's kinds, notes and histories, and what a kill or a failing disk leaves. Tests play the instrument,

@@ -58,6 +58,7 @@ fn run_batch(take run: Run, instrument: settings.Peer, report_path: Path) -> u8 
   }
 
   claim after Supervisor.supervise returned stage { finish(_, stage, _) called }
+  claim io.save_new failed _ or (last finish returned code and result == code)
 
   // The file has to be new, so that neither last night's report nor the batch is overwritten.
   first_report = report.render(run.records, :running)

@@ -116,6 +116,7 @@ fn Supervisor.inject(edit self, injection: Injection) {
 
 fn Supervisor.listen(edit self, patience: Duration) {
   // The schedule is told of every reply, just as it was read.
+  claim Link.receive.calls.size == 1
   claim after protocol.parse_reply returned some(reply) {
     Run.hear(_, reply.injection, reply.news, _) called
   }
