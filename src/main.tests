@@ -318,6 +318,24 @@ test "the run outlasts a full disk, and prints the report that it can't save" {
   })
 }
 
+test "a failure that couldn't be saved is on disk soon after the disk has room again" {
+  with_batch("S1 a S2 b S3", () => {
+    // S2's retry passes after 36 minutes. Its first injection fails after 44, while b is awaited.
+    Instrument.plan("S2", [reads("12", 40m)])
+    Instrument.plan("b", [loses_result()])
+    _ = start_command(command)
+    wait(43m)
+    expect column("status") == "passed valid passed pending pending"
+
+    set_disk_fault(:full)
+    wait(2m)
+    set_disk_fault(:ok)
+    wait(1m)
+    power_loss()
+    expect column("status") == "passed invalid failed invalid pending"
+  })
+}
+
 test "a failure that arrives during a slow save still stops the next injection" {
   with_batch("S1 a S2", () => {
     // The retry passes after 32 minutes and 10 seconds, and the failure comes a second later.
