@@ -336,6 +336,31 @@ test "a failure that couldn't be saved is on disk soon after the disk has room a
   })
 }
 
+type Minutes = Int where 0 <= it <= 35  // Twice this is less than the run below takes.
+
+test "whatever the disk did before, the report is up to date once it has worked for a minute" (
+  starts: Minutes,
+  lasts: Minutes,
+  is_full: Bool,
+) {
+  with_batch("S1 a S2 b S3", () => {
+    Instrument.plan("a", [faults("jam"), stays_silent()])
+    Instrument.plan("S2", [reads("12", 40m)])
+    Instrument.plan("b", [loses_result()])
+    process = start_command(command)
+    wait(1m * starts + 5s)  // The run has no news at 5 seconds past a minute.
+    set_disk_fault(if is_full { :full } else { :error }, optional: true)
+    wait(1m * lasts)
+    set_disk_fault(:ok)
+    wait(1m)
+
+    // An interrupt has the program write down all that it knows.
+    saved = column("history")
+    process.signal(:int)
+    expect process.wait_for_exit(1s) == 130 and column("history") == saved
+  })
+}
+
 test "a failure that arrives during a slow save still stops the next injection" {
   with_batch("S1 a S2", () => {
     // The retry passes after 32 minutes and 10 seconds, and the failure comes a second later.
