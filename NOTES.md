@@ -40,9 +40,10 @@ The rest:
 - A line that isn't a reply to this run, or is over 4,096 bytes with its ending, is logged and ignored.
 - Failing to connect counts as a fault of the vial whose turn it was.
 - A halted run waits for the readings that are on their way, and an interrupted one doesn't.
-- If the report can't be saved during the run, that's logged and the run goes on.
-- A report that a kill leaves behind can be one step out of date, so a `pending` vial with no attempts
-  may have been injected. A run can't be resumed.
+- If the report can't be saved during the run, that's logged and the run goes on. It's tried again
+  every 30 seconds, and until then the file may call samples `valid` that no longer are.
+- Even on a working disk, a report that a kill leaves behind can be one step out of date, so a `pending`
+  vial with no attempts may have been injected. A run can't be resumed.
 - A standard's tolerance has to be under 100%, and a sample can't have one.
 - A cell of the report that a spreadsheet would run as a formula gets a `'` in front. A reading never
   does.

@@ -10,13 +10,16 @@ import ./records { News }
 import ./report { Stage }
 import ./schedule { Injection, Run }
 
+// How long after a save has failed it's tried again, if no news comes first.
+const save_retry_delay = 30s
+
 pub type Supervisor {
   pub readonly run: Run,
   link: Link,
   report_path: Path,
   tag: Text,
   began: MonotonicTime,
-  has_unsaved_news: Bool = false,
+  save_time: Duration = forever,  // When the report is next saved, if it's out of date.
 }
   // The run is never swapped for another, which could forget a failure.
   claim every method {
@@ -51,10 +54,10 @@ pub fn Supervisor.supervise(edit self) -> Stage {
   claim before Run.expire(_, time) { last Supervisor.now returned now and time == now }
   claim before Run.hear(_, _, _, time) { last Supervisor.now returned now and time == now }
 
-  // It waits only until the schedule has something due.
+  // It waits only until something is due.
   claim before Supervisor.listen(_, patience) {
     patience == 0s
-      or (last Run.wake_time returned some(time)
+      or (last Supervisor.wake_time returned some(time)
         and last Supervisor.now returned now
         and patience == time - now)
   }
@@ -68,22 +71,35 @@ pub fn Supervisor.supervise(edit self) -> Stage {
     if tasks.is_canceled() { return :interrupted }
     @expire()
 
-    if @has_unsaved_news {
+    if @save_time <= @now() {
       @save_progress()  // That takes time, so the loop listens again before it injects.
     } else if @run.start_next(@now()) is some(injection) {
       @inject(injection)
     } else {
-      wake_time = @run.wake_time() else return :ended
+      wake_time = @wake_time() else return :ended
       @listen(wake_time - @now())
     }
   }
 }
 
+// When the schedule or the report next needs attention. It's none once the run is over.
+fn Supervisor.wake_time(self) -> Duration? {
+  claim (result is none) == @run.is_over()
+  claim if result is some(time) {
+    every now: Duration {
+      (@run.has_work_at(now) or now >= @save_time) == (now >= time)
+    }
+  }
+
+  min(try @run.wake_time(), @save_time)
+}
+
 // Keeps the report current, in case the process is killed or the power fails. A full disk is no
 // reason to waste the night, since the log has every reading and the last save has a fallback.
 fn Supervisor.save_progress(edit self) {
-  @has_unsaved_news = false
+  @save_time = forever
   io.save(@report_path, report.render(@run.records, :running)) catch e {
+    @save_time = @now() + save_retry_delay
     if not tasks.is_canceled() { Log.line("the report is out of date: {e}") }
   }
 }
@@ -144,7 +160,7 @@ fn Supervisor.hear(edit self, injection: Injection, news: News) -> Bool {
 
 // Logs what has just happened to this injection, and has the report saved again.
 fn Supervisor.announce(edit self, injection: Injection) {
-  @has_unsaved_news = true
+  @save_time = 0s
   record = @run.records[injection.index]
   attempt = record.attempts[injection.attempt]
   remark = if attempt.fails_check(record.vial.role) {
