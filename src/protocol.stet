@@ -30,6 +30,13 @@ pub proof fn other_runs_are_ignored(tag: Str, other: Str, injection: Injection) 
 }
 
 pub fn inject_command(tag: Str, injection: Injection, position: Position) -> Text {
+  // The instrument gets the vial's whole position, and an id that leads back to this injection.
+  claim {
+    id = result.strip_prefix("INJECT ")?.strip_suffix(" " + position + "\n")
+    id is some(quoted) and parse_id(tag, quoted) == injection
+  }
+
+  proof ids_read_back(tag, injection)
   "INJECT {id_of(tag, injection)} {position}\n"
 }
 

@@ -93,8 +93,11 @@ pub proof fn steps_run_out(run: Run) { claim steps_left(run.records, run.limits)
 spec fn has_check(a: Record, b: Record) -> Bool { a.is_check() or b.is_check() }
 
 pub fn Run.new(batch: [Vial], limits: Limits) -> Run {
-  claim result.records.size == batch.size
-  claim every i, vial in batch { result.records[i].vial == vial }
+  // A run has the limits that it was given, and starts with no vial tried.
+  claim result.limits == limits and result.records.size == batch.size
+  claim every i, vial in batch {
+    result.records[i].vial == vial and result.records[i].attempts.is_empty()
+  }
 
   Run { limits, records: batch.map(vial => Record.new(vial)) }
 }

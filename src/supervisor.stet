@@ -36,6 +36,9 @@ pub fn Supervisor.new(take run: Run, take link: Link, take report_path: Path) ->
 
 fn Supervisor.now(self) -> Duration { Clock.monotonic() - @began }
 
+// A signal cancels the task. Claims can ask about this function, but not about those in `tasks`.
+fn is_interrupted() -> Bool { tasks.is_canceled() }
+
 // Works until the run is over or the task is canceled, and says which it was.
 pub fn Supervisor.supervise(edit self) -> Stage {
   // Only what the schedule has just started is sent to the instrument.
@@ -63,12 +66,13 @@ pub fn Supervisor.supervise(edit self) -> Stage {
   }
 
   // It stops only when it's interrupted, or has no work left.
-  claim result is :interrupted or (result is :ended and @run.is_over())
+  claim (result is :interrupted and last is_interrupted returned true)
+    or (result is :ended and @run.is_over())
 
   loop {
     // What has arrived is heard first, since it may forbid the next injection.
     @listen(0s)
-    if tasks.is_canceled() { return :interrupted }
+    if is_interrupted() { return :interrupted }
     @expire()
 
     if @save_time <= @now() {
@@ -100,7 +104,7 @@ fn Supervisor.save_progress(edit self) {
   @save_time = forever
   io.save(@report_path, report.render(@run.records, :running)) catch e {
     @save_time = @now() + save_retry_delay
-    if not tasks.is_canceled() { Log.line("the report is out of date: {e}") }
+    if not is_interrupted() { Log.line("the report is out of date: {e}") }
   }
 }
 
@@ -131,8 +135,16 @@ fn Supervisor.inject(edit self, injection: Injection) {
 }
 
 fn Supervisor.listen(edit self, patience: Duration) {
-  // The schedule is told of every reply, just as it was read.
+  // Every line that arrives is read whole and in order, as a reply to this run.
   claim Link.receive.calls.size == 1
+  claim last Link.receive returned lines and protocol.parse_reply.calls.size == lines.size
+  claim before protocol.parse_reply(tag, line) {
+    tag == old @tag
+      and last Link.receive returned lines
+      and lines.get(protocol.parse_reply.calls.size) == line
+  }
+
+  // The schedule is told of every reply, just as it was read.
   claim after protocol.parse_reply returned some(reply) {
     Run.hear(_, reply.injection, reply.news, _) called
   }
@@ -143,7 +155,9 @@ fn Supervisor.listen(edit self, patience: Duration) {
       and reply.news == news
   }
 
-  for line in @link.receive(patience) {
+  for i, line in @link.receive(patience) {
+    invariant protocol.parse_reply.calls.size == i and @tag == old @tag
+
     if protocol.parse_reply(@tag, line) is some(reply) and @hear(reply.injection, reply.news) {
       continue
     }
