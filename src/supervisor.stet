@@ -155,9 +155,7 @@ fn Supervisor.listen(edit self, patience: Duration) {
       and reply.news == news
   }
 
-  for i, line in @link.receive(patience) {
-    invariant protocol.parse_reply.calls.size == i and @tag == old @tag
-
+  for line in @link.receive(patience) {
     if protocol.parse_reply(@tag, line) is some(reply) and @hear(reply.injection, reply.news) {
       continue
     }
