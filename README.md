@@ -73,6 +73,9 @@ A reading can have any number of decimal places, with or without an exponent, as
 `-5.5e-17`. A check is judged on all of its digits, and passes if it's exactly on a limit. The largest
 reading that's taken is 9223372036854.775807, and the lowest is -9223372036854.775808.
 
+A line can have up to 4,096 bytes with its ending, and its words are separated by spaces. **Any other
+line is only logged, even if it was meant as a check's result,** so that vial times out and is retried.
+
 The instrument has to take commands in order, and answer `FAULT` if it's busy, never queue one. A lost
 connection is opened again, and the instrument should then use only the new one, for results that are
 still owed too. The link has no authentication, so keep it on a network that you trust.
@@ -84,21 +87,22 @@ don't rule out a panic.
 **Readings**
 - Every number in the range above is a reading, and it passes a check exactly when it's within the
   limits, counting all of its digits. Splitting its text into sign, digits and exponent is only tested.
-- A `RESULT` line that's written as above reaches the injection that it names, whole, and the ids of
-  a run with another prefix name none. That each run has a new prefix, other spacing, and `INJECTED`
-  and `FAULT` lines are only tested.
+- Each line that the connection delivers is read, whole and in order. A `RESULT` that's written as above
+  reaches the injection that it names, and the ids of a run with another prefix name none. That each run
+  has a new prefix, other spacing, and `INJECTED` and `FAULT` lines are only tested.
 - News of one injection changes no other. Its first result or fault is kept, even after a timeout, and
   gives way only to a result that fails the check.
-- A result that's out of tolerance or isn't a number fails its check however late it's heard, and the
-  failure is never undone. No injection starts after that. Hearing what has arrived before each
-  injection is only tested.
+- A result that's out of tolerance or isn't a number fails its check however late in the run it's heard,
+  and the failure is never undone. No injection starts after that. Hearing what has arrived before each
+  injection is only tested, and nothing is heard once the run has ended.
 
 **The schedule**
 - No injection starts until the last one has been answered or has timed out, or during the pause after
   a fault. An attempt times out at its deadline, and no sooner. No vial is injected again once it has
-  a reading, or more often than the retries allow, or out of order with a check.
+  a reading, or more often than the retries allow, or out of order with a check. A good result that
+  follows its own attempt's fault doesn't count as a reading.
 - Whenever a vial may be injected, the first such vial is. The link is given one command for it, with
-  its own position, and no others. The run never asks to wait past the time when something is due.
+  its own id and position, and no others. The run never asks to wait past the time when something is due.
 - Unless it's interrupted, the run ends only when nothing is awaited, and a check has halted it or every
   vial has a reading or has had all of its retries. Its records can change only a limited number of
   times, so no replies can keep it going. That the waits themselves end on time is only tested.
