@@ -318,6 +318,17 @@ test "the run outlasts a full disk, and prints the report that it can't save" {
   })
 }
 
+test "a summary that can't be printed changes no exit code" {
+  (script, exit_code) = each((reads("10"), 0), (reads("12"), 1), (loses_result(), 4))
+  with_batch("S1 a S2", () => {
+    Instrument.plan("S2", [script])
+    process = start_command("{command} --retries 0")
+    process.close_output()
+    expect process.wait_for_exit(1h) == exit_code
+    expect not column("status").contains("pending")
+  })
+}
+
 test "a failure that couldn't be saved is on disk soon after the disk has room again" {
   with_batch("S1 a S2 b S3", () => {
     // S2's retry passes after 36 minutes. Its first injection fails after 44, while b is awaited.

@@ -4,6 +4,7 @@ set -e
 
 example=$(dirname "$0")/../example
 batch=$example/batch.csv
+output=summary
 
 expect_equal() {
   [ "$1" = "$2" ] || { echo "expected '$2', but got '$1'"; cat log; exit 1; }
@@ -25,7 +26,7 @@ start() {
   instrument=$!
   wait_for_text injected listening
   "$PROGRAM" "$batch" --instrument "127.0.0.1:$PORT" --report report.csv --retry-delay 100ms \
-    > summary 2> log &
+    > "$output" 2> log &
   supervisor=$!
 }
 
@@ -44,6 +45,12 @@ start 3=fault 8=11.2
 expect_exit 1
 expect_equal "$(injected)" "1 2 3 3 4 5 6 7 8"
 expect_equal "$(statuses)" "passed passed valid valid passed invalid invalid failed not_run not_run"
+
+# A good run exits with 0 even if its summary can't be printed.
+output=/dev/full
+start
+expect_exit 0
+output=summary
 
 # Sends this signal while vial 6's reading is awaited.
 stop_with() {
