@@ -70,7 +70,6 @@ The rest:
   every 30 seconds, and until then the file may call samples `valid` that no longer are.
 - Even on a working disk, a report that a kill leaves behind can be one step out of date, so a `pending`
   vial with no attempts may have been injected. A run can't be resumed.
-- If the summary can't be printed, a run that would exit with 0 exits with 101. Its report is saved.
 - The report is UTF-8 with no byte-order mark, so Excel has to be told its encoding to show a `µ`.
 - A standard's tolerance has to be under 100%, and a sample can't have one.
 - A cell of the report that a spreadsheet would run as a formula gets a `'` in front. A reading never

@@ -25,7 +25,8 @@ It logs each step on standard error, writes report.csv, and prints:
 
 It exits with 0 if every check passed and every sample is valid, 1 if a check failed, 2 if it
 couldn't start, 3 if the final report couldn't be saved (it's then printed), and 4 if a vial gave no
-reading. SIGINT, SIGTERM, SIGHUP or SIGQUIT ends it by that signal, once the report is saved.
+reading. SIGINT, SIGTERM, SIGHUP or SIGQUIT ends it by that signal, once the report is saved. A summary
+that can't be printed changes no exit code.
 
 ## The batch
 A CSV file with a row for each vial, in the order of injection. `vial` is the position that the

@@ -60,6 +60,9 @@ fn run_batch(take run: Run, instrument: settings.Peer, report_path: Path) -> u8 
   claim after Supervisor.supervise returned stage { finish(_, stage, _) called }
   claim io.save_new failed _ or (last finish returned code and result == code)
 
+  // If anything else printed, and that was lost, the runtime would change the exit code.
+  claim never uses Console except [io.write_stdout]
+
   // The file has to be new, so that neither last night's report nor the batch is overwritten.
   first_report = report.render(run.records, :running)
   tasks.uncanceled(forever, () => io.save_new(report_path, first_report)) catch e {
@@ -94,7 +97,7 @@ fn finish(records: [Record], stage: Stage, report_path: Path) -> u8 {
     )
   }
 
-  Console.print(summary)
+  io.write_stdout("{summary}\n") catch e { Log.line("the summary can't be printed: {e}") }
   exit_code_of(report.outcome_of(records, stage))
 }
 
