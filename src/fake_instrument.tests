@@ -11,6 +11,8 @@ pub fn reads(reading: Str, delay: Duration = 2m) -> Script {
   [(10s, "INJECTED ID"), (delay, "RESULT ID {reading}")]
 }
 
+pub fn reads_at_once(reading: Str) -> Script { says(["INJECTED ID", "RESULT ID {reading}"]) }
+pub fn says(lines: [Text]) -> Script { lines.map(line => (0s, copy line)) }
 pub fn faults(reason: Str) -> Script { [(1s, "FAULT ID {reason}")] }
 pub fn loses_result() -> Script { [(10s, "INJECTED ID")] }
 pub fn stays_silent() -> Script { [] }

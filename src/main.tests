@@ -6,7 +6,9 @@ import server/scenarios {
   CommandResult, power_loss, read_file, set_disk_fault, start_command, wait, write_file, checkpoint,
   run_command,
 }
-import ./fake_instrument { Bench, Instrument, faults, loses_result, reads, stays_silent }
+import ./fake_instrument {
+  Bench, Instrument, faults, loses_result, reads, reads_at_once, says, stays_silent,
+}
 
 with scenarios, Instrument = Bench.new()
 
@@ -50,6 +52,17 @@ fn expect_run(exit_code: Int, summary: Str, options: Str = "") {
   result = run_command("{command} {options}")
   expect result.stdout == "{summary}\n"
   expect result.exit_code == exit_code
+}
+
+const short_waits = "--inject-timeout 1s --result-timeout 2s --retry-delay 500ms"
+
+// Five vials that are answered at once, unless the scene has other plans. The samples read 2.
+fn with_quick_batch(scene: fn()) {
+  with_batch("S1 a S3 b S5", () => {
+    for standard in ["S1", "S3", "S5"] { Instrument.plan(standard, [reads_at_once("10")]) }
+    for sample in ["a", "b"] { Instrument.plan(sample, [reads_at_once("2")]) }
+    scene()
+  })
 }
 
 test "samples are injected while earlier results are awaited, and those may come in any order" {
@@ -242,6 +255,19 @@ test "a standard's failure counts even if it comes after its retry has passed" {
     expect_run(1, "standard S2 failed: 2 invalid, 1 passed, 1 failed, 2 not_run")
     expect Instrument.injected() == "S1 a S2 S2 b"
     expect column("status") == "passed invalid failed invalid not_run not_run"
+  })
+}
+
+test "a standard's result fails it even if it has tabs, or its line is too long" {
+  (line, reading, history) = each(
+    ("RESULT\tID\t12", "12", "read 12"),
+    ("RESULT ID 12.{"0".repeat(5000)}", "", "not a number (its line is too long)"),
+  )
+  with_quick_batch(() => {
+    Instrument.plan("S3", [says(["INJECTED ID", line]), reads_at_once("10")])
+    expect_run(1, "standard S3 failed: 1 invalid, 1 passed, 1 failed, 2 not_run", short_waits)
+    expect Instrument.injected() == "S1 a S3" and column("reading") == "10 2 {reading}  "
+    expect column("history") == "read 10 read 2 {history}  "
   })
 }
 
