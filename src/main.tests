@@ -271,6 +271,34 @@ test "a standard's result fails it even if it has tabs, or its line is too long"
   })
 }
 
+type Gap = space | tab | mixed | wide | vast
+
+table blanks(gap: Gap) -> Text {
+  :space => " "
+  :tab   => "\t"
+  :mixed => "\t \t "
+  :wide  => " ".repeat(2030)
+  :vast  => " \t".repeat(5000)
+}
+
+type Zeros = Int where 0 <= it <= 4200
+
+test "however a check's result is spaced or padded, it's judged and never retried" (
+  gaps: [Gap; 4],
+  zeros: Zeros,
+  is_good: Bool,
+) {
+  reading = if is_good { "10" } else { "12" }
+  [lead, first, second, tail] = gaps.map(gap => blanks(gap)) else panic("there are four")
+  line = "{lead}RESULT{first}ID{second}{reading}.{"0".repeat(zeros)}{tail}"
+  fits = "{line.replace("ID", "0123456789-1-1")}\n".size <= 4096
+  with_batch("S1", () => {
+    Instrument.plan("S1", [says(["INJECTED{first}ID", line])])
+    expect run_command(command).exit_code == if is_good and fits { 0 } else { 1 }
+    expect Instrument.injected() == "S1" and column("reading") == if fits { reading } else { "" }
+  })
+}
+
 test "results are still collected after the connection drops, and noise is ignored" {
   with_batch("S1 a S2", () => {
     noise = "RESULT 0000000000-3-1 99"
