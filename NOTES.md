@@ -1,30 +1,26 @@
 # Notes
 
 ## Open questions
-The spec doesn't settle these, so each is left as it was built. The first three can end in exit code 0
-with a sample that's wrongly called valid.
+The spec doesn't settle these, so each is left as it was built.
 
 1. **Should the run stay open for a check's overdue reading?** If the last standard's reading is late and
    its retry passes, the run ends at once, and never hears that the first reading failed. Waiting one more
    `--result-timeout` would catch more of those, and delay each run in which a check timed out.
-2. **Should a line that has our id, but can't be read, fail its check?** A `RESULT` of 12 that's over
-   4,096 bytes, or has a tab after its id, is ignored, so the standard is retried and may pass. Failing it,
-   as `OVER` does, would halt a good run for a damaged line.
-3. **What if the instrument contradicts itself about one injection?** After `RESULT 10` and then
+2. **What if the instrument contradicts itself about one injection?** After `RESULT 10` and then
    `FAULT lamp`, the standard has passed. A sample's second `RESULT` is ignored, and so is one after its
    `FAULT`, so that vial is injected again. A failing second `RESULT` replaces the first. Only the log shows
    both. The history could keep both, and a fault could withdraw the reading.
-4. **Should an outage use up retries?** By default, a minute without a connection gives up on a vial that
+3. **Should an outage use up retries?** By default, a minute without a connection gives up on a vial that
    was never injected. If that's a check, it ends the night's run. The run could wait for the instrument
    instead, up to a limit of its own.
-5. **May a valid sample's reading be replaced?** If its retry read 2, and the first injection's reading of 1
+4. **May a valid sample's reading be replaced?** If its retry read 2, and the first injection's reading of 1
    comes after the closing standard, the report goes from `valid` 2 to `valid` 1, with both in the history.
    If rule 8 forbids that, the first reading to be heard should stand.
-6. **Should a late `INJECTED` put a check that has passed back in doubt?** It does, for up to
+5. **Should a late `INJECTED` put a check that has passed back in doubt?** It does, for up to
    `--result-timeout`. If a later check fails meanwhile, samples that were valid are called `invalid` until
    that wait ends, and for good if the run is interrupted. Ignoring the line would keep them valid, but the
    run could then end before that injection's reading.
-7. **Should an injection wait after a reconnection?** It's sent at once, so it can start just before the
+6. **Should an injection wait after a reconnection?** It's sent at once, so it can start just before the
    instrument delivers a failure that it owed. The failure still counts, but one more vial is injected.
 
 ## Rules that must always hold
@@ -63,7 +59,7 @@ The rest:
   `invalid` if a later check has failed.
 - If two checks have failed, the summary and the notes name the earlier in the batch.
 - A line that isn't a reply to this run is logged and ignored. One that a lost connection cut short is
-  dropped.
+  dropped, even if it was already too long.
 - Failing to connect counts as a fault of the vial whose turn it was, even if an interrupt stopped it.
 - A halted run waits for the readings that are on their way, and an interrupted one doesn't.
 - If the report can't be saved during the run, that's logged and the run goes on. It's tried again

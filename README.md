@@ -74,8 +74,9 @@ A reading can have any number of decimal places, with or without an exponent, as
 `-5.5e-17`. A check is judged on all of its digits, and passes if it's exactly on a limit. The largest
 reading that's taken is 9223372036854.775807, and the lowest is -9223372036854.775808.
 
-A line can have up to 4,096 bytes with its ending, and its words are separated by spaces. **Any other
-line is only logged, even if it was meant as a check's result,** so that vial times out and is retried.
+A line can have up to 4,096 bytes with its ending, and its words are separated by spaces or tabs. A
+longer one that begins with `RESULT` and one of this run's ids is a result that isn't a number, so it
+fails a check. Any other line is only logged.
 
 The instrument has to take commands in order, and answer `FAULT` if it's busy, never queue one. A lost
 connection is opened again, and the instrument should then use only the new one, for results that are

@@ -1,12 +1,8 @@
 // The TCP connection to the instrument, which is opened again whenever it's lost.
 import net
 import settings
-import streams
 import tasks
-
-// No reply comes near this. It only stops a device that never ends its line from filling the
-// memory.
-const max_line_bytes = 4096
+import ./lines { Line, Splitter }
 
 // How much is read at once, so that a device that never stops talking can't put off a deadline.
 const max_burst_bytes = 1 << 20
@@ -19,13 +15,11 @@ pub data Unreachable { reason: Text }
 pub type Link {
   peer: settings.Peer,
   connection: net.Conn? = none,
-  lines: streams.LineReader,
+  splitter: Splitter,
   is_unanswered: Bool = false,  // Nothing has arrived since the last command.
 }
 
-pub fn Link.new(peer: settings.Peer) -> Link {
-  Link { peer, lines: streams.LineReader.new(max_line_bytes) }
-}
+pub fn Link.new(peer: settings.Peer) -> Link { Link { peer, splitter: Splitter.new() } }
 
 fn Link.connect(edit self) {
   if @connection is not none { return }
@@ -33,7 +27,7 @@ fn Link.connect(edit self) {
 
   // Half a line from the last connection mustn't be read: "RESULT x 10" may have been "RESULT x
   // 105".
-  @lines = streams.LineReader.new(max_line_bytes)
+  @splitter = Splitter.new()
   Log.line("connected to the instrument")
 }
 
@@ -46,8 +40,8 @@ pub fn Link.send(edit self, command: Str) {
   if Net.write(connection, command) is not :sent { Log.line("a command may not have been sent") }
 }
 
-// Waits up to `patience` for something to arrive, and returns all the whole lines that have.
-pub fn Link.receive(edit self, patience: Duration) -> List<Text> {
+// Waits up to `patience` for something to arrive, and returns all the lines that have.
+pub fn Link.receive(edit self, patience: Duration) -> List<Line> {
   var bytes = List<u8>()
   if patience > 0s {
     tasks.limit_waits(patience, () => @wait_for_bytes(edit bytes))
@@ -55,17 +49,7 @@ pub fn Link.receive(edit self, patience: Duration) -> List<Text> {
 
   @read_waiting_bytes(edit bytes)
   if not bytes.is_empty() { @is_unanswered = false }
-
-  var lines = List<Text>()
-  loop {
-    has_line = @lines.next_from_buffer(edit bytes, false) catch _ {
-      Log.line("ignored a line of over {max_line_bytes} bytes")
-      continue
-    }
-
-    if not has_line { return lines }
-    lines.push(@lines.line().utf8_lossy())
-  }
+  @splitter.feed(bytes)
 }
 
 fn Link.wait_for_bytes(edit self, edit bytes: List<u8>) {

@@ -1,4 +1,5 @@
 import fake_net
+import ./lines { max_line_bytes }
 
 with fake_net
 
@@ -27,7 +28,7 @@ test "lines are put together from pieces, and all that have arrived are returned
 
   for piece in ["e\r\n", "x".repeat(max_line_bytes + 1), "\ntwo\n"] { instrument.add(piece) }
   _ = tasks.sleep(1s)
-  expect link.receive(0s) == ["one", "two"]
+  expect link.receive(0s) == [:whole("one"), :overlong("x".repeat(max_line_bytes)), :whole("two")]
 }
 
 test "a lost connection is opened again, and the line that it cut short is dropped" {
@@ -38,12 +39,12 @@ test "a lost connection is opened again, and the line that it cut short is dropp
   first.add("whole\nRESULT x 10")
   Net.shutdown(first)
   _ = tasks.sleep(1s)
-  expect link.receive(1s) == ["whole"]
+  expect link.receive(1s) == [:whole("whole")]
 
   expect link.receive(5s).is_empty()
   second = accept(listener)
   second.add("RESULT x 105\n")
-  expect link.receive(1s) == ["RESULT x 105"]
+  expect link.receive(1s) == [:whole("RESULT x 105")]
 }
 
 test "a connection is given up after a timeout only if it has been silent" {
@@ -84,7 +85,7 @@ test "a line can have 4,096 bytes with its ending, and no more" {
   longest = "x".repeat(4096 - ending.size)
   instrument.add("{longest}y{ending}{longest}{ending}")
   _ = tasks.sleep(1s)
-  expect link.receive(0s) == [longest]
+  expect link.receive(0s) is [:overlong(_), :whole(text)] and text == longest
 }
 
 // A device that always has more to say.

@@ -1,4 +1,5 @@
 // The lines that are exchanged with the instrument. README.md describes them.
+import ./lines { Line, blanks }
 import ./readings { Reading }
 import ./records { News }
 import ./schedule { Injection }
@@ -41,10 +42,37 @@ pub fn inject_command(tag: Str, injection: Injection, position: Position) -> Tex
 }
 
 // Returns none for a line that isn't a reply to this run.
+pub fn parse_line(tag: Str, line: Line) -> Reply? {
+  claim if line is :whole(text) { result == parse_reply(tag, text) }
+
+  // A result that's too long is never lost, nor judged by the digits that were kept.
+  claim if line is :overlong(start) {
+    if parse_reply(tag, start) is some(begun) and begun.news is :result(_) | :garbled(_) {
+      result is some(reply) and reply.injection == begun.injection and reply.news is :garbled(_)
+    } else {
+      result is none
+    }
+  }
+
+  match line {
+    :whole(text) => parse_reply(tag, text)
+    :overlong(start) => {
+      reply = try parse_reply(tag, start)
+      if reply.news is :injected | :fault(_) { return none }
+      Reply { ..reply, news: :garbled("its line is too long") }
+    }
+  }
+}
+
+// Returns the first word, and what follows it.
+fn cut_word(text: Str) -> (Str, Str) {
+  end = text.bytes.find_in(blanks) else text.size
+  (text[..end], text[end..].trim())
+}
+
 pub fn parse_reply(tag: Str, line: Str) -> Reply? {
-  (verb, rest) = line.trim().cut(' ')
-  (id, more) = (try rest).trim().cut(' ')
-  detail = (more else "").trim()
+  (verb, rest) = cut_word(line.trim())
+  (id, detail) = cut_word(rest)
   news: News = match verb {
     "INJECTED" => :injected
     "FAULT" => :fault(detail)
@@ -60,8 +88,8 @@ pub fn parse_reply(tag: Str, line: Str) -> Reply? {
 }
 
 // A result reaches its own injection whole, as a reading if it's a number and as garbled if not.
-pub proof fn results_are_passed_on(tag: Str, id: Str, sent: Str, line: Str) {
-  require line == "RESULT " + id + " " + sent
+pub proof fn results_are_passed_on(tag: Str, id: Str, sent: Str, gap: Str, line: Str) {
+  require gap == " " or gap == "\t", line == "RESULT" + gap + id + gap + sent
   require id.size > 0, every byte in id.bytes { byte > ' ' }
   require sent.size > 0, sent[0] > ' ', sent[sent.size - 1] > ' '
   claim if parse_id(tag, id) is some(injection) {
@@ -75,10 +103,8 @@ pub proof fn results_are_passed_on(tag: Str, id: Str, sent: Str, line: Str) {
   }
 
   // These follow the line through each trim and cut.
-  rest = id + " " + sent
+  rest = id + gap + sent
   prove line.trim() == line
-  prove line[6] == ' ' and line.cut(' ').0 == "RESULT" and line.cut(' ').1 == rest
-  prove rest.trim() == rest
-  prove rest[id.size] == ' ' and rest.cut(' ').0 == id and rest.cut(' ').1 == sent
-  prove sent.trim() == sent
+  prove line[6] == gap[0] and cut_word(line).0 == "RESULT" and cut_word(line).1 == rest
+  prove rest[id.size] == gap[0] and cut_word(rest).0 == id and cut_word(rest).1 == sent
 }

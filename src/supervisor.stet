@@ -4,6 +4,7 @@ import clock
 import io
 import system
 import tasks
+import ./lines { max_line_bytes }
 import ./link { Link }
 import ./protocol
 import ./records { News }
@@ -135,32 +136,35 @@ fn Supervisor.inject(edit self, injection: Injection) {
 }
 
 fn Supervisor.listen(edit self, patience: Duration) {
-  // Every line that arrives is read whole and in order, as a reply to this run.
+  // Every line that arrives is read, in order, as a reply to this run.
   claim Link.receive.calls.size == 1
-  claim last Link.receive returned lines and protocol.parse_reply.calls.size == lines.size
-  claim before protocol.parse_reply(tag, line) {
+  claim last Link.receive returned lines and protocol.parse_line.calls.size == lines.size
+  claim before protocol.parse_line(tag, line) {
     tag == old @tag
       and last Link.receive returned lines
-      and lines.get(protocol.parse_reply.calls.size) == line
+      and lines.get(protocol.parse_line.calls.size) == line
   }
 
   // The schedule is told of every reply, just as it was read.
-  claim after protocol.parse_reply returned some(reply) {
+  claim after protocol.parse_line returned some(reply) {
     Run.hear(_, reply.injection, reply.news, _) called
   }
 
   claim before Run.hear(_, injection, news, _) {
-    last protocol.parse_reply returned some(reply)
+    last protocol.parse_line returned some(reply)
       and reply.injection == injection
       and reply.news == news
   }
 
   for line in @link.receive(patience) {
-    if protocol.parse_reply(@tag, line) is some(reply) and @hear(reply.injection, reply.news) {
+    if protocol.parse_line(@tag, line) is some(reply) and @hear(reply.injection, reply.news) {
       continue
     }
 
-    if not line.is_blank() { Log.line("ignored {line}") }
+    match line {
+      :whole(text) => if not text.is_blank() { Log.line("ignored {text}") }
+      :overlong(_) => Log.line("ignored a line of over {max_line_bytes} bytes")
+    }
   }
 }
 
