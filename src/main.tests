@@ -258,6 +258,21 @@ test "a standard's failure counts even if it comes after its retry has passed" {
   })
 }
 
+test "a late INJECTED for a standard that has passed changes no status, and holds nothing up" {
+  with_quick_batch(() => {
+    Instrument.plan("S3", [[(2s, "INJECTED ID")], reads_at_once("10")])
+    Instrument.plan("b", [[(0s, "INJECTED ID"), (1800ms, "RESULT ID 2")]])
+    Instrument.plan("S5", [reads_at_once("12")])
+    process = start_command("{command} {short_waits}")
+    wait(3600ms)
+    process.signal(:int)
+    expect process.wait_for_exit(1s) == 130
+    expect column("status") == "passed valid passed invalid failed"
+    expect Instrument.injected() == "S1 a S3 S3 b S5" and Instrument.gaps().last() == 1800ms
+    expect column("history") == "read 10 read 2 injected; read 10 read 2 read 12"
+  })
+}
+
 test "a standard's result fails it even if it has tabs, or its line is too long" {
   (line, reading, history) = each(
     ("RESULT\tID\t12", "12", "read 12"),
