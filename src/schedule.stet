@@ -56,6 +56,15 @@ pub type Run {
   // Nor do the limits.
   claim every method { @limits == old @limits }
 
+  // Nothing but a failing result takes back a check's pass.
+  claim every method {
+    every i, record in old @records {
+      if record.is_check() and record.has_passed() {
+        @records[i].has_passed() or @records[i].has_failed()
+      }
+    }
+  }
+
   // No reading is lost or altered, except that a check's good one gives way to a failure.
   claim every method {
     every i, record in old @records {
