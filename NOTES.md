@@ -16,11 +16,7 @@ The spec doesn't settle these, so each is left as it was built.
 4. **May a valid sample's reading be replaced?** If its retry read 2, and the first injection's reading of 1
    comes after the closing standard, the report goes from `valid` 2 to `valid` 1, with both in the history.
    If rule 8 forbids that, the first reading to be heard should stand.
-5. **Should a late `INJECTED` put a check that has passed back in doubt?** It does, for up to
-   `--result-timeout`. If a later check fails meanwhile, samples that were valid are called `invalid` until
-   that wait ends, and for good if the run is interrupted. Ignoring the line would keep them valid, but the
-   run could then end before that injection's reading.
-6. **Should an injection wait after a reconnection?** It's sent at once, so it can start just before the
+5. **Should an injection wait after a reconnection?** It's sent at once, so it can start just before the
    instrument delivers a failure that it owed. The failure still counts, but one more vial is injected.
 
 ## Rules that must always hold
@@ -54,9 +50,9 @@ The rest:
   is left empty.
 - An attempt's first `FAULT` or `RESULT` stands, unless a later `RESULT` fails the check. That one then
   takes its place in the history, and only the log has both.
-- An `INJECTED` that comes after its timeout starts the wait for a reading. A check hasn't passed while
-  any of its readings is awaited, so samples that were valid go back to `pending` for a time, or to
-  `invalid` if a later check has failed.
+- An `INJECTED` that comes after its timeout starts the wait for a reading. If its check has already
+  passed, that changes no status and holds up no injection, though a failing result still counts.
+  Otherwise a check doesn't pass until that wait is over.
 - If two checks have failed, the summary and the notes name the earlier in the batch.
 - A line that isn't a reply to this run is logged and ignored. One that a lost connection cut short is
   dropped, even if it was already too long.

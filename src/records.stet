@@ -6,6 +6,8 @@ import ./vials { Vial, Role }
 pub type Attempt =
   | injecting(deadline: Duration)
   | analyzing(deadline: Duration)
+  // It's analyzing, but its check had passed, so it holds nothing up.
+  | trailing(deadline: Duration)
   | unconfirmed  // The injection timed out, though it may have happened.
   | overdue      // The reading timed out, though it may still come.
   | faulted(reason: Text)
@@ -16,12 +18,12 @@ pub type Attempt =
 pub type News = injected | fault(reason: Text) | result(reading: Reading) | garbled(text: Text)
 
 pub fn Attempt.deadline(self) -> Duration? {
-  if self is :injecting(deadline) | :analyzing(deadline) { deadline } else { none }
+  if self is :injecting(time) | :analyzing(time) | :trailing(time) { time } else { none }
 }
 
 // Whether the instrument has yet to give its last word on this attempt.
 fn Attempt.is_open(self) -> Bool {
-  self is :injecting(_) | :analyzing(_) | :unconfirmed | :overdue
+  self is :injecting(_) | :analyzing(_) | :trailing(_) | :unconfirmed | :overdue
 }
 
 // A result that isn't a number may be the analyzer's way to say "over range". So it fails a check,
@@ -34,15 +36,17 @@ pub fn Attempt.fails_check(self, role: Role) -> Bool {
   match self {
     :read(reading) => not role.accepts(reading)
     :unreadable(_) => role.is_check()
-    :injecting(_) | :analyzing(_) | :unconfirmed | :overdue | :faulted(_) => false
+    :injecting(_) | :analyzing(_) | :trailing(_) | :unconfirmed | :overdue | :faulted(_) => false
   }
 }
 
 // Returns what this attempt becomes, or none if the news changes nothing. The instrument's first
 // fault or result stands, unless a later result fails the check.
-fn Attempt.after(self, news: News, role: Role, result_deadline: Duration) -> Attempt? {
+fn Attempt.after(self, news: News, record: Record, result_deadline: Duration) -> Attempt? {
+  role = record.vial.role
   if @fails_check(role) { return none }
   next: Attempt = match news {
+    :injected if self is :unconfirmed and record.is_passed_check() => :trailing(result_deadline)
     :injected if self is :injecting(_) | :unconfirmed => :analyzing(result_deadline)
     :injected => return none
     :fault(reason) => :faulted(reason)
@@ -60,7 +64,7 @@ pub spec fn changes_left(attempt: Attempt, role: Role) -> Int {
   match attempt {
     :injecting(_) => 5
     :unconfirmed => 4
-    :analyzing(_) => 3
+    :analyzing(_) | :trailing(_) => 3
     :overdue => 2
     :faulted(_) | :read(_) | :unreadable(_) => if attempt.fails_check(role) { 0 } else { 1 }
   }
@@ -79,7 +83,11 @@ pub fn Record.new(vial: Vial) -> Record { Record { vial } }
 pub fn Record.is_check(self) -> Bool { @vial.role.is_check() }
 pub fn Record.is_standard(self) -> Bool { @vial.role is :standard(_, _) }
 pub fn Record.is_injecting(self) -> Bool { @attempts.any(attempt => attempt is :injecting(_)) }
-pub fn Record.is_awaited(self) -> Bool { @attempts.any(attempt => attempt.deadline() is not none) }
+
+pub fn Record.is_awaited(self) -> Bool {
+  @attempts.any(each => each is :injecting(_) | :analyzing(_))
+}
+
 pub fn Record.has_reading(self) -> Bool { @attempts.any(attempt => attempt is :read(_)) }
 pub fn Record.has_result(self) -> Bool { @has_reading() or @has_failed() }
 
@@ -101,12 +109,14 @@ pub fn Record.has_passed(self) -> Bool {
         :read(reading) => @vial.role.accepts(reading)
         :unreadable(_) => @vial.role is :sample
         :injecting(_) | :analyzing(_) => false
-        :unconfirmed | :overdue | :faulted(_) => true
+        :trailing(_) | :unconfirmed | :overdue | :faulted(_) => true
       }
     })
 
   @has_reading() and not @has_failed() and not @is_awaited()
 }
+
+pub fn Record.is_passed_check(self) -> Bool { @is_check() and @has_passed() }
 
 pub fn Record.needs_injection(self, retries: Size) -> Bool {
   not @has_result() and @attempts.size <= retries
@@ -121,6 +131,7 @@ pub proof fn words_mean_what_they_say(record: Record, retries: Size) {
   claim record.is_standard() == (role is not (:sample | :blank(_)))
   claim record.is_injecting() == any attempt in attempts { attempt is :injecting(_) }
   claim record.is_awaited() == any attempt in attempts { attempt is :injecting(_) | :analyzing(_) }
+  claim record.is_passed_check() == (role is not :sample and record.has_passed())
   claim record.has_reading() == any attempt in attempts { attempt is :read(_) }
   claim record.has_failed()
     == (role is not :sample and any attempt in attempts {
@@ -140,14 +151,22 @@ pub fn Record.begin_attempt(edit self, deadline: Duration) {
   @attempts.push(:injecting(deadline))
 }
 
-// Whether an attempt that `was` one thing may be `now` another, once this news has been heard.
-pub spec fn takes_in(was: Attempt, news: News, now: Attempt, role: Role, due: Duration) -> Bool {
+// Whether this record's attempt that `was` one thing may be `now` another, after this news.
+pub spec fn takes_in(
+  record: Record,
+  was: Attempt,
+  news: News,
+  now: Attempt,
+  due: Duration,
+) -> Bool {
+  role = record.vial.role
   match was {
     // The first result or fault is kept just as it came, even after a timeout.
-    :injecting(_) | :unconfirmed | :analyzing(_) | :overdue => match news {
+    :injecting(_) | :unconfirmed | :analyzing(_) | :trailing(_) | :overdue => match news {
       :result(reading) => now == :read(reading)
       :garbled(text) => now == :unreadable(text)
       :fault(reason) => now == :faulted(reason)
+      :injected if was is :unconfirmed and record.is_passed_check() => now == :trailing(due)
       // Saying so twice doesn't put off the reading's deadline.
       :injected => now == if was is :injecting(_) | :unconfirmed { :analyzing(due) } else { was }
     }
@@ -183,9 +202,9 @@ pub fn Record.hear(edit self, attempt: Size, news: News, result_deadline: Durati
 
   claim @attempts == (old @attempts).with_item_at(attempt, @attempts[attempt])
   claim result == (@attempts[attempt] != (old @attempts)[attempt])
-  claim takes_in((old @attempts)[attempt], news, @attempts[attempt], @vial.role, result_deadline)
+  claim takes_in(old self, (old @attempts)[attempt], news, @attempts[attempt], result_deadline)
 
-  @attempts[attempt] = @attempts[attempt].after(news, @vial.role, result_deadline) else return false
+  @attempts[attempt] = @attempts[attempt].after(news, self, result_deadline) else return false
   true
 }
 
@@ -193,7 +212,7 @@ pub fn Record.hear(edit self, attempt: Size, news: News, result_deadline: Durati
 // sooner.
 pub spec fn aged(attempt: Attempt, now: Duration) -> Attempt {
   if attempt is :injecting(deadline) and now >= deadline { return :unconfirmed }
-  if attempt is :analyzing(deadline) and now >= deadline { return :overdue }
+  if attempt is :analyzing(deadline) | :trailing(deadline) and now >= deadline { return :overdue }
   attempt
 }
 
@@ -206,7 +225,7 @@ pub fn Record.expire(edit self, attempt: Size, now: Duration) -> Bool {
 
   @attempts[attempt] = match @attempts[attempt] {
     :injecting(deadline) if deadline <= now => :unconfirmed
-    :analyzing(deadline) if deadline <= now => :overdue
+    :analyzing(deadline) | :trailing(deadline) if deadline <= now => :overdue
     else => return false
   }
 

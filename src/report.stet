@@ -243,7 +243,7 @@ fn reading_text(reading: Reading) -> Text {
 pub fn describe(attempt: Attempt) -> Text {
   match attempt {
     :injecting(_) => "injection requested"
-    :analyzing(_) => "injected"
+    :analyzing(_) | :trailing(_) => "injected"
     :unconfirmed => "injection timed out"
     :overdue => "reading timed out"
     :faulted(reason) => "fault ({reason})"

@@ -139,7 +139,11 @@ pub spec fn Run.is_over(self) -> Bool {
   }
 
   is_done = every record in @records { record.has_reading() or @has_given_up_on(record) }
-  (is_halted or is_done) and every record in @records { not record.is_awaited() }
+  (is_halted or is_done) and every record in @records {
+    every attempt in record.attempts {
+      attempt is not (:injecting(_) | :analyzing(_) | :trailing(_))
+    }
+  }
 }
 
 // The vial whose turn it is, or none if the run has to wait or is over.
@@ -231,7 +235,7 @@ pub fn Run.hear(edit self, injection: Injection, news: News, now: Duration) -> B
     @records[i].attempts.size == record.attempts.size and every k, was in record.attempts {
       now_is = @records[i].attempts[k]
       if i == injection.index and k == injection.attempt {
-        takes_in(was, news, now_is, record.vial.role, now + @limits.result_timeout)
+        takes_in(record, was, news, now_is, now + @limits.result_timeout)
       } else {
         now_is == was
       }

@@ -76,7 +76,7 @@ test "a standard whose retry is still out vouches for nothing yet" {
   expect verdicts_of(run) == "passed unverified unverified"
 }
 
-test "a late confirmation puts a standard in doubt until its reading has timed out too" {
+test "a late confirmation leaves a standard passed, though its result can still fail it" {
   var run = run_of("S1 a S2")
   measure(edit run, "S1", 10)
   measure(edit run, "a", 1)
@@ -85,6 +85,18 @@ test "a late confirmation puts a standard in doubt until its reading has timed o
   measure(edit run, "S2", 10, 1m)
   expect verdicts_of(run) == "passed valid passed"
 
-  expect run.hear(late, :injected, 2m) and verdicts_of(run) == "passed unverified unverified"
+  expect run.hear(late, :injected, 2m) and verdicts_of(run) == "passed valid passed"
   expect run.expire(12m) == [late] and verdicts_of(run) == "passed valid passed"
+  _ = run.hear(late, :result(reading_of(12)), 13m)
+  expect verdicts_of(run) == "passed invalid failed"
+}
+
+test "a late confirmation that comes before the retry's reading has to be waited for" {
+  var run = run_of("S1")
+  late = run.start_next(0s) else panic("S1 didn't start")
+  _ = run.expire(1m)
+  retry = inject(edit run, "S1", 1m)
+  expect run.hear(late, :injected, 2m) and run.hear(retry, :result(reading_of(10)), 3m)
+  expect verdicts_of(run) == "unverified"
+  expect run.expire(12m) == [late] and verdicts_of(run) == "passed"
 }
