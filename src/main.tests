@@ -258,6 +258,45 @@ test "a standard's failure counts even if it comes after its retry has passed" {
   })
 }
 
+test "the run stays open for a passed standard's overdue reading" {
+  (late, exit_code, statuses, reading, lasts) = each(
+    ("RESULT ID 12", 1, "passed valid passed invalid failed", "12", 3s),
+    ("RESULT ID 10.1", 0, "passed valid passed valid passed", "10.1", 3s),
+    ("FAULT ID lamp", 0, "passed valid passed valid passed", "10", 3s),
+    ("BUSY", 0, "passed valid passed valid passed", "10", 4s),
+    ("INJECTED ID", 0, "passed valid passed valid passed", "10", 4s),
+  )
+  with_quick_batch(() => {
+    Instrument.plan("S5", [[(0s, "INJECTED ID"), (3s, late)], reads_at_once("10")])
+    began = Clock.monotonic()
+    expect run_command("{command} {short_waits}").exit_code == exit_code
+    expect lasts <= Clock.monotonic() - began < lasts + 200ms
+    expect column("status") == statuses and column("reading") == "10 2 10 2 {reading}"
+  })
+}
+
+test "that wait counts from the injection's timeout, or else from its late INJECTED" {
+  (late, lasts) = each(("BUSY", 3s), ("INJECTED ID", 4500ms))
+  with_quick_batch(() => {
+    Instrument.plan("S3", [[(2500ms, late)], reads_at_once("10")])
+    began = Clock.monotonic()
+    expect_run(0, "the run is complete: 2 valid, 3 passed", short_waits)
+    expect lasts <= Clock.monotonic() - began < lasts + 200ms
+  })
+}
+
+test "that wait changes no status, and an interrupt ends it" {
+  with_quick_batch(() => {
+    Instrument.plan("S5", [says(["INJECTED ID"]), reads_at_once("10")])
+    process = start_command("{command} {short_waits}")
+    wait(3s)
+    expect column("status") == "passed valid passed valid passed"
+    process.signal(:int)
+    expect process.wait_for_exit(100ms) == 130
+    expect process.stdout() == "the run was interrupted: 2 valid, 3 passed\n"
+  })
+}
+
 test "a late INJECTED for a standard that has passed changes no status, and holds nothing up" {
   with_quick_batch(() => {
     Instrument.plan("S3", [[(2s, "INJECTED ID")], reads_at_once("10")])
