@@ -12,32 +12,67 @@ table Kind | letter: Str {
 }
 
 // What becomes of an injection. A late result comes after the timeout, and after a prompt retry's.
-table Fate  | delay: Duration | is_bad: Bool {
-  prompt    | 2m              | false
-  slow      | 9m              | false
-  late      | 13m             | false
-  very_late | 25m             | false
-  bad       | 2m              | true
-  late_bad  | 13m             | true
-  fault     | 0s              | false
-  lost      | 0s              | false
-  ignored   | 0s              | false
+table Fate        | confirms: Duration | delay: Duration | is_bad: Bool {
+  prompt          | 0s                 | 2m              | false
+  slow            | 0s                 | 9m              | false
+  late            | 0s                 | 13m             | false
+  very_late       | 0s                 | 25m             | false
+  bad             | 0s                 | 2m              | true
+  late_bad        | 0s                 | 13m             | true
+  last_bad        | 0s                 | 20m             | true
+  fault           | forever            | forever         | false
+  lost            | 0s                 | forever         | false
+  ignored         | forever            | forever         | false
+  unconfirmed_bad | forever            | 11m             | true
+  tardy           | 2m                 | 4m              | false
+  tardy_bad       | 8m                 | 18m             | true
+  tardy_lost      | 8m                 | forever         | false
 }
 
 type Kinds = List<Kind> where it.size <= 8
 
-// An injection as the instrument saw it. `due` is when its result is to be sent.
-data Shot { injection: Injection, kind: Kind, is_bad: Bool, due: Duration?, was_read: Bool = false }
+// An injection as the instrument saw it.
+data Shot {
+  injection: Injection,
+  kind: Kind,
+  fate: Fate,
+  began: Duration,
+  was_confirmed: Bool = false,
+  was_read: Bool = false,
+}
+
+// When the instrument next has something to say about it.
+fn Shot.due(self) -> Duration {
+  if @was_read { return forever }
+  @began + if @was_confirmed { @fate.delay } else { min(@fate.confirms, @fate.delay) }
+}
+
+// Until when, at the least, the run has to listen for it, if its check has passed.
+fn Shot.owed_until(self) -> Duration {
+  since = if not @was_confirmed {
+    limits.inject_timeout
+  } else if @fate.confirms > limits.inject_timeout {
+    @fate.confirms
+  } else {
+    @fate.confirms + limits.result_timeout
+  }
+
+  @began + since + limits.result_timeout
+}
 
 // Plays the instrument until the run is over. Once the fates are used up, it behaves.
 fn play(edit run: Run, kinds: [Kind], fates: [Fate]) -> List<Shot> {
   var shots = List<Shot>(), now = 0s
   for _ in 0..1000 {
     for edit shot in shots {
-      if shot.due is some(due) and due <= now {
+      if shot.due() > now { continue }
+      if not shot.was_confirmed and shot.fate.confirms < shot.fate.delay {
+        _ = run.hear(shot.injection, :injected, now)
+        shot.was_confirmed = true
+      } else {
         good = if shot.kind is :blank { Amount(0) } else { Amount(10) }
-        _ = run.hear(shot.injection, :result(reading_of(if shot.is_bad { 50 } else { good })), now)
-        shot.due = none
+        reading = reading_of(if shot.fate.is_bad { 50 } else { good })
+        _ = run.hear(shot.injection, :result(reading), now)
         shot.was_read = true
       }
     }
@@ -47,23 +82,36 @@ fn play(edit run: Run, kinds: [Kind], fates: [Fate]) -> List<Shot> {
       expect not shots.any(shot => is_failure(shot))
       expect not shots.any(shot => shot.injection.index == injection.index and shot.was_read)
       fate = fates.get(shots.size) else Fate.prompt
-      if fate is not :ignored {
-        _ = run.hear(injection, if fate is :fault { :fault("jam") } else { :injected }, now)
+      if fate is :fault { _ = run.hear(injection, :fault("jam"), now) }
+      shots.push(Shot { injection, kind: kinds[injection.index], fate, began: now })
+    } else if run.wake_time() is some(wake_time) {
+      expect wake_time > now
+      now = min(wake_time, shots.map(shot => shot.due()).min() else forever)
+    } else {
+      for shot in shots {
+        if is_owed(shots, shot) { expect now >= shot.owed_until() }
       }
 
-      due = if fate.delay > 0s { some(now + fate.delay) } else { none }
-      shots.push(Shot { injection, kind: kinds[injection.index], is_bad: fate.is_bad, due })
-    } else {
-      wake_time = run.wake_time() else return shots
-      expect wake_time > now
-      now = min(wake_time, shots.filter_map(shot => shot.due).min() else forever)
+      return shots
     }
   }
 
   panic("the run never ended")
 }
 
-fn is_failure(shot: Shot) -> Bool { shot.kind is not :sample and shot.was_read and shot.is_bad }
+fn is_failure(shot: Shot) -> Bool {
+  shot.kind is not :sample and shot.was_read and shot.fate.is_bad
+}
+
+// Whether this is an unanswered injection of a check that passed by another.
+fn is_owed(shots: [Shot], shot: Shot) -> Bool {
+  index = shot.injection.index
+  shot.kind is not :sample
+    and not shot.was_read
+    and shot.fate is not :fault
+    and was_read(shots, index)
+    and not shots.any(other => other.injection.index == index and is_failure(other))
+}
 
 fn was_read(shots: [Shot], index: Int) -> Bool {
   shots.any(shot => shot.injection.index == index and shot.was_read)
