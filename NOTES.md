@@ -3,20 +3,17 @@
 ## Open questions
 The spec doesn't settle these, so each is left as it was built.
 
-1. **Should the run stay open for a check's overdue reading?** If the last standard's reading is late and
-   its retry passes, the run ends at once, and never hears that the first reading failed. Waiting one more
-   `--result-timeout` would catch more of those, and delay each run in which a check timed out.
-2. **What if the instrument contradicts itself about one injection?** After `RESULT 10` and then
+1. **What if the instrument contradicts itself about one injection?** After `RESULT 10` and then
    `FAULT lamp`, the standard has passed. A sample's second `RESULT` is ignored, and so is one after its
    `FAULT`, so that vial is injected again. A failing second `RESULT` replaces the first. Only the log shows
    both. The history could keep both, and a fault could withdraw the reading.
-3. **Should an outage use up retries?** By default, a minute without a connection gives up on a vial that
+2. **Should an outage use up retries?** By default, a minute without a connection gives up on a vial that
    was never injected. If that's a check, it ends the night's run. The run could wait for the instrument
    instead, up to a limit of its own.
-4. **May a valid sample's reading be replaced?** If its retry read 2, and the first injection's reading of 1
+3. **May a valid sample's reading be replaced?** If its retry read 2, and the first injection's reading of 1
    comes after the closing standard, the report goes from `valid` 2 to `valid` 1, with both in the history.
    If rule 8 forbids that, the first reading to be heard should stand.
-5. **Should an injection wait after a reconnection?** It's sent at once, so it can start just before the
+4. **Should an injection wait after a reconnection?** It's sent at once, so it can start just before the
    instrument delivers a failure that it owed. The failure still counts, but one more vial is injected.
 
 ## Rules that must always hold
@@ -30,6 +27,7 @@ The spec doesn't settle these, so each is left as it was built.
 6. However the run ends, the report has one row for every vial.
 7. A check's reading passes exactly when the number that the instrument sent is within the limits.
 8. A vial that gave a reading isn't injected again, and the report never changes that reading's value.
+9. A check's failing result that arrives while the run waits for it always invalidates its samples.
 
 ## Other rules
 The owner has settled these three:
@@ -43,8 +41,9 @@ The owner has settled these three:
 The rest:
 - A result that isn't a number, such as `OVER`, or that's too large, fails a check. For a sample it
   uses up an attempt. The history calls both "not a number".
-- A late reading counts for as long as the run goes on, but the run doesn't stay open for one whose
-  time is up.
+- A late reading counts for as long as the run goes on. The run stays open for one whose time is up only
+  if its check has passed, as README.md says. If a late `INJECTED` came before the check passed, that
+  wait counts from the reading's timeout.
 - If a vial has two readings, the report gives the one that fails its check, or else the earlier
   injection's. Its history has both. If a check's earliest failing result isn't a number, its reading
   is left empty.

@@ -44,6 +44,10 @@ blank within its tolerance of zero. **A dirty blank is treated as a failed stand
 overlap in the analyzer, but a check waits for the vials before it, and has to pass before the run
 goes on. A sample that runs out of retries is left behind, and a check that does so halts the run.
 
+A check can pass on a retry while an attempt that timed out still has no `RESULT` or `FAULT`. That one
+could yet fail it, so the run doesn't end until one more `--result-timeout` has gone by, counted from
+that attempt's timeout or from its late `INJECTED`. The wait changes no status, and an interrupt ends it.
+
 ## The report
 A CSV file with each vial's status, reading and history of attempts. It's saved before the first
 injection and after each change, so even a kill or a power failure leaves one that lists every vial.

@@ -84,7 +84,7 @@ fn play(edit run: Run, kinds: [Kind], fates: [Fate]) -> List<Shot> {
       fate = fates.get(shots.size) else Fate.prompt
       if fate is :fault { _ = run.hear(injection, :fault("jam"), now) }
       shots.push(Shot { injection, kind: kinds[injection.index], fate, began: now })
-    } else if run.wake_time() is some(wake_time) {
+    } else if run.wake_time(now) is some(wake_time) {
       expect wake_time > now
       now = min(wake_time, shots.map(shot => shot.due()).min() else forever)
     } else {

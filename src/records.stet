@@ -2,14 +2,14 @@
 import ./readings { Reading }
 import ./vials { Vial, Role }
 
-// Deadlines are measured from the start of the run.
+// Times are measured from the start of the run. If its check has passed, the run stays open for an
+// attempt that has timed out, up to `until`.
 pub type Attempt =
   | injecting(deadline: Duration)
   | analyzing(deadline: Duration)
-  // It's analyzing, but its check had passed, so it holds nothing up.
-  | trailing(deadline: Duration)
-  | unconfirmed  // The injection timed out, though it may have happened.
-  | overdue      // The reading timed out, though it may still come.
+  | trailing(deadline: Duration)  // It's analyzing, but its check had passed, so no vial waits.
+  | unconfirmed(until: Duration)  // The injection timed out, though it may have happened.
+  | overdue(until: Duration)      // The reading timed out, though it may still come.
   | faulted(reason: Text)
   | read(reading: Reading)
   | unreadable(text: Text)  // The result wasn't a number, or was too large.
@@ -23,7 +23,7 @@ pub fn Attempt.deadline(self) -> Duration? {
 
 // Whether the instrument has yet to give its last word on this attempt.
 fn Attempt.is_open(self) -> Bool {
-  self is :injecting(_) | :analyzing(_) | :trailing(_) | :unconfirmed | :overdue
+  self is :injecting(_) | :analyzing(_) | :trailing(_) | :unconfirmed(_) | :overdue(_)
 }
 
 // A result that isn't a number may be the analyzer's way to say "over range". So it fails a check,
@@ -36,7 +36,8 @@ pub fn Attempt.fails_check(self, role: Role) -> Bool {
   match self {
     :read(reading) => not role.accepts(reading)
     :unreadable(_) => role.is_check()
-    :injecting(_) | :analyzing(_) | :trailing(_) | :unconfirmed | :overdue | :faulted(_) => false
+    :injecting(_) | :analyzing(_) | :trailing(_) | :unconfirmed(_) | :overdue(_) | :faulted(_) =>
+      false
   }
 }
 
@@ -46,8 +47,8 @@ fn Attempt.after(self, news: News, record: Record, result_deadline: Duration) ->
   role = record.vial.role
   if @fails_check(role) { return none }
   next: Attempt = match news {
-    :injected if self is :unconfirmed and record.is_passed_check() => :trailing(result_deadline)
-    :injected if self is :injecting(_) | :unconfirmed => :analyzing(result_deadline)
+    :injected if self is :unconfirmed(_) and record.is_passed_check() => :trailing(result_deadline)
+    :injected if self is :injecting(_) | :unconfirmed(_) => :analyzing(result_deadline)
     :injected => return none
     :fault(reason) => :faulted(reason)
     :result(reading) => :read(reading)
@@ -63,9 +64,9 @@ pub spec fn changes_left(attempt: Attempt, role: Role) -> Int {
 
   match attempt {
     :injecting(_) => 5
-    :unconfirmed => 4
+    :unconfirmed(_) => 4
     :analyzing(_) | :trailing(_) => 3
-    :overdue => 2
+    :overdue(_) => 2
     :faulted(_) | :read(_) | :unreadable(_) => if attempt.fails_check(role) { 0 } else { 1 }
   }
 }
@@ -109,7 +110,7 @@ pub fn Record.has_passed(self) -> Bool {
         :read(reading) => @vial.role.accepts(reading)
         :unreadable(_) => @vial.role is :sample
         :injecting(_) | :analyzing(_) => false
-        :trailing(_) | :unconfirmed | :overdue | :faulted(_) => true
+        :trailing(_) | :unconfirmed(_) | :overdue(_) | :faulted(_) => true
       }
     })
 
@@ -162,13 +163,13 @@ pub spec fn takes_in(
   role = record.vial.role
   match was {
     // The first result or fault is kept just as it came, even after a timeout.
-    :injecting(_) | :unconfirmed | :analyzing(_) | :trailing(_) | :overdue => match news {
+    :injecting(_) | :unconfirmed(_) | :analyzing(_) | :trailing(_) | :overdue(_) => match news {
       :result(reading) => now == :read(reading)
       :garbled(text) => now == :unreadable(text)
       :fault(reason) => now == :faulted(reason)
-      :injected if was is :unconfirmed and record.is_passed_check() => now == :trailing(due)
+      :injected if was is :unconfirmed(_) and record.is_passed_check() => now == :trailing(due)
       // Saying so twice doesn't put off the reading's deadline.
-      :injected => now == if was is :injecting(_) | :unconfirmed { :analyzing(due) } else { was }
+      :injected => now == if was is :injecting(_) | :unconfirmed(_) { :analyzing(due) } else { was }
     }
     // It then stands, unless a result fails a check that this attempt hadn't failed.
     :read(_) | :unreadable(_) | :faulted(_) => match news {
@@ -209,25 +210,48 @@ pub fn Record.hear(edit self, attempt: Size, news: News, result_deadline: Durati
 }
 
 // What an attempt is at this time, if nothing is heard. It times out at its deadline, and no
-// sooner.
-pub spec fn aged(attempt: Attempt, now: Duration) -> Attempt {
-  if attempt is :injecting(deadline) and now >= deadline { return :unconfirmed }
-  if attempt is :analyzing(deadline) | :trailing(deadline) and now >= deadline { return :overdue }
+// sooner. The run may stay open for one more result timeout, which a trailing attempt has just had.
+pub spec fn aged(attempt: Attempt, now: Duration, result_timeout: Duration) -> Attempt {
+  if attempt is :injecting(time) and now >= time { return :unconfirmed(time + result_timeout) }
+  if attempt is :analyzing(time) and now >= time { return :overdue(time + result_timeout) }
+  if attempt is :trailing(time) and now >= time { return :overdue(time) }
   attempt
 }
 
 // Stops waiting for this attempt if its deadline has come, and returns whether it did.
-pub fn Record.expire(edit self, attempt: Size, now: Duration) -> Bool {
+pub fn Record.expire(edit self, attempt: Size, now: Duration, result_timeout: Duration) -> Bool {
   require attempt < @attempts.size
   claim @attempts.size == old @attempts.size
-  claim @attempts == (old @attempts).with_item_at(attempt, aged((old @attempts)[attempt], now))
+  claim @attempts
+    == (old @attempts).with_item_at(attempt, aged((old @attempts)[attempt], now, result_timeout))
   claim result == (@attempts[attempt] != (old @attempts)[attempt])
 
   @attempts[attempt] = match @attempts[attempt] {
-    :injecting(deadline) if deadline <= now => :unconfirmed
-    :analyzing(deadline) | :trailing(deadline) if deadline <= now => :overdue
+    :injecting(deadline) if deadline <= now => :unconfirmed(deadline + result_timeout)
+    :analyzing(deadline) if deadline <= now => :overdue(deadline + result_timeout)
+    :trailing(deadline) if deadline <= now => :overdue(deadline)
     else => return false
   }
 
   true
+}
+
+// Until when the run has to stay open for a result that could fail this check after all.
+pub fn Record.listen_until(self) -> Duration? {
+  claim every now: Duration { @is_owed_at(now) == (result is some(time) and now < time) }
+
+  if not @is_passed_check() { return none }
+  @attempts
+    .filter_map(each => if each is :unconfirmed(until) | :overdue(until) {
+      some(until)
+    } else {
+      none
+    })
+    .max()
+}
+
+pub spec fn Record.is_owed_at(self, now: Duration) -> Bool {
+  @is_passed_check() and any attempt in @attempts {
+    attempt is :unconfirmed(until) | :overdue(until) and now < until
+  }
 }

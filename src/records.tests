@@ -12,22 +12,22 @@ fn started(role: Role) -> Record {
 test "an attempt times out at its deadline, and a late reading still counts" {
   var record = started(:sample)
   expect record.hear(0, :injected, 10m)
-  expect not record.expire(0, 10m - 1us) and record.is_awaited()
-  expect record.expire(0, 10m) and record.attempts == [:overdue]
+  expect not record.expire(0, 10m - 1us, 9m) and record.is_awaited()
+  expect record.expire(0, 10m, 9m) and record.attempts == [:overdue(19m)]
   expect record.needs_injection(1) and not record.needs_injection(0)
   expect record.hear(0, :result(reading_of(3)), 20m) and not record.needs_injection(1)
 }
 
 test "a late confirmation starts the wait for a reading, but only once" {
   var record = started(:sample)
-  expect record.expire(0, 1m) and record.attempts == [:unconfirmed]
+  expect record.expire(0, 1m, 9m) and record.attempts == [:unconfirmed(10m)]
   expect record.hear(0, :injected, 10m) and not record.hear(0, :injected, 11m)
-  expect record.expire(0, 10m) and not record.hear(0, :injected, 12m)
+  expect record.expire(0, 10m, 9m) and not record.hear(0, :injected, 12m)
 }
 
 test "a passing retry doesn't make up for a failure, whichever is heard first" {
   var record = started(standard)
-  _ = record.expire(0, 1m)
+  _ = record.expire(0, 1m, 9m)
   record.begin_attempt(2m)
   bad = each(0, 1)
   for attempt in 0..2 {
@@ -39,7 +39,7 @@ test "a passing retry doesn't make up for a failure, whichever is heard first" {
 
 test "a check hasn't passed while its retry could still fail" {
   var record = started(standard)
-  _ = record.expire(0, 1m)
+  _ = record.expire(0, 1m, 9m)
   record.begin_attempt(2m)
   expect record.hear(0, :result(reading_of(10)), 9m) and not record.has_passed()
   expect record.hear(1, :fault("jam"), 9m) and record.has_passed()

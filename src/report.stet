@@ -244,8 +244,8 @@ pub fn describe(attempt: Attempt) -> Text {
   match attempt {
     :injecting(_) => "injection requested"
     :analyzing(_) | :trailing(_) => "injected"
-    :unconfirmed => "injection timed out"
-    :overdue => "reading timed out"
+    :unconfirmed(_) => "injection timed out"
+    :overdue(_) => "reading timed out"
     :faulted(reason) => "fault ({reason})"
     :read(reading) => "read {reading_text(reading)}"
     :unreadable(text) => "not a number ({text})"

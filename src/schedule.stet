@@ -131,16 +131,16 @@ spec fn Run.has_given_up_on(self, record: Record) -> Bool {
   record.attempts.size == @limits.retries + 1 and not record.has_result()
 }
 
-// Whether the run may end. Nothing is awaited, and either a check has stopped it, or every vial has
-// a reading or has had all of its retries.
-pub spec fn Run.is_over(self) -> Bool {
+// Whether the run may end by this time. Nothing is awaited or owed, and either a check has stopped
+// it, or every vial has a reading or has had all of its retries.
+pub spec fn Run.is_over(self, now: Duration) -> Bool {
   is_halted = any record in @records {
     record.has_failed() or (record.is_check() and @has_given_up_on(record))
   }
 
   is_done = every record in @records { record.has_reading() or @has_given_up_on(record) }
   (is_halted or is_done) and every record in @records {
-    every attempt in record.attempts {
+    not record.is_owed_at(now) and every attempt in record.attempts {
       attempt is not (:injecting(_) | :analyzing(_) | :trailing(_))
     }
   }
@@ -265,7 +265,9 @@ fn Run.has_started(self, injection: Injection) -> Bool {
 // Stops waiting for the injections whose deadlines have come, and returns them.
 pub fn Run.expire(edit self, now: Duration) -> List<Injection> {
   claim @paused_until == old @paused_until
-  claim every i, record in old @records { has_aged(record, @records[i], now, record.attempts.size) }
+  claim every i, record in old @records {
+    has_aged(record, @records[i], now, @limits, record.attempts.size)
+  }
 
   // It returns just those that timed out.
   claim every injection: Injection {
@@ -277,7 +279,7 @@ pub fn Run.expire(edit self, now: Duration) -> List<Injection> {
     invariant @records == old @records
       or steps_left(@records, @limits) < steps_left(old @records, @limits)
     invariant every i, record in old @records {
-      has_aged(record, @records[i], now, if i < index { record.attempts.size } else { 0 })
+      has_aged(record, @records[i], now, @limits, if i < index { record.attempts.size } else { 0 })
     }
 
     for attempt in 0..@records[index].attempts.size {
@@ -285,14 +287,16 @@ pub fn Run.expire(edit self, now: Duration) -> List<Injection> {
         or steps_left(@records, @limits) < steps_left(old @records, @limits)
       invariant every i, record in old @records {
         done = if i < index { record.attempts.size } else if i == index { attempt } else { 0 }
-        has_aged(record, @records[i], now, done)
+        has_aged(record, @records[i], now, @limits, done)
       }
 
       invariant every injection: Injection {
         expired.has(injection) == is_changed(old @records, @records, injection)
       }
 
-      if @records[index].expire(attempt, now) { expired.push(Injection { index, attempt }) }
+      if @records[index].expire(attempt, now, @limits.result_timeout) {
+        expired.push(Injection { index, attempt })
+      }
     }
   }
 
@@ -300,9 +304,10 @@ pub fn Run.expire(edit self, now: Duration) -> List<Injection> {
 }
 
 // Whether time has passed for the first `count` of a record's attempts, and the rest are as before.
-spec fn has_aged(was: Record, record: Record, now: Duration, count: Int) -> Bool {
+spec fn has_aged(was: Record, record: Record, now: Duration, limits: Limits, count: Int) -> Bool {
   record.attempts.size == was.attempts.size and every k, attempt in was.attempts {
-    record.attempts[k] == if k < count { aged(attempt, now) } else { attempt }
+    record.attempts[k]
+      == if k < count { aged(attempt, now, limits.result_timeout) } else { attempt }
   }
 }
 
@@ -314,22 +319,25 @@ spec fn is_changed(before: [Record], after: [Record], injection: Injection) -> B
 // Whether a wait has run out by this time, or a vial can be started.
 pub spec fn Run.has_work_at(self, now: Duration) -> Bool {
   (any record in @records {
-    any attempt in record.attempts { aged(attempt, now) != attempt }
+    any attempt in record.attempts { aged(attempt, now, @limits.result_timeout) != attempt }
   }) or (now >= @paused_until and any i in 0..@records.size { @is_ready(i) })
 }
 
 // When there will next be something to do, if the instrument says nothing. It's none once the run
 // is over. A halted run still waits for the readings that are on their way.
-pub fn Run.wake_time(self) -> Duration? {
+pub fn Run.wake_time(self, heard_until: Duration) -> Duration? {
   // The run never ends with work left, and never waits with none.
-  claim (result is none) == @is_over()
+  claim (result is none) == @is_over(heard_until)
 
-  // It sleeps until just the moment when something is due.
+  // It sleeps until just the moment when something is due, or it may end.
   claim if result is some(time) {
-    every now: Duration { @has_work_at(now) == (now >= time) }
+    every now: Duration { (@has_work_at(now) or @is_over(now)) == (now >= time) }
   }
 
   var times = @records.flat_map(record => record.attempts.filter_map(each => each.deadline()))
   if @next_vial() is not none { times.push(@paused_until) }
-  times.min()
+  if not times.is_empty() { return times.min() }
+
+  closing_time = try @records.filter_map(record => record.listen_until()).max()
+  if heard_until < closing_time { closing_time } else { none }
 }

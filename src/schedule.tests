@@ -1,4 +1,5 @@
 import ./fixtures { inject, measure, reading_of, run_of }
+import ./vials { Amount }
 
 test "samples overlap, and a check runs alone" {
   var run = run_of("S1 a b S2")
@@ -13,14 +14,14 @@ test "samples overlap, and a check runs alone" {
   _ = run.hear(a, :result(reading_of(1)), 0s)
 
   measure(edit run, "S2", 10)
-  expect run.wake_time() is none
+  expect run.wake_time(0s) is none
 }
 
 test "the next vial waits until the last one is in, or has timed out" {
   var run = run_of("S1 a b S2")
   measure(edit run, "S1", 10)
   expect run.start_next(0s) == Injection { index: 1, attempt: 0 }
-  expect run.start_next(59s) is none and run.wake_time() == 1m
+  expect run.start_next(59s) is none and run.wake_time(59s) == 1m
   expect run.expire(1m) == [Injection { index: 1, attempt: 0 }]
   expect run.start_next(1m) == Injection { index: 1, attempt: 1 }
 }
@@ -31,7 +32,7 @@ test "a fault pauses the run, and a sample is given up once its retries are spen
   for now in [0s, 30s] {
     a = inject(edit run, "a", now)
     _ = run.hear(a, :fault("jam"), now)
-    expect run.start_next(now + 29s) is none and run.wake_time() == now + 30s
+    expect run.start_next(now + 29s) is none and run.wake_time(now) == now + 30s
   }
 
   measure(edit run, "b", 2, 1m)
@@ -42,7 +43,7 @@ test "a sample whose reading is lost is retried before the closing standard" {
   measure(edit run, "S1", 10)
   _ = inject(edit run, "a")
   measure(edit run, "b", 2)
-  expect run.wake_time() == 10m and run.expire(10m).size == 1
+  expect run.wake_time(0s) == 10m and run.expire(10m).size == 1
   measure(edit run, "a", 1, 10m)
   measure(edit run, "S2", 10, 10m)
 }
@@ -53,7 +54,7 @@ test "a failed check ends the run, and isn't retried" {
   measure(edit run, "S1", 10)
   measure(edit run, "a", 1)
   measure(edit run, check, 5)
-  expect run.start_next(1h) is none and run.wake_time() is none
+  expect run.start_next(1h) is none and run.wake_time(0s) is none
 }
 
 test "a check that never reads ends the run" {
@@ -63,7 +64,7 @@ test "a check that never reads ends the run" {
     _ = run.expire(now + 10m)
   }
 
-  expect run.start_next(1h) is none and run.wake_time() is none
+  expect run.start_next(1h) is none and run.wake_time(20m) is none
 }
 
 test "a late failure halts the run, which still collects the readings that are on their way" {
@@ -74,8 +75,19 @@ test "a late failure halts the run, which still collects the readings that are o
   a = inject(edit run, "a", 10m)
 
   expect run.hear(first, :result(reading_of(12)), 11m)
-  expect run.start_next(11m) is none and run.wake_time() == 20m
-  expect run.hear(a, :result(reading_of(1)), 12m) and run.wake_time() is none
+  expect run.start_next(11m) is none and run.wake_time(11m) == 20m
+  expect run.hear(a, :result(reading_of(1)), 12m) and run.wake_time(12m) is none
+}
+
+test "even a halted run stays open for a passed check's overdue reading, but not for a sample's" {
+  (slow, closes) = each(("B1", some(20m)), ("a", none))
+  var run = run_of("S1 {slow} S2")
+  measure(edit run, "S1", 10)
+  _ = inject(edit run, slow)
+  _ = run.expire(11m)
+  measure(edit run, slow, 0, 11m)
+  measure(edit run, "S2", each(Amount(10), Amount(12)), 11m)
+  expect run.wake_time(11m) == closes and run.wake_time(20m) is none
 }
 
 test "news of an injection that never started is ignored" {

@@ -20,6 +20,7 @@ pub type Supervisor {
   report_path: Path,
   tag: Text,
   began: MonotonicTime,
+  heard_until: Duration = 0s,     // What had arrived by this time has been read.
   save_time: Duration = forever,  // When the report is next saved, if it's out of date.
 }
   // The run is never swapped for another, which could forget a failure.
@@ -68,7 +69,7 @@ pub fn Supervisor.supervise(edit self) -> Stage {
 
   // It stops only when it's interrupted, or has no work left.
   claim (result is :interrupted and last is_interrupted returned true)
-    or (result is :ended and @run.is_over())
+    or (result is :ended and @run.is_over(@heard_until))
 
   loop {
     // What has arrived is heard first, since it may forbid the next injection.
@@ -89,14 +90,14 @@ pub fn Supervisor.supervise(edit self) -> Stage {
 
 // When the schedule or the report next needs attention. It's none once the run is over.
 fn Supervisor.wake_time(self) -> Duration? {
-  claim (result is none) == @run.is_over()
+  claim (result is none) == @run.is_over(@heard_until)
   claim if result is some(time) {
     every now: Duration {
-      (@run.has_work_at(now) or now >= @save_time) == (now >= time)
+      (@run.has_work_at(now) or @run.is_over(now) or now >= @save_time) == (now >= time)
     }
   }
 
-  min(try @run.wake_time(), @save_time)
+  min(try @run.wake_time(@heard_until), @save_time)
 }
 
 // Keeps the report current, in case the process is killed or the power fails. A full disk is no
@@ -113,7 +114,7 @@ fn Supervisor.expire(edit self) {
   for injection in @run.expire(@now()) {
     @announce(injection)
     attempt = @run.records[injection.index].attempts[injection.attempt]
-    if attempt is :unconfirmed { @link.drop_if_silent() }
+    if attempt is :unconfirmed(_) { @link.drop_if_silent() }
   }
 }
 
@@ -156,6 +157,8 @@ fn Supervisor.listen(edit self, patience: Duration) {
       and reply.news == news
   }
 
+  // The clock is read first, so that the run can't end on a wait whose last moments went unheard.
+  @heard_until = @now()
   for line in @link.receive(patience) {
     if protocol.parse_line(@tag, line) is some(reply) and @hear(reply.injection, reply.news) {
       continue
