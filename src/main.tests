@@ -48,6 +48,13 @@ fn column(name: Str) -> Text {
   column_of(read_file("report.csv") else panic("there's no report"), name)
 }
 
+// A vial's status, reading, note, attempts and history.
+fn row_of(position: Str) -> Text {
+  rows = csv.rows(read_file("report.csv") else panic("there's no report"), ',')
+  row = rows.first_where(each => each[0] == position) else panic("there's no such vial")
+  row[3..].join("|")
+}
+
 fn expect_run(exit_code: Int, summary: Str, options: Str = "") {
   result = run_command("{command} {options}")
   expect result.stdout == "{summary}\n"
@@ -309,6 +316,15 @@ test "a late INJECTED for a standard that has passed changes no status, and hold
     expect column("status") == "passed valid passed invalid failed"
     expect Instrument.injected() == "S1 a S3 S3 b S5" and Instrument.gaps().last() == 1800ms
     expect column("history") == "read 10 read 2 injected; read 10 read 2 read 12"
+  })
+}
+
+test "a valid sample keeps its reading when an earlier injection's comes late" {
+  with_quick_batch(() => {
+    Instrument.plan("a", [[(0s, "INJECTED ID"), (2500ms, "RESULT ID 1")], reads_at_once("2")])
+    Instrument.plan("b", [[(0s, "INJECTED ID"), (1s, "RESULT ID 2")]])
+    expect_run(0, "the run is complete: 2 valid, 3 passed", short_waits)
+    expect row_of("a") == "valid|2||2|read 1; read 2"
   })
 }
 
