@@ -79,6 +79,11 @@ pub type Record { pub readonly vial: Vial, pub readonly attempts: List<Attempt> 
       and (if (old self).has_result() { @has_result() })
   }
 
+  // The reading that the report gives never changes, unless a result fails the check.
+  claim every method {
+    if (old self).reading() is some(reading) and not @has_failed() { @reading() == reading }
+  }
+
 pub fn Record.new(vial: Vial) -> Record { Record { vial } }
 
 pub fn Record.is_check(self) -> Bool { @vial.role.is_check() }
@@ -121,6 +126,35 @@ pub fn Record.is_passed_check(self) -> Bool { @is_check() and @has_passed() }
 
 pub fn Record.needs_injection(self, retries: Size) -> Bool {
   not @has_result() and @attempts.size <= retries
+}
+
+// A vial has several readings if a late one overtook its retry. A failure comes before any other,
+// and otherwise the earliest injection counts, so that a result is never picked for its value.
+pub fn Record.reading(self) -> Reading? {
+  claim every k, attempt in @attempts {
+    if counts(self, attempt) and every j in 0..k { not counts(self, @attempts[j]) } {
+      if attempt is :read(reading) { result == reading } else { result is none }
+    }
+  }
+
+  // It's never made up, and it's left out only if there's none or a check's result wasn't a number.
+  claim if result is some(reading) {
+    @attempts.has(:read(reading))
+  } else {
+    not @has_reading() or (@is_check() and any attempt in @attempts { attempt is :unreadable(_) })
+  }
+
+  // A failed check is never shown with a reading that's within its limits.
+  claim if result is some(reading) { @vial.role.accepts(reading) == not @has_failed() }
+
+  attempt = @attempts.first_where(each => each.fails_check(@vial.role))
+    else @attempts.first_where(each => each is :read(_))
+  if attempt is some(:read(reading)) { reading } else { none }
+}
+
+// Whether the report could give this attempt's result, if no earlier one's comes first.
+spec fn counts(record: Record, attempt: Attempt) -> Bool {
+  if record.has_failed() { attempt.fails_check(record.vial.role) } else { attempt is :read(_) }
 }
 
 // Other modules' claims use the same words as their code, so a slip in one would change both. This

@@ -132,7 +132,7 @@ fn rows(records: [Record], stage: Stage) -> List<Row> {
   claim every i, record in records {
     result[i].name == record.vial.name
       and result[i].attempts == record.attempts.size
-      and if reported_reading(record) is some(reading) {
+      and if record.reading() is some(reading) {
         shows(result[i].reading, reading)
       } else {
         result[i].reading == ""
@@ -149,7 +149,7 @@ fn rows(records: [Record], stage: Stage) -> List<Row> {
       kind: record.vial.role.kind(),
       name: record.vial.name,
       status: if pending { "pending" } else { judged[i].name },
-      reading: reported_reading(record).map(reading => reading_text(reading)) else "",
+      reading: record.reading().map(reading => reading_text(reading)) else "",
       note: if pending { "the run hadn't ended" } else { note_for(record, judged[i], outcome) },
       attempts: record.attempts.size,
       history: record.attempts.map(attempt => describe(attempt)).join("; "),
@@ -161,36 +161,6 @@ fn rows(records: [Record], stage: Stage) -> List<Row> {
 // so it mustn't say that a vial wasn't run.
 fn is_pending(verdict: Verdict, stage: Stage) -> Bool {
   stage is :running and verdict is :unverified | :no_reading | :not_run
-}
-
-// A vial has several readings if a late one overtook its retry. A failure comes before any other,
-// and otherwise the earliest injection counts, so that a result is never picked for its value.
-fn reported_reading(record: Record) -> Reading? {
-  claim every k, attempt in record.attempts {
-    if counts(record, attempt) and every j in 0..k { not counts(record, record.attempts[j]) } {
-      if attempt is :read(reading) { result == reading } else { result is none }
-    }
-  }
-
-  // It's never made up, and it's left out only if there's none or a check's result wasn't a number.
-  claim if result is some(reading) {
-    record.attempts.has(:read(reading))
-  } else {
-    not record.has_reading()
-      or (record.is_check() and any attempt in record.attempts { attempt is :unreadable(_) })
-  }
-
-  // A failed check is never shown with a reading that's within its limits.
-  claim if result is some(reading) { record.vial.role.accepts(reading) == not record.has_failed() }
-
-  attempt = record.attempts.first_where(each => each.fails_check(record.vial.role))
-    else record.attempts.first_where(each => each is :read(_))
-  if attempt is some(:read(reading)) { reading } else { none }
-}
-
-// Whether the report could give this attempt's result, if no earlier one's comes first.
-spec fn counts(record: Record, attempt: Attempt) -> Bool {
-  if record.has_failed() { attempt.fails_check(record.vial.role) } else { attempt is :read(_) }
 }
 
 fn note_for(record: Record, verdict: Verdict, outcome: Outcome) -> Text {
