@@ -10,10 +10,7 @@ The spec doesn't settle these, so each is left as it was built.
 2. **Should an outage use up retries?** By default, a minute without a connection gives up on a vial that
    was never injected. If that's a check, it ends the night's run. The run could wait for the instrument
    instead, up to a limit of its own.
-3. **May a valid sample's reading be replaced?** If its retry read 2, and the first injection's reading of 1
-   comes after the closing standard, the report goes from `valid` 2 to `valid` 1, with both in the history.
-   If rule 8 forbids that, the first reading to be heard should stand.
-4. **Should an injection wait after a reconnection?** It's sent at once, so it can start just before the
+3. **Should an injection wait after a reconnection?** It's sent at once, so it can start just before the
    instrument delivers a failure that it owed. The failure still counts, but one more vial is injected.
 
 ## Rules that must always hold
@@ -26,7 +23,8 @@ The spec doesn't settle these, so each is left as it was built.
    bracket that the batch puts them in.
 6. However the run ends, the report has one row for every vial.
 7. A check's reading passes exactly when the number that the instrument sent is within the limits.
-8. A vial that gave a reading isn't injected again, and the report never changes that reading's value.
+8. A vial that gave a reading isn't injected again, and the report never rounds or rewrites that reading.
+   Nor does it replace the first reading to be heard, unless a result fails a check.
 9. A check's failing result that arrives while the run waits for it always invalidates its samples.
 
 ## Other rules
@@ -44,9 +42,8 @@ The rest:
 - A late reading counts for as long as the run goes on. The run stays open for one whose time is up only
   if its check has passed, as README.md says. If a late `INJECTED` came before the check passed, that
   wait counts from the reading's timeout.
-- If a vial has two readings, the report gives the one that fails its check, or else the earlier
-  injection's. Its history has both. If a check's earliest failing result isn't a number, its reading
-  is left empty.
+- If a vial has two readings, the first to be heard stands, and its history has both. If any result fails
+  a check, the report gives the earliest injection's that does, or no reading if that isn't a number.
 - An attempt's first `FAULT` or `RESULT` stands, unless a later `RESULT` fails the check. That one then
   takes its place in the history, and only the log has both.
 - An `INJECTED` that comes after its timeout starts the wait for a reading. If its check has already

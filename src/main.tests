@@ -268,7 +268,7 @@ test "a standard's failure counts even if it comes after its retry has passed" {
 test "the run stays open for a passed standard's overdue reading" {
   (late, exit_code, statuses, reading, lasts) = each(
     ("RESULT ID 12", 1, "passed valid passed invalid failed", "12", 3s),
-    ("RESULT ID 10.1", 0, "passed valid passed valid passed", "10.1", 3s),
+    ("RESULT ID 10.1", 0, "passed valid passed valid passed", "10", 3s),
     ("FAULT ID lamp", 0, "passed valid passed valid passed", "10", 3s),
     ("BUSY", 0, "passed valid passed valid passed", "10", 4s),
     ("INJECTED ID", 0, "passed valid passed valid passed", "10", 4s),

@@ -71,7 +71,15 @@ pub spec fn changes_left(attempt: Attempt, role: Role) -> Int {
   }
 }
 
-pub type Record { pub readonly vial: Vial, pub readonly attempts: List<Attempt> = [] }
+pub type Record {
+  pub readonly vial: Vial,
+  pub readonly attempts: List<Attempt> = [],
+  first_heard: Reading? = none,
+}
+  claim if not @has_failed() {
+    if @first_heard is some(reading) { @attempts.has(:read(reading)) } else { not @has_reading() }
+  }
+
   // Nothing takes back a reading or a failure.
   claim every method {
     @vial == old @vial
@@ -128,11 +136,13 @@ pub fn Record.needs_injection(self, retries: Size) -> Bool {
   not @has_result() and @attempts.size <= retries
 }
 
-// A vial has several readings if a late one overtook its retry. A failure comes before any other,
-// and otherwise the earliest injection counts, so that a result is never picked for its value.
+// A vial has several readings if a late one overtook its retry. The earliest injection's failure
+// comes before any other, and otherwise the first to be heard stands, so that a result is never
+// picked for its value.
 pub fn Record.reading(self) -> Reading? {
   claim every k, attempt in @attempts {
-    if counts(self, attempt) and every j in 0..k { not counts(self, @attempts[j]) } {
+    role = @vial.role
+    if attempt.fails_check(role) and every j in 0..k { not @attempts[j].fails_check(role) } {
       if attempt is :read(reading) { result == reading } else { result is none }
     }
   }
@@ -147,14 +157,8 @@ pub fn Record.reading(self) -> Reading? {
   // A failed check is never shown with a reading that's within its limits.
   claim if result is some(reading) { @vial.role.accepts(reading) == not @has_failed() }
 
-  attempt = @attempts.first_where(each => each.fails_check(@vial.role))
-    else @attempts.first_where(each => each is :read(_))
-  if attempt is some(:read(reading)) { reading } else { none }
-}
-
-// Whether the report could give this attempt's result, if no earlier one's comes first.
-spec fn counts(record: Record, attempt: Attempt) -> Bool {
-  if record.has_failed() { attempt.fails_check(record.vial.role) } else { attempt is :read(_) }
+  failure = @attempts.first_where(each => each.fails_check(@vial.role)) else return @first_heard
+  if failure is :read(reading) { reading } else { none }
 }
 
 // Other modules' claims use the same words as their code, so a slip in one would change both. This
@@ -240,6 +244,7 @@ pub fn Record.hear(edit self, attempt: Size, news: News, result_deadline: Durati
   claim takes_in(old self, (old @attempts)[attempt], news, @attempts[attempt], result_deadline)
 
   @attempts[attempt] = @attempts[attempt].after(news, self, result_deadline) else return false
+  if @first_heard is none and @attempts[attempt] is :read(reading) { @first_heard = reading }
   true
 }
 

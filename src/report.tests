@@ -40,15 +40,28 @@ test "what's undecided is pending until the run ends" {
     == "passed unverified no_reading not_run"
 }
 
-test "of two readings, a failure is reported, or else the earlier injection's" {
-  (position, first, second, reported) =
-    each(("a", Amount(1), Amount(2), "1"), ("S", Amount(10), Amount(12), "12"))
+test "of two readings, a failure is reported, or else the first to be heard" {
+  (position, first, second, reported) = each(
+    ("a", Amount(1), Amount(2), "2"),
+    ("S", Amount(10), Amount(12), "12"),
+    ("S", Amount(13), Amount(12), "13"),
+  )
   var run = run_of(position)
   late = inject(edit run, position)
   _ = run.expire(10m)
   measure(edit run, position, second, 10m)
   _ = run.hear(late, :result(reading_of(first)), 11m)
   expect rows(run.records, :ended)[0].reading == reported
+}
+
+test "a late reading that's heard before its retry's stands" {
+  var run = run_of("a")
+  late = inject(edit run, "a")
+  _ = run.expire(10m)
+  retry = inject(edit run, "a", 10m)
+  expect run.hear(late, :result(reading_of(1)), 11m)
+    and run.hear(retry, :result(reading_of(2)), 12m)
+  expect rows(run.records, :ended)[0].reading == "1"
 }
 
 test "a reading isn't marked as a formula, though a name that looks like it still is" {
