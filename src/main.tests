@@ -328,6 +328,32 @@ test "a valid sample keeps its reading when an earlier injection's comes late" {
   })
 }
 
+test "a standard's history shows the first contradiction, and the result that failed it" {
+  (last, exit_code, status, ending) =
+    each(("BUSY", 0, "passed|10", ""), ("RESULT ID 12", 1, "failed|12", ", then read 12"))
+  with_quick_batch(() => {
+    lines = "RESULT ID 10\nRESULT ID 10.0\nFAULT ID lamp\nFAULT ID door\n{last}"
+    Instrument.plan("S1", [says(["INJECTED ID", lines])])
+    expect run_command("{command} {short_waits}").exit_code == exit_code
+    note = "expected 10 within 5%; conflicting replies"
+    expect row_of("S1") == "{status}|{note}|1|read 10, then fault (lamp){ending}"
+  })
+}
+
+test "a sample's second result is saved and logged as a conflict, and changes nothing else" {
+  with_quick_batch(() => {
+    Instrument.plan("a", [[(0s, "RESULT ID 2"), (500ms, "RESULT ID 7")]])
+    Instrument.plan("S3", [[(0s, "INJECTED ID"), (1s, "RESULT ID 10")]])
+    process = start_command("{command} {short_waits}")
+    wait(800ms)
+    expect row_of("a")
+      == "pending|2|the run hadn't ended; conflicting replies|1|read 2, then read 7"
+    expect process.wait_for_exit(1s) == 0
+    expect row_of("a") == "valid|2|conflicting replies|1|read 2, then read 7"
+    expect process.stderr().contains(": read 7, which conflicts with an earlier reply\n")
+  })
+}
+
 test "a standard's result fails it even if it has tabs, or its line is too long" {
   (line, reading, history) = each(
     ("RESULT\tID\t12", "12", "read 12"),
