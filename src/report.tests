@@ -1,4 +1,5 @@
 import ./fixtures { inject, limits, measure, reading_of, run_of }
+import ./protocol
 import ./schedule { Run }
 import ./vials { Vial }
 
@@ -113,4 +114,55 @@ test "of two checks that failed, the earlier is named, since the invalid samples
   measure(edit run, "S2", 12, 10m)
   _ = run.hear(late, :result(reading_of(12)), 11m)
   expect summary(run.records, :ended) == "standard S1 failed: 1 invalid, 2 failed"
+}
+
+table Said   | line: Str               | wording: Str          | reading: Str  | is_bad: Bool {
+  ten        | "RESULT ID 10"          | "read 10"             | "10"          | false
+  ten_again  | "RESULT ID 1.00e1"      | "read 10"             | "10"          | false
+  long       | "RESULT ID 10.0000001"  | "read 10.0000001"     | "10.0000001"  | false
+  longer     | "RESULT ID 10.00000010" | "read 10.00000010"    | "10.00000010" | false
+  high       | "RESULT ID 12"          | "read 12"             | "12"          | true
+  high_again | "RESULT ID 12.0"        | "read 12"             | "12"          | true
+  low        | "RESULT ID 8"           | "read 8"              | "8"           | true
+  over       | "RESULT ID OVER"        | "not a number (OVER)" | ""            | true
+  lamp       | "FAULT ID lamp"         | "fault (lamp)"        | ""            | false
+  door       | "FAULT ID door"         | "fault (door)"        | ""            | false
+}
+
+test "whatever is said of one injection, its row shows any conflict, which decides nothing" (
+  first: Said,
+  later: List<Said>,
+  is_check: Bool,
+) {
+  position = if is_check { "S" } else { "a" }
+  var run = run_of(position)
+  injection = inject(edit run, position)
+  all: List<Said> = [first] + later
+  for at, said in all {
+    reply = protocol.parse_reply("ab", said.line.replace("ID", "ab-1-1")) else panic("it's a reply")
+    _ = run.hear(injection, reply.news, 1s * at)
+    _ = run.hear(injection, :injected, 1s * at)
+  }
+
+  failure = all.first_where(said => is_check and said.is_bad)
+  var told: List<Str> = [first.wording]
+  if later.first_where(said => said.wording != first.wording) is some(said) {
+    told.push(said.wording)
+  }
+
+  if failure is some(said) { told.push_unique(said.wording) }
+  row = rows(run.records, :ended)[0]
+  expect row.history == told.join(", then ")
+  expect row.note.ends_with("conflicting replies") == (told.size > 1)
+
+  // Only the first reply, or a failure, has a say in the reading, the retry and the pause.
+  expect row.reading == (failure else first).reading
+    and (row.status == "failed") == (failure is not none)
+  retry_time = if failure is not none or first.reading != "" {
+    none
+  } else {
+    some(if first is :lamp | :door { limits.retry_delay } else { 0s })
+  }
+
+  expect run.wake_time(0s) == retry_time
 }
