@@ -3,14 +3,10 @@
 ## Open questions
 The spec doesn't settle these, so each is left as it was built.
 
-1. **What if the instrument contradicts itself about one injection?** After `RESULT 10` and then
-   `FAULT lamp`, the standard has passed. A sample's second `RESULT` is ignored, and so is one after its
-   `FAULT`, so that vial is injected again. A failing second `RESULT` replaces the first. Only the log shows
-   both. The history could keep both, and a fault could withdraw the reading.
-2. **Should an outage use up retries?** By default, a minute without a connection gives up on a vial that
+1. **Should an outage use up retries?** By default, a minute without a connection gives up on a vial that
    was never injected. If that's a check, it ends the night's run. The run could wait for the instrument
    instead, up to a limit of its own.
-3. **Should an injection wait after a reconnection?** It's sent at once, so it can start just before the
+2. **Should an injection wait after a reconnection?** It's sent at once, so it can start just before the
    instrument delivers a failure that it owed. The failure still counts, but one more vial is injected.
 
 ## Rules that must always hold
@@ -44,8 +40,8 @@ The rest:
   wait counts from the reading's timeout.
 - If a vial has two readings, the first to be heard stands, and its history has both. If any result fails
   a check, the report gives the earliest injection's that does, or no reading if that isn't a number.
-- An attempt's first `FAULT` or `RESULT` stands, unless a later `RESULT` fails the check. That one then
-  takes its place in the history, and only the log has both.
+- An attempt's first `FAULT` or `RESULT` decides its status, reading and retry, unless a later `RESULT`
+  fails the check. A `FAULT` that comes after either doesn't pause the run.
 - An `INJECTED` that comes after its timeout starts the wait for a reading. If its check has already
   passed, that changes no status and holds up no injection, though a failing result still counts.
   Otherwise a check doesn't pass until that wait is over.

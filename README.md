@@ -54,6 +54,10 @@ injection and after each change, so even a kill or a power failure leaves one th
 A reading that needs more than six decimal places is given as the instrument wrote it, here and in the
 log. Any other is in plain form, so `10.500000000` and `1.05e1` are both `10.5`.
 
+If the instrument contradicts itself about an attempt, the history gives its first `RESULT` or `FAULT`,
+the first later one that's worded differently, and the result that failed the check if that's neither,
+as in `read 10, then fault (lamp), then read 12`. The row's note then ends with `conflicting replies`.
+
 | Status | Meaning |
 |-|-|
 | `valid` | A sample with a reading. The standards on both sides passed, as did every check before them |

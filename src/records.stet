@@ -17,12 +17,25 @@ pub type Attempt =
 // What the instrument can say about an attempt.
 pub type News = injected | fault(reason: Text) | result(reading: Reading) | garbled(text: Text)
 
+// What an attempt would be if this were its first result or fault.
+fn News.outcome(self) -> Attempt? {
+  match self {
+    :injected => none
+    :fault(reason) => :faulted(reason)
+    :result(reading) => :read(reading)
+    :garbled(text) => :unreadable(text)
+  }
+}
+
+// An attempt's first result or fault, and the first later one that the report words differently.
+pub data Conflict { first: Attempt, second: Attempt }
+
 pub fn Attempt.deadline(self) -> Duration? {
   if self is :injecting(time) | :analyzing(time) | :trailing(time) { time } else { none }
 }
 
 // Whether the instrument has yet to give its last word on this attempt.
-fn Attempt.is_open(self) -> Bool {
+pub fn Attempt.is_open(self) -> Bool {
   self is :injecting(_) | :analyzing(_) | :trailing(_) | :unconfirmed(_) | :overdue(_)
 }
 
@@ -49,13 +62,23 @@ fn Attempt.after(self, news: News, record: Record, result_deadline: Duration) ->
   next: Attempt = match news {
     :injected if self is :unconfirmed(_) and record.is_passed_check() => :trailing(result_deadline)
     :injected if self is :injecting(_) | :unconfirmed(_) => :analyzing(result_deadline)
-    :injected => return none
-    :fault(reason) => :faulted(reason)
-    :result(reading) => :read(reading)
-    :garbled(text) => :unreadable(text)
+    else => try news.outcome()
   }
 
   if @is_open() or next.fails_check(role) { next } else { none }
+}
+
+// Whether this news says something else of an attempt that's had its answer, and what that is.
+fn Attempt.conflict_with(self, news: News) -> Conflict? {
+  if @is_open() { return none }
+  second = try news.outcome()
+  is_same = if self is :read(one) and second is :read(other) and one.amount() is some(amount) {
+    other.amount() == amount  // The report gives both in plain form.
+  } else {
+    second == self
+  }
+
+  if is_same { none } else { Conflict { first: self, second } }
 }
 
 // How many more times an attempt can change. None ever goes back.
@@ -74,8 +97,12 @@ pub spec fn changes_left(attempt: Attempt, role: Role) -> Int {
 pub type Record {
   pub readonly vial: Vial,
   pub readonly attempts: List<Attempt> = [],
+  // There's one for each attempt. They decide nothing.
+  pub readonly conflicts: List<Conflict?> = [],
   first_heard: Reading? = none,
 }
+  claim @conflicts.size == @attempts.size
+
   claim if not @has_failed() {
     if @first_heard is some(reading) { @attempts.has(:read(reading)) } else { not @has_reading() }
   }
@@ -161,6 +188,20 @@ pub fn Record.reading(self) -> Reading? {
   if failure is :read(reading) { reading } else { none }
 }
 
+// What there is to tell of one attempt, in the order in which it was heard.
+pub fn Record.history(self, attempt: Size) -> List<Attempt> {
+  require attempt < @attempts.size
+
+  var history: List<Attempt> = if @conflicts[attempt] is some(conflict) {
+    [conflict.first, conflict.second]
+  } else {
+    []
+  }
+
+  history.push_unique(@attempts[attempt])
+  history
+}
+
 // Other modules' claims use the same words as their code, so a slip in one would change both. This
 // says what each has to mean.
 pub proof fn words_mean_what_they_say(record: Record, retries: Size) {
@@ -188,6 +229,7 @@ pub fn Record.begin_attempt(edit self, deadline: Duration) {
   claim @attempts == old @attempts + [:injecting(deadline)]
 
   @attempts.push(:injecting(deadline))
+  @conflicts.push(none)
 }
 
 // Whether this record's attempt that `was` one thing may be `now` another, after this news.
@@ -240,10 +282,14 @@ pub fn Record.hear(edit self, attempt: Size, news: News, result_deadline: Durati
   }
 
   claim @attempts == (old @attempts).with_item_at(attempt, @attempts[attempt])
-  claim result == (@attempts[attempt] != (old @attempts)[attempt])
+  claim result == (self != old self)
   claim takes_in(old self, (old @attempts)[attempt], news, @attempts[attempt], result_deadline)
 
-  @attempts[attempt] = @attempts[attempt].after(news, self, result_deadline) else return false
+  conflict = if @conflicts[attempt] is none { @attempts[attempt].conflict_with(news) } else { none }
+  is_new_conflict = conflict is not none
+  if is_new_conflict { @conflicts[attempt] = conflict }
+  @attempts[attempt] =
+    @attempts[attempt].after(news, self, result_deadline) else return is_new_conflict
   if @first_heard is none and @attempts[attempt] is :read(reading) { @first_heard = reading }
   true
 }

@@ -48,7 +48,8 @@ test "a check hasn't passed while its retry could still fail" {
 test "a result after a fault counts only if it fails the check" {
   var record = started(standard)
   expect record.hear(0, :fault("bubble"), 9m)
-  expect not record.hear(0, :result(reading_of(10)), 9m) and record.needs_injection(1)
+  expect record.hear(0, :result(reading_of(10)), 9m) and record.needs_injection(1)
+  expect record.attempts == [:faulted("bubble")]
   expect record.hear(0, :result(reading_of(2)), 9m) and record.has_failed()
   expect not record.hear(0, each(News.result(reading_of(10)), :fault("oops")), 9m)
 }
@@ -62,7 +63,8 @@ test "a result that isn't a number fails a check, and has a sample retried" {
 test "a reading stands against whatever else is said of its attempt, short of a failure" {
   var record = started(each(standard, :sample))
   expect record.hear(0, :result(reading_of(10)), 9m)
-  expect not record.hear(0, each(News.result(reading_of(10.1)), :fault("oops"), :injected), 9m)
+  news = each(News.result(reading_of(10.1)), :fault("oops"), :injected)
+  expect record.hear(0, news, 9m) == (news is not :injected) and not record.hear(0, news, 9m)
   expect record.attempts == [:read(reading_of(10))]
 }
 

@@ -144,15 +144,16 @@ fn rows(records: [Record], stage: Stage) -> List<Row> {
   List.filled_by(records.size, i => {
     record = records[i]
     pending = is_pending(judged[i], stage)
+    note = if pending { "the run hadn't ended" } else { note_for(record, judged[i], outcome) }
     Row {
       vial: record.vial.position,
       kind: record.vial.role.kind(),
       name: record.vial.name,
       status: if pending { "pending" } else { judged[i].name },
       reading: record.reading().map(reading => reading_text(reading)) else "",
-      note: if pending { "the run hadn't ended" } else { note_for(record, judged[i], outcome) },
+      note: with_conflicts(note, record),
       attempts: record.attempts.size,
-      history: record.attempts.map(attempt => describe(attempt)).join("; "),
+      history: history_text(record),
     }
   })
 }
@@ -170,6 +171,19 @@ fn note_for(record: Record, verdict: Verdict, outcome: Outcome) -> Text {
     :no_reading => ""  // Its history says why.
     :invalid | :unverified | :not_run => outcome.describe()
   }
+}
+
+fn with_conflicts(note: Str, record: Record) -> Text {
+  if record.conflicts.all(conflict => conflict is none) { return note }
+  if note.is_empty() { "conflicting replies" } else { "{note}; conflicting replies" }
+}
+
+fn history_text(record: Record) -> Text {
+  List
+    .filled_by(record.attempts.size, attempt => {
+      record.history(attempt).map(step => describe(step)).join(", then ")
+    })
+    .join("; ")
 }
 
 fn limits_text(role: Role) -> Text {

@@ -85,7 +85,8 @@ pub type Run {
     @records == old @records or steps_left(@records, @limits) < steps_left(old @records, @limits)
   }
 
-// How many more times the records can change. Starting an attempt is one change, and it has 5 more.
+// How many more times the records can change. Starting an attempt is one change, and it has 6 more,
+// of which one is a conflict.
 spec fn steps_left(records: [Record], limits: Limits) -> Int {
   records.sum(record => steps_left_for(record, limits))
 }
@@ -93,8 +94,9 @@ spec fn steps_left(records: [Record], limits: Limits) -> Int {
 spec fn steps_left_for(record: Record, limits: Limits) -> Int {
   claim result >= 0
 
-  6 * max(limits.retries + 1 - record.attempts.size, 0)
+  7 * max(limits.retries + 1 - record.attempts.size, 0)
     + record.attempts.sum(attempt => changes_left(attempt, record.vial.role))
+    + record.conflicts.count(conflict => conflict is none)
 }
 
 pub proof fn steps_run_out(run: Run) { claim steps_left(run.records, run.limits) >= 0 }
@@ -245,17 +247,23 @@ pub fn Run.hear(edit self, injection: Injection, news: News, now: Duration) -> B
   // Every change is owned up to, so that it's logged and saved.
   claim result == (@records != old @records)
 
-  // A new fault pauses the run for the retry delay, and nothing else does.
+  // An attempt that ends in a fault pauses the run for the retry delay, and nothing else does.
   claim @paused_until
-    == if result and news is :fault(_) { now + @limits.retry_delay } else { old @paused_until }
+    == if news is :fault(_) and is_changed(old @records, @records, injection) {
+      now + @limits.retry_delay
+    } else {
+      old @paused_until
+    }
 
   if not @has_started(injection) { return false }
-  result_deadline = now + @limits.result_timeout
-  is_new = @records[injection.index].hear(injection.attempt, news, result_deadline)
+  edit record = @records[injection.index]
 
   // A fault is likely to affect the next vial too, so all of them wait.
-  if is_new and news is :fault(_) { @paused_until = now + @limits.retry_delay }
-  is_new
+  if news is :fault(_) and record.attempts[injection.attempt].is_open() {
+    @paused_until = now + @limits.retry_delay
+  }
+
+  record.hear(injection.attempt, news, now + @limits.result_timeout)
 }
 
 fn Run.has_started(self, injection: Injection) -> Bool {

@@ -181,8 +181,10 @@ fn Supervisor.hear(edit self, injection: Injection, news: News) -> Bool {
 fn Supervisor.announce(edit self, injection: Injection) {
   @save_time = 0s
   record = @run.records[injection.index]
-  attempt = record.attempts[injection.attempt]
-  remark = if attempt.fails_check(record.vial.role) {
+  latest = record.history(injection.attempt).last() else panic("a history is never empty")
+  remark = if latest != record.attempts[injection.attempt] {
+    ", which conflicts with an earlier reply"
+  } else if latest.fails_check(record.vial.role) {
     ", which fails and halts the run"
   } else {
     ""
@@ -190,7 +192,7 @@ fn Supervisor.announce(edit self, injection: Injection) {
 
   Log.line(
     system.unquoted_line(
-      "{Clock.now()} {record.vial.title()}, attempt {injection.attempt + 1}: {report.describe(attempt)}{remark}"
+      "{Clock.now()} {record.vial.title()}, attempt {injection.attempt + 1}: {report.describe(latest)}{remark}"
     )
   )
 }
