@@ -7,7 +7,7 @@ import server/scenarios {
   run_command,
 }
 import ./fake_instrument {
-  Bench, Instrument, faults, loses_result, reads, reads_at_once, says, stays_silent,
+  Bench, Instrument, Outage, faults, loses_result, reads, reads_at_once, says, stays_silent,
 }
 
 with scenarios, Instrument = Bench.new()
@@ -401,6 +401,37 @@ test "results are still collected after the connection drops, and noise is ignor
     Instrument.plan("a", [[(1s, "INJECTED ID"), (2s, noise), (3s, "HANGUP"), (4s, "RESULT ID 3")]])
     expect_run(0, "the run is complete: 1 valid, 2 passed")
     expect Instrument.injected() == "S1 a S2"
+  })
+}
+
+test "a minute's outage doesn't end the run, or use up a standard's attempts" {
+  with_batch("S1 a S2", () => {
+    Instrument.plan("a", [[(1s, "RESULT ID 3"), (1s, "HANGUP")]])
+    Instrument.plan_outage(Outage { lasts: 70s })
+    expect_run(0, "the run is complete: 1 valid, 2 passed")
+    expect column("history") == "read 10 read 3 read 10"
+  })
+}
+
+test "after a lost connection, what's owed is heard before anything is injected" {
+  with_quick_batch(() => {
+    Instrument.plan("a", [says(["INJECTED ID", "HANGUP", "RESULT ID 2"])])
+    Instrument.plan_outage(Outage { lasts: 1s })
+    options = "{short_waits.replace("2s", "5s")} --retries 0"
+    expect_run(0, "the run is complete: 2 valid, 3 passed", options)
+    expect column("attempts") == "1 1 1 1 1"
+    expect 500ms <= Instrument.connection_ages()[0] < 600ms
+  })
+}
+
+test "a failure that was owed during an outage stops the next injection" {
+  with_quick_batch(() => {
+    Instrument.plan("S3", [
+      [(0s, "INJECTED ID"), (2500ms, "RESULT ID 12")],
+      says(["RESULT ID 10", "HANGUP"]),
+    ])
+    Instrument.plan_outage(Outage { lasts: 1s })
+    expect_run(1, "standard S3 failed: 1 invalid, 1 passed, 1 failed, 2 not_run", short_waits)
   })
 }
 
