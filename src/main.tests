@@ -435,6 +435,25 @@ test "a failure that was owed during an outage stops the next injection" {
   })
 }
 
+type Seconds = Int where 0 <= it <= 280  // An injection outlasts this, so none has to be retried.
+
+test "whenever an outage comes, it only delays the run" (
+  starts: Seconds,
+  lasts: Seconds,
+  accepts: Bool,
+) {
+  with_batch("S1 a b S2", () => {
+    // Commands go out on the second. One that crossed the HANGUP would have been sent, and lost.
+    Instrument.plan("S1", [reads("10", 20s) + [(1s * starts + 500ms, "HANGUP")]])
+    Instrument.plan("a", [faults("jam")])
+    Instrument.plan_outage(Outage { lasts: 1s * lasts, accepts })
+    expect_run(0, "the run is complete: 2 valid, 2 passed")
+    expect Instrument.injected() == "S1 a a b S2"
+    expect column("history") == "read 10 fault (jam); read 3 read 3 read 10"
+    expect Instrument.connection_ages().all(age => age >= 30s)
+  })
+}
+
 test "an instrument that isn't there uses up the first check's retries" {
   with_batch("S1 a S2", () => {
     result = run_command(command.replace("7000", "7001"))
