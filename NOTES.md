@@ -3,11 +3,10 @@
 ## Open questions
 The spec doesn't settle these, so each is left as it was built.
 
-1. **Should an outage use up retries?** By default, a minute without a connection gives up on a vial that
-   was never injected. If that's a check, it ends the night's run. The run could wait for the instrument
-   instead, up to a limit of its own.
-2. **Should an injection wait after a reconnection?** It's sent at once, so it can start just before the
-   instrument delivers a failure that it owed. The failure still counts, but one more vial is injected.
+1. **Should an outage's timeout wait for a passed check's overdue reading?** It ends the run at once, as an
+   interrupt does, even during that wait. The exit is 4, but that check's samples are still `valid`.
+2. **Which of two failing results should a check show?** It's the earlier injection's, so a failed check's
+   reading can still change, as from 12 to 13. Its status can't, and the history has both.
 
 ## Rules that must always hold
 1. A sample is called valid only if it has a reading, and the standards before and after it passed.
@@ -22,6 +21,8 @@ The spec doesn't settle these, so each is left as it was built.
 8. A vial that gave a reading isn't injected again, and the report never rounds or rewrites that reading.
    Nor does it replace the first reading to be heard, unless a result fails a check.
 9. A check's failing result that arrives while the run waits for it always invalidates its samples.
+10. An outage never uses an attempt of a vial that wasn't sent.
+11. Every run ends, whatever the instrument or the connection does.
 
 ## Other rules
 The owner has settled these three:
@@ -48,7 +49,12 @@ The rest:
 - If two checks have failed, the summary and the notes name the earlier in the batch.
 - A line that isn't a reply to this run is logged and ignored. One that a lost connection cut short is
   dropped, even if it was already too long.
-- Failing to connect counts as a fault of the vial whose turn it was, even if an interrupt stopped it.
+- If an injection times out and its connection has been silent since the command, that connection is
+  dropped. It counts as lost, so the retry waits for the pause after a reconnection.
+- A command that was written as its connection broke may have got through, so it uses its attempt.
+- An outage that's there from the start counts from then. The first try for a connection gets a second
+  even if `--outage-timeout` is less, and one that gets no answer can last 10 seconds.
+- A vial isn't due during the pause after a fault, so an outage doesn't end the run until that's over.
 - A halted run waits for the readings that are on their way, and an interrupted one doesn't.
 - If the report can't be saved during the run, that's logged and the run goes on. It's tried again
   every 30 seconds, and until then the file may call samples `valid` that no longer are.

@@ -21,12 +21,13 @@ It logs each step on standard error, writes report.csv, and prints:
 | `--retries N` | 2 | How many more attempts each vial gets after a fault or a timeout |
 | `--inject-timeout TIME` | 5m | How long an injection may take |
 | `--result-timeout TIME` | 30m | How long a reading may take after its injection |
-| `--retry-delay TIME` | 30s | How long all injections pause after a fault |
+| `--retry-delay TIME` | 30s | How long all injections pause after a fault or a reconnection |
+| `--outage-timeout TIME` | 30m | How long to wait for an instrument that can't be reached |
 
 It exits with 0 if every check passed and every sample is valid, 1 if a check failed, 2 if it
 couldn't start, 3 if the final report couldn't be saved (it's then printed), and 4 if a vial gave no
-reading. SIGINT, SIGTERM, SIGHUP or SIGQUIT ends it by that signal, once the report is saved. A summary
-that can't be printed changes no exit code.
+reading or the instrument couldn't be reached. SIGINT, SIGTERM, SIGHUP or SIGQUIT ends it by that signal,
+once the report is saved. A summary that can't be printed changes no exit code.
 
 ## The batch
 A CSV file with a row for each vial, in the order of injection. `vial` is the position that the
@@ -89,6 +90,13 @@ fails a check. Any other line is only logged.
 The instrument has to take commands in order, and answer `FAULT` if it's busy, never queue one. A lost
 connection is opened again, and the instrument should then use only the new one, for results that are
 still owed too. The link has no authentication, so keep it on a network that you trust.
+
+An *outage* begins when a connection is lost or can't be made. It uses no attempts: the run logs it and
+tries again about once a second, while injections that were sent time out as usual. Once a lost
+connection is back, nothing is injected for `--retry-delay`, so that owed results are heard first, and
+the outage is over if it lasts through that pause. The run's first connection needs no pause. If an
+outage has lasted for `--outage-timeout`, there's no connection and a vial is due, the run ends with the
+statuses that an interrupt would give, and says `the instrument couldn't be reached`.
 
 ## What's proved
 These hold for every batch, and for any replies in any order. They're about calls that return, so they

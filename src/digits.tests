@@ -2,10 +2,9 @@
 // instrument's line to the report. The right answer is worked out in whole numbers of any size.
 import big { Integer }
 import csv
-import ./fixtures { inject, limits }
+import ./fixtures { connected_run, inject }
 import ./protocol
 import ./report
-import ./schedule { Run }
 import ./vials { Amount, Percent, Role, Vial }
 
 // The model counts in units of 10^-places.
@@ -61,7 +60,7 @@ fn spell(number: Integer, spelling: Spelling) -> Text {
 
 fn expect_exact(role: Role, number: Integer, spelling: Spelling) {
   sent = spell(number, spelling)
-  var run = Run.new([Vial { position: "1", name: "", role }], limits)
+  var run = connected_run([Vial { position: "1", name: "", role }])
   injection = inject(edit run, "1")
   reply = protocol.parse_reply("ab", "RESULT ab-1-1 {sent}") else panic("it's a reply")
   expect run.hear(injection, reply.news, 0s)

@@ -3,7 +3,13 @@ import ./readings { Reading }
 import ./schedule { Injection, Limits, Run }
 import ./vials { Amount, Role, Vial }
 
-pub const limits = Limits { retries: 1, inject_timeout: 1m, result_timeout: 10m, retry_delay: 30s }
+pub const limits = Limits {
+  retries: 1,
+  inject_timeout: 1m,
+  result_timeout: 10m,
+  retry_delay: 30s,
+  outage_timeout: 5m,
+}
 
 // A vial for each word. S is a standard of 10 within 5%, B is a blank, and the rest are samples.
 pub fn batch_of(positions: Str) -> List<Vial> {
@@ -18,7 +24,13 @@ pub fn batch_of(positions: Str) -> List<Vial> {
   })
 }
 
-pub fn run_of(positions: Str) -> Run { Run.new(batch_of(positions), limits) }
+pub fn connected_run(batch: [Vial]) -> Run {
+  var run = Run.new(batch, limits)
+  run.observe(:first, 0s)
+  run
+}
+
+pub fn run_of(positions: Str) -> Run { connected_run(batch_of(positions)) }
 
 pub fn reading_of(amount: Amount) -> Reading {
   Reading.parse(amount.text()) else panic("every amount is a reading")

@@ -2,64 +2,76 @@
 import net
 import settings
 import tasks
+import ./contact { Connection }
 import ./lines { Line, Splitter }
 
 // How much is read at once, so that a device that never stops talking can't put off a deadline.
 const max_burst_bytes = 1 << 20
 
-// How often to try for a connection while results are awaited.
-const reconnect_interval = 1s
-
-pub data Unreachable { reason: Text }
+// How often to try for a connection while there's none.
+pub const reconnect_interval = 1s
 
 pub type Link {
   peer: settings.Peer,
   connection: net.Conn? = none,
   splitter: Splitter,
-  is_unanswered: Bool = false,  // Nothing has arrived since the last command.
+  is_unanswered: Bool = false,  // Nothing has arrived since this connection's last command.
+  was_lost: Bool = false,
+  last_try: MonotonicTime? = none,
 }
 
 pub fn Link.new(peer: settings.Peer) -> Link { Link { peer, splitter: Splitter.new() } }
 
-fn Link.connect(edit self) {
-  if @connection is not none { return }
-  @connection = net.connect(@peer.host, @peer.port) catch e { fail Unreachable { reason: "{e}" } }
-
-  // Half a line from the last connection mustn't be read: "RESULT x 10" may have been "RESULT x
-  // 105".
-  @splitter = Splitter.new()
-  Log.line("connected to the instrument")
+pub fn Link.state(self) -> Connection {
+  if @connection is none { :closed } else if @was_lost { :reopened } else { :first }
 }
 
-// Fails only if nothing was sent. A write that breaks may have got through, so that's left for the
-// injection's timeout to settle.
+// Tries once for a connection, if its turn comes within `patience`.
+pub fn Link.connect(edit self, patience: Duration) {
+  tasks.limit_waits(patience, () => {
+    if @last_try is some(time)
+        and tasks.sleep(time + reconnect_interval - Clock.monotonic()) is not :woke {
+      return
+    }
+
+    @last_try = Clock.monotonic()
+    @connection = net.connect(@peer.host, @peer.port) catch e {
+      if e.cause is not :stopped { Log.line("can't reach the instrument: {e}") }
+      return
+    }
+
+    // Half a line from the last connection mustn't be read: "RESULT x 10" may have been "RESULT x
+    // 105".
+    @splitter = Splitter.new()
+    Log.line("connected to the instrument")
+  })
+}
+
+// A write that breaks may have got through, so that's left for the injection's timeout to settle.
 pub fn Link.send(edit self, command: Str) {
-  @connect()
+  proved require @state() is not :closed
+
   @is_unanswered = true
-  connection = @connection else panic("connect leaves a connection")
+  connection = @connection else panic("the caller has seen to that")
   if Net.write(connection, command) is not :sent { Log.line("a command may not have been sent") }
 }
 
-// Waits up to `patience` for something to arrive, and returns all the lines that have.
+// Waits up to `patience` for something to arrive, and returns all the lines that have. With no
+// connection it tries for one instead, so a call never both loses a connection and replaces it.
 pub fn Link.receive(edit self, patience: Duration) -> List<Line> {
   var bytes = List<u8>()
   if patience > 0s {
-    tasks.limit_waits(patience, () => @wait_for_bytes(edit bytes))
+    if @connection is some(connection) {
+      answer = tasks.limit_waits(patience, () => Net.read(connection, edit bytes, max_burst_bytes))
+      if answer is :closed | :malformed { @disconnect() }
+    } else {
+      @connect(patience)
+    }
   }
 
   @read_waiting_bytes(edit bytes)
   if not bytes.is_empty() { @is_unanswered = false }
   @splitter.feed(bytes)
-}
-
-fn Link.wait_for_bytes(edit self, edit bytes: List<u8>) {
-  while @connection is none {
-    if tasks.sleep(reconnect_interval) is not :woke { return }
-    @connect() catch _ {}  // The injections that are waiting will time out if this goes on.
-  }
-
-  connection = @connection else panic("the loop ends with a connection")
-  if Net.read(connection, edit bytes, max_burst_bytes) is :closed | :malformed { @disconnect() }
 }
 
 fn Link.read_waiting_bytes(edit self, edit bytes: List<u8>) {
@@ -78,10 +90,13 @@ pub fn Link.drop_if_silent(edit self) {
   if @is_unanswered and @connection is some(connection) {
     Net.reset_on_close(connection)  // Or the system could still deliver that command, out of turn.
     @disconnect()
+    @last_try = none  // The instrument didn't turn that one away, so the next try needn't wait.
   }
 }
 
 fn Link.disconnect(edit self) {
   @connection = none
+  @is_unanswered = false
+  @was_lost = true
   Log.line("lost the connection to the instrument")
 }

@@ -7,20 +7,31 @@ fn new_link() -> Link {
   Link.new(settings.parse_peer("127.0.0.1:7000") else panic("it's valid"))
 }
 
+fn connected_link() -> Link {
+  var link = new_link()
+  link.connect(1s)
+  expect link.state() is :first
+  link
+}
+
 fn accept(listener: net.Conn) -> net.Conn {
   :ok(connection) = take Net.accept(listener) else panic("nobody connected")
   connection
 }
 
-test "nothing is sent if the instrument isn't there" {
+test "an instrument that isn't there is tried once a second" {
   var link = new_link()
-  expect link.send("hello\n") fails Unreachable { .. }
-  expect link.receive(5s).is_empty()
+  began = Clock.monotonic()
+  for _ in 0..6 {
+    expect link.receive(1m).is_empty() and link.state() is :closed
+  }
+
+  expect Net.connect.calls.size == 6 and 5s <= Clock.monotonic() - began < 5100ms
 }
 
 test "lines are put together from pieces, and all that have arrived are returned" {
   listener = net.listen("127.0.0.1", 7000)
-  var link = new_link()
+  var link = connected_link()
   link.send("hello\n")
   instrument = accept(listener)
   instrument.add("on")
@@ -33,7 +44,7 @@ test "lines are put together from pieces, and all that have arrived are returned
 
 test "a lost connection is opened again, and the line that it cut short is dropped" {
   listener = net.listen("127.0.0.1", 7000)
-  var link = new_link()
+  var link = connected_link()
   link.send("hello\n")
   first = accept(listener)
   first.add("whole\nRESULT x 10")
@@ -41,7 +52,8 @@ test "a lost connection is opened again, and the line that it cut short is dropp
   _ = tasks.sleep(1s)
   expect link.receive(1s) == [:whole("whole")]
 
-  expect link.receive(5s).is_empty()
+  expect link.state() is :closed
+  expect link.receive(5s).is_empty() and link.state() is :reopened
   second = accept(listener)
   second.add("RESULT x 105\n")
   expect link.receive(1s) == [:whole("RESULT x 105")]
@@ -49,7 +61,7 @@ test "a lost connection is opened again, and the line that it cut short is dropp
 
 test "a connection is given up after a timeout only if it has been silent" {
   listener = net.listen("127.0.0.1", 7000)
-  var link = new_link()
+  var link = connected_link()
   link.send("hello\n")
   instrument = accept(listener)
   instrument.add("something\n")
@@ -64,7 +76,7 @@ test "a connection is given up after a timeout only if it has been silent" {
 
 test "a silent connection is reset, so that its command can't be delivered out of turn" {
   listener = net.listen("127.0.0.1", 7000)
-  var link = new_link()
+  var link = connected_link()
   link.send("hello\n")
   instrument = accept(listener)
   link.drop_if_silent()
@@ -78,7 +90,7 @@ test "a silent connection is reset, so that its command can't be delivered out o
 
 test "a line can have 4,096 bytes with its ending, and no more" {
   listener = net.listen("127.0.0.1", 7000)
-  var link = new_link()
+  var link = connected_link()
   link.send("hello\n")
   instrument = accept(listener)
   ending = each("\n", "\r\n")
@@ -106,7 +118,7 @@ Chatter is Net {
 
 test "a device that never stops talking can't keep the loop from its deadlines" {
   _listener = net.listen("127.0.0.1", 7000)
-  var link = new_link()
+  var link = connected_link()
   link.send("hello\n")
   with Net = Chatter {} { expect not link.receive(0s).is_empty() }
 }

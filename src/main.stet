@@ -26,7 +26,8 @@ data Options {
   retries: Size = 2,              // how many more attempts a vial gets after a fault or a timeout
   inject_timeout: Timeout = 5m,   // how long an injection may take
   result_timeout: Timeout = 30m,  // how long a reading may take after its injection
-  retry_delay: Delay = 30s,       // how long to pause after a fault
+  retry_delay: Delay = 30s,       // how long to pause after a fault or a reconnection
+  outage_timeout: Timeout = 30m,  // how long to wait for an instrument that can't be reached
 }
 
 Options is cli.Cli {
@@ -43,7 +44,7 @@ const grace = 30s
 table exit_code_of(outcome: Outcome) -> u8 {
   :complete        => 0
   :check_failed(_) => 1
-  :interrupted or :check_unread(_) or :samples_unread => 4
+  :interrupted or :unreachable or :check_unread(_) or :samples_unread => 4
 }
 
 fn complain(exit_code: u8, message: Str) -> u8 {
@@ -110,6 +111,7 @@ fn main() -> u8 {
     inject_timeout: options.inject_timeout,
     result_timeout: options.result_timeout,
     retry_delay: options.retry_delay,
+    outage_timeout: options.outage_timeout,
   }
 
   (exit_code, received) = sockets.until_signal([:int, :term, :hup, :quit], grace, () => {

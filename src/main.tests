@@ -112,6 +112,7 @@ fn four_vials(limits: Str = "10,5%") -> Text {
 }
 
 const all_good = "the run is complete: 1 valid, 3 passed"
+const unreachable = "the instrument couldn't be reached"
 const last_failed = "standard S2 failed: 1 invalid, 2 passed, 1 failed"
 
 test "a reading with many digits counts, and is reported and logged as it was written" {
@@ -162,9 +163,9 @@ test "a batch's numbers can have six places, and no more" {
 test "a batch with six places in its limits is run" {
   rows = "S1,standard,Nitrate,10.000001,2.000001%\nA,sample,Well,,\nS2,standard,Nitrate,10,5%\n"
   with_rows(rows, () => {
-    result = run_command("{command.replace("7000", "1")} --retries 1 --retry-delay 0s")
-    expect result.stdout == "standard S1 gave no reading: 1 no_reading, 2 not_run\n"
-    expect result.exit_code == 4 and result.stderr.contains("fault")
+    options = "--retries 1 --retry-delay 0s --outage-timeout 1s"
+    result = run_command("{command.replace("7000", "1")} {options}")
+    expect result.stdout == "{unreachable}: 3 not_run\n" and result.exit_code == 4
   })
 }
 
@@ -454,11 +455,49 @@ test "whenever an outage comes, it only delays the run" (
   })
 }
 
-test "an instrument that isn't there uses up the first check's retries" {
+test "an instrument that isn't there is tried once a second, until the outage has timed out" {
+  (options, lasts) = each(
+    ("", 30m),
+    ("--retries 0 --retry-delay 0s --outage-timeout 1s", 1s),
+    ("--inject-timeout 100ms --result-timeout 100ms --outage-timeout 1500ms", 1500ms),
+  )
+  with_batch("B1 S1 a b S2", () => {
+    began = Clock.monotonic()
+    result = run_command("{command.replace("7000", "1")} {options}")
+    expect lasts <= Clock.monotonic() - began < lasts + 200ms
+    expect result.stdout == "{unreachable}: 5 not_run\n" and result.exit_code == 4
+    expect (result.stderr.count("can't reach the instrument") - lasts.seconds()).abs() <= 1
+    expect column("vial").words().all(vial => row_of(vial) == "not_run||{unreachable}|0|")
+  })
+}
+
+test "an outage that goes on ends the run, even if connections are accepted and closed" {
+  with_quick_batch(() => {
+    Instrument.plan("a", [says(["INJECTED ID", "HANGUP"])])
+    Instrument.plan_outage(Outage { lasts: 1h, accepts: each(false, true) })
+    options = "{short_waits.replace("500ms", each("500ms", "30s"))} --outage-timeout 2s"
+    began = Clock.monotonic()
+    expect_run(4, "{unreachable}: 1 passed, 1 no_reading, 3 not_run", options)
+    expect 2s <= Clock.monotonic() - began < 2200ms
+    expect row_of("a") == "no_reading|||1|reading timed out"
+  })
+}
+
+test "a command that was lost with one connection doesn't cost the next, and with it the run" {
+  with_batch("S1", () => {
+    Instrument.plan("S1", [says(["HANGUP"])])
+    Instrument.plan_outage(Outage { lasts: 4m + 50s })
+    expect_run(0, "the run is complete: 1 passed", "--outage-timeout 1m")
+  })
+}
+
+test "an interrupt during an outage ends the run at once, and uses no attempt" {
   with_batch("S1 a S2", () => {
-    result = run_command(command.replace("7000", "7001"))
-    expect result.stdout == "standard S1 gave no reading: 1 no_reading, 2 not_run\n"
-    expect result.exit_code == 4 and result.stderr.count("can't reach the instrument") == 3
+    process = start_command(command.replace("7000", "1"))
+    wait(5500ms)
+    process.signal(:int)
+    expect process.wait_for_exit(100ms) == 130
+    expect process.stdout() == "the run was interrupted: 3 not_run\n"
   })
 }
 
@@ -475,6 +514,8 @@ test "a wrong batch or option is refused before anything is injected" {
     }
 
     expect run_command("{command} --result-timeout 0s").stderr.contains("has to be above 0s")
+    expect run_command("{command} --outage-timeout 0s").stderr.contains("has to be above 0s")
+    expect run_command("{command} --outage-timeout soon").stderr.contains("--outage-timeout")
     expect run_command("{command} --retry-delay=-1s").stderr.contains("has to be a length of time")
     expect Instrument.injected() == ""
   })

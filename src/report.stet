@@ -6,10 +6,16 @@ import ./sheet
 import ./verdicts { Verdict }
 import ./vials { Amount, Role, has_brackets }
 
-pub type Stage = running | ended | interrupted
+pub type Stage = running | ended | interrupted | unreachable
 
 // How a run that's no longer running turned out. The text names a check, as in "standard S2".
-pub type Outcome = complete | check_failed(Text) | interrupted | check_unread(Text) | samples_unread
+pub type Outcome =
+  | complete
+  | check_failed(Text)
+  | interrupted
+  | unreachable
+  | check_unread(Text)
+  | samples_unread
 
 data Row {
   vial: Text,
@@ -28,20 +34,22 @@ pub fn outcome_of(records: [Record], stage: Stage) -> Outcome {
     every record in records { record.has_reading() and not record.has_failed() }
   }
 
-  // A run that wasn't interrupted is complete exactly when all of its verdicts are good.
+  // A run that wasn't cut short is complete exactly when all of its verdicts are good.
   claim if has_brackets(records.map(record => record.vial)) {
     (result is :complete)
-      == (stage is not :interrupted
+      == (stage is not (:interrupted | :unreachable)
         and every verdict in verdicts.judge(records) { verdict is :valid | :passed })
   }
 
   claim (result is :interrupted) == (stage is :interrupted and result is not :check_failed(_))
+  claim (result is :unreachable) == (stage is :unreachable and result is not :check_failed(_))
 
   if records.first_where(each => each.has_failed()) is some(check) {
     return :check_failed(check.vial.title())
   }
 
   if stage is :interrupted { return :interrupted }
+  if stage is :unreachable { return :unreachable }
   if records.first_where(each => each.is_check() and not each.has_passed()) is some(check) {
     return :check_unread(check.vial.title())
   }
@@ -54,6 +62,7 @@ fn Outcome.describe(self) -> Text {
     :complete => "the run is complete"
     :check_failed(check) => "{check} failed"
     :interrupted => "the run was interrupted"
+    :unreachable => "the instrument couldn't be reached"
     :check_unread(check) => "{check} gave no reading"
     :samples_unread => "some samples gave no reading"
   }

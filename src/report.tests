@@ -1,4 +1,4 @@
-import ./fixtures { inject, limits, measure, reading_of, run_of }
+import ./fixtures { connected_run, inject, limits, measure, reading_of, run_of }
 import ./protocol
 import ./schedule { Run }
 import ./vials { Vial }
@@ -67,7 +67,7 @@ test "a late reading that's heard before its retry's stands" {
 
 test "a reading isn't marked as a formula, though a name that looks like it still is" {
   sent = each("-5.e-17", "+5.E-17")
-  var run = Run.new([Vial { position: "1", name: sent, role: :sample }], limits)
+  var run = connected_run([Vial { position: "1", name: sent, role: :sample }])
   injection = inject(edit run, "1")
   _ = run.hear(injection, :result(Reading.parse(sent) else panic("it's a number")), 0s)
   row = csv.rows(render(run.records, :ended), ',')[1]

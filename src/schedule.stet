@@ -4,6 +4,7 @@
 // Samples overlap: one is injected while earlier ones are still being analyzed. A check runs alone.
 // It waits for the vials before it, and those after it wait for it to pass. So however late a retry
 // comes, it's in the same bracket as the first attempt.
+import ./contact { Connection, Contact }
 import ./records { News, Record, aged, changes_left, takes_in }
 import ./vials { Vial }
 
@@ -12,6 +13,7 @@ pub data Limits {
   inject_timeout: Duration,
   result_timeout: Duration,
   retry_delay: Duration,
+  outage_timeout: Duration,
 }
 
 // One attempt at the vial with this index in the batch. Both count from 0.
@@ -20,6 +22,7 @@ pub data Injection { index: Size, attempt: Size }
 pub type Run {
   pub readonly limits: Limits,
   pub readonly records: List<Record>,
+  pub readonly contact: Contact = :lost(0s),
   paused_until: Duration = 0s,
 }
   // No vial is injected more often than the retries allow.
@@ -113,7 +116,7 @@ pub fn Run.new(batch: [Vial], limits: Limits) -> Run {
   Run { limits, records: batch.map(vial => Record.new(vial)) }
 }
 
-// Whether nothing stands in the way of injecting this vial, except perhaps the pause after a fault.
+// Whether nothing stands in the way of injecting this vial, except perhaps a pause or an outage.
 spec fn Run.is_ready(self, at: Int) -> Bool {
   0 <= at < @records.size
     and @records[at].needs_injection(@limits.retries)
@@ -126,6 +129,10 @@ spec fn Run.is_ready(self, at: Int) -> Bool {
           not other.is_awaited() and not other.needs_injection(@limits.retries)
         }
     }
+}
+
+pub spec fn Run.has_vial_due(self, now: Duration) -> Bool {
+  now >= @paused_until and any i in 0..@records.size { @is_ready(i) }
 }
 
 // Whether this vial has used up its retries without a result.
@@ -192,9 +199,8 @@ pub fn Run.start_next(edit self, now: Duration) -> Injection? {
       }
   }
 
-  // Something starts whenever a vial is ready and the pause is over. It's the first such vial.
-  claim (result is not none)
-    == (now >= old @paused_until and any i in 0..@records.size { (old self).is_ready(i) })
+  // Something starts whenever a vial is due and there's no outage. It's the first that's ready.
+  claim (result is not none) == ((old self).has_vial_due(now) and old @contact is :steady)
   claim if result is some(injection) {
     every i in 0..=injection.index { (old self).is_ready(i) == (i == injection.index) }
   }
@@ -210,7 +216,7 @@ pub fn Run.start_next(edit self, now: Duration) -> Injection? {
     }
   }
 
-  if now < @paused_until { return none }
+  if now < @paused_until or @contact is not :steady { return none }
   index = try @next_vial()
   attempt = @records[index].attempts.size
   @records[index].begin_attempt(now + @limits.inject_timeout)
@@ -270,6 +276,32 @@ fn Run.has_started(self, injection: Injection) -> Bool {
   injection.index < @records.size and injection.attempt < @records[injection.index].attempts.size
 }
 
+// Takes note of the link's connection, which was so at this time or later.
+pub fn Run.observe(edit self, connection: Connection, now: Duration) {
+  claim @contact == (old @contact).after(connection, now, @limits.retry_delay)
+  claim @records == old @records and @paused_until == old @paused_until
+
+  @contact = @contact.after(connection, now, @limits.retry_delay)
+}
+
+// Whether the run has to give up on the instrument.
+pub fn Run.is_cut_off(self, now: Duration) -> Bool {
+  claim result
+    == (@contact is :lost(since) and now >= since + @limits.outage_timeout and @has_vial_due(now))
+
+  @contact is :lost(_) and @turn_time() is some(time) and now >= time
+}
+
+// When the next vial is injected, or in an outage, when the run gives up on it.
+fn Run.turn_time(self) -> Duration? {
+  if @next_vial() is none { return none }
+  match @contact {
+    :steady => @paused_until
+    :lost(since) => max(@paused_until, since + @limits.outage_timeout)
+    :pausing(_, until) => until
+  }
+}
+
 // Stops waiting for the injections whose deadlines have come, and returns them.
 pub fn Run.expire(edit self, now: Duration) -> List<Injection> {
   claim @paused_until == old @paused_until
@@ -324,11 +356,16 @@ spec fn is_changed(before: [Record], after: [Record], injection: Injection) -> B
     != after.get(injection.index)?.attempts.get(injection.attempt)
 }
 
-// Whether a wait has run out by this time, or a vial can be started.
+// Whether a wait has run out by this time, or a vial can be started or has to be given up on.
 pub spec fn Run.has_work_at(self, now: Duration) -> Bool {
   (any record in @records {
     any attempt in record.attempts { aged(attempt, now, @limits.result_timeout) != attempt }
-  }) or (now >= @paused_until and any i in 0..@records.size { @is_ready(i) })
+  })
+    or match @contact {
+      :steady => @has_vial_due(now)
+      :lost(since) => @has_vial_due(now) and now >= since + @limits.outage_timeout
+      :pausing(_, until) => now >= until
+    }
 }
 
 // When there will next be something to do, if the instrument says nothing. It's none once the run
@@ -343,9 +380,14 @@ pub fn Run.wake_time(self, heard_until: Duration) -> Duration? {
   }
 
   var times = @records.flat_map(record => record.attempts.filter_map(each => each.deadline()))
-  if @next_vial() is not none { times.push(@paused_until) }
-  if not times.is_empty() { return times.min() }
+  if @turn_time() is some(time) { times.push(time) }
+  if times.is_empty() {
+    closing_time = try @records.filter_map(record => record.listen_until()).max()
+    if heard_until >= closing_time { return none }
+    times.push(closing_time)
+  }
 
-  closing_time = try @records.filter_map(record => record.listen_until()).max()
-  if heard_until < closing_time { closing_time } else { none }
+  // The end of the pause ends the outage, even if no vial is waiting for it.
+  if @contact is :pausing(_, until) { times.push(until) }
+  times.min()
 }

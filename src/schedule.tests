@@ -107,3 +107,37 @@ test "each injection times out at its own deadline, and no sooner" {
   expect run.expire(11m - 1us).is_empty() and run.expire(11m) == [b, c]
   expect run.expire(1h).is_empty()
 }
+
+test "an outage goes on until a connection has lasted through its pause" {
+  var run = run_of("S1")
+  run.observe(:closed, 1m)
+  run.observe(:reopened, 2m)
+  run.observe(:reopened, 2m + 29s)
+  expect run.start_next(2m + 29s) is none and run.wake_time(2m + 29s) == 2m + 30s
+  run.observe(:closed, 2m + 29s)
+  expect run.wake_time(3m) == 6m and not run.is_cut_off(6m - 1us) and run.is_cut_off(6m)
+
+  // A connection that's open when the time is up gets its chance.
+  run.observe(:reopened, 6m)
+  expect not run.is_cut_off(6m)
+  run.observe(:reopened, 6m + 30s)
+  run.observe(:closed, 7m)
+  expect run.wake_time(7m) == 12m
+}
+
+test "an outage ends the run only once a vial is due" {
+  var run = run_of("S1 a")
+  first = inject(edit run, "S1")
+  run.observe(:closed, 0s)
+  expect not run.is_cut_off(9m) and run.wake_time(9m) == 10m
+  _ = run.hear(first, :fault("jam"), 9m)
+  expect not run.is_cut_off(9m + 29s) and run.is_cut_off(9m + 30s)
+}
+
+test "the end of a pause is noticed even if no vial is waiting for it" {
+  var run = run_of("S1")
+  _ = inject(edit run, "S1")
+  run.observe(:closed, 0s)
+  run.observe(:reopened, 1m)
+  expect run.wake_time(1m) == 1m + 30s
+}

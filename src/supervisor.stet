@@ -5,7 +5,7 @@ import io
 import system
 import tasks
 import ./lines { max_line_bytes }
-import ./link { Link }
+import ./link { Link, reconnect_interval }
 import ./protocol
 import ./records { News }
 import ./report { Stage }
@@ -41,7 +41,8 @@ fn Supervisor.now(self) -> Duration { Clock.monotonic() - @began }
 // A signal cancels the task. Claims can ask about this function, but not about those in `tasks`.
 fn is_interrupted() -> Bool { tasks.is_canceled() }
 
-// Works until the run is over or the task is canceled, and says which it was.
+// Works until the run is over, the instrument is given up on or the task is canceled, and says
+// which it was.
 pub fn Supervisor.supervise(edit self) -> Stage {
   // Only what the schedule has just started is sent to the instrument.
   claim before Supervisor.inject(_, injection) {
@@ -54,7 +55,12 @@ pub fn Supervisor.supervise(edit self) -> Stage {
   claim Supervisor.inject.calls.size
     == Run.start_next.calls.count(call => call.result is some(some(_)))
 
-  // The schedule is given the real time.
+  // The schedule is given the real connection, and the real time.
+  claim before Run.observe(_, connection, _) {
+    last Link.state returned state and connection == state
+  }
+
+  claim before Run.is_cut_off(_, time) { last Supervisor.now returned now and time == now }
   claim before Run.start_next(_, time) { last Supervisor.now returned now and time == now }
   claim before Run.expire(_, time) { last Supervisor.now returned now and time == now }
   claim before Run.hear(_, _, _, time) { last Supervisor.now returned now and time == now }
@@ -67,20 +73,26 @@ pub fn Supervisor.supervise(edit self) -> Stage {
         and patience == time - now)
   }
 
-  // It stops only when it's interrupted, or has no work left.
+  // It stops only when it's interrupted or cut off, or has no work left.
   claim (result is :interrupted and last is_interrupted returned true)
+    or (result is :unreachable and last Run.is_cut_off returned true)
     or (result is :ended and @run.is_over(@heard_until))
 
+  // However short the outage timeout is, the first connection gets a fair try.
+  @link.connect(max(@run.limits.outage_timeout, reconnect_interval))
   loop {
     // What has arrived is heard first, since it may forbid the next injection.
     @listen(0s)
     if is_interrupted() { return :interrupted }
     @expire()
+    @run.observe(@link.state(), @heard_until)
 
     if @save_time <= @now() {
       @save_progress()  // That takes time, so the loop listens again before it injects.
     } else if @run.start_next(@now()) is some(injection) {
       @inject(injection)
+    } else if @run.is_cut_off(@now()) {
+      return :unreachable
     } else {
       wake_time = @wake_time() else return :ended
       @listen(wake_time - @now())
@@ -119,6 +131,8 @@ fn Supervisor.expire(edit self) {
 }
 
 fn Supervisor.inject(edit self, injection: Injection) {
+  proved require @link.state() is not :closed
+
   // The command names this injection, and its own vial.
   claim Link.send.calls.size == 1
   claim before Link.send(_, sent) {
@@ -128,11 +142,7 @@ fn Supervisor.inject(edit self, injection: Injection) {
 
   position = @run.records[injection.index].vial.position
   command = protocol.inject_command(@tag, injection, position)
-  tasks.limit_waits(@run.limits.inject_timeout, () => @link.send(command)) catch e {
-    _ = @hear(injection, :fault("can't reach the instrument: {e.reason}"))
-    return
-  }
-
+  tasks.limit_waits(@run.limits.inject_timeout, () => @link.send(command))
   @announce(injection)
 }
 
