@@ -140,16 +140,21 @@ spec fn Run.has_given_up_on(self, record: Record) -> Bool {
   record.attempts.size == @limits.retries + 1 and not record.has_result()
 }
 
-// Whether the run may end by this time. Nothing is awaited or owed, and either a check has stopped
-// it, or every vial has a reading or has had all of its retries.
+// Whether the run may end by this time.
 pub spec fn Run.is_over(self, now: Duration) -> Bool {
+  @is_finished() and every record in @records { not record.is_owed_at(now) }
+}
+
+// Whether nothing is awaited, and either a check has stopped the run, or every vial has a reading
+// or has had all of its retries.
+spec fn Run.is_finished(self) -> Bool {
   is_halted = any record in @records {
     record.has_failed() or (record.is_check() and @has_given_up_on(record))
   }
 
   is_done = every record in @records { record.has_reading() or @has_given_up_on(record) }
   (is_halted or is_done) and every record in @records {
-    not record.is_owed_at(now) and every attempt in record.attempts {
+    every attempt in record.attempts {
       attempt is not (:injecting(_) | :analyzing(_) | :trailing(_))
     }
   }
@@ -379,15 +384,35 @@ pub fn Run.wake_time(self, heard_until: Duration) -> Duration? {
     every now: Duration { (@has_work_at(now) or @is_over(now)) == (now >= time) }
   }
 
-  var times = @records.flat_map(record => record.attempts.filter_map(each => each.deadline()))
-  if @turn_time() is some(time) { times.push(time) }
-  if times.is_empty() {
-    closing_time = try @records.filter_map(record => record.listen_until()).max()
-    if heard_until >= closing_time { return none }
-    times.push(closing_time)
-  }
+  time = @work_time() else try @closing_time(heard_until)
 
   // The end of the pause ends the outage, even if no vial is waiting for it.
-  if @contact is :pausing(_, until) { times.push(until) }
+  if @contact is :pausing(_, until) { min(time, until) } else { time }
+}
+
+// The next deadline, or the next vial's turn if that's sooner.
+fn Run.work_time(self) -> Duration? {
+  claim (result is none) == @is_finished()
+  claim every now: Duration {
+    @has_work_at(now)
+      == ((result is some(time) and now >= time)
+        or (@contact is :pausing(_, until) and now >= until))
+  }
+
+  var times = @records.flat_map(record => record.attempts.filter_map(each => each.deadline()))
+  if @turn_time() is some(time) { times.push(time) }
   times.min()
+}
+
+// When the last wait for a passed check's result ends, or none if it has by now.
+fn Run.closing_time(self, now: Duration) -> Duration? {
+  claim (result is none) == every record in @records { not record.is_owed_at(now) }
+  claim if result is some(time) {
+    every then: Duration {
+      (then >= time) == every record in @records { not record.is_owed_at(then) }
+    }
+  }
+
+  time = try @records.filter_map(record => record.listen_until()).max()
+  if now < time { time } else { none }
 }
