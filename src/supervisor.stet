@@ -156,6 +156,10 @@ fn Supervisor.listen(edit self, patience: Duration) {
       and lines.get(protocol.parse_line.calls.size) == line
   }
 
+  // The clock is read first, so that no wait ends with its last moments unheard.
+  claim before Link.receive(_, _) { Supervisor.now called }
+  claim Supervisor.now.calls.size > 0 and Supervisor.now.calls[0].result == @heard_until
+
   // The schedule is told of every reply, just as it was read.
   claim after protocol.parse_line returned some(reply) {
     Run.hear(_, reply.injection, reply.news, _) called
@@ -167,7 +171,6 @@ fn Supervisor.listen(edit self, patience: Duration) {
       and reply.news == news
   }
 
-  // The clock is read first, so that the run can't end on a wait whose last moments went unheard.
   @heard_until = @now()
   for line in @link.receive(patience) {
     if protocol.parse_line(@tag, line) is some(reply) and @hear(reply.injection, reply.news) {
