@@ -188,11 +188,16 @@ fn with_conflicts(note: Str, record: Record) -> Text {
 }
 
 fn history_text(record: Record) -> Text {
-  List
-    .filled_by(record.attempts.size, attempt => {
-      record.history(attempt).map(step => describe(step)).join(", then ")
-    })
-    .join("; ")
+  var text = ""
+  for attempt in 0..record.attempts.size {
+    if attempt > 0 { text.add("; ") }
+    for at, step in record.history(attempt) {
+      if at > 0 { text.add(", then ") }
+      text.add(describe(step))
+    }
+  }
+
+  text
 }
 
 fn limits_text(role: Role) -> Text {
