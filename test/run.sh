@@ -90,3 +90,15 @@ expect_exit 1
 expect_equal "$(tail -n 1 report.csv | cut -d, -f4,5 | tr -d '"')" "failed,10.5${zeros%0}1"
 expect_equal "$(statuses)" "passed passed valid valid passed valid valid passed invalid failed"
 grep -q "read 0.${zeros}01\$" log
+
+# A good reading in a line of 4,097 bytes isn't a number.
+start "8=10.${zeros}000"
+expect_exit 1
+expect_equal "$(statuses)" "passed passed valid valid passed invalid invalid failed not_run not_run"
+grep -q "not a number (its line is too long)" report.csv
+
+# The instrument has gone, so connections are refused.
+code=0
+"$PROGRAM" "$batch" --instrument "127.0.0.1:$PORT" --report outage.csv --outage-timeout 1s \
+  > summary 2> log || code=$?
+expect_equal "$code $(cat summary)" "4 the instrument couldn't be reached: 10 not_run"
