@@ -51,7 +51,8 @@ The rest:
   dropped, even if it was already too long.
 - If an injection times out and its connection has been silent since the command, that connection is
   dropped. It counts as lost, so the retry waits for the pause after a reconnection.
-- A command that was written as its connection broke may have got through, so it uses its attempt.
+- A command that was written as its connection broke may have got through, so it uses its attempt. With
+  `--retry-delay 0s` there's no pause, so that can happen on each connection that's accepted and closed.
 - An outage that's there from the start counts from then. The first try for a connection gets a second
   even if `--outage-timeout` is less, and one that gets no answer can last 10 seconds.
 - A vial isn't due during the pause after a fault, so an outage doesn't end the run until that's over.

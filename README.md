@@ -105,11 +105,12 @@ don't rule out a panic.
 **Readings**
 - Every number in the range above is a reading, and it passes a check exactly when it's within the
   limits, counting all of its digits. Splitting its text into sign, digits and exponent is only tested.
-- Each line that the connection delivers is read, whole and in order. A `RESULT` that's written as above
-  reaches the injection that it names, and the ids of a run with another prefix name none. That each run
-  has a new prefix, other spacing, and `INJECTED` and `FAULT` lines are only tested.
-- News of one injection changes no other. Its first result or fault is kept, even after a timeout, and
-  gives way only to a result that fails the check.
+- Each line that the link delivers is read, in order. A `RESULT` with single spaces, or single tabs, reaches
+  the injection that it names, and the ids of a run with another prefix name none. An overlong line whose
+  start reads as a `RESULT` is a result that isn't a number. Splitting the bytes into lines and keeping
+  that start, that each run has a new prefix, other spacing, and `INJECTED` and `FAULT` are only tested.
+- News of one injection decides nothing of another. Its first result or fault is kept, even after a
+  timeout, and gives way only to a result that fails the check.
 - A result that's out of tolerance or isn't a number fails its check however late in the run it's heard,
   and the failure is never undone. No injection starts after that. Hearing what has arrived before each
   injection is only tested, and nothing is heard once the run has ended.
@@ -119,14 +120,21 @@ don't rule out a panic.
   a fault. An attempt times out at its deadline, and no sooner. No vial is injected again once it has
   a reading, or more often than the retries allow, or out of order with a check. A good result that
   follows its own attempt's fault doesn't count as a reading.
+- Nothing is injected without a connection, or before a reopened one has lasted through its pause. The
+  link's own account of its connection is only tested.
 - Whenever a vial may be injected, the first such vial is. The link is given one command for it, with
-  its own id and position, and no others. The run never asks to wait past the time when something is due.
-- Unless it's interrupted, the run ends only when nothing is awaited, and a check has halted it or every
-  vial has a reading or has had all of its retries. Its records can change only a limited number of
-  times, so no replies can keep it going. That the waits themselves end on time is only tested.
+  its own id and position, and no others. The run never asks to wait past the time when something is due,
+  except that its first try for a connection may take a second.
+- The run gives up on the instrument only when a vial is due, there's no connection, and the outage has
+  lasted for its timeout. A connection that closes during its pause doesn't start the outage afresh.
+- Unless it's interrupted or gives up, the run ends only when nothing is awaited, no passed check's wait
+  is still open, and a check has halted it or every vial has a reading or has had all of its retries. Its
+  records can change only a limited number of times, so no replies can keep it going. That the waits
+  and outages themselves end on time is only tested.
 
 **The verdicts**
 - A check has passed exactly when it has a reading, none of its results fails it, and none is awaited.
+  Only a failing result takes a pass back, so a late `INJECTED` doesn't.
 - A sample is valid exactly when it has a reading, the standards on both sides have passed, and so
   has every check before them. When a check fails, exactly the samples that were tried since the last
   passing standard are invalid. Each of the other statuses is given exactly when it applies.
@@ -135,15 +143,17 @@ don't rule out a panic.
 
 **The report**
 - It has a row for each vial, in order, with that vial's own status and reading. The reading has the
-  value that was sent, and a failed check is never shown with one that's within its limits.
+  value that was sent, and a failed check is never shown with one that's within its limits. Once a vial
+  has a reading, it stays the same unless a result fails the check.
 - The CSV text reads back as those rows, once any `'` that guards a formula is taken off. If it has a
   reading such as `-5.e-17`, whose `'` has to be removed, that's checked on every save instead, and the
   `'` would stay if the check failed. Which cells get a `'` is only tested.
 - A report is on disk before anything is injected, and no other text is ever saved. When the run ends
   or is interrupted, a last save is tried. The code chosen for the exit is then 3 exactly if that
-  failed, and otherwise 1 exactly if a check failed, and 0 exactly if the run wasn't interrupted and every
+  failed, and otherwise 1 exactly if a check failed, and 0 exactly if the run wasn't cut short and every
   vial is `valid` or `passed`. That each save has the latest news, and the exit itself, are only tested.
 
 The rest is only tested: the options, the connection and its lines, signals, the log, the summary, the
-report's kinds, notes and histories, and what a kill or a failing disk leaves. Tests play the instrument,
-with generated readings, faults, kills and disk failures, and test/run.sh uses real sockets and signals.
+report's kinds, notes, histories and conflicts, and what a kill or a failing disk leaves. Tests play the
+instrument, with generated readings, spacing, contradictions, faults, outages, kills and disk failures,
+and test/run.sh uses real sockets and signals.
