@@ -3,8 +3,8 @@
 ## Open questions
 The spec doesn't settle these, so each is left as it was built.
 
-1. **Should an outage's timeout wait for a passed check's overdue reading?** It ends the run at once, as an
-   interrupt does, even during that wait. The exit is 4, but that check's samples are still `valid`.
+1. **Should an outage's timeout wait for a passed check's overdue reading?** It ends the run at once,
+   as an interrupt does, even during that wait. The exit is 4, but that check's samples are still `valid`.
 2. **Which of two failing results should a check show?** It's the earlier injection's, so a failed check's
    reading can still change, as from 12 to 13. Its status can't, and the history has both.
 

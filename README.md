@@ -105,10 +105,11 @@ don't rule out a panic.
 **Readings**
 - Every number in the range above is a reading, and it passes a check exactly when it's within the
   limits, counting all of its digits. Splitting its text into sign, digits and exponent is only tested.
-- Each line that the link delivers is read, in order. A `RESULT` with single spaces, or single tabs, reaches
-  the injection that it names, and the ids of a run with another prefix name none. An overlong line whose
-  start reads as a `RESULT` is a result that isn't a number. Splitting the bytes into lines and keeping
-  that start, that each run has a new prefix, other spacing, and `INJECTED` and `FAULT` are only tested.
+- Each line that the link delivers is read, in order. A `RESULT` with single spaces, or single tabs,
+  reaches the injection that it names, and the ids of a run with another prefix name none. An overlong
+  line whose start reads as a `RESULT` is a result that isn't a number. Splitting the bytes into lines and
+  keeping that start, that each run has a new prefix, other spacing, and `INJECTED` and `FAULT` lines are
+  only tested.
 - News of one injection decides nothing of another. Its first result or fault is kept, even after a
   timeout, and gives way only to a result that fails the check.
 - A result that's out of tolerance or isn't a number fails its check however late in the run it's heard,
@@ -123,8 +124,8 @@ don't rule out a panic.
 - Nothing is injected without a connection, or before a reopened one has lasted through its pause. The
   link's own account of its connection is only tested.
 - Whenever a vial may be injected, the first such vial is. The link is given one command for it, with
-  its own id and position, and no others. The run never asks to wait past the time when something is due,
-  except that its first try for a connection may take a second.
+  its own id and position, and no others. After its first try for a connection, the run never asks to
+  wait past the time when something is due.
 - The run gives up on the instrument only when a vial is due, there's no connection, and the outage has
   lasted for its timeout. A connection that closes during its pause doesn't start the outage afresh.
 - Unless it's interrupted or gives up, the run ends only when nothing is awaited, no passed check's wait
