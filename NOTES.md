@@ -1,14 +1,11 @@
 # Notes
 
 ## Open questions
-The spec doesn't settle these, so each is left as it was built.
-
-1. **Should an outage's timeout wait for a passed check's overdue reading?** It ends the run at once,
-   as an interrupt does, even during that wait. The exit is 4, but that check's samples are still `valid`.
-2. **Which of two failing results should a check show?** It's the earlier injection's, so a failed check's
-   reading can still change, as from 12 to 13. Its status can't, and the history has both.
+There are none.
 
 ## Rules that must always hold
+Rules 1 to 11 hold within each run, and the rest hold across the runs of a batch that's resumed.
+
 1. A sample is called valid only if it has a reading, and the standards before and after it passed.
 2. When a check fails, every sample injected since the last passing standard is called invalid.
 3. Once a check has failed, no other injection starts.
@@ -23,15 +20,25 @@ The spec doesn't settle these, so each is left as it was built.
 9. A check's failing result that arrives while the run waits for it always invalidates its samples.
 10. An outage never uses an attempt of a vial that wasn't sent.
 11. Every run ends, whatever the instrument or the connection does.
+12. A sample is valid only by a reading and passing standards from one and the same run.
+13. A sample that the old report calls valid is never injected again, and every other sample is in the
+    resumed run.
+14. However a resumed run ends, its report has every earlier row unchanged, so no failure is ever erased.
+    The old report itself is never changed.
+15. A dry run, or a resume that's refused, creates nothing and connects to nothing.
 
 ## Other rules
-The owner has settled these three:
+The owner has settled these five:
 - **A check runs alone.** The sampler waits for a group's readings before it injects the next standard
   or blank, and for that check to pass before it goes on.
 - **A late failure counts, and takes back the samples on both sides.** If an injection that timed out
   reports a failure after its retry has passed, every sample injected since the last passing standard
   *before* that one is invalid, even if later standards have passed in the meantime.
 - **A standard that never reads leaves its samples `unverified`,** not `invalid`, and halts the run.
+- **An outage's timeout doesn't wait for a passed check's overdue reading.** It ends the run at once, as
+  an interrupt does. The exit is 4, and that check's samples are still `valid`.
+- **Of two failing results, a check shows the earlier injection's.** So a failed check's reading can
+  still change, as from 12 to 13. Its status can't, and the history has both.
 
 The rest:
 - A result that isn't a number, such as `OVER`, or that's too large, fails a check. For a sample it
@@ -60,8 +67,13 @@ The rest:
 - If the report can't be saved during the run, that's logged and the run goes on. It's tried again
   every 30 seconds, and until then the file may call samples `valid` that no longer are.
 - Even on a working disk, a report that a kill leaves behind can be one step out of date, so a `pending`
-  vial with no attempts may have been injected. A run can't be resumed.
+  vial with no attempts may have been injected.
 - The report is UTF-8 with no byte-order mark, so Excel has to be told its encoding to show a `µ`.
 - A standard's tolerance has to be under 100%, and a sample can't have one.
 - A cell of the report that a spreadsheet would run as a formula gets a `'` in front. A reading never
-  does.
+  does. An old report's cells are copied as they are, so one that was typed in by hand gets none.
+- A reason that's all white space, of any alphabet, is blank. Any other is recorded as it was given.
+- If no sample is outstanding, the refusal is `nothing to resume`, even if a reason is missing too.
+- An old check's note has to give its limits in the program's own words, up to any `;`. So an empty note
+  is refused, and so is `10.0` for `10`. A row with too few or too many cells is refused too.
+- A dry run doesn't notice that the new report's path is taken. It exits with 2 if it can't print.
