@@ -11,6 +11,7 @@ import ./records { Record }
 import ./report { Outcome, Stage }
 import ./schedule { Limits, Run }
 import ./supervisor { Supervisor }
+import ./vials { Vial }
 
 // Nothing is injected until there's a report on disk, and nothing but a report is ever written.
 claim before Link.send(_, _) { io.save_new returned _ }
@@ -28,6 +29,7 @@ data Options {
   result_timeout: Timeout = 30m,  // how long a reading may take after its injection
   retry_delay: Delay = 30s,       // how long to pause after a fault or a reconnection
   outage_timeout: Timeout = 30m,  // how long to wait for an instrument that can't be reached
+  dry_run: Bool,                  // list the vials that would run, and do nothing else
 }
 
 Options is cli.Cli {
@@ -102,10 +104,20 @@ fn finish(records: [Record], stage: Stage, report_path: Path) -> u8 {
   exit_code_of(report.outcome_of(records, stage))
 }
 
+fn preview(chosen: [Vial]) -> u8 {
+  io.write_stdout(chosen.map(vial => "{vial.title()}\n").join("")) catch e {
+    return complain(2, "the vials can't be printed: {e}")
+  }
+
+  0
+}
+
 fn main() -> u8 {
   options = cli.read<Options>("autosampler") catch e { return cli.report(e) }
   text = io.read_text(options.batch.path()) catch e { return complain(2, "{e}") }
-  vials = batch.parse(text) catch e { return complain(2, "{options.batch}: {e.message}") }
+  chosen = batch.parse(text) catch e { return complain(2, "{options.batch}: {e.message}") }
+  if options.dry_run { return preview(chosen) }
+
   limits = Limits {
     retries: options.retries,
     inject_timeout: options.inject_timeout,
@@ -115,7 +127,7 @@ fn main() -> u8 {
   }
 
   (exit_code, received) = sockets.until_signal([:int, :term, :hup, :quit], grace, () => {
-    run_batch(Run.new(vials, limits), options.instrument, options.report.path())
+    run_batch(Run.new(chosen, limits), options.instrument, options.report.path())
   })
 
   if received is some(signal) { Signals.exit_with_signal(signal) }

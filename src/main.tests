@@ -521,6 +521,24 @@ test "a wrong batch or option is refused before anything is injected" {
   })
 }
 
+test "a dry run lists the vials, and leaves the instrument and the report's path alone" {
+  with_batch("B1 S1 a S2", () => {
+    had: Text? = each(none, some("last night"))
+    if had is some(text) { write_file("report.csv", text) }
+    expect run_command("{command} --dry-run")
+      == CommandResult { exit_code: 0, stdout: "blank B1\nstandard S1\nsample a\nstandard S2\n" }
+    expect read_file("report.csv") == had and Instrument.injected() == ""
+  })
+}
+
+test "a dry run refuses a wrong batch or option as a real one does" {
+  (positions, options) = each(("a S1", ""), ("S1 a S2", "--result-timeout 0s"))
+  with_batch(positions, () => {
+    result = run_command("{command} {options} --dry-run")
+    expect result.exit_code == 2 and result == run_command("{command} {options}")
+  })
+}
+
 test "a file that's already there is never overwritten" {
   with_batch("S1 a S2", () => {
     write_file("report.csv", "last night")
