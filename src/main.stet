@@ -8,15 +8,15 @@ import tasks
 import ./batch
 import ./link { Link }
 import ./records { Record }
-import ./report { Outcome, Stage }
+import ./report { Outcome, Resumption, Stage }
 import ./schedule { Limits, Run }
 import ./supervisor { Supervisor }
 import ./vials { Vial }
 
 // Nothing is injected until there's a report on disk, and nothing but a report is ever written.
 claim before Link.send(_, _) { io.save_new returned _ }
-claim before io.save_new(_, bytes) { last report.render returned text and bytes == text }
-claim before io.save(_, bytes) { last report.render returned text and bytes == text }
+claim before io.save_new(_, bytes) { last report.contents returned text and bytes == text }
+claim before io.save(_, bytes) { last report.contents returned text and bytes == text }
 claim never uses files except [files.read, io.save_new, io.save]
 
 // Injects a batch of vials, and reports which samples' results are valid.
@@ -53,32 +53,37 @@ fn complain(exit_code: u8, message: Str) -> u8 {
   io.report(exit_code, "autosampler: {system.unquoted_line(message)}")
 }
 
-fn run_batch(take run: Run, instrument: settings.Peer, report_path: Path) -> u8 {
+fn run_batch(
+  take run: Run,
+  instrument: settings.Peer,
+  report_path: Path,
+  resumption: Resumption?,
+) -> u8 {
   // Each report has all of the batch's vials, and however the run ends, there's a final one.
-  claim before report.render(records, _) {
+  claim before report.contents(records, _, _) {
     records.size == old run.records.size
       and every i, record in records { record.vial == (old run.records)[i].vial }
   }
 
-  claim after Supervisor.supervise returned stage { finish(_, stage, _) called }
+  claim after Supervisor.supervise returned stage { finish(_, stage, _, _) called }
   claim io.save_new failed _ or (last finish returned code and result == code)
 
   // If anything else printed, and that was lost, the runtime would change the exit code.
   claim never uses Console except [io.write_stdout]
 
   // The file has to be new, so that neither last night's report nor the batch is overwritten.
-  first_report = report.render(run.records, :running)
+  first_report = report.contents(run.records, :running, resumption)
   tasks.uncanceled(forever, () => io.save_new(report_path, first_report)) catch e {
     return complain(2, "can't create the report: {e}")
   }
 
-  var supervisor = Supervisor.new(run, Link.new(instrument), report_path)
+  var supervisor = Supervisor.new(run, Link.new(instrument), report_path, resumption)
   stage = supervisor.supervise()
-  tasks.uncanceled(forever, () => finish(supervisor.run.records, stage, report_path))
+  tasks.uncanceled(forever, () => finish(supervisor.run.records, stage, report_path, resumption))
 }
 
-fn finish(records: [Record], stage: Stage, report_path: Path) -> u8 {
-  claim report.render(records, stage) called and io.save called
+fn finish(records: [Record], stage: Stage, report_path: Path, resumption: Resumption?) -> u8 {
+  claim report.contents(records, stage, resumption) called and io.save called
 
   // The exit code is 3 if that wasn't saved, and otherwise says how the run went.
   claim (result == 3) == not (io.save returned _)
@@ -87,8 +92,8 @@ fn finish(records: [Record], stage: Stage, report_path: Path) -> u8 {
       and (result == 1) == any record in records { record.has_failed() }
   }
 
-  text = report.render(records, stage)
-  summary = report.summary(records, stage)
+  text = report.contents(records, stage, resumption)
+  summary = report.summary(records, stage, resumption)
   io.save(report_path, text) catch e {
     io.write_stdout(text) catch _ {
       return complain(3, "the final report was lost: {e}. {summary}")
@@ -127,7 +132,7 @@ fn main() -> u8 {
   }
 
   (exit_code, received) = sockets.until_signal([:int, :term, :hup, :quit], grace, () => {
-    run_batch(Run.new(chosen, limits), options.instrument, options.report.path())
+    run_batch(Run.new(chosen, limits), options.instrument, options.report.path(), none)
   })
 
   if received is some(signal) { Signals.exit_with_signal(signal) }

@@ -28,6 +28,14 @@ data Row {
   history: Text,
 }
 
+// What a resumed run's report and summary add to its own records.
+pub data Resumption {
+  earlier_rows: Text,  // The headings and the old report's rows, as CSV.
+  earlier_valid: Size,
+  run: Size,
+  reason: Text,
+}
+
 pub fn outcome_of(records: [Record], stage: Stage) -> Outcome {
   claim (result is :check_failed(_)) == records.any(record => record.has_failed())
   claim if result is :complete {
@@ -69,19 +77,32 @@ fn Outcome.describe(self) -> Text {
 }
 
 // Such as "standard S2 failed: 2 invalid, 1 passed, 1 failed".
-pub fn summary(records: [Record], stage: Stage) -> Text {
+pub fn summary(records: [Record], stage: Stage, resumption: Resumption?) -> Text {
   judged = verdicts.judge(records)
   counts = Verdict.all
     .filter(verdict => judged.has(verdict))
     .map(verdict => "{judged.count(each => each == verdict)} {verdict.name}")
-  "{outcome_of(records, stage).describe()}: {counts.join(", ")}"
+  own = "{outcome_of(records, stage).describe()}: {counts.join(", ")}"
+  earlier = resumption?.earlier_valid else return own
+
+  // Each of the batch's samples is either valid already or in this run.
+  valid = earlier + judged.count(verdict => verdict is :valid)
+  samples = earlier + records.count(record => not record.is_check())
+  "{own}; {valid} of {samples} samples valid in all"
 }
 
-const headings: List<Text> = [
+pub const headings: List<Text> = [
   "vial", "kind", "name", "status", "reading", "note", "attempts", "history",
 ]
 
-const reading_column = 4
+pub const resumed_headings: List<Text> = headings + ["run", "reason"]
+pub const reading_column = 4
+
+// All that the report's file holds.
+pub fn contents(records: [Record], stage: Stage, resumption: Resumption?) -> Text {
+  resumed = resumption else return render(records, stage)
+  resumed.earlier_rows + render_resumed(records, stage, resumed.run, resumed.reason)
+}
 
 pub fn render(records: [Record], stage: Stage) -> Text {
   // Whoever reads the text finds the headings, and then each row with its cells in their columns.
@@ -104,12 +125,20 @@ pub fn render(records: [Record], stage: Stage) -> Text {
   }
 
   var table: List<List<Text>> = [headings]
-  for row in take rows(records, stage) {
-    Row { vial, kind, name, status, reading, note, attempts, history } = take row
-    table.push([vial, kind, name, status, reading, note, "{attempts}", history])
-  }
-
+  for row in take rows(records, stage) { table.push(row.cells()) }
   sheet.write(table, reading_column)
+}
+
+// A resumed run's own rows, with no headings.
+fn render_resumed(records: [Record], stage: Stage, run: Size, reason: Str) -> Text {
+  var table = List<List<Text>>()
+  for row in take rows(records, stage) { table.push(row.cells() + ["{run}", reason]) }
+  sheet.write(table, reading_column)
+}
+
+fn Row.cells(take self) -> List<Text> {
+  Row { vial, kind, name, status, reading, note, attempts, history } = take self
+  [vial, kind, name, status, reading, note, "{attempts}", history]
 }
 
 // Whether this column has this heading, and this cell in the row of the vial at `index`.

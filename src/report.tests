@@ -23,11 +23,36 @@ test "a halted run's report says what happened to every vial" {
     S3,standard,,not_run,,standard S2 failed,0,
 
     """
-  expect summary(run.records, :ended)
+  expect summary(run.records, :ended, none)
     == "standard S2 failed: 1 invalid, 2 passed, 1 failed, 2 not_run"
 
   // An interrupt doesn't hide the failure.
   expect outcome_of(run.records, :interrupted) == :check_failed("standard S2")
+}
+
+test "a resumed run's rows follow the earlier ones, and its summary ends with the total" {
+  var run = run_of("S1 b S2 c S3")
+  measure(edit run, "S1", 10)
+  measure(edit run, "b", 3)
+  measure(edit run, "S2", 10)
+  resumption = Resumption {
+    earlier_rows: "earlier\n",
+    earlier_valid: 5,
+    run: 2,
+    reason: "new lamp",
+  }
+
+  expect contents(run.records, :running, resumption) == """
+    earlier
+    S1,standard,,passed,10,expected 10 within 5%,1,read 10,2,new lamp
+    b,sample,,valid,3,,1,read 3,2,new lamp
+    S2,standard,,passed,10,expected 10 within 5%,1,read 10,2,new lamp
+    c,sample,,pending,,the run hadn't ended,0,,2,new lamp
+    S3,standard,,pending,,the run hadn't ended,0,,2,new lamp
+
+    """
+  expect summary(run.records, :interrupted, resumption)
+    == "the run was interrupted: 1 valid, 2 passed, 2 not_run; 6 of 7 samples valid in all"
 }
 
 test "what's undecided is pending until the run ends" {
@@ -113,7 +138,7 @@ test "of two checks that failed, the earlier is named, since the invalid samples
   measure(edit run, "a", 1, 10m)
   measure(edit run, "S2", 12, 10m)
   _ = run.hear(late, :result(reading_of(12)), 11m)
-  expect summary(run.records, :ended) == "standard S1 failed: 1 invalid, 2 failed"
+  expect summary(run.records, :ended, none) == "standard S1 failed: 1 invalid, 2 failed"
 }
 
 table Said   | line: Str               | wording: Str          | reading: Str  | is_bad: Bool {

@@ -15,6 +15,18 @@ pub fn write(table: [List<Text>], number_column: Size) -> Text {
   unmark_numbers(marked, table, number_column) else marked
 }
 
+// Writes a table that was read from a sheet, and so has its marks already.
+pub fn write_again(table: [List<Text>], number_column: Size) -> Text {
+  require every row in table { number_column < row.size }
+
+  // `write` also adds quotes that guard against formulas, so it's used unless it would change a
+  // cell, as it may one that was typed in by hand.
+  unmarked = table.map(row => row.map(cell => csv.unescape_formula(cell)))
+  text = write(unmarked, number_column)
+  found = csv.rows(text, ',') catch _ { panic("`write` gives CSV") }
+  if found == table { text } else { write_exactly(table) }
+}
+
 // Whether a reader accepts this text.
 pub spec fn is_csv(text: [u8]) -> Bool {
   csv.is_table(text.strip_prefix("\u{feff}") else text, ',', system.no_limit)
@@ -46,6 +58,12 @@ fn write_with_marks(table: [List<Text>]) -> Text {
   text = writer.take_text()
   proof csv.written_table_reads_back(text, table, ',', true)
   text
+}
+
+fn write_exactly(table: [List<Text>]) -> Text {
+  var writer = csv.Writer.for_programs(',', line_ending: :lf)
+  for row in table { writer.write_row(row) }
+  writer.take_text()
 }
 
 // The writer takes a number such as -5.e-17 for a formula. This writes each such cell again with no

@@ -20,3 +20,16 @@ test "each number loses its mark, and no other cell changes" (labels: List<Text>
 test "an unmarked number keeps its quotes, which stop it from joining the next cell" {
   expect write([["=a.exe", "-5.e-17", "b"]], 1) == "\"'=a.exe\",\"-5.e-17\",\"b\"\n"
 }
+
+test "a sheet that's read and written again is the same, down to its quotes" (labels: List<Text>) {
+  var table: List<List<Text>> = [["=North, \"µ\"", "-5.e-17", "a;-5"]]
+  for label in labels { table.push([label, "1", "'={label}"]) }
+  text = write(table, 1)
+  expect write_again(csv.rows(text, ','), 1) == text
+}
+
+test "a cell that was typed in by hand neither gains a mark nor loses one" (label: Text) {
+  cell = each(label, "={label}", "'-5.e-17", "'=a.exe")
+  table: List<List<Text>> = [["'=a", "1"], [cell, cell]]
+  expect csv.rows(write_again(table, 1), ',') == table
+}

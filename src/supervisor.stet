@@ -8,7 +8,7 @@ import ./lines { max_line_bytes }
 import ./link { Link, reconnect_interval }
 import ./protocol
 import ./records { News }
-import ./report { Stage }
+import ./report { Resumption, Stage }
 import ./schedule { Injection, Run }
 
 // How long after a save has failed it's tried again, if no news comes first.
@@ -18,6 +18,7 @@ pub type Supervisor {
   pub readonly run: Run,
   link: Link,
   report_path: Path,
+  resumption: Resumption?,
   tag: Text,
   began: MonotonicTime,
   heard_until: Duration = 0s,     // What had arrived by this time has been read.
@@ -31,9 +32,14 @@ pub type Supervisor {
     }
   }
 
-pub fn Supervisor.new(take run: Run, take link: Link, take report_path: Path) -> Supervisor {
+pub fn Supervisor.new(
+  take run: Run,
+  take link: Link,
+  take report_path: Path,
+  take resumption: Resumption?,
+) -> Supervisor {
   tag = clock.random_id(1 << 40).hex(10)
-  Supervisor { run, link, report_path, tag, began: Clock.monotonic() }
+  Supervisor { run, link, report_path, resumption, tag, began: Clock.monotonic() }
 }
 
 fn Supervisor.now(self) -> Duration { Clock.monotonic() - @began }
@@ -116,7 +122,7 @@ fn Supervisor.wake_time(self) -> Duration? {
 // reason to waste the night, since the log has every reading and the last save has a fallback.
 fn Supervisor.save_progress(edit self) {
   @save_time = forever
-  io.save(@report_path, report.render(@run.records, :running)) catch e {
+  io.save(@report_path, report.contents(@run.records, :running, @resumption)) catch e {
     @save_time = @now() + save_retry_delay
     if not is_interrupted() { Log.line("the report is out of date: {e}") }
   }

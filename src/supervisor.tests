@@ -10,7 +10,7 @@ with fake_net, Fs, Disk, FileInfo, FileControl = FakeDisk.new()
 fn supervisor_with(outage_timeout: Duration) -> Supervisor {
   peer = settings.parse_peer("127.0.0.1:7000") else panic("it's valid")
   run = Run.new(batch_of("S1"), Limits { ..limits, retries: 0, inject_timeout: 2s, outage_timeout })
-  Supervisor.new(run, Link.new(peer), "report.csv")
+  Supervisor.new(run, Link.new(peer), "report.csv", none)
 }
 
 test "a connection that hangs is an outage, which uses no attempt and ends on time" {
