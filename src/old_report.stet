@@ -1,0 +1,58 @@
+// Reads the report that a batch is resumed from. src/resume compares its rows with the batch.
+import csv
+import ./readings { Reading }
+import ./report
+import ./verdicts { Verdict }
+
+pub data Refusal { message: Text }
+
+pub data Row {
+  vial: Text,
+  kind: Text,
+  name: Text,
+  verdict: Verdict?,  // A pending row has none.
+  reading: Reading?,
+  note: Text,
+  run: Size,
+  cells: List<Text>,  // For the new report. Only these keep the marks that guard a formula.
+}
+
+pub fn parse(text: Str) -> List<Row> {
+  lines = csv.rows(text, ',') catch e { fail Refusal { message: "{e}" } }
+  headings = lines.first() else fail Refusal { message: "it has no headings" }
+  if headings != report.headings and headings != report.resumed_headings {
+    fail Refusal { message: "its headings aren't a report's" }
+  }
+
+  var rows = List<Row>()
+  for line in lines[1..] {
+    if line.size != headings.size {
+      fail Refusal { message: "vial {line[0]}'s row doesn't have {headings.size} cells" }
+    }
+
+    cells = if headings == report.headings { line + ["1", ""] } else { line }
+    rows.push(parse_row(cells, rows.last()?.run else 0))
+  }
+
+  rows
+}
+
+// `last_run` is the run of the row above, or 0 for the first row.
+fn parse_row(take cells: List<Text>, last_run: Size) -> Row {
+  [vial, kind, name, status, reading, note, _, _, number, _] =
+    cells.map(cell => csv.unescape_formula(cell)) else panic("the caller has counted them")
+
+  verdict = Verdict.from_name(status)
+  if verdict is none and status != "pending" {
+    fail Refusal { message: "vial {vial} has the unknown status \"{status}\"" }
+  }
+
+  run = if last_run > 0 and number == "{last_run}" { last_run } else { last_run + 1 }
+  if number != "{run}" {
+    fail Refusal {
+      message: "its runs aren't numbered in order from 1: vial {vial} is in run \"{number}\"",
+    }
+  }
+
+  Row { vial, kind, name, verdict, reading: Reading.parse(reading), note, run, cells }
+}
