@@ -48,3 +48,46 @@ pub fn measure(edit run: Run, position: Str, reading: Amount, now: Duration = 0s
   injection = inject(edit run, position, now)
   expect run.hear(injection, :result(reading_of(reading)), now)
 }
+
+pub const nitrate_batch = """
+  vial,kind,name,expected,tolerance
+  B0,blank,Water,,0.05
+  S1,standard,Nitrate,10,5%
+  W1,sample,North,,
+  W2,sample,South,,
+  S2,standard,Nitrate,10,5%
+  B2,blank,Water,,0.05
+  W3,sample,Inlet,,
+  BX,blank,Water,,0.05
+  W4,sample,Outlet,,
+  S3,standard,Nitrate,10,5%
+  W5,sample,Reservoir,,
+  S4,standard,Nitrate,10,5%
+
+  """
+
+// That batch's report, from a run in which S3 failed.
+pub const failed_report = """
+  vial,kind,name,status,reading,note,attempts,history
+  B0,blank,Water,passed,0,expected 0 within 0.05,1,read 0
+  S1,standard,Nitrate,passed,10,expected 10 within 5%,1,read 10
+  W1,sample,North,valid,2,,1,read 2
+  W2,sample,South,valid,2,,1,read 2
+  S2,standard,Nitrate,passed,10,expected 10 within 5%,1,read 10
+  B2,blank,Water,passed,0,expected 0 within 0.05,1,read 0
+  W3,sample,Inlet,invalid,2,standard S3 failed,1,read 2
+  BX,blank,Water,passed,0,expected 0 within 0.05,1,read 0
+  W4,sample,Outlet,invalid,2,standard S3 failed,1,read 2
+  S3,standard,Nitrate,failed,12,expected 10 within 5%,1,read 12
+  W5,sample,Reservoir,not_run,,standard S3 failed,0,
+  S4,standard,Nitrate,not_run,,standard S3 failed,0,
+
+  """
+
+// And from a run in which all went well.
+pub const complete_report = failed_report
+  .replace("invalid,2,standard S3 failed", "valid,2,")
+  .replace("failed,12", "passed,10")
+  .replace("read 12", "read 10")
+  .replace("Reservoir,not_run,,standard S3 failed,0,", "Reservoir,valid,2,,1,read 2")
+  .replace("not_run,,standard S3 failed,0,", "passed,10,expected 10 within 5%,1,read 10")

@@ -229,7 +229,7 @@ fn history_text(record: Record) -> Text {
   text
 }
 
-fn limits_text(role: Role) -> Text {
+pub fn limits_text(role: Role) -> Text {
   match role {
     :sample => ""
     :blank(limit) => "expected 0 within {amount_text(limit)}"

@@ -1,0 +1,112 @@
+// Checks an old report against the batch, and plans the run that follows it.
+import ./old_report { Refusal, Row }
+import ./report { Resumption }
+import ./selection
+import ./sheet
+import ./vials { Vial }
+
+pub data Plan { vials: List<Vial>, resumption: Resumption? }
+
+pub fn plan(batch: [Vial], rows: [Row], reason: Text?) -> Plan {
+  valid = check_runs(batch, rows)
+  if not batch.any(vial => selection.is_outstanding(vial, valid)) {
+    fail Refusal { message: "nothing to resume, since no sample is outstanding" }
+  }
+
+  last_run = rows.last()?.run else panic("run 1 has a row for each vial")
+  if reason is none and rows.first_where(row => is_failure_in(row, last_run)) is some(check) {
+    fail Refusal {
+      message: "{check.kind} {check.vial} failed in run {last_run}, so give --reason to record what was put right",
+    }
+  }
+
+  resumption = Resumption {
+    earlier_rows: carry_over(rows),
+    earlier_valid: batch.count(vial => valid.has(vial.position)),
+    run: last_run + 1,
+    reason: reason else "",
+  }
+
+  Plan { vials: selection.choose(batch, valid), resumption }
+}
+
+fn is_failure_in(row: Row, run: Size) -> Bool {
+  row.run == run and row.kind != "sample" and row.verdict == :failed
+}
+
+fn carry_over(rows: [Row]) -> Text {
+  var table: List<List<Text>> = [report.resumed_headings]
+  for row in rows { table.push(row.cells) }
+  sheet.write_again(table, report.reading_column)
+}
+
+// Checks each run by itself, and returns the positions of the valid samples.
+fn check_runs(batch: [Vial], rows: [Row]) -> Set<Text> {
+  var valid = Set<Text>(), start = 0
+  loop {
+    rest = rows[start..]
+    run = rest.first()?.run else 1
+    own = rest[..rest.find_where(row => row.run != run) else rest.size]
+    check_run(own, if start == 0 { batch } else { selection.choose(batch, valid) }, run)
+    for row in own {
+      if row.verdict == :valid { valid.add(row.vial) }
+    }
+
+    start += own.size
+    if start == rows.size { return valid }
+  }
+}
+
+fn check_run(rows: [Row], chosen: [Vial], run: Size) {
+  for at, vial in chosen {
+    row = rows.get(at) else fail Refusal { message: "run {run} has no row for {vial.title()}" }
+    check_row(row, vial)
+  }
+
+  if rows.get(chosen.size) is some(row) { fail refusal(row, "comes after that run's last vial") }
+  check_brackets(rows)
+}
+
+fn check_row(row: Row, vial: Vial) {
+  if row.vial != vial.position or row.kind != vial.role.kind() {
+    fail refusal(row, "is where {vial.title()} should be")
+  }
+
+  if row.name != vial.name {
+    fail refusal(row, "is named \"{row.name}\", but the batch has \"{vial.name}\"")
+  }
+
+  is_check = vial.role.is_check()
+  limits = report.limits_text(vial.role)
+  if is_check and row.verdict is some(:passed | :failed) and row.note.cut(';').0 != limits {
+    fail refusal(row, "has the note \"{row.note}\", but the batch's limits are \"{limits}\"")
+  }
+
+  has_good_reading = row.reading is some(reading) and vial.role.accepts(reading)
+  if row.verdict == :passed and not (is_check and has_good_reading) {
+    fail refusal(row, "is marked passed, but isn't a check with a reading within its limits")
+  }
+
+  if row.verdict == :valid and (is_check or not has_good_reading) {
+    fail refusal(row, "is marked valid, but isn't a sample with a reading")
+  }
+}
+
+// A run's checks are good up to the first that hasn't passed, and a valid sample has to lie between
+// two standards there.
+fn check_brackets(rows: [Row]) {
+  first_doubt = rows.find_where(row => row.kind != "sample" and row.verdict != :passed)
+  good = rows[..first_doubt else rows.size]
+  opening = good.find_where(row => row.kind == "standard") else 0
+  closing = good.find_last_where(row => row.kind == "standard") else 0
+  for at, row in rows {
+    if row.verdict == :valid and not (opening < at < closing) {
+      doubt = if first_doubt is some(k) { "{rows[k].kind} {rows[k].vial}" } else { "its standards" }
+      fail refusal(row, "is marked valid, but that run doesn't show {doubt} as passed")
+    }
+  }
+}
+
+fn refusal(row: Row, problem: Str) -> Refusal {
+  Refusal { message: "{row.kind} {row.vial} in run {row.run} {problem}" }
+}
