@@ -1,14 +1,17 @@
-// autosampler BATCH --instrument HOST:PORT --report FILE
+// autosampler BATCH --instrument HOST:PORT --report FILE [--resume OLD] [--dry-run]
 import cli
 import io
 import settings
 import sockets
 import system
 import tasks
+import unicode
 import ./batch
 import ./link { Link }
+import ./old_report
 import ./records { Record }
 import ./report { Outcome, Resumption, Stage }
+import ./resume { Plan }
 import ./schedule { Limits, Run }
 import ./supervisor { Supervisor }
 import ./vials { Vial }
@@ -22,23 +25,27 @@ claim never uses files except [files.read, io.save_new, io.save]
 // Injects a batch of vials, and reports which samples' results are valid.
 data Options {
   batch: cli.File,
-  instrument: settings.Peer,      // where the instrument listens
-  report: cli.File,               // the CSV file to create
-  retries: Size = 2,              // how many more attempts a vial gets after a fault or a timeout
-  inject_timeout: Timeout = 5m,   // how long an injection may take
+  instrument: settings.Peer,  // where the instrument listens
+  report: cli.File,  // the CSV file to create
+  retries: Size = 2,  // how many more attempts a vial gets after a fault or a timeout
+  inject_timeout: Timeout = 5m,  // how long an injection may take
   result_timeout: Timeout = 30m,  // how long a reading may take after its injection
-  retry_delay: Delay = 30s,       // how long to pause after a fault or a reconnection
+  retry_delay: Delay = 30s,  // how long to pause after a fault or a reconnection
   outage_timeout: Timeout = 30m,  // how long to wait for an instrument that can't be reached
-  dry_run: Bool,                  // list the vials that would run, and do nothing else
-}
+  resume: cli.File?,  // the batch's last report, whose outstanding samples are run again
+  reason: Reason?,  // what was put right since that report's last run
+  dry_run: Bool,  // list the vials that would run, and do nothing else
+} where reason is none or resume is not none, "--reason needs --resume"
 
 Options is cli.Cli {
   batch as "BATCH"
   instrument as "--instrument HOST:PORT", report as "--report FILE"
+  resume as "--resume OLD", reason as "--reason TEXT"
 }
 
 type Timeout = Duration where it > 0s, "has to be above 0s"
 type Delay = Duration where it >= 0s, "can't be negative"
+type Reason = Text where not unicode.trim(it).is_empty(), "can't be blank"
 
 // How long the last save may take after a signal.
 const grace = 30s
@@ -117,11 +124,21 @@ fn preview(chosen: [Vial]) -> u8 {
   0
 }
 
+// A batch that isn't resumed is run whole.
+fn plan_run(whole: [Vial], options: Options) -> Plan {
+  file = options.resume else return Plan { vials: whole, resumption: none }
+  text = io.read_text(file.path()) catch e { fail old_report.Refusal { message: "{e}" } }
+  resume.plan(whole, old_report.parse(text), options.reason) catch e {
+    fail old_report.Refusal { message: "{file}: {e.message}" }
+  }
+}
+
 fn main() -> u8 {
   options = cli.read<Options>("autosampler") catch e { return cli.report(e) }
   text = io.read_text(options.batch.path()) catch e { return complain(2, "{e}") }
-  chosen = batch.parse(text) catch e { return complain(2, "{options.batch}: {e.message}") }
-  if options.dry_run { return preview(chosen) }
+  whole = batch.parse(text) catch e { return complain(2, "{options.batch}: {e.message}") }
+  plan = plan_run(whole, options) catch e { return complain(2, e.message) }
+  if options.dry_run { return preview(plan.vials) }
 
   limits = Limits {
     retries: options.retries,
@@ -132,7 +149,12 @@ fn main() -> u8 {
   }
 
   (exit_code, received) = sockets.until_signal([:int, :term, :hup, :quit], grace, () => {
-    run_batch(Run.new(chosen, limits), options.instrument, options.report.path(), none)
+    run_batch(
+      Run.new(plan.vials, limits),
+      options.instrument,
+      options.report.path(),
+      plan.resumption,
+    )
   })
 
   if received is some(signal) { Signals.exit_with_signal(signal) }

@@ -9,6 +9,7 @@ import server/scenarios {
 import ./fake_instrument {
   Bench, Instrument, Outage, faults, loses_result, reads, reads_at_once, says, stays_silent,
 }
+import ./fixtures { complete_report, failed_report, nitrate_batch }
 
 with scenarios, Instrument = Bench.new()
 
@@ -698,5 +699,180 @@ test "an interrupt during a slow save still gets a final report" {
     process.signal(:term)
     expect process.wait_for_exit(30s) == 143 and Instrument.injected() == injected
     expect column("vial") == "S1 a S2" and not column("status").contains("pending")
+  })
+}
+
+// The nitrate batch, with this text in r1.csv.
+fn with_old_report(text: Str, scene: fn()) {
+  files: [(Str, [u8])] = [("batch.csv", nitrate_batch), ("r1.csv", text)]
+  scenarios.run(main, autostart: false, files: files, beside: fake_instrument.serve, scene)
+}
+
+// The command for this run, which resumes the report of the one before.
+fn resuming(run: Int) -> Text {
+  "batch.csv --instrument 127.0.0.1:7000 --report r{run}.csv --resume r{run - 1}.csv"
+}
+
+fn report_of(run: Int) -> Text { read_file("r{run}.csv") else panic("there's no report") }
+
+// The rows that this run's report adds, after all of the earlier ones, which have to be unchanged.
+fn added_rows(run: Int) -> List<List<Text>> {
+  earlier = csv.rows(report_of(run - 1), ',')
+  rows = csv.rows(report_of(run), ',')
+  expect rows[0].join(",") == "vial,kind,name,status,reading,note,attempts,history,run,reason"
+  for at in 1..earlier.size {
+    expect rows[at] == if run == 2 { earlier[at] + ["1", ""] } else { earlier[at] }
+  }
+
+  expect rows[earlier.size..].all(row => row.size == 10 and row[8] == "{run}")
+  rows[earlier.size..]
+}
+
+fn added_statuses(run: Int) -> Text { added_rows(run).map(row => copy row[3]).join(" ") }
+
+fn expect_resume(run: Int, options: Str, exit_code: Int, summary: Str) {
+  old_text = report_of(run - 1)
+  result = run_command("{resuming(run)} {options}")
+  expect result.stdout == "{summary}\n" and result.exit_code == exit_code
+  expect report_of(run - 1) == old_text
+}
+
+const new_lamp = "--reason 'new lamp'"
+const ten_vials = "B0 S1 S2 B2 W3 BX W4 S3 W5 S4"
+const all_valid = "the run is complete: 3 valid, 7 passed; 5 of 5 samples valid in all"
+
+const failed_again =
+  "standard S2 failed: 2 passed, 1 failed, 7 not_run; 2 of 5 samples valid in all"
+
+test "a resumed run injects the outstanding samples and their checks, and adds to the report" {
+  with_old_report(failed_report, () => {
+    expect_resume(2, new_lamp, 0, all_valid)
+    expect Instrument.injected() == ten_vials
+    expect added_rows(2).map(row => copy row[0]).join(" ") == ten_vials
+    expect report_of(2).lines().filter(line => line.starts_with("W3,")) == [
+      "W3,sample,Inlet,invalid,2,standard S3 failed,1,read 2,1,",
+      "W3,sample,Inlet,valid,3,,1,read 3,2,new lamp",
+    ]
+  })
+}
+
+test "a resumed run's failure leaves earlier samples valid, and its report can be resumed" {
+  with_old_report(failed_report, () => {
+    Instrument.plan("S2", [reads("12")])
+    expect_resume(2, new_lamp, 1, failed_again)
+    expect added_statuses(2) == "passed passed failed{" not_run".repeat(7)}"
+
+    refused = run_command(resuming(3))
+    expect refused.exit_code == 2
+      and refused.stderr.contains("S2 failed in run 2, so give --reason")
+    expect_resume(3, new_lamp, 0, all_valid)
+    expect Instrument.injected() == "B0 S1 S2 {ten_vials}"
+    expect added_rows(3).size == 10 and report_of(3).lines().size == 1 + 32
+  })
+}
+
+test "a resumed run that was killed is resumed with no reason" {
+  with_old_report(failed_report, () => {
+    Instrument.plan("W5", [loses_result()])
+    process = start_command("{resuming(2)} {new_lamp}")
+    wait(20m)
+    process.signal(:kill)
+    expect added_statuses(2)
+      == "passed passed passed passed valid passed valid passed pending pending"
+
+    expect_resume(3, "", 0, "the run is complete: 1 valid, 4 passed; 5 of 5 samples valid in all")
+    expect Instrument.injected() == "B0 S1 S2 B2 W3 BX W4 S3 W5 B0 S1 S3 W5 S4"
+    expect added_rows(3).all(row => row[9] == "")
+  })
+}
+
+test "a cell keeps its one mark, or its lack of one, through any number of resumes" {
+  with_rows("", () => {
+    write_file("batch.csv", nitrate_batch.replace("North", `"=North, ""µ"""`))
+    Instrument.plan("S1", [says(["RESULT ID 10\nFAULT ID lamp"])])
+    Instrument.plan("W1", [reads("-5.e-17")])
+    Instrument.plan("S2", [reads("10"), reads("12")])
+    Instrument.plan("S3", [reads(each("12", "OVER"))])
+    expect run_command(command.replace("report.csv", "r1.csv")).exit_code == 1
+
+    expect_resume(2, "--reason '=lamp, \"B\"'", 1, failed_again)
+    expect_resume(3, new_lamp, 0, all_valid)
+    expect added_rows(2).all(row => row[9] == "'=lamp, \"B\"") and added_rows(3).size == 10
+    rows = csv.rows(report_of(3), ',')
+    expect rows[2][5] == "expected 10 within 5%; conflicting replies"
+    expect rows[3][2] == "'=North, \"µ\"" and rows[3][4] == "-5.e-17"
+  })
+}
+
+test "a resumed run that reaches no instrument leaves the same vials to run" {
+  unread = `"W2","sample","South","no_reading","","","3","fault (jam); fault (jam); fault (jam)"`
+  with_old_report(complete_report.replace("W2,sample,South,valid,2,,1,read 2", unread), () => {
+    result = run_command("{resuming(2).replace("7000", "1")} --outage-timeout 1s")
+    expect result.stdout == "{unreachable}: 5 not_run; 4 of 5 samples valid in all\n"
+    expect result.exit_code == 4 and added_statuses(2) == "not_run not_run not_run not_run not_run"
+    expect_resume(3, "--dry-run", 0, "blank B0\nstandard S1\nsample W2\nstandard S2\nblank B2")
+  })
+}
+
+test "a dry run of a resume lists just the vials that would run again" {
+  killed = complete_report
+    .replace("Reservoir,valid,2,,1,read 2", "Reservoir,pending,,the run hadn't ended,1,injected")
+    .replace(complete_report.lines()[12], "S4,standard,Nitrate,pending,,the run hadn't ended,0,")
+  (text, options, middle) = each(
+    (failed_report, new_lamp, "standard S2\nblank B2\nsample W3\nblank BX\nsample W4\n"),
+    (killed[..], "", ""),
+  )
+  with_old_report(text, () => {
+    listed = "blank B0\nstandard S1\n{middle}standard S3\nsample W5\nstandard S4"
+    expect_resume(2, "{options} --dry-run", 0, listed)
+    expect read_file("r2.csv") is none and Instrument.injected() == ""
+  })
+}
+
+// Runs a resume that has to be refused with these words, whether or not it's a dry run.
+fn expect_refusal(arguments: Str, words: Str) {
+  result = run_command(arguments)
+  expect result.exit_code == 2 and result.stdout == "" and result.stderr.contains(words)
+  expect run_command("--dry-run {arguments}") == result
+  expect read_file("r2.csv") is none and Instrument.injected() == ""
+}
+
+test "a reason is refused if it's missing after a failure, blank, or has no resume" {
+  with_old_report(failed_report, () => {
+    expect_refusal(resuming(2), "r1.csv: standard S3 failed in run 1, so give --reason")
+    for blank in ["", " \t", "\u{a0}\u{3000}"] {
+      expect_refusal("{resuming(2)} --reason '{blank}'", "can't be blank")
+    }
+
+    expect_refusal("{command.replace("report.csv", "r2.csv")} {new_lamp}", "needs --resume")
+
+    // An empty shell variable mustn't turn a preview into a run.
+    expect_refusal("{resuming(2)} --reason --dry-run", "--reason")
+  })
+}
+
+test "an old report that can't be read, or doesn't fit the batch, is refused" {
+  with_old_report(complete_report, () => {
+    arguments = "{resuming(2)} {new_lamp}"
+    expect_refusal(resuming(2), "nothing to resume")
+    expect_refusal(arguments.replace("r1", "nowhere"), "\"nowhere.csv\": no such file or folder")
+    expect_refusal(arguments.replace("r1", "batch"), "batch.csv: its headings aren't a report's")
+
+    write_file(
+      "r1.csv",
+      failed_report.replace("Inlet,invalid,2,standard S3 failed", "Inlet,valid,2,"),
+    )
+    expect_refusal(arguments, "sample W3 in run 1 is marked valid")
+
+    write_file("r1.csv", failed_report)
+    write_file("batch.csv", nitrate_batch.replace("5%\nW5", "25%\nW5"))
+    expect_refusal(arguments, "standard S3 in run 1 has the note")
+  })
+}
+
+test "the old report can't be the new one" {
+  with_old_report(failed_report, () => {
+    expect run_command("{resuming(2).replace("r2", "r1")} {new_lamp}").exit_code == 2
+    expect report_of(1) == failed_report and Instrument.injected() == ""
   })
 }
