@@ -876,3 +876,94 @@ test "the old report can't be the new one" {
     expect report_of(1) == failed_report and Instrument.injected() == ""
   })
 }
+
+test "a resumed report that can't be saved is printed with its earlier rows" {
+  with_old_report(failed_report, () => {
+    process = start_command("{resuming(2)} {new_lamp}")
+    wait(1m)
+    set_disk_fault(:full)
+    expect process.wait_for_exit(1h) == 3 and process.stderr().ends_with("{all_valid}\n")
+    expect added_rows(2).all(row => row[3] == "pending")
+
+    set_disk_fault(:ok)
+    write_file("r2.csv", process.stdout())
+    expect added_statuses(2).count("valid") == 3
+  })
+}
+
+test "whatever fails in a resumed run, no earlier row is lost or changed" {
+  with_old_report(failed_report, () => {
+    Instrument.plan("B0", List.filled(3, reads("12")))
+    _ = simulate(() => run_command("{resuming(2)} {new_lamp} --result-timeout 5m"))
+    expect report_of(1) == failed_report
+    if read_file("r2.csv") is none {
+      expect Instrument.injected() == ""
+    } else {
+      expect added_rows(2).size == 10 and not added_statuses(2).words().has("valid")
+    }
+  })
+}
+
+type Trouble = high | garbled | jammed | lost | late_high | conflicting | calm
+
+table scripts_for(trouble: Trouble) -> List<fake_instrument.Script> {
+  :high        => [reads("12")]
+  :garbled     => [reads("=OVER")]
+  :jammed      => List.filled(3, faults("jam;-arm \"2\""))
+  :lost        => List.filled(3, loses_result())
+  :late_high   => [reads("12", 9m)]
+  :conflicting => [says(["FAULT ID lamp\nFAULT ID door"])]
+  :calm        => []
+}
+
+type Ending = unforced | interrupt | kill | power_cut
+type VialIndex = Int where 0 <= it < 12
+data Night { troubled: VialIndex, trouble: Trouble, ending: Ending, ends_after: Minutes }
+
+test "however each run ends, its report is resumed, with just the samples that aren't valid" (
+  nights: [Night; 3],
+) {
+  with_rows("", () => {
+    write_file("batch.csv", nitrate_batch)
+    var outstanding: List<Text> = ["W1", "W2", "W3", "W4", "W5"]
+    for at, night in nights {
+      run = at + 1
+      if outstanding.is_empty() {
+        expect run_command(resuming(run)).stderr.contains("nothing to resume")
+        return
+      }
+
+      Instrument.plan(
+        batch.parse(nitrate_batch)[night.troubled].position,
+        scripts_for(night.trouble),
+      )
+      earlier_injections = Instrument.injected().size
+      arguments = if run == 1 {
+        command.replace("report.csv", "r1.csv")
+      } else {
+        "{resuming(run)} {new_lamp}"
+      }
+
+      process = start_command("{arguments} --result-timeout 5m")
+      wait(1m * night.ends_after + 5s)
+      match night.ending {
+        :unforced => {}
+        :interrupt => process.signal(:int)
+        :kill => process.signal(:kill)
+        :power_cut => power_loss()
+      }
+
+      expect process.wait_for_exit(2h) is some(code) and code != 2
+      injected = Instrument.injected()[earlier_injections..]
+      expect injected.words().all(vial => vial[0] != 'W' or outstanding.has(vial))
+
+      rows = if run == 1 { csv.rows(report_of(1), ',') } else { added_rows(run) }
+      samples = rows.filter(row => row[1] == "sample")
+      expect samples.map(row => copy row[0]) == outstanding
+      outstanding = samples.filter(row => row[3] != "valid").map(row => copy row[0])
+      if run > 1 and night.ending is :unforced | :interrupt {
+        expect process.stdout().ends_with("; {5 - outstanding.size} of 5 samples valid in all\n")
+      }
+    }
+  })
+}

@@ -1,5 +1,5 @@
 import ./batch
-import ./fixtures { complete_report, failed_report, nitrate_batch }
+import ./fixtures { batch_of, complete_report, connected_run, failed_report, nitrate_batch }
 
 fn plan_from(text: Str, batch_text: Str = nitrate_batch, reason: Text? = "new lamp") -> Plan {
   plan(batch.parse(batch_text), old_report.parse(text), reason)
@@ -120,4 +120,16 @@ test "an earlier run's checks don't vouch for a later run's sample" {
   expect answer(text) == "B0 S1 S2 B2 BX W4 S3 W5 S4"
   expect answer(text.replace("S2,standard,Nitrate,passed,10.1", "S2,standard,Nitrate,pending,"))
     == "sample W3 in run 2 is marked valid, but that run doesn't show standard S2 as passed"
+}
+
+test "a report is accepted and kept whatever its names and reasons are" (name: Text, reason: Text) {
+  start = each("", "=")
+  whole = batch_of("S1 =a '-b S2").map(vial => Vial { ..vial, name: start + name })
+  var text = report.contents(connected_run(whole).records, :running, none)
+  for run in 2..=3 {
+    rows = old_report.parse(text)
+    planned = plan(whole, rows, reason)
+    text = report.contents(connected_run(planned.vials).records, :running, planned.resumption)
+    expect planned.vials == whole and old_report.parse(text).filter(row => row.run < run) == rows
+  }
 }

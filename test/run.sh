@@ -5,6 +5,7 @@ set -e
 example=$(dirname "$0")/../example
 batch=$example/batch.csv
 output=summary
+options=
 
 expect_equal() {
   [ "$1" = "$2" ] || { echo "expected '$2', but got '$1'"; cat log; exit 1; }
@@ -26,7 +27,7 @@ start() {
   instrument=$!
   wait_for_text injected listening
   "$PROGRAM" "$batch" --instrument "127.0.0.1:$PORT" --report report.csv --retry-delay 100ms \
-    > "$output" 2> log &
+    $options > "$output" 2> log &
   supervisor=$!
 }
 
@@ -81,6 +82,20 @@ batch=large.csv
 start
 expect_exit 0
 expect_equal "$(cat summary)" "the run is complete: 960 valid, 11 passed"
+
+# It's resumed as if its last standard had failed. A dry run doesn't need the report's folder.
+sed -e '/^10:/s/,valid,/,invalid,/' -e '/^S11,/s/passed,10/failed,12/' report.csv > old.csv
+options="--resume old.csv --reason lamp"
+"$PROGRAM" "$batch" --instrument "127.0.0.1:$PORT" --report nowhere/report.csv $options --dry-run \
+  > preview
+[ ! -e nowhere ]
+start
+expect_exit 0
+expect_equal "$(injected)" "$(cut -d' ' -f2 preview | paste -sd' ' -)"
+expect_equal "$(cat summary)" \
+  "the run is complete: 96 valid, 3 passed; 960 of 960 samples valid in all"
+head -n 972 report.csv | cut -d, -f1-8 | cmp - old.csv
+options=
 
 # Readings that fill a line of 4,096 bytes with its LF. The very last digit fails standard 10.
 batch=$example/batch.csv
