@@ -22,6 +22,21 @@ claim before io.save_new(_, bytes) { last report.contents returned text and byte
 claim before io.save(_, bytes) { last report.contents returned text and bytes == text }
 claim never uses files except [files.read, io.save_new, io.save]
 
+// Nothing is created or connected in a dry run, or after a refusal.
+claim before Link.connect(_, _) { io.save_new returned _ }
+claim before io.save(_, _) { io.save_new returned _ }
+
+claim before io.save_new(_, _) {
+  any plan_run(_, options) returned _ { not options.dry_run }
+}
+
+// What runs is what was planned, and each of its reports has the plan's earlier rows.
+claim before Run.new(chosen, _) { last plan_run returned plan and chosen == plan.vials }
+
+claim before report.contents(_, _, resumption) {
+  last plan_run returned plan and resumption == plan.resumption
+}
+
 // Injects a batch of vials, and reports which samples' results are valid.
 data Options {
   batch: cli.File,
@@ -66,7 +81,7 @@ fn run_batch(
   report_path: Path,
   resumption: Resumption?,
 ) -> u8 {
-  // Each report has all of the batch's vials, and however the run ends, there's a final one.
+  // Each report has all of the run's vials, and however the run ends, there's a final one.
   claim before report.contents(records, _, _) {
     records.size == old run.records.size
       and every i, record in records { record.vial == (old run.records)[i].vial }
@@ -126,6 +141,14 @@ fn preview(chosen: [Vial]) -> u8 {
 
 // A batch that isn't resumed is run whole.
 fn plan_run(whole: [Vial], options: Options) -> Plan {
+  claim if succeeds {
+    if options.resume is none {
+      result.vials == whole and result.resumption is none
+    } else {
+      last resume.plan returned plan and result == plan
+    }
+  }
+
   file = options.resume else return Plan { vials: whole, resumption: none }
   text = io.read_text(file.path()) catch e { fail old_report.Refusal { message: "{e}" } }
   resume.plan(whole, old_report.parse(text), options.reason) catch e {

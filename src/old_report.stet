@@ -18,6 +18,13 @@ pub data Row {
 }
 
 pub fn parse(text: Str) -> List<Row> {
+  // No row is dropped or altered.
+  claim if succeeds and csv.rows(text, ',') returns found {
+    found.size == 1 + result.size and every k, row in result {
+      row.is_as_written() and (row.cells == found[k + 1] or row.cells == found[k + 1] + ["1", ""])
+    }
+  }
+
   lines = csv.rows(text, ',') catch e { fail Refusal { message: "{e}" } }
   headings = lines.first() else fail Refusal { message: "it has no headings" }
   if headings != report.headings and headings != report.resumed_headings {
@@ -37,8 +44,17 @@ pub fn parse(text: Str) -> List<Row> {
   rows
 }
 
+spec fn Row.is_as_written(self) -> Bool {
+  @cells.size == 10
+    and @vial == csv.unescape_formula(@cells[0])
+    and (@verdict?.name else "pending") == csv.unescape_formula(@cells[3])
+    and "{@run}" == csv.unescape_formula(@cells[8])
+}
+
 // `last_run` is the run of the row above, or 0 for the first row.
 fn parse_row(take cells: List<Text>, last_run: Size) -> Row {
+  claim if succeeds { result.cells == old cells and result.is_as_written() }
+
   [vial, kind, name, status, reading, note, _, _, number, _] =
     cells.map(cell => csv.unescape_formula(cell)) else panic("the caller has counted them")
 

@@ -100,6 +100,12 @@ pub const reading_column = 4
 
 // All that the report's file holds.
 pub fn contents(records: [Record], stage: Stage, resumption: Resumption?) -> Text {
+  claim if resumption is some(given) {
+    result == given.earlier_rows + render_resumed(records, stage, given.run, given.reason)
+  } else {
+    result == render(records, stage)
+  }
+
   resumed = resumption else return render(records, stage)
   resumed.earlier_rows + render_resumed(records, stage, resumed.run, resumed.reason)
 }
@@ -131,6 +137,16 @@ pub fn render(records: [Record], stage: Stage) -> Text {
 
 // A resumed run's own rows, with no headings.
 fn render_resumed(records: [Record], stage: Stage, run: Size, reason: Str) -> Text {
+  claim sheet.is_csv(result)
+  claim if csv.rows(result, ',') returns found {
+    found.size == records.size and every i, row in rows(records, stage) {
+      found[i].size == 10
+        and csv.unescape_formula(found[i][8]) == "{run}"
+        and csv.unescape_formula(found[i][9]) == reason
+        and every j, cell in row.cells() { csv.unescape_formula(found[i][j]) == cell }
+    }
+  }
+
   var table = List<List<Text>>()
   for row in take rows(records, stage) { table.push(row.cells() + ["{run}", reason]) }
   sheet.write(table, reading_column)

@@ -1,4 +1,5 @@
 // Checks an old report against the batch, and plans the run that follows it.
+import csv
 import ./old_report { Refusal, Row }
 import ./report { Resumption }
 import ./selection
@@ -8,6 +9,38 @@ import ./vials { Vial }
 pub data Plan { vials: List<Vial>, resumption: Resumption? }
 
 pub fn plan(batch: [Vial], rows: [Row], reason: Text?) -> Plan {
+  // A sample that the old report calls valid isn't run again, and every other sample is.
+  claim if succeeds {
+    (every vial in result.vials { batch.has(vial) }) and every vial in batch {
+      if vial.role is :sample {
+        result.vials.has(vial) == not calls_valid(rows, vial.position)
+      }
+    }
+  }
+
+  // No sample is let off by a row that its own run doesn't bear out.
+  claim if succeeds {
+    every at in 0..rows.size { is_borne_out(rows, at) }
+  }
+
+  claim if succeeds {
+    every row in rows { is_fair_pass(row, batch) }
+  }
+
+  // A failure in the last run is never passed over without a reason.
+  claim if succeeds and reason is none {
+    every row in rows {
+      if row.verdict == :failed and row.kind != "sample" { row.run != rows[rows.size - 1].run }
+    }
+  }
+
+  claim if succeeds {
+    result.resumption is some(next)
+      and next.earlier_rows == carry_over(rows)
+      and rows.last()?.run == next.run - 1
+      and next.reason == (reason else "")
+  }
+
   valid = check_runs(batch, rows)
   if not batch.any(vial => selection.is_outstanding(vial, valid)) {
     fail Refusal { message: "nothing to resume, since no sample is outstanding" }
@@ -30,11 +63,45 @@ pub fn plan(batch: [Vial], rows: [Row], reason: Text?) -> Plan {
   Plan { vials: selection.choose(batch, valid), resumption }
 }
 
+spec fn calls_valid(rows: [Row], position: Str) -> Bool {
+  any row in rows { row.vial == position and row.verdict == :valid }
+}
+
+// A valid row has a reading, and lies between two standards of its own run. Those passed, as did
+// every check between them.
+spec fn is_borne_out(rows: [Row], at: Int) -> Bool {
+  require 0 <= at < rows.size
+
+  if rows[at].verdict != :valid { return true }
+  rows[at].reading is not none
+    and (any i in 0..at { rows[i].kind == "standard" and is_clean_stretch(rows, i, at) })
+    and any i in at + 1..rows.size { rows[i].kind == "standard" and is_clean_stretch(rows, at, i) }
+}
+
+spec fn is_clean_stretch(rows: [Row], first: Int, last: Int) -> Bool {
+  0 <= first <= last < rows.size and every i in first..=last {
+    rows[i].run == rows[first].run and (rows[i].kind == "sample" or rows[i].verdict == :passed)
+  }
+}
+
+// A passed row is one of these checks, and has a reading within its limits.
+spec fn is_fair_pass(row: Row, batch: [Vial]) -> Bool {
+  if row.verdict != :passed { return true }
+  row.reading is some(reading) and any vial in batch {
+    vial.position == row.vial and vial.role is not :sample and vial.role.accepts(reading)
+  }
+}
+
 fn is_failure_in(row: Row, run: Size) -> Bool {
   row.run == run and row.kind != "sample" and row.verdict == :failed
 }
 
 fn carry_over(rows: [Row]) -> Text {
+  claim sheet.is_csv(result)
+  claim if csv.rows(result, ',') returns found {
+    found.size == 1 + rows.size and every k, row in rows { found[k + 1] == row.cells }
+  }
+
   var table: List<List<Text>> = [report.resumed_headings]
   for row in rows { table.push(row.cells) }
   sheet.write_again(table, report.reading_column)
@@ -42,8 +109,25 @@ fn carry_over(rows: [Row]) -> Text {
 
 // Checks each run by itself, and returns the positions of the valid samples.
 fn check_runs(batch: [Vial], rows: [Row]) -> Set<Text> {
+  claim if succeeds {
+    every position: Text { result.has(position) == calls_valid(rows, position) }
+  }
+
+  claim if succeeds {
+    every at in 0..rows.size { is_borne_out(rows, at) }
+  }
+
+  claim if succeeds {
+    every row in rows { is_fair_pass(row, batch) }
+  }
+
   var valid = Set<Text>(), start = 0
   loop {
+    invariant 0 <= start <= rows.size
+    invariant every position: Text { valid.has(position) == calls_valid(rows[..start], position) }
+    invariant every at in 0..start { is_borne_out(rows, at) }
+    invariant every at in 0..start { is_fair_pass(rows[at], batch) }
+
     rest = rows[start..]
     run = rest.first()?.run else 1
     own = rest[..rest.find_where(row => row.run != run) else rest.size]
@@ -58,12 +142,24 @@ fn check_runs(batch: [Vial], rows: [Row]) -> Set<Text> {
 }
 
 fn check_run(rows: [Row], chosen: [Vial], run: Size) {
+  claim if succeeds {
+    every row in rows { is_fair_pass(row, chosen) }
+  }
+
+  claim if succeeds and every row in rows { row.run == run } {
+    every at in 0..rows.size { is_borne_out(rows, at) }
+  }
+
   for at, vial in chosen {
     row = rows.get(at) else fail Refusal { message: "run {run} has no row for {vial.title()}" }
     check_row(row, vial)
   }
 
   if rows.get(chosen.size) is some(row) { fail refusal(row, "comes after that run's last vial") }
+  prove every row in rows {
+    if row.verdict == :valid { row.reading is not none }
+  }
+
   check_brackets(rows)
 }
 
@@ -95,6 +191,12 @@ fn check_row(row: Row, vial: Vial) {
 // A run's checks are good up to the first that hasn't passed, and a valid sample has to lie between
 // two standards there.
 fn check_brackets(rows: [Row]) {
+  claim succeeds == every at, row in rows {
+    if row.verdict == :valid {
+      (any i in 0..at { vouches(rows, i) }) and any i in at + 1..rows.size { vouches(rows, i) }
+    }
+  }
+
   first_doubt = rows.find_where(row => row.kind != "sample" and row.verdict != :passed)
   good = rows[..first_doubt else rows.size]
   opening = good.find_where(row => row.kind == "standard") else 0
@@ -105,6 +207,13 @@ fn check_brackets(rows: [Row]) {
       fail refusal(row, "is marked valid, but that run doesn't show {doubt} as passed")
     }
   }
+}
+
+// Whether this row is a standard that passed, as did every check before it.
+spec fn vouches(rows: [Row], at: Int) -> Bool {
+  0 <= at < rows.size
+    and rows[at].kind == "standard"
+    and every i in 0..=at { rows[i].kind == "sample" or rows[i].verdict == :passed }
 }
 
 fn refusal(row: Row, problem: Str) -> Refusal {

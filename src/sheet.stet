@@ -18,6 +18,8 @@ pub fn write(table: [List<Text>], number_column: Size) -> Text {
 // Writes a table that was read from a sheet, and so has its marks already.
 pub fn write_again(table: [List<Text>], number_column: Size) -> Text {
   require every row in table { number_column < row.size }
+  claim is_csv(result)
+  claim if csv.rows(result, ',') returns found { found == table }
 
   // `write` also adds quotes that guard against formulas, so it's used unless it would change a
   // cell, as it may one that was typed in by hand.
@@ -61,9 +63,25 @@ fn write_with_marks(table: [List<Text>]) -> Text {
 }
 
 fn write_exactly(table: [List<Text>]) -> Text {
+  require every row in table { row.size > 0 }
+  claim is_csv(result)
+  claim if csv.rows(result, ',') returns found { found == table }
+
   var writer = csv.Writer.for_programs(',', line_ending: :lf)
-  for row in table { writer.write_row(row) }
-  writer.take_text()
+  for k, row in table {
+    invariant csv.is_written_table(writer.pending_text(), table[..k], ',', false)
+    invariant not writer.escapes_formulas()
+      and writer.separator_byte() == ','
+      and writer.is_between_rows()
+
+    spec before = writer
+    writer.write_row(row)
+    proof csv.written_table_grows(writer.pending_text(), before.pending_text(), table, k, before)
+  }
+
+  text = writer.take_text()
+  proof csv.written_table_reads_back(text, table, ',', false)
+  text
 }
 
 // The writer takes a number such as -5.e-17 for a formula. This writes each such cell again with no
