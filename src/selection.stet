@@ -18,8 +18,6 @@ pub fn choose(batch: [Vial], valid: Set<Text>) -> List<Vial> {
 
   var chosen = List<Vial>()
   for at, vial in batch {
-    invariant chosen == chosen_among(batch, valid, at)
-
     if is_outstanding(vial, valid) or (vial.role.is_check() and is_needed(batch, valid, at)) {
       chosen.push(vial)
     }

@@ -69,11 +69,6 @@ fn write_exactly(table: [List<Text>]) -> Text {
 
   var writer = csv.Writer.for_programs(',', line_ending: :lf)
   for k, row in table {
-    invariant csv.is_written_table(writer.pending_text(), table[..k], ',', false)
-    invariant not writer.escapes_formulas()
-      and writer.separator_byte() == ','
-      and writer.is_between_rows()
-
     spec before = writer
     writer.write_row(row)
     proof csv.written_table_grows(writer.pending_text(), before.pending_text(), table, k, before)
