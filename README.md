@@ -23,6 +23,9 @@ It logs each step on standard error, writes report.csv, and prints:
 | `--result-timeout TIME` | 30m | How long a reading may take after its injection |
 | `--retry-delay TIME` | 30s | How long all injections pause after a fault or a reconnection |
 | `--outage-timeout TIME` | 30m | How long to wait for an instrument that can't be reached |
+| `--resume OLD` | | The batch's last report, whose outstanding samples are run again |
+| `--reason TEXT` | | What was put right. It needs `--resume`, and can't be blank |
+| `--dry-run` | | Checks the options, the batch and OLD, and lists the vials that would run |
 
 It exits with 0 if every check passed and every sample is valid, 1 if a check failed, 2 if it
 couldn't start, 3 if the final report couldn't be saved (it's then printed), and 4 if a vial gave no
@@ -69,6 +72,51 @@ as in `read 10, then fault (lamp), then read 12`. The row's note then ends with 
 | `not_run` | It was never tried |
 | `pending` | Undecided when the report was saved. The run is still going, or was killed |
 
+## Resuming a batch
+Give the same batch, its last report as `--resume OLD`, and a new `--report`. OLD is never changed. If
+its last run has a `failed` check, `--reason` is required. This goes on from the run above:
+
+    python3 example/instrument.py 7000 example/batch.csv > /dev/null &
+    sleep 1
+    tmp/main example/batch.csv --instrument 127.0.0.1:7000 --report report2.csv \
+      --resume report.csv --reason "new lamp"
+
+The exit code and the summary are this run's alone, apart from the total at the end:
+
+    the run is complete: 3 valid, 5 passed; 5 of 5 samples valid in all
+
+To see which vials to top up, add `--dry-run`, with or without `--resume`. It prints a line for each,
+such as `standard 2`, and exits with 0. It touches neither the instrument nor the new report's path.
+
+A sample is *outstanding* unless OLD has a `valid` row for it, and a *set* is a whole unbroken stretch of
+checks in the batch. These vials run, once each and in the batch's order:
+- the set that opens the batch;
+- each outstanding sample;
+- on each side of that sample, the nearest set with a standard, and every blank between those two sets.
+
+They run as an ordinary batch, with fresh retries. No run's checks validate or invalidate another's samples.
+
+The new report has two more columns, `run` and `reason`. Every save has all of OLD's rows, cell for cell,
+and then a row for each of this run's vials. An eight-column report's rows become run 1, with no reason.
+The new report can be resumed in turn, and so can one that a kill left, whose `pending` rows stay so.
+
+A resume is refused, with exit code 2 and before anything is created or connected, if:
+- OLD can't be read, or has unknown headings or statuses, or its runs aren't numbered in order from 1;
+- run 1's vials, kinds and names aren't the batch's, in order, or a later run's aren't those chosen above;
+- a `passed` or `failed` check's note gives other limits than the batch's;
+- a `passed` row isn't a check with a reading within its limits;
+- a `valid` row isn't a sample with a reading, whose own run shows the standards on both sides, and every
+  check before them, as `passed`;
+- no sample is outstanding, so there's `nothing to resume`.
+
+**What a report can't show** is up to you:
+- Whether its run is still going. That looks just like a kill, so make sure that it has ended. A run that
+  goes on could still take back a `valid`.
+- Every hand edit. One that leaves the report consistent is accepted, such as a sample's changed reading, a
+  failure rewritten as a pass with a good reading, or the removal of the whole last run.
+- Whether it's the latest. An older report is accepted, and the new one then lacks the runs since. After
+  exit code 3 the file may be out of date, so save the report that was printed, and resume that.
+
 ## The instrument
 The instrument, or an adapter for it, listens on TCP and exchanges lines that end in LF.
 
@@ -100,7 +148,7 @@ statuses that an interrupt would give, and says `the instrument couldn't be reac
 
 ## What's proved
 These hold for every batch, and for any replies in any order. They're about calls that return, so they
-don't rule out a panic.
+don't rule out a panic. All but the last group are about a single run, and its own rows of the report.
 
 **Readings**
 - Every number in the range above is a reading, and it passes a check exactly when it's within the
@@ -154,7 +202,19 @@ don't rule out a panic.
   failed, and otherwise 1 exactly if a check failed, and 0 exactly if the run wasn't cut short and every
   vial is `valid` or `passed`. That each save has the latest news, and the exit itself, are only tested.
 
-The rest is only tested: the options, the connection and its lines, signals, the log, the summary, the
-report's kinds, notes, histories and conflicts, and what a kill or a failing disk leaves. Tests play the
-instrument, with generated readings, spacing, contradictions, faults, outages, kills and disk failures,
-and test/run.sh uses real sockets and signals.
+**Resuming**
+- The vials that are chosen are exactly those listed above, and each sample among them has a standard on
+  both sides. A resumed run has no sample that OLD calls valid, and has every other.
+- OLD is accepted only if each `valid` row has a reading and lies between passed standards of its own run,
+  with every check between them passed, and each `passed` row is a check within the batch's limits. A
+  failed check in its last run needs a reason. Reading a row's kind and reading from its cells, the other
+  refusals, and that all of the program's own reports are accepted, are only tested.
+- Every save is the same opening text, which reads back as a row of headings and then OLD's cells exactly,
+  followed by a text that reads back as this run's rows, with the next run number and the reason. The
+  headings themselves, and that the two texts read as one table, are only tested.
+- A dry run or a refused resume saves nothing and connects to nothing.
+
+The rest is only tested: the options, the connection and its lines, signals, the log, the summary, a dry
+run's list, the report's kinds, notes, histories and conflicts, and what a kill or a failing disk leaves.
+Tests play the instrument, with generated readings, spacing, contradictions, faults, outages, kills, disk
+failures and chains of resumes, and test/run.sh uses real sockets and signals.
