@@ -149,6 +149,14 @@ fn plan_run(whole: [Vial], options: Options) -> Plan {
     }
   }
 
+  claim before old_report.parse(given) { last io.read_text returned found and given == found }
+  claim before resume.plan(given, rows, reason) {
+    given == whole
+      and reason == options.reason
+      and last old_report.parse returned found
+      and rows == found
+  }
+
   file = options.resume else return Plan { vials: whole, resumption: none }
   text = io.read_text(file.path()) catch e { fail old_report.Refusal { message: "{e}" } }
   resume.plan(whole, old_report.parse(text), options.reason) catch e {
