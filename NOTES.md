@@ -1,7 +1,8 @@
 # Notes
 
 ## Open questions
-There are none.
+- **Should a blank fail when its detection limit is above its tolerance,** as on `<0.1` with 0.05? The ticket
+  doesn't say. It fails and halts the run, with no retry, since that result doesn't show that it's clean.
 
 ## Rules that must always hold
 Rules 1 to 11 hold within each run, and the rest hold across the runs of a batch that's resumed.
@@ -14,9 +15,12 @@ Rules 1 to 11 hold within each run, and the rest hold across the runs of a batch
 5. Vials are injected one at a time, no more often than the retries allow, and never outside the
    bracket that the batch puts them in.
 6. However the run ends, the report has one row for every vial.
-7. A check's reading passes exactly when the number that the instrument sent is within the limits.
+7. A check's reading passes exactly when the number that the instrument sent is within the limits. A
+   below-detection reading passes exactly when every concentration that it allows is, so it never passes
+   a standard.
 8. A vial that gave a reading isn't injected again, and the report never rounds or rewrites that reading.
-   Nor does it replace the first reading to be heard, unless a result fails a check.
+   Nor does it replace the first reading to be heard, unless a result fails a check. A below-detection
+   reading never costs a sample a retry, and is never shown without its `<`.
 9. A check's failing result that arrives while the run waits for it always invalidates its samples.
 10. An outage never uses an attempt of a vial that wasn't sent.
 11. Every run ends, whatever the instrument or the connection does.
@@ -50,6 +54,8 @@ The rest:
   a check, the report gives the earliest injection's that does, or no reading if that isn't a number.
 - An attempt's first `FAULT` or `RESULT` decides its status, reading and retry, unless a later `RESULT`
   fails the check. A `FAULT` that comes after either doesn't pause the run.
+- Two readings of one attempt conflict exactly when they're shown differently. So `<0.01` conflicts with
+  `0.01`, `0.005` and `<0.02`, but not with `< 1.0e-2`.
 - An `INJECTED` that comes after its timeout starts the wait for a reading. If its check has already
   passed, that changes no status and holds up no injection, though a failing result still counts.
   Otherwise a check doesn't pass until that wait is over.
