@@ -31,6 +31,10 @@ test "limits that make no sense are refused" {
     ("B,blank,,,", BadLimits.blank_tolerance),
     ("B,blank,,,5%", BadLimits.blank_tolerance),
     ("B,blank,,,-1", BadLimits.blank_tolerance),
+    ("B,blank,,,<0.05", BadLimits.blank_tolerance),
+    ("B,blank,,<0.01,0.05", BadLimits.blank_expected),
+    ("S,standard,,<10,5%", BadLimits.concentration),
+    ("S,standard,,10,<5%", BadLimits.percentage),
     ("S,standard,,,5%", BadLimits.concentration),
     ("S,standard,,0,5%", BadLimits.concentration),
     ("S,standard,,10,5", BadLimits.percentage),

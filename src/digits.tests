@@ -1,5 +1,6 @@
 // Sends numbers of any length and spelling, at and around the limits, and follows each from the
 // instrument's line to the report. The right answer is worked out in whole numbers of any size.
+// Each is also sent after a `<`, as a detection limit.
 import big { Integer }
 import csv
 import ./fixtures { connected_run, inject }
@@ -58,8 +59,9 @@ fn spell(number: Integer, spelling: Spelling) -> Text {
   "{sign}{text}{spelling.exponent.map(exponent => "{letter}{exponent}") else ""}"
 }
 
-fn expect_exact(role: Role, number: Integer, spelling: Spelling) {
-  sent = spell(number, spelling)
+fn expect_exact(role: Role, number: Integer, spelling: Spelling, is_below: Bool) {
+  mark = if is_below { "<" } else { "" }
+  sent = mark + spell(number, spelling)
   var run = connected_run([Vial { position: "1", name: "", role }])
   injection = inject(edit run, "1")
   reply = protocol.parse_reply("ab", "RESULT ab-1-1 {sent}") else panic("it's a reply")
@@ -68,19 +70,21 @@ fn expect_exact(role: Role, number: Integer, spelling: Spelling) {
     csv.rows(report.render(run.records, :ended), ',')[1] else panic("a row has eight cells")
 
   (lowest, highest) = range_of_readings()
-  if not is_between(number, lowest, highest) {
+  zero = exactly(0)
+  if not is_between(number, lowest, highest) or (is_below and number.compare(zero) <= 0) {
     expect reading == "" and history == "not a number ({sent})"
     expect status == if role is :sample { "no_reading" } else { "failed" }
     return
   }
 
-  plain = spell(number, Spelling {})
+  plain = mark + spell(number, Spelling {})
   shown = if (plain.cut('.').1 else "").size > 6 { sent } else { plain }
   expect reading == shown and history == "read {shown}"
   expect run.start_next(1h) is none
 
   (low, high) = limits_of(role)
-  verdict = if is_between(number, low, high) { "passed" } else { "failed" }
+  is_good = is_between(number, low, high) and (not is_below or is_between(zero, low, high))
+  verdict = if is_good { "passed" } else { "failed" }
   expect status == if role is :sample { "unverified" } else { verdict }
 }
 
@@ -100,7 +104,8 @@ test "a number is judged on all of its digits, and reported with its value uncha
     (low, high) = limits_of(role)
     for limit in [low, high] {
       for nudge in [-1, 0, 1, offset] {
-        expect_exact(role, limit.add(power(places - place).mul_int(nudge)), spelling)
+        number = limit.add(power(places - place).mul_int(nudge))
+        for is_below in [false, true] { expect_exact(role, number, spelling, is_below) }
       }
     }
   }

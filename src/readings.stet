@@ -1,5 +1,7 @@
-// The numbers that the instrument sends, which can have any number of decimal places.
+// The readings that the instrument sends: a number with any number of decimal places, or `<` and a
+// detection limit.
 import decimal
+import ./lines { blanks }
 import ./vials { Amount }
 
 // A count of steps of 10^-14. A limit is an amount times a percentage, so it has at most 14 places,
@@ -21,6 +23,8 @@ pub type Reading {
   pub readonly written: Text,
   pub readonly floor: Steps,
   pub readonly ceiling: Steps,
+  // If so, that number is a detection limit, and the concentration is from zero to just under it.
+  pub readonly is_below_detection: Bool = false,
 }
 
 // Whether a number, with all of its digits, is from `low` to `high` steps.
@@ -38,8 +42,15 @@ spec fn numerator(digits: [u8], shift: Int) -> Int {
 
 spec fn denominator(shift: Int) -> Int { 10.power(max(-shift, 0)) }
 
-// Returns none if the text isn't a number, or is too large.
 pub fn Reading.parse(text: Str) -> Reading? {
+  rest = text.strip_prefix("<") else return parse_number(text)
+  limit = try parse_number(rest.trim_start_chars(blanks))
+  if limit.ceiling <= 0 { return none }
+  Reading { ..limit, is_below_detection: true }
+}
+
+// Returns none if the text isn't a number, or is too large.
+fn parse_number(text: Str) -> Reading? {
   // Every number in the range is a reading, however many digits it has.
   claim (result is not none)
     == (decimal.split(text) is some(number)
@@ -137,14 +148,22 @@ proof fn cut_at_point(digits: [u8], shift: Int) {
   drop_digits(digits, max(-shift, 0))
 }
 
+// Whether every concentration that it allows is from `low` to `high`.
 pub fn Reading.is_within(self, low: Steps, high: Steps) -> Bool {
-  low <= @floor and @ceiling <= high
+  least = if @is_below_detection { 0 } else { @floor }
+  low <= least and @ceiling <= high
 }
 
-// Returns none if it needs more than six places.
+// Its number, which may be a detection limit. Returns none if that needs more than six places.
 pub fn Reading.amount(self) -> Amount? {
   claim if result is some(amount) { @floor == amount.units * 100_000_000 == @ceiling }
 
   if @floor != @ceiling or @floor % steps_per_unit != 0 { return none }
   Amount.units(Int(@floor / steps_per_unit))
+}
+
+// Whether the report words both the same. It gives an amount in plain form, however that was sent.
+pub fn Reading.is_worded_like(self, other: Reading) -> Bool {
+  amount = @amount() else return self == other
+  other.amount() == amount and other.is_below_detection == @is_below_detection
 }

@@ -72,8 +72,8 @@ fn Attempt.after(self, news: News, record: Record, result_deadline: Duration) ->
 fn Attempt.conflict_with(self, news: News) -> Conflict? {
   if @is_open() { return none }
   second = try news.outcome()
-  is_same = if self is :read(one) and second is :read(other) and one.amount() is some(amount) {
-    other.amount() == amount  // The report gives both in plain form.
+  is_same = if self is :read(one) and second is :read(other) {
+    one.is_worded_like(other)
   } else {
     second == self
   }

@@ -267,8 +267,14 @@ spec fn spells(text: Str, millionths: Int) -> Bool {
   0 <= left_out <= 7 and text + ".000000"[7 - left_out..] == in_full
 }
 
-// Whether a text has exactly this reading's value, in plain form if six places are enough.
+// Whether a text is this reading's number, after a `<` if that's a detection limit.
 spec fn shows(text: Str, reading: Reading) -> Bool {
+  if not reading.is_below_detection { return shows_number(text, reading) }
+  text.strip_prefix("<") is some(limit) and shows_number(limit, reading)
+}
+
+// Whether a text has exactly this reading's number, in plain form if six places are enough.
+spec fn shows_number(text: Str, reading: Reading) -> Bool {
   if reading.floor == reading.ceiling and reading.floor % 100_000_000 == 0 {
     spells(text, reading.floor / 100_000_000)
   } else {
@@ -276,11 +282,12 @@ spec fn shows(text: Str, reading: Reading) -> Bool {
   }
 }
 
-// A reading that needs more than six places is shown as the instrument wrote it.
+// A number that needs more than six places is shown as the instrument wrote it.
 fn reading_text(reading: Reading) -> Text {
   claim shows(result, reading)
 
-  if reading.amount() is some(amount) { amount_text(amount) } else { reading.written }
+  number = if reading.amount() is some(amount) { amount_text(amount) } else { reading.written }
+  if reading.is_below_detection { "<{number}" } else { number }
 }
 
 pub fn describe(attempt: Attempt) -> Text {

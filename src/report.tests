@@ -149,6 +149,11 @@ table Said   | line: Str               | wording: Str          | reading: Str  |
   high       | "RESULT ID 12"          | "read 12"             | "12"          | true
   high_again | "RESULT ID 12.0"        | "read 12"             | "12"          | true
   low        | "RESULT ID 8"           | "read 8"              | "8"           | true
+  below      | "RESULT ID <10"         | "read <10"            | "<10"         | true
+  below_too  | "RESULT ID < 1.0e1"     | "read <10"            | "<10"         | true
+  faint      | "RESULT ID <5e-7"       | "read <5e-7"          | "<5e-7"       | true
+  faint_too  | "RESULT ID <\t5e-7"     | "read <5e-7"          | "<5e-7"       | true
+  speck      | "RESULT ID 5e-7"        | "read 5e-7"           | "5e-7"        | true
   over       | "RESULT ID OVER"        | "not a number (OVER)" | ""            | true
   lamp       | "FAULT ID lamp"         | "fault (lamp)"        | ""            | false
   door       | "FAULT ID door"         | "fault (door)"        | ""            | false

@@ -3,7 +3,7 @@ import csv
 import system
 
 // A cell that would run as a formula gets a ' in front. Those in `number_column` don't, so that
-// column has to hold nothing but numbers and its heading.
+// column has to hold nothing but readings and its heading.
 pub fn write(table: [List<Text>], number_column: Size) -> Text {
   require every row in table { number_column < row.size }
 
