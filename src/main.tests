@@ -831,10 +831,11 @@ test "a dry run of a resume lists just the vials that would run again" {
 
 // Runs a resume that has to be refused with these words, whether or not it's a dry run.
 fn expect_refusal(arguments: Str, words: Str) {
+  injected = Instrument.injected()
   result = run_command(arguments)
   expect result.exit_code == 2 and result.stdout == "" and result.stderr.contains(words)
   expect run_command("--dry-run {arguments}") == result
-  expect read_file("r2.csv") is none and Instrument.injected() == ""
+  expect read_file("r2.csv") is none and Instrument.injected() == injected
 }
 
 test "a reason is refused if it's missing after a failure, blank, or has no resume" {
@@ -965,5 +966,126 @@ test "however each run ends, its report is resumed, with just the samples that a
         expect process.stdout().ends_with("; {5 - outstanding.size} of 5 samples valid in all\n")
       }
     }
+  })
+}
+
+const water_rows = """
+  B0,blank,Water,,0.05
+  S1,standard,Nitrate,10,5%
+  W1,sample,North,,
+  W2,sample,South,,
+  S2,standard,Nitrate,10,5%
+
+  """
+
+test "clean water passes its blank, and its sample is valid with no retry" {
+  with_rows(water_rows, () => {
+    for position in ["B0", "W1"] { Instrument.plan(position, [reads("<0.01")]) }
+    expect_run(0, "the run is complete: 2 valid, 3 passed")
+    expect Instrument.injected() == "B0 S1 W1 W2 S2"
+    expect row_of("B0") == "passed|<0.01|expected 0 within 0.05|1|read <0.01"
+    expect row_of("W1") == "valid|<0.01||1|read <0.01"
+    expect_refusal(resuming(2).replace("r1", "report"), "nothing to resume")
+  })
+}
+
+test "a detection limit is reported and logged as any reading is, right after its <" {
+  with_rows(water_rows, () => {
+    Instrument.plan("W1", [reads("< 1.0e-2")])
+    Instrument.plan("W2", [reads("<5e-7")])
+    Instrument.plan("S2", [reads("12")])
+    result = run_command(command)
+    expect result.stdout == "standard S2 failed: 2 invalid, 2 passed, 1 failed\n"
+    expect result.exit_code == 1 and column("reading") == "0 10 <0.01 <5e-7 12"
+    expect result.stderr.contains("sample W1, attempt 1: read <0.01\n")
+    expect result.stderr.contains("sample W2, attempt 1: read <5e-7\n")
+  })
+}
+
+test "a < with no limit above zero still costs a sample an attempt" {
+  with_rows(water_rows, () => {
+    Instrument.plan("W1", [reads("<LOD"), reads("<0"), reads("<0.01")])
+    expect_run(0, "the run is complete: 2 valid, 3 passed")
+    expect row_of("W1") == "valid|<0.01||3|not a number (<LOD); not a number (<0); read <0.01"
+  })
+}
+
+test "a detection limit conflicts with a measurement of the same number" {
+  with_rows(water_rows, () => {
+    Instrument.plan("W1", [reads("<0.01") + [(3m, "RESULT ID 0.01")]])
+    expect_run(0, "the run is complete: 2 valid, 3 passed")
+    expect row_of("W1") == "valid|<0.01|conflicting replies|1|read <0.01, then read 0.01"
+  })
+}
+
+test "a check fails, with no retry, on a detection limit that leaves it in doubt" {
+  (check, sent, limits, injected) =
+    each(("B0", "<0.1", "0 within 0.05", "B0"), ("S2", "<10", "10 within 5%", "B0 S1 W1 W2 S2"))
+  with_rows(water_rows, () => {
+    Instrument.plan(check, [reads(sent)])
+    expect run_command(command).exit_code == 1 and Instrument.injected() == injected
+    expect row_of(check) == "failed|{sent}|expected {limits}|1|read {sent}"
+    expect not column("status").words().has("valid")
+    expect_refusal(resuming(2).replace("r1", "report"), "{check} failed in run 1, so give --reason")
+  })
+}
+
+const water_report = """
+  vial,kind,name,status,reading,note,attempts,history
+  B0,blank,Water,passed,<0.01,expected 0 within 0.05,1,read <0.01
+  S1,standard,Nitrate,passed,10,expected 10 within 5%,1,read 10
+  W1,sample,North,valid,<0.01,,1,read <0.01
+  W2,sample,South,no_reading,,,3,fault (jam); fault (jam); fault (jam)
+  S2,standard,Nitrate,passed,10,expected 10 within 5%,1,read 10
+
+  """
+
+const south_again = "blank B0\nstandard S1\nsample W2\nstandard S2"
+
+test "a report with below-detection readings is resumed, and keeps them" {
+  with_rows(water_rows, () => {
+    write_file("r1.csv", water_report)
+    expect_resume(2, "--dry-run", 0, south_again)
+    result = run_command("{resuming(2).replace("7000", "1")} --outage-timeout 1s")
+    expect result.stdout == "{unreachable}: 4 not_run; 1 of 2 samples valid in all\n"
+    expect result.exit_code == 4
+    expect added_rows(2).map(row => "{row[0]} {row[3]}")
+      == ["B0 not_run", "S1 not_run", "W2 not_run", "S2 not_run"]
+    expect_resume(3, "--dry-run", 0, south_again)
+  })
+}
+
+test "an old report's detection limits are judged as the instrument's are" {
+  all_read = water_report
+    .replace("valid,<0.01,,1,read <0.01", "valid,<5e-7,,1,read <5e-7")
+    .replace(water_report.lines()[4], "W2,sample,South,valid,<2,,1,read <2")
+  (text, words) = each(
+    (all_read, "nothing to resume"),
+    (water_report.replace("valid,<0.01", "valid,<0"), "W1 in run 1 is marked valid"),
+    (water_report.replace("passed,<0.01", "passed,<0.1"), "B0 in run 1 is marked passed"),
+    (water_report.replace("passed,10", "passed,<10"), "S1 in run 1 is marked passed"),
+  )
+  with_rows(water_rows, () => {
+    write_file("r1.csv", text)
+    expect_refusal(resuming(2), words)
+  })
+}
+
+test "a report from when <0.01 wasn't a number keeps its statuses" {
+  unread = water_report.replace("<0.01", "0").replace("fault (jam)", "not a number (<0.01)")
+  halted = """
+    vial,kind,name,status,reading,note,attempts,history
+    B0,blank,Water,failed,,expected 0 within 0.05,1,not a number (<0.01)
+    S1,standard,Nitrate,not_run,,blank B0 failed,0,
+    W1,sample,North,not_run,,blank B0 failed,0,
+    W2,sample,South,not_run,,blank B0 failed,0,
+    S2,standard,Nitrate,not_run,,blank B0 failed,0,
+
+    """
+  with_rows(water_rows, () => {
+    write_file("r1.csv", unread)
+    expect_resume(2, "--dry-run", 0, south_again)
+    write_file("r1.csv", halted)
+    expect_refusal(resuming(2), "blank B0 failed in run 1, so give --reason")
   })
 }

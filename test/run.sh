@@ -106,6 +106,13 @@ expect_equal "$(tail -n 1 report.csv | cut -d, -f4,5 | tr -d '"')" "failed,10.5$
 expect_equal "$(statuses)" "passed passed valid valid passed valid valid passed invalid failed"
 grep -q "read 0.${zeros}01\$" log
 
+# Detection limits that fill a line too. The blank's is just under its tolerance.
+start "1=<0.04$(echo "${zeros%0}" | tr 0 9)" "3=< 1.0e-2" "4=<0.${zeros}1"
+expect_exit 0
+expect_equal "$(injected)" "1 2 3 4 5 6 7 8 9 10"
+expect_equal "$(grep North report.csv | cut -d, -f4- | tr -d '"')" "valid,<0.01,,1,read <0.01"
+grep -q "read <0.${zeros}1\$" log
+
 # A good reading in a line of 4,097 bytes isn't a number.
 start "8=10.${zeros}000"
 expect_exit 1
