@@ -28,7 +28,7 @@ pub type Reading {
 }
 
 // Whether a number, with all of its digits, is from `low` to `high` steps.
-pub spec fn lies_within(number: decimal.Written, low: Int, high: Int) -> Bool {
+spec fn lies_within(number: decimal.Written, low: Int, high: Int) -> Bool {
   (digits, scale) = number.significant()
   magnitude = numerator(digits, scale + 14)
   signed = if number.is_negative { -magnitude } else { magnitude }
@@ -42,7 +42,39 @@ spec fn numerator(digits: [u8], shift: Int) -> Int {
 
 spec fn denominator(shift: Int) -> Int { 10.power(max(-shift, 0)) }
 
+// The part of a result that has to be a number.
+spec fn number_in(sent: Str) -> Str {
+  if sent.strip_prefix("<") is some(rest) { rest.trim_start_chars(blanks) } else { sent }
+}
+
+// Whether every concentration that a result allows is from `low` to `high` steps. After a `<`,
+// those go from zero up to its number.
+pub spec fn allows_only(sent: Str, low: Int, high: Int) -> Bool {
+  decimal.split(number_in(sent)) is some(number)
+    and lies_within(number, low, high)
+    and (low <= 0 or not sent.starts_with("<"))
+}
+
+// Returns none unless the text is a number, or a `<` and a number above zero.
 pub fn Reading.parse(text: Str) -> Reading? {
+  claim (result is not none)
+    == (decimal.split(number_in(text)) is some(number)
+      and lies_within(number, Int.min_value() * 100_000_000, Int.max_value() * 100_000_000)
+      and not (text.starts_with("<") and lies_within(number, Int.min_value() * 100_000_000, 0)))
+
+  // A detection limit is never taken for a measured amount, nor the other way around. Apart from
+  // that, it's kept just as any number is.
+  claim if result is some(reading) {
+    parse_number(number_in(text)) is some(number)
+      and reading == Reading { ..number, is_below_detection: text.starts_with("<") }
+  }
+
+  claim if result is some(reading) {
+    every low: Steps {
+      every high: Steps { reading.is_within(low, high) == allows_only(text, low, high) }
+    }
+  }
+
   rest = text.strip_prefix("<") else return parse_number(text)
   limit = try parse_number(rest.trim_start_chars(blanks))
   if limit.ceiling <= 0 { return none }

@@ -291,6 +291,9 @@ fn reading_text(reading: Reading) -> Text {
 }
 
 pub fn describe(attempt: Attempt) -> Text {
+  // Nobody who reads a history or the log can take a detection limit for a measured amount.
+  claim if attempt is :read(reading) and reading.is_below_detection { result.starts_with("read <") }
+
   match attempt {
     :injecting(_) => "injection requested"
     :analyzing(_) | :trailing(_) => "injected"

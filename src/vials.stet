@@ -1,6 +1,5 @@
 // What a batch is made of, and which readings its checks accept.
-import decimal
-import ./readings { Reading, lies_within, steps_in }
+import ./readings { Reading, allows_only, steps_in }
 
 // A concentration in the batch, in whatever unit the analyzer reports. It's exact, so that a
 // reading which is right on a limit isn't decided by a rounding error.
@@ -41,21 +40,20 @@ pub fn Role.kind(self) -> Str {
 
 // Whether a reading is within this vial's limits. A sample has none.
 pub fn Role.accepts(self, reading: Reading) -> Bool {
+  spec least = if reading.is_below_detection { 0 } else { reading.floor }
   claim if self is :blank(limit) {
-    result
-      == (-limit.units * 100_000_000 <= reading.floor
-        and reading.ceiling <= limit.units * 100_000_000)
+    result == (-limit.units * 100_000_000 <= least and reading.ceiling <= limit.units * 100_000_000)
   }
 
   claim if self is :standard(expected, tolerance) {
     result
-      == (expected.units * (100_000_000 - tolerance.units) <= reading.floor
+      == (expected.units * (100_000_000 - tolerance.units) <= least
         and reading.ceiling <= expected.units * (100_000_000 + tolerance.units))
   }
 
   // An analyzer that sees nothing never passes a standard.
   claim if self is :standard(expected, tolerance) and expected > 0 and tolerance < 100 {
-    if reading.floor <= 0 { not result }
+    if reading.floor <= 0 or reading.is_below_detection { not result }
   }
 
   match self {
@@ -70,14 +68,14 @@ pub fn Role.accepts(self, reading: Reading) -> Bool {
 }
 
 // A reading passes exactly when the number that was sent, with all of its digits, is within the
-// limits.
+// limits, and so is zero if that number came after a `<`.
 pub proof fn every_digit_counts(role: Role, sent: Str) {
-  claim if Reading.parse(sent) is some(reading) and decimal.split(sent) is some(number) {
+  claim if Reading.parse(sent) is some(reading) {
     role.accepts(reading) == match role {
       :sample => true
-      :blank(limit) => lies_within(number, -limit.units * 100_000_000, limit.units * 100_000_000)
-      :standard(expected, tolerance) => lies_within(
-        number,
+      :blank(limit) => allows_only(sent, -limit.units * 100_000_000, limit.units * 100_000_000)
+      :standard(expected, tolerance) => allows_only(
+        sent,
         expected.units * (100_000_000 - tolerance.units),
         expected.units * (100_000_000 + tolerance.units),
       )
