@@ -35,7 +35,7 @@ once the report is saved. A summary that can't be printed changes no exit code.
 ## The batch
 A CSV file with a row for each vial, in the order of injection. `vial` is the position that the
 instrument is sent, and each is listed once. Every sample needs a standard somewhere before it and
-after it. Numbers have up to six decimal places.
+after it. Numbers have up to six decimal places, and no `<`.
 
     vial,kind,name,expected,tolerance
     1,blank,Reagent water,,0.05
@@ -56,7 +56,8 @@ that attempt's timeout or from its late `INJECTED`. The wait changes no status, 
 A CSV file with each vial's status, reading and history of attempts. It's saved before the first
 injection and after each change, so even a kill or a power failure leaves one that lists every vial.
 A reading that needs more than six decimal places is given as the instrument wrote it, here and in the
-log. Any other is in plain form, so `10.500000000` and `1.05e1` are both `10.5`.
+log. Any other is in plain form, so `10.500000000` and `1.05e1` are both `10.5`. A detection limit is
+written the same way, right after its `<`, so `< 1.0e-2` is `<0.01` and `<5e-7` stays `<5e-7`.
 
 If the instrument contradicts itself about an attempt, the history gives its first `RESULT` or `FAULT`,
 the first later one that's worded differently, and the result that failed the check if that's neither,
@@ -131,6 +132,12 @@ A reading can have any number of decimal places, with or without an exponent, as
 `-5.5e-17`. A check is judged on all of its digits, and passes if it's exactly on a limit. The largest
 reading that's taken is 9223372036854.775807, and the lowest is -9223372036854.775808.
 
+A *below-detection* result, such as `<0.01`, is a reading too, so it needs no retry. It's `<`, any spaces
+or tabs, and a detection limit, which is any such number above zero. The concentration could be anything
+from zero to just under that limit, and a check passes only if all of that is within its limits. So **a
+blank passes only if the limit is no more than its tolerance, and a standard always fails.** `<0`, `<=0.01`,
+`<LOD`, `ND` and `>100` aren't numbers. An old report that says `not a number (<0.01)` keeps its statuses.
+
 A line can have up to 4,096 bytes with its ending, and its words are separated by spaces or tabs. A
 longer one that begins with `RESULT` and one of this run's ids is a result that isn't a number, so it
 fails a check. Any other line is only logged.
@@ -153,6 +160,9 @@ don't rule out a panic. All but the last group are about a single run, and its o
 **Readings**
 - Every number in the range above is a reading, and it passes a check exactly when it's within the
   limits, counting all of its digits. Splitting its text into sign, digits and exponent is only tested.
+- After a `<`, exactly those of them that are above zero are readings. One passes a check exactly when both
+  zero and its detection limit are within the limits. What may come between the `<` and the number is only
+  tested. All that's said of a reading below holds for these too.
 - Each line that the link delivers is read, in order. A `RESULT` with single spaces, or single tabs,
   reaches the injection that it names, and the ids of a run with another prefix name none. An overlong
   line whose start reads as a `RESULT` is a result that isn't a number. Splitting the bytes into lines and
@@ -192,8 +202,8 @@ don't rule out a panic. All but the last group are about a single run, and its o
 
 **The report**
 - It has a row for each vial, in order, with that vial's own status and reading. The reading has the
-  value that was sent, and a failed check is never shown with one that's within its limits. Once a vial
-  has a reading, it stays the same unless a result fails the check.
+  value that was sent, with its `<` if it had one, and a failed check is never shown with one that would
+  pass it. Once a vial has a reading, it stays the same unless a result fails the check.
 - The CSV text reads back as those rows, once any `'` that guards a formula is taken off. If it has a
   reading such as `-5.e-17`, whose `'` has to be removed, that's checked on every save instead, and the
   `'` would stay if the check failed. Which cells get a `'` is only tested.
