@@ -156,18 +156,19 @@ statuses that an interrupt would give, and says `the instrument couldn't be reac
 ## What's proved
 These hold for every batch, and for any replies in any order. They're about calls that return, so they
 don't rule out a panic. All but the last group are about a single run, and its own rows of the report.
+The order of injections is the order in which they're requested, and the instrument is trusted to keep it.
 
 **Readings**
 - Every number in the range above is a reading, and it passes a check exactly when it's within the
   limits, counting all of its digits. Splitting its text into sign, digits and exponent is only tested.
-- After a `<`, exactly those of them that are above zero are readings. One passes a check exactly when both
-  zero and its detection limit are within the limits. What may come between the `<` and the number is only
-  tested. All that's said of a reading below holds for these too.
-- Each line that the link delivers is read, in order. A `RESULT` with single spaces, or single tabs,
-  reaches the injection that it names, and the ids of a run with another prefix name none. An overlong
-  line whose start reads as a `RESULT` is a result that isn't a number. Splitting the bytes into lines and
-  keeping that start, that each run has a new prefix, other spacing, and `INJECTED` and `FAULT` lines are
-  only tested.
+- A result such as `<0.01` is a reading exactly when its number is in that range and above zero. It passes
+  a check exactly when both zero and that number are within the check's limits. The spacing after the `<`
+  is only tested. All that's said of a reading below holds for these too.
+- Each line that's received is read, in order. A `RESULT` with single spaces, or single tabs, reaches the
+  injection that it names, and one whose line is too long counts as not a number. Splitting the bytes into
+  lines, keeping a long line's start, other spacing, and `INJECTED` and `FAULT` lines are only tested.
+- A reply to another run is ignored, as long as that run's ids have another prefix. That each run picks a
+  new prefix is only tested.
 - News of one injection decides nothing of another. Its first result or fault is kept, even after a
   timeout, and gives way only to a result that fails the check.
 - A result that's out of tolerance or isn't a number fails its check however late in the run it's heard,
@@ -177,26 +178,26 @@ don't rule out a panic. All but the last group are about a single run, and its o
 **The schedule**
 - No injection starts until the last one has been answered or has timed out, or during the pause after
   a fault. An attempt times out at its deadline, and no sooner. No vial is injected again once it has
-  a reading, or more often than the retries allow, or out of order with a check. A good result that
-  follows its own attempt's fault doesn't count as a reading.
-- Nothing is injected without a connection, or before a reopened one has lasted through its pause. The
-  link's own account of its connection is only tested.
-- Whenever a vial may be injected, the first such vial is. The link is given one command for it, with
-  its own id and position, and no others. After its first try for a connection, the run never asks to
-  wait past the time when something is due.
-- The run gives up on the instrument only when a vial is due, there's no connection, and the outage has
-  lasted for its timeout. A connection that closes during its pause doesn't start the outage afresh.
-- Unless it's interrupted or gives up, the run ends only when nothing is awaited, no passed check's wait
-  is still open, and a check has halted it or every vial has a reading or has had all of its retries. Its
-  records can change only a limited number of times, so no replies can keep it going. That the waits
-  and outages themselves end on time is only tested.
+  a reading, or more often than the retries allow, or out of order with a check. A good result doesn't
+  count as a reading if its own attempt has already given a fault, or a result that isn't a number.
+- Whenever a vial may be injected, the first such vial is. Each attempt gets one command, with its own id
+  and position, and there are no other commands. After its first try for a connection, the run never asks
+  to wait past the time when something is due.
+- Nothing is injected without a connection, or during the pause after a reconnection. The run gives up on
+  the instrument only when a vial is due, there's no connection, and the outage has timed out. A connection
+  that closes during its pause doesn't start the outage afresh. Noticing that a connection is lost or
+  back, and timing the outage and the pause from those moments, are only tested.
+- Unless it's interrupted or gives up, the run goes on until a check halts it, or every vial has a reading
+  or has had all of its retries. Even then it finishes its waits, including the extra one for a check that
+  passed on a retry. Replies can change its records only a limited number of times, so they can't keep it
+  going. That the waits and outages themselves end on time is only tested.
 
 **The verdicts**
 - A check has passed exactly when it has a reading, none of its results fails it, and none is awaited.
   Only a failing result takes a pass back, so a late `INJECTED` doesn't.
 - A sample is valid exactly when it has a reading, the standards on both sides have passed, and so
   has every check before them. When a check fails, exactly the samples that were tried since the last
-  passing standard are invalid. Each of the other statuses is given exactly when it applies.
+  passing standard before it are invalid. Each of the other statuses is given exactly when it applies.
 - A batch that's accepted has a standard on both sides of each sample, each position once, and limits
   that make sense. That its vials are the file's, and that a good file is accepted, are only tested.
 
@@ -204,24 +205,24 @@ don't rule out a panic. All but the last group are about a single run, and its o
 - It has a row for each vial, in order, with that vial's own status and reading. The reading has the
   value that was sent, with its `<` if it had one, and a failed check is never shown with one that would
   pass it. Once a vial has a reading, it stays the same unless a result fails the check.
-- The CSV text reads back as those rows, once any `'` that guards a formula is taken off. If it has a
-  reading such as `-5.e-17`, whose `'` has to be removed, that's checked on every save instead, and the
-  `'` would stay if the check failed. Which cells get a `'` is only tested.
+- The CSV text reads back as those rows, apart from the `'` that stops a spreadsheet from running a cell
+  as a formula. If a reading is spelled like `-5.e-17`, with a point right before the `e`, that's checked on
+  every save instead. Which cells get a `'` is only tested.
 - A report is on disk before anything is injected, and no other text is ever saved. When the run ends
   or is interrupted, a last save is tried. The code chosen for the exit is then 3 exactly if that
   failed, and otherwise 1 exactly if a check failed, and 0 exactly if the run wasn't cut short and every
   vial is `valid` or `passed`. That each save has the latest news, and the exit itself, are only tested.
 
 **Resuming**
-- The vials that are chosen are exactly those listed above, and each sample among them has a standard on
-  both sides. A resumed run has no sample that OLD calls valid, and has every other.
+- A resumed run has no sample that OLD calls valid, and has every other.
+- The checks that are chosen for it are exactly those listed under "Resuming a batch", which give each
+  sample a standard on both sides. That the run is given all of them, in that order, is only tested.
 - OLD is accepted only if each `valid` row has a reading and lies between passed standards of its own run,
   with every check between them passed, and each `passed` row is a check within the batch's limits. A
   failed check in its last run needs a reason. Reading a row's kind and reading from its cells, the other
   refusals, and that all of the program's own reports are accepted, are only tested.
-- Every save is the same opening text, which reads back as a row of headings and then OLD's cells exactly,
-  followed by a text that reads back as this run's rows, with the next run number and the reason. The
-  headings themselves, and that the two texts read as one table, are only tested.
+- Every save has OLD's rows, cell for cell, and then this run's rows, with the next run number and the
+  reason. The headings, and that the two parts read as one table, are only tested.
 - A dry run or a refused resume saves nothing and connects to nothing.
 
 The rest is only tested: the options, the connection and its lines, signals, the log, the summary, a dry
