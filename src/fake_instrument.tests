@@ -4,7 +4,8 @@ import streams
 import tasks
 
 // What the instrument does with one injection: each line is sent this long after the command.
-// ID stands for the injection's id, and HANGUP closes the connection.
+// ID stands for the injection's id, and HANGUP closes the connection. A line that ends in "..." is
+// sent without those dots or an LF.
 pub type Script = List<(Duration, Text)>
 
 pub fn reads(reading: Str, delay: Duration = 2m) -> Script {
@@ -111,7 +112,7 @@ fn talk(connection: net.Conn, edit outbox: Outbox, reopened: MonotonicTime?) -> 
     if patience <= 0s {
       (_, line) = outbox.remove(0)
       if line == "HANGUP" { return true }
-      connection.add("{line}\n")
+      connection.add(line.strip_suffix("...") else "{line}\n")
       continue
     }
 

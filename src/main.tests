@@ -1089,3 +1089,65 @@ test "a report from when <0.01 wasn't a number keeps its statuses" {
     expect_refusal(resuming(2), "blank B0 failed in run 1, so give --reason")
   })
 }
+
+const brief_outage = "{short_waits} --outage-timeout 5s"
+const both_invalid = "standard S2 failed: 2 invalid, 2 passed, 1 failed"
+const both_valid = "the run is complete: 2 valid, 3 passed"
+const was_damaged = "not a number (its line was damaged)"
+
+// The water batch, whose vials are answered at once unless the scene has other plans.
+fn with_quick_water(scene: fn()) {
+  with_rows(water_rows, () => {
+    for (position, reading) in [("B0", "0"), ("S1", "10"), ("W1", "3"), ("W2", "3"), ("S2", "10")] {
+      Instrument.plan(position, [reads_at_once(reading)])
+    }
+
+    scene()
+  })
+}
+
+test "a standard whose result was damaged fails, and isn't retried" {
+  script = each(
+    says(["INJECTED ID", "RESULT ID 12...", "HANGUP"]),
+    says(["INJECTED ID", "\0RESULT ID 12"]),
+    says(["INJECTED ID", "RESULT ID<0.01"]),
+    says(["INJECTED IDRESULT ID 12"]),
+  )
+  with_quick_water(() => {
+    Instrument.plan("S2", [script, reads_at_once("10")])
+    expect_run(1, both_invalid, brief_outage)
+    expect Instrument.injected() == "B0 S1 W1 W2 S2"
+    expect row_of("S2") == "failed||expected 10 within 5%|1|{was_damaged}"
+  })
+}
+
+test "a damaged result that's sent again in time is judged as usual" {
+  script = each(
+    says(["INJECTED ID", "RESULT ID 1...", "HANGUP", "RESULT ID 10"]),
+    says(["INJECTED ID", "TRACE sending RESULT ID 10", "RESULT ID 10"]),
+    says(["INJECTED ID", "RESULT ID 10", "TRACE sending RESULT ID 10"]),
+  )
+  with_quick_water(() => {
+    Instrument.plan("S2", [script])
+    expect_run(0, both_valid, brief_outage)
+    expect row_of("S2") == "passed|10|expected 10 within 5%|1|read 10"
+  })
+}
+
+test "a damaged result of an attempt that has timed out fails its standard as it arrives" {
+  with_quick_water(() => {
+    Instrument.plan("S2", [[(0s, "INJECTED ID"), (2500ms, "\0RESULT ID 10")], reads_at_once("10")])
+    began = Clock.monotonic()
+    expect_run(1, both_invalid, brief_outage)
+    expect 2500ms <= Clock.monotonic() - began < 2700ms
+    expect row_of("S2") == "failed||expected 10 within 5%|2|{was_damaged}; read 10"
+  })
+}
+
+test "a sample's damaged result is only a lost one" {
+  with_quick_water(() => {
+    Instrument.plan("W1", [says(["INJECTED ID", "\0RESULT ID 3"]), reads_at_once("3")])
+    expect_run(0, both_valid, brief_outage)
+    expect row_of("W1") == "valid|3||2|reading timed out; read 3"
+  })
+}
