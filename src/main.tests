@@ -1151,3 +1151,48 @@ test "a sample's damaged result is only a lost one" {
     expect row_of("W1") == "valid|3||2|reading timed out; read 3"
   })
 }
+
+// What the instrument has said of an attempt before its result, and when that result comes.
+table Prelude | lines: List<Text> | delay: Duration | attempts: Int {
+  nothing     | []                | 0s              | 1
+  injected    | ["INJECTED ID"]   | 1900ms          | 1
+  faulted     | ["FAULT ID lamp"] | 400ms           | 1
+  unconfirmed | ["BUSY"]          | 1500ms          | 2
+  overdue     | ["INJECTED ID"]   | 2500ms          | 2
+}
+
+type Noise = Text where it.size <= 100 and not it.contains("\n") and not it.ends_with("...")
+type Lead = noise(Noise) | injected | fault | other_run
+
+table lead_text(lead: Lead) -> Text {
+  :noise(text) => text
+  :injected    => "INJECTED ID "
+  :fault       => "FAULT ID lamp"
+  :other_run   => "RESULT 0000000000-1-1 3"
+}
+
+test "however a check's failing result is damaged around its id, it fails and is never retried" (
+  prelude: Prelude,
+  lead: Lead,
+  gap_before_id: Gap?,
+  gap_after_id: Gap?,
+  tail: Noise,
+  is_overlong: Bool,
+  is_cut_short: Bool,
+  is_blank: Bool,
+) {
+  before = gap_before_id.map(gap => blanks(gap)) else ""
+  after = gap_after_id.map(gap => blanks(gap)) else ""
+  padding = if is_overlong { "0".repeat(5000) } else { "" }
+  line = "{lead_text(lead)}RESULT{before.first_bytes(3000)}ID{after}12{padding} {tail}"
+  lines: List<Text> = if is_cut_short { ["{line}...", "HANGUP"] } else { [line] }
+  (check, good) = if is_blank { ("B2", "0") } else { ("S2", "10") }
+  with_batch("S1 a {check}{if is_blank { " S3" } else { "" }}", () => {
+    for position in ["S1", "a", "S3"] { Instrument.plan(position, [reads_at_once("10")]) }
+    script = says(prelude.lines) + lines.map(each => (prelude.delay, copy each))
+    Instrument.plan(check, [script, reads_at_once(good)])
+    expect run_command("{command} {brief_outage}").exit_code == 1
+    expect Instrument.injected().count(check) == prelude.attempts
+    expect row_of(check).starts_with("failed|") and row_of("a").starts_with("invalid|")
+  })
+}
