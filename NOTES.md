@@ -1,8 +1,9 @@
 # Notes
 
 ## Open questions
-- **Should a blank fail when its detection limit is above its tolerance,** as on `<0.1` with 0.05? The ticket
-  doesn't say. It fails and halts the run, with no retry, since that result doesn't show that it's clean.
+- **Should a check's timeout cut short a line that hasn't ended?** It doesn't, since the rest may be on its
+  way. So after `RESULT id 12` with no LF, on a connection that stays open, the check is retried. It still
+  fails, once that line is ended by the next reply or cut short.
 
 ## Rules that must always hold
 Rules 1 to 11 hold within each run, and the rest hold across the runs of a batch that's resumed.
@@ -11,7 +12,7 @@ Rules 1 to 11 hold within each run, and the rest hold across the runs of a batch
 2. When a check fails, every sample injected since the last passing standard is called invalid.
 3. Once a check has failed, no other injection starts.
 4. A reading that's out of tolerance stands. The vial isn't injected again, and no other reading
-   makes up for it.
+   makes up for it. Nor is a check ever injected again after a damaged result.
 5. Vials are injected one at a time, no more often than the retries allow, and never outside the
    bracket that the batch puts them in.
 6. However the run ends, the report has one row for every vial.
@@ -32,7 +33,8 @@ Rules 1 to 11 hold within each run, and the rest hold across the runs of a batch
 15. A dry run, or a resume that's refused, creates nothing and connects to nothing.
 
 ## Other rules
-The owner has settled these five:
+The owner has settled these six:
+- **A blank fails when its detection limit is above its tolerance,** as on `<0.1` with 0.05, with no retry.
 - **A check runs alone.** The sampler waits for a group's readings before it injects the next standard
   or blank, and for that check to pass before it goes on.
 - **A late failure counts, and takes back the samples on both sides.** If an injection that timed out
@@ -60,8 +62,13 @@ The rest:
   passed, that changes no status and holds up no injection, though a failing result still counts.
   Otherwise a check doesn't pass until that wait is over.
 - If two checks have failed, the summary and the notes name the earlier in the batch.
-- A line that isn't a reply to this run is logged and ignored. One that a lost connection cut short is
-  dropped, even if it was already too long.
+- A line that isn't a reply to this run is logged as ignored. One that's cut short, by a lost connection or
+  the end of the run, is never a reply, even if it was already too long. Either may be a damaged result.
+- A damaged result may have no space before its id. If digits run on from the id, as in `RESULT id12`, it
+  counts for the longest id that has been sent.
+- A damaged result and a fault fail a check in either order, even if a good result came after the fault. The
+  history is `fault (lamp), then not a number (its line was damaged)`, and they count as conflicting replies.
+- A late `INJECTED` gives a damaged result time to be sent again, unless its check had already passed.
 - If an injection times out and its connection has been silent since the command, that connection is
   dropped. It counts as lost, so the retry waits for the pause after a reconnection.
 - A command that was written as its connection broke may have got through, so it uses its attempt. With

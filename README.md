@@ -140,7 +140,22 @@ blank passes only if the limit is no more than its tolerance, and a standard alw
 
 A line can have up to 4,096 bytes with its ending, and its words are separated by spaces or tabs. A
 longer one that begins with `RESULT` and one of this run's ids is a result that isn't a number, so it
-fails a check. Any other line is only logged.
+fails a check. Any other line is only logged, unless it's a damaged result.
+
+A *damaged result* is a line, ended or cut short, whose first 4,096 bytes hold `RESULT`, any spaces or tabs,
+and an attempt's whole id, but that isn't taken as that attempt's result. Its number is never trusted. Once a
+check's attempt has had one, and has timed out or faulted with no proper `RESULT`, **the check fails** as
+`not a number (its line was damaged)`. So a result that's sent again in time is judged as usual. For a
+sample, it's as if the result was lost.
+
+**Some damage can't be noticed,** since lines have no checksum:
+- A result that's lost whole, has a wrong or missing byte in its `RESULT` or its id, has anything but spaces
+  and tabs between them, or has them past its line's first 4,096 bytes. Its attempt just times out, so even a
+  check is retried.
+- Damage that leaves a proper line, as when `12` becomes `10`, or one attempt's id becomes another's. That's
+  believed.
+- A missing LF, for as long as the connection stays open and nothing follows. The rest could still come, so
+  a check can be retried before that line is judged. The end of the run cuts it short.
 
 The instrument has to take commands in order, and answer `FAULT` if it's busy, never queue one. A lost
 connection is opened again, and the instrument should then use only the new one, for results that are
@@ -167,6 +182,9 @@ The order of injections is the order in which they're requested, and the instrum
 - Each line that's received is read, in order. A `RESULT` with single spaces, or single tabs, reaches the
   injection that it names, and one whose line is too long counts as not a number. Splitting the bytes into
   lines, keeping a long line's start, other spacing, and `INJECTED` and `FAULT` lines are only tested.
+- A line that was cut short is never read as a reply. Once a check has had a damaged result, it's never
+  injected again. That attempt fails it on a timeout or a fault, unless a proper result came first. Finding
+  the damaged results in a line, and noticing that one was cut short, are only tested.
 - A reply to another run is ignored, as long as that run's ids have another prefix. That each run picks a
   new prefix is only tested.
 - News of one injection decides nothing of another. Its first result or fault is kept, even after a
@@ -194,7 +212,7 @@ The order of injections is the order in which they're requested, and the instrum
 
 **The verdicts**
 - A check has passed exactly when it has a reading, none of its results fails it, and none is awaited.
-  Only a failing result takes a pass back, so a late `INJECTED` doesn't.
+  Only a failing or a damaged result takes a pass back, so a late `INJECTED` doesn't.
 - A sample is valid exactly when it has a reading, the standards on both sides have passed, and so
   has every check before them. When a check fails, exactly the samples that were tried since the last
   passing standard before it are invalid. Each of the other statuses is given exactly when it applies.
@@ -227,5 +245,5 @@ The order of injections is the order in which they're requested, and the instrum
 
 The rest is only tested: the options, the connection and its lines, signals, the log, the summary, a dry
 run's list, the report's kinds, notes, histories and conflicts, and what a kill or a failing disk leaves.
-Tests play the instrument, with generated readings, spacing, contradictions, faults, outages, kills, disk
-failures and chains of resumes, and test/run.sh uses real sockets and signals.
+Tests play the instrument, with generated readings, spacing, damage, contradictions, faults, outages, kills,
+disk failures and chains of resumes, and test/run.sh uses real sockets and signals.

@@ -7,8 +7,15 @@ pub const max_line_bytes = 4096
 // What separates the words of a line.
 pub const blanks = ascii_set(" \t")
 
-// An overlong line may be a check's result, so its first words are kept.
-pub type Line = whole(text: Text) | overlong(start: Text)
+// `text` is as much of the line as the limit allows. An overlong line may be a check's result, so
+// its first words are kept too, however far apart they are.
+pub type Line = whole(text: Text) | overlong(text: Text, start: Text) | cut_short(text: Text)
+
+pub fn Line.text(self) -> Str {
+  match self {
+    :whole(text) | :overlong(text, _) | :cut_short(text) => text
+  }
+}
 
 // Both fields are about the line that hasn't ended yet, and stop growing at the limit.
 pub type Splitter {
@@ -28,6 +35,14 @@ pub fn Splitter.feed(edit self, bytes: [u8]) -> List<Line> {
   lines
 }
 
+// Call this when no more bytes will come. It returns the line that hadn't ended, if there is one.
+pub fn Splitter.cut(edit self) -> Line? {
+  if @text.is_empty() { return none }
+  line = Line.cut_short(@text.utf8_lossy())
+  self = Splitter.new()
+  line
+}
+
 fn Splitter.keep(edit self, byte: u8) {
   if @text.size < max_line_bytes { @text.push(byte) }
   is_padding = blanks.has(byte) and @start.last() is some(last) and blanks.has(last)
@@ -38,7 +53,7 @@ fn Splitter.end_line(edit self) -> Line {
   line: Line = if @text.size < max_line_bytes {
     :whole(@text.utf8_lossy().trim_suffix("\r"))
   } else {
-    :overlong(@start.utf8_lossy())
+    :overlong(@text.utf8_lossy(), @start.utf8_lossy())
   }
 
   @text.clear()

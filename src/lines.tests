@@ -3,9 +3,10 @@ test "lines are the same however their bytes are cut up" (cut: Size) {
   at = cut % sent.size
   var splitter = Splitter.new()
   first = splitter.feed(sent[..at])
-  start = "RESULT id 1".pad_end(4096, '0')
+  overlong = Line.overlong("RESULT \t".pad_end(4096), "RESULT id 1".pad_end(4096, '0'))
   expect first + splitter.feed(sent[at..])
-    == [:whole("one"), :whole(""), :overlong(start), :whole("\ttwo  2")]
+    == [:whole("one"), :whole(""), overlong, :whole("\ttwo  2")]
+  expect splitter.cut() == :cut_short("unfinished") and splitter.cut() is none
 }
 
 test "a line that never ends doesn't fill the memory" {

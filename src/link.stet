@@ -40,9 +40,6 @@ pub fn Link.connect(edit self, patience: Duration) {
       return
     }
 
-    // Half a line from the last connection mustn't be read: "RESULT x 10" may have been "RESULT x
-    // 105".
-    @splitter = Splitter.new()
     Log.line("connected to the instrument")
   })
 }
@@ -59,6 +56,8 @@ pub fn Link.send(edit self, command: Str) {
 // Waits up to `patience` for something to arrive, and returns all the lines that have. With no
 // connection it tries for one instead, so a call never both loses a connection and replaces it.
 pub fn Link.receive(edit self, patience: Duration) -> List<Line> {
+  if @cut_line() is some(line) { return [line] }
+
   var bytes = List<u8>()
   if patience > 0s {
     if @connection is some(connection) {
@@ -71,7 +70,14 @@ pub fn Link.receive(edit self, patience: Duration) -> List<Line> {
 
   @read_waiting_bytes(edit bytes)
   if not bytes.is_empty() { @is_unanswered = false }
-  @splitter.feed(bytes)
+  var lines = @splitter.feed(bytes)
+  if @cut_line() is some(line) { lines.push(line) }
+  lines
+}
+
+// Half a line mustn't be lost with its connection, nor be finished by the next one.
+fn Link.cut_line(edit self) -> Line? {
+  if @connection is none { @splitter.cut() } else { none }
 }
 
 fn Link.read_waiting_bytes(edit self, edit bytes: List<u8>) {
@@ -93,6 +99,9 @@ pub fn Link.drop_if_silent(edit self) {
     @last_try = none  // The instrument didn't turn that one away, so the next try needn't wait.
   }
 }
+
+// If that cuts a line short, `receive` still returns it.
+pub fn Link.close(edit self) { @connection = none }
 
 fn Link.disconnect(edit self) {
   @connection = none

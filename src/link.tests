@@ -39,10 +39,11 @@ test "lines are put together from pieces, and all that have arrived are returned
 
   for piece in ["e\r\n", "x".repeat(max_line_bytes + 1), "\ntwo\n"] { instrument.add(piece) }
   _ = tasks.sleep(1s)
-  expect link.receive(0s) == [:whole("one"), :overlong("x".repeat(max_line_bytes)), :whole("two")]
+  kept = "x".repeat(max_line_bytes)
+  expect link.receive(0s) == [:whole("one"), :overlong(kept, kept), :whole("two")]
 }
 
-test "a lost connection is opened again, and the line that it cut short is dropped" {
+test "a lost connection is opened again, and the line that it cut short is marked as such" {
   listener = net.listen("127.0.0.1", 7000)
   var link = connected_link()
   link.send("hello\n")
@@ -50,7 +51,7 @@ test "a lost connection is opened again, and the line that it cut short is dropp
   first.add("whole\nRESULT x 10")
   Net.shutdown(first)
   _ = tasks.sleep(1s)
-  expect link.receive(1s) == [:whole("whole")]
+  expect link.receive(1s) == [:whole("whole"), :cut_short("RESULT x 10")]
 
   expect link.state() is :closed
   expect link.receive(5s).is_empty() and link.state() is :reopened
@@ -72,6 +73,18 @@ test "a connection is given up after a timeout only if it has been silent" {
   link.send("hello\n")
   link.drop_if_silent()
   expect link.connection is none
+}
+
+test "a line that's cut short by dropping a silent connection isn't lost" {
+  listener = net.listen("127.0.0.1", 7000)
+  var link = connected_link()
+  instrument = accept(listener)
+  instrument.add("RESULT x 10")
+  expect link.receive(1s).is_empty()
+
+  link.send("hello\n")
+  link.drop_if_silent()
+  expect link.receive(5s) == [:cut_short("RESULT x 10")]
 }
 
 test "a silent connection is reset, so that its command can't be delivered out of turn" {
@@ -97,7 +110,7 @@ test "a line can have 4,096 bytes with its ending, and no more" {
   longest = "x".repeat(4096 - ending.size)
   instrument.add("{longest}y{ending}{longest}{ending}")
   _ = tasks.sleep(1s)
-  expect link.receive(0s) is [:overlong(_), :whole(text)] and text == longest
+  expect link.receive(0s) is [:overlong(_, _), :whole(text)] and text == longest
 }
 
 // A device that always has more to say.

@@ -101,6 +101,7 @@ fn run_batch(
 
   var supervisor = Supervisor.new(run, Link.new(instrument), report_path, resumption)
   stage = supervisor.supervise()
+  supervisor.close()
   tasks.uncanceled(forever, () => finish(supervisor.run.records, stage, report_path, resumption))
 }
 

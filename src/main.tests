@@ -1196,3 +1196,27 @@ test "however a check's failing result is damaged around its id, it fails and is
     expect row_of(check).starts_with("failed|") and row_of("a").starts_with("invalid|")
   })
 }
+
+test "a damaged result and a fault fail a standard in either order, and its history has both" {
+  (damaged, fault) = ("\0RESULT ID 12", "FAULT ID lamp")
+  with_quick_water(() => {
+    Instrument.plan("S2", [each(says([damaged, fault]), says([fault, damaged]))])
+    expect_run(1, both_invalid, brief_outage)
+    note = "expected 10 within 5%; conflicting replies"
+    expect row_of("S2") == "failed||{note}|1|fault (lamp), then {was_damaged}"
+  })
+}
+
+test "a result whose line still hasn't ended when the run does is damaged" {
+  with_quick_water(() => {
+    Instrument.plan("S2", [[(0s, "INJECTED ID"), (3s, "RESULT ID 12...")], reads_at_once("10")])
+    expect_run(1, both_invalid, brief_outage)
+  })
+}
+
+test "a result that comes in pieces isn't damaged" {
+  with_quick_water(() => {
+    Instrument.plan("S2", [[(0s, "INJECTED ID"), (0s, "RESULT ID 1..."), (1s, "0")]])
+    expect_run(0, both_valid, brief_outage)
+  })
+}

@@ -1,7 +1,7 @@
 // The lines that are exchanged with the instrument. README.md describes them.
 import ./lines { Line, blanks }
 import ./readings { Reading }
-import ./records { News }
+import ./records { News, Record }
 import ./schedule { Injection }
 import ./vials { Position }
 
@@ -46,7 +46,7 @@ pub fn parse_line(tag: Str, line: Line) -> Reply? {
   claim if line is :whole(text) { result == parse_reply(tag, text) }
 
   // A result that's too long is never lost, nor judged by the digits that were kept.
-  claim if line is :overlong(start) {
+  claim if line is :overlong(_, start) {
     if parse_reply(tag, start) is some(begun) and begun.news is :result(_) | :garbled(_) {
       result is some(reply) and reply.injection == begun.injection and reply.news is :garbled(_)
     } else {
@@ -54,14 +54,40 @@ pub fn parse_line(tag: Str, line: Line) -> Reply? {
     }
   }
 
+  // Half a line is never believed: "RESULT x 10" may have been "RESULT x 105".
+  claim if line is :cut_short(_) { result is none }
+
   match line {
     :whole(text) => parse_reply(tag, text)
-    :overlong(start) => {
+    :cut_short(_) => none
+    :overlong(_, start) => {
       reply = try parse_reply(tag, start)
       if reply.news is :injected | :fault(_) { return none }
       Reply { ..reply, news: :garbled("its line is too long") }
     }
   }
+}
+
+// The injections whose ids follow a RESULT anywhere in this line, apart from one whose result
+// `reply` is. That's what the line was read as.
+pub fn damaged_results(tag: Str, line: Line, reply: Reply?, records: [Record]) -> List<Injection> {
+  taken = if reply?.news is some(:result(_) | :garbled(_)) { reply?.injection } else { none }
+  line.text()
+    .split_text("RESULT")[1..]
+    .filter_map(rest => find_id(tag, rest.trim_start_chars(blanks), records))
+    .filter(injection => injection != taken)
+}
+
+// The injection whose id begins this text. A number may have run into that id, and one id can begin
+// another, so it's the longest that has been sent.
+fn find_id(tag: Str, text: Str, records: [Record]) -> Injection? {
+  index = try parse_ordinal((try text.strip_prefix("{tag}-")).cut('-').0)
+  for attempt in reverse 0..(try records.get(index)).attempts.size {
+    injection = Injection { index, attempt }
+    if text.starts_with(id_of(tag, injection)) { return injection }
+  }
+
+  none
 }
 
 // Returns the first word, and what follows it.

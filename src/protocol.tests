@@ -1,4 +1,5 @@
-import ./fixtures { reading_of }
+import ./fixtures { batch_of, reading_of }
+import ./lines { Splitter }
 import ./vials { Amount }
 
 fn news_in(line: Str) -> News? { parse_reply("ab", line)?.news }
@@ -19,13 +20,14 @@ test "tabs separate words as spaces do" {
 }
 
 test "an overlong line is a reply only if it begins as a result for this run" {
-  expect parse_line("ab", :overlong(each("RESULT ab-2-1 10.0", "RESULT ab-2-1 "))) == Reply {
+  start = each("RESULT ab-2-1 10.0", "RESULT ab-2-1 ")
+  expect parse_line("ab", :overlong(start, start)) == Reply {
     injection: Injection { index: 1, attempt: 0 },
     news: :garbled("its line is too long"),
   }
 
   other = each("RESULT cd-2-1 10.0", "RESULT ab-2-1x", "FAULT ab-2-1 jam", "INJECTED ab-2-1 ")
-  expect parse_line("ab", :overlong(other)) is none
+  expect parse_line("ab", :overlong(other, other)) is none
 }
 
 test "a result that isn't a number is still a result" {
@@ -52,4 +54,38 @@ test "a reply goes to the injection that was asked for" (injection: Injection, r
   id = inject_command("ab", injection, "A1").words().get(1) else panic("a command has an id")
   expect parse_reply("ab", "RESULT {id} {reading}")
     == Reply { injection, news: :result(reading_of(reading)) }
+}
+
+// The ids whose results this line damages, in a run whose two vials have had 10 attempts each.
+fn damaged_in(sent: Str) -> Text {
+  var records = batch_of("S1 S2").map(vial => Record.new(vial))
+  for edit record in records {
+    for _ in 0..10 { record.begin_attempt(1m) }
+  }
+
+  var splitter = Splitter.new()
+  [line] = splitter.feed("{sent}\n") else panic("it's one line")
+  damaged_results("ab", line, parse_line("ab", line), records)
+    .map(each => id_of("ab", each))
+    .join(" ")
+}
+
+test damaged_in {
+  "RESULTab-1-2 12"                                => "ab-1-2"
+  "RESULT ab-1-212"                                => "ab-1-2"
+  "x RESULT ab-1-10 12"                            => "ab-1-10"
+  "RESULT ab-1-1 3RESULT \tab-2-1 12RESULT ab-2-2" => "ab-2-1 ab-2-2"
+  "FAULT ab-1-1 lampRESULT ab-1-1 12"              => "ab-1-1"
+  "RESULT ab-1-10 12"                              => ""
+  "RESULT ab-1-1 OVER"                             => ""
+  "RESULT ab-1-"                                   => ""
+  "RESLT ab-1-1 12"                                => ""
+  "x RESULT cd-1-1 12"                             => ""
+  "x RESULT ab-3-1 12"                             => ""
+}
+
+test "a damaged result's id has to be within its line's first 4,096 bytes" {
+  fill: u8 = each('x', ' ')
+  expect damaged_in("{"xRESULT ab-1-1".pad_start(4096, fill)} 12") == "ab-1-1"
+  expect damaged_in("{"xRESULT ab-1-1".pad_start(4097, fill)} 12") == ""
 }

@@ -12,15 +12,23 @@ pub type Attempt =
   | overdue(until: Duration)      // The reading timed out, though it may still come.
   | faulted(reason: Text)
   | read(reading: Reading)
-  | unreadable(text: Text)  // The result wasn't a number, or was too large.
+  | unreadable(text: Text)  // The result wasn't a number, was too large or was damaged.
+
+// What a check's attempt comes to if its result was damaged, and isn't sent again in time.
+const lost_result = Attempt.unreadable("its line was damaged")
 
 // What the instrument can say about an attempt.
-pub type News = injected | fault(reason: Text) | result(reading: Reading) | garbled(text: Text)
+pub type News =
+  | injected
+  | fault(reason: Text)
+  | result(reading: Reading)
+  | garbled(text: Text)
+  | damaged  // A line had its result, but couldn't be taken as that.
 
 // What an attempt would be if this were its first result or fault.
 fn News.outcome(self) -> Attempt? {
   match self {
-    :injected => none
+    :injected | :damaged => none
     :fault(reason) => :faulted(reason)
     :result(reading) => :read(reading)
     :garbled(text) => :unreadable(text)
@@ -37,6 +45,11 @@ pub fn Attempt.deadline(self) -> Duration? {
 // Whether the instrument has yet to give its last word on this attempt.
 pub fn Attempt.is_open(self) -> Bool {
   self is :injecting(_) | :analyzing(_) | :trailing(_) | :unconfirmed(_) | :overdue(_)
+}
+
+// Whether it has timed out or faulted, with no result.
+fn Attempt.has_lapsed(self) -> Bool {
+  self is :trailing(_) | :unconfirmed(_) | :overdue(_) | :faulted(_)
 }
 
 // A result that isn't a number may be the analyzer's way to say "over range". So it fails a check,
@@ -68,10 +81,9 @@ fn Attempt.after(self, news: News, record: Record, result_deadline: Duration) ->
   if @is_open() or next.fails_check(role) { next } else { none }
 }
 
-// Whether this news says something else of an attempt that's had its answer, and what that is.
-fn Attempt.conflict_with(self, news: News) -> Conflict? {
+// Returns the conflict if this attempt has had its answer, and `second` is another.
+fn Attempt.conflict_with(self, second: Attempt) -> Conflict? {
   if @is_open() { return none }
-  second = try news.outcome()
   is_same = if self is :read(one) and second is :read(other) {
     one.is_worded_like(other)
   } else {
@@ -99,9 +111,24 @@ pub type Record {
   pub readonly attempts: List<Attempt> = [],
   // There's one for each attempt. They decide nothing.
   pub readonly conflicts: List<Conflict?> = [],
+  // For each attempt of a check, whether a damaged result came while it had no proper one.
+  pub readonly damaged: List<Bool> = [],
   first_heard: Reading? = none,
 }
-  claim @conflicts.size == @attempts.size
+  claim @conflicts.size == @attempts.size and @damaged.size == @attempts.size
+
+  // After a damaged result, a check's attempt can only wait for a proper one, or fail.
+  claim every k, attempt in @attempts {
+    if @damaged[k] {
+      @is_check() and attempt is :injecting(_) | :analyzing(_) | :read(_) | :unreadable(_)
+    }
+  }
+
+  claim every method {
+    every k, was_damaged in old @damaged {
+      if was_damaged { k < @damaged.size and @damaged[k] }
+    }
+  }
 
   claim if not @has_failed() {
     if @first_heard is some(reading) { @attempts.has(:read(reading)) } else { not @has_reading() }
@@ -230,17 +257,30 @@ pub fn Record.begin_attempt(edit self, deadline: Duration) {
 
   @attempts.push(:injecting(deadline))
   @conflicts.push(none)
+  @damaged.push(false)
 }
 
 // Whether this record's attempt that `was` one thing may be `now` another, after this news.
 pub spec fn takes_in(
   record: Record,
   was: Attempt,
+  was_damaged: Bool,
   news: News,
   now: Attempt,
   due: Duration,
 ) -> Bool {
   role = record.vial.role
+
+  // A check's damaged result fails it along with a timeout or a fault, and does nothing else.
+  if news is :damaged {
+    is_late = was is :unconfirmed(_) | :trailing(_) | :overdue(_) | :faulted(_)
+    return now == if is_late and role is not :sample { lost_result } else { was }
+  }
+
+  if was_damaged and news is :fault(_) and was is :injecting(_) | :analyzing(_) {
+    return now == lost_result
+  }
+
   match was {
     // The first result or fault is kept just as it came, even after a timeout.
     :injecting(_) | :unconfirmed(_) | :analyzing(_) | :trailing(_) | :overdue(_) => match news {
@@ -250,6 +290,7 @@ pub spec fn takes_in(
       :injected if was is :unconfirmed(_) and record.is_passed_check() => now == :trailing(due)
       // Saying so twice doesn't put off the reading's deadline.
       :injected => now == if was is :injecting(_) | :unconfirmed(_) { :analyzing(due) } else { was }
+      :damaged => now == was
     }
     // It then stands, unless a result fails a check that this attempt hadn't failed.
     :read(_) | :unreadable(_) | :faulted(_) => match news {
@@ -272,9 +313,22 @@ pub fn Record.hear(edit self, attempt: Size, news: News, result_deadline: Durati
   // So does a result that isn't a number.
   claim if news is :garbled(_) and @vial.role is not :sample { @has_failed() }
 
-  // A check that hadn't failed does so only by a bad result, and only a result gives a reading.
+  // A check's damaged result is remembered, unless that attempt has had a proper one.
+  claim @damaged
+    == if news is :damaged
+        and @vial.role is not :sample
+        and (old @attempts)[attempt] is not (:read(_) | :unreadable(_)) {
+          (old @damaged).with_item_at(attempt, true)
+        } else {
+          old @damaged
+        }
+
+  // A check that hadn't failed does so only by a bad or a damaged result, and only a proper result
+  // gives a reading.
   claim if @has_failed() and not (old self).has_failed() {
-    news is :garbled(_) or (news is :result(reading) and not @vial.role.accepts(reading))
+    news is :garbled(_)
+      or (news is :result(reading) and not @vial.role.accepts(reading))
+      or (@damaged[attempt] and news is :damaged | :fault(_))
   }
 
   claim if @attempts[attempt] is :read(reading) {
@@ -283,20 +337,46 @@ pub fn Record.hear(edit self, attempt: Size, news: News, result_deadline: Durati
 
   claim @attempts == (old @attempts).with_item_at(attempt, @attempts[attempt])
   claim result == (self != old self)
-  claim takes_in(old self, (old @attempts)[attempt], news, @attempts[attempt], result_deadline)
+  claim takes_in(
+    old self,
+    (old @attempts)[attempt],
+    (old @damaged)[attempt],
+    news,
+    @attempts[attempt],
+    result_deadline,
+  )
 
-  conflict = if @conflicts[attempt] is none { @attempts[attempt].conflict_with(news) } else { none }
-  is_new_conflict = conflict is not none
+  was = @attempts[attempt]
+  is_damaged = @damaged[attempt]
+    or (news is :damaged and @is_check() and was is not (:read(_) | :unreadable(_)))
+  var next = was.after(news, self, result_deadline) else was
+  var conflict = if news.outcome() is some(second) { was.conflict_with(second) } else { none }
+  if is_damaged and next.has_lapsed() {
+    conflict = next.conflict_with(lost_result)  // This keeps a fault in the history.
+    next = lost_result
+  }
+
+  is_new_conflict = @conflicts[attempt] is none and conflict is not none
+  if not is_new_conflict and next == was and is_damaged == @damaged[attempt] { return false }
   if is_new_conflict { @conflicts[attempt] = conflict }
-  @attempts[attempt] =
-    @attempts[attempt].after(news, self, result_deadline) else return is_new_conflict
-  if @first_heard is none and @attempts[attempt] is :read(reading) { @first_heard = reading }
+  if @first_heard is none and next is :read(reading) { @first_heard = reading }
+  @attempts[attempt] = next
+  @damaged[attempt] = is_damaged
   true
 }
 
 // What an attempt is at this time, if nothing is heard. It times out at its deadline, and no
 // sooner. The run may stay open for one more result timeout, which a trailing attempt has just had.
-pub spec fn aged(attempt: Attempt, now: Duration, result_timeout: Duration) -> Attempt {
+pub spec fn aged(
+  attempt: Attempt,
+  is_damaged: Bool,
+  now: Duration,
+  result_timeout: Duration,
+) -> Attempt {
+  if is_damaged and attempt is :injecting(time) | :analyzing(time) and now >= time {
+    return lost_result
+  }
+
   if attempt is :injecting(time) and now >= time { return :unconfirmed(time + result_timeout) }
   if attempt is :analyzing(time) and now >= time { return :overdue(time + result_timeout) }
   if attempt is :trailing(time) and now >= time { return :overdue(time) }
@@ -307,11 +387,16 @@ pub spec fn aged(attempt: Attempt, now: Duration, result_timeout: Duration) -> A
 pub fn Record.expire(edit self, attempt: Size, now: Duration, result_timeout: Duration) -> Bool {
   require attempt < @attempts.size
   claim @attempts.size == old @attempts.size
-  claim @attempts
-    == (old @attempts).with_item_at(attempt, aged((old @attempts)[attempt], now, result_timeout))
+  claim @damaged == old @damaged
+  claim @attempts == (old @attempts).with_item_at(
+    attempt,
+    aged((old @attempts)[attempt], @damaged[attempt], now, result_timeout),
+  )
   claim result == (@attempts[attempt] != (old @attempts)[attempt])
 
   @attempts[attempt] = match @attempts[attempt] {
+    :injecting(deadline) | :analyzing(deadline) if deadline <= now and @damaged[attempt] =>
+      lost_result
     :injecting(deadline) if deadline <= now => :unconfirmed(deadline + result_timeout)
     :analyzing(deadline) if deadline <= now => :overdue(deadline + result_timeout)
     :trailing(deadline) if deadline <= now => :overdue(deadline)

@@ -88,8 +88,8 @@ pub type Run {
     @records == old @records or steps_left(@records, @limits) < steps_left(old @records, @limits)
   }
 
-// How many more times the records can change. Starting an attempt is one change, and it has 6 more,
-// of which one is a conflict.
+// How many more times the records can change. Starting an attempt is one change, and it has 7 more,
+// of which one is a conflict and one a damaged result.
 spec fn steps_left(records: [Record], limits: Limits) -> Int {
   records.sum(record => steps_left_for(record, limits))
 }
@@ -97,9 +97,10 @@ spec fn steps_left(records: [Record], limits: Limits) -> Int {
 spec fn steps_left_for(record: Record, limits: Limits) -> Int {
   claim result >= 0
 
-  7 * max(limits.retries + 1 - record.attempts.size, 0)
+  8 * max(limits.retries + 1 - record.attempts.size, 0)
     + record.attempts.sum(attempt => changes_left(attempt, record.vial.role))
     + record.conflicts.count(conflict => conflict is none)
+    + record.damaged.count(is_damaged => not is_damaged)
 }
 
 pub proof fn steps_run_out(run: Run) { claim steps_left(run.records, run.limits) >= 0 }
@@ -193,6 +194,8 @@ pub fn Run.start_next(edit self, now: Duration) -> Injection? {
       and @records[index].is_injecting()
       // A vial that has a reading, good or bad, isn't injected again.
       and not (old @records)[index].has_result()
+      // Nor is a check that has had a damaged result.
+      and not (old @records)[index].damaged.has(true)
       // Every check before it has passed.
       and (every i in 0..index {
         if @records[i].is_check() { @records[i].has_passed() }
@@ -243,12 +246,18 @@ pub fn Run.hear(edit self, injection: Injection, news: News, now: Duration) -> B
     if @records[injection.index].is_check() { @records[injection.index].has_failed() }
   }
 
+  // A damaged result is never shrugged off by a check that could still be retried.
+  claim if @has_started(injection) and news is :damaged {
+    record = @records[injection.index]
+    if record.is_check() { record.has_result() or record.damaged[injection.attempt] }
+  }
+
   // News of one injection leaves every other alone, of this vial or another.
   claim every i, record in old @records {
     @records[i].attempts.size == record.attempts.size and every k, was in record.attempts {
       now_is = @records[i].attempts[k]
       if i == injection.index and k == injection.attempt {
-        takes_in(record, was, news, now_is, now + @limits.result_timeout)
+        takes_in(record, was, record.damaged[k], news, now_is, now + @limits.result_timeout)
       } else {
         now_is == was
       }
@@ -350,10 +359,16 @@ pub fn Run.expire(edit self, now: Duration) -> List<Injection> {
 
 // Whether time has passed for the first `count` of a record's attempts, and the rest are as before.
 spec fn has_aged(was: Record, record: Record, now: Duration, limits: Limits, count: Int) -> Bool {
-  record.attempts.size == was.attempts.size and every k, attempt in was.attempts {
-    record.attempts[k]
-      == if k < count { aged(attempt, now, limits.result_timeout) } else { attempt }
-  }
+  record.attempts.size == was.attempts.size
+    and record.damaged == was.damaged
+    and every k, attempt in was.attempts {
+      record.attempts[k]
+        == if k < count {
+          aged(attempt, was.damaged[k], now, limits.result_timeout)
+        } else {
+          attempt
+        }
+    }
 }
 
 spec fn is_changed(before: [Record], after: [Record], injection: Injection) -> Bool {
@@ -364,7 +379,9 @@ spec fn is_changed(before: [Record], after: [Record], injection: Injection) -> B
 // Whether a wait has run out by this time, or a vial can be started or has to be given up on.
 pub spec fn Run.has_work_at(self, now: Duration) -> Bool {
   (any record in @records {
-    any attempt in record.attempts { aged(attempt, now, @limits.result_timeout) != attempt }
+    any k, attempt in record.attempts {
+      aged(attempt, record.damaged[k], now, @limits.result_timeout) != attempt
+    }
   })
     or match @contact {
       :steady => @has_vial_due(now)

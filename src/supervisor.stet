@@ -4,9 +4,9 @@ import clock
 import io
 import system
 import tasks
-import ./lines { max_line_bytes }
+import ./lines { Line, max_line_bytes }
 import ./link { Link, reconnect_interval }
-import ./protocol
+import ./protocol { Reply }
 import ./records { News }
 import ./report { Resumption, Stage }
 import ./schedule { Injection, Run }
@@ -106,6 +106,13 @@ pub fn Supervisor.supervise(edit self) -> Stage {
   }
 }
 
+// Call this once the run has ended. Hanging up cuts short any line that hadn't ended, which may be
+// a check's result.
+pub fn Supervisor.close(edit self) {
+  @link.close()
+  @listen(0s)
+}
+
 // When the schedule or the report next needs attention. It's none once the run is over.
 fn Supervisor.wake_time(self) -> Duration? {
   claim (result is none) == @run.is_over(@heard_until)
@@ -171,22 +178,39 @@ fn Supervisor.listen(edit self, patience: Duration) {
     Run.hear(_, reply.injection, reply.news, _) called
   }
 
+  claim Supervisor.hear_damage.calls.size == protocol.parse_line.calls.size
   claim before Run.hear(_, injection, news, _) {
-    last protocol.parse_line returned some(reply)
-      and reply.injection == injection
-      and reply.news == news
+    (last protocol.parse_line returned some(reply)
+        and reply.injection == injection
+        and reply.news == news)
+      or (last protocol.damaged_results returned found
+        and found.has(injection)
+        and news is :damaged)
   }
 
   @heard_until = @now()
   for line in @link.receive(patience) {
-    if protocol.parse_line(@tag, line) is some(reply) and @hear(reply.injection, reply.news) {
-      continue
-    }
+    reply = protocol.parse_line(@tag, line)
+    if not (reply is some(Reply { injection, news }) and @hear(injection, news)) { ignore(line) }
+    @hear_damage(line, reply)
+  }
+}
 
-    match line {
-      :whole(text) => if not text.is_blank() { Log.line("ignored {text}") }
-      :overlong(_) => Log.line("ignored a line of over {max_line_bytes} bytes")
-    }
+fn Supervisor.hear_damage(edit self, line: Line, reply: Reply?) {
+  // The schedule is told of every damaged result that's found.
+  claim last protocol.damaged_results returned found
+    and every injection in found { Run.hear(_, injection, :damaged, _) called }
+
+  for injection in protocol.damaged_results(@tag, line, reply, @run.records) {
+    _ = @hear(injection, :damaged)
+  }
+}
+
+fn ignore(line: Line) {
+  match line {
+    :whole(text) => if not text.is_blank() { Log.line("ignored {text}") }
+    :overlong(_, _) => Log.line("ignored a line of over {max_line_bytes} bytes")
+    :cut_short(text) => Log.line("ignored {text}, which was cut short")
   }
 }
 
@@ -205,6 +229,8 @@ fn Supervisor.announce(edit self, injection: Injection) {
     ", which conflicts with an earlier reply"
   } else if latest.fails_check(record.vial.role) {
     ", which fails and halts the run"
+  } else if latest.is_open() and record.damaged[injection.attempt] {
+    ", but its result's line was damaged"
   } else {
     ""
   }
