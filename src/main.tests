@@ -1220,3 +1220,60 @@ test "a result that comes in pieces isn't damaged" {
     expect_run(0, both_valid, brief_outage)
   })
 }
+
+// S2's first reading times out, its retry passes, and the connection closes, all after 2 seconds.
+// The wait for that first reading would end after 4. The instrument has `owed` to send for it.
+fn with_overdue_standard(owed: List<Text>, outage: Outage, scene: fn()) {
+  with_quick_water(() => {
+    late = owed.map(line => (2500ms, copy line))
+    Instrument.plan("S2", [says(["INJECTED ID"]) + late, reads_at_once("10") + says(["HANGUP"])])
+    Instrument.plan_outage(outage)
+    scene()
+  })
+}
+
+test "a failure that's held back by an outage is heard, though the wait for it would have ended" {
+  with_overdue_standard(["RESULT ID 12"], Outage { lasts: 3s }, () => {
+    expect_run(1, both_invalid, brief_outage)
+    expect row_of("S2").starts_with("failed|12|")
+  })
+}
+
+test "with nothing held back, that wait ends with the outage" {
+  with_overdue_standard([], Outage { lasts: 2500ms }, () => {
+    began = Clock.monotonic()
+    expect_run(0, both_valid, brief_outage)
+    expect 5500ms <= Clock.monotonic() - began < 5700ms  // It connects after 5 seconds.
+  })
+}
+
+test "that wait gives up on an outage that doesn't end" {
+  with_overdue_standard([], Outage { lasts: 1h, accepts: each(false, true) }, () => {
+    (outage_timeout, lasts) = each((5s, 7s), (1s, 4s))
+    began = Clock.monotonic()
+    options = "{short_waits} --outage-timeout {outage_timeout}"
+    expect_run(4, "{unreachable}: 2 valid, 3 passed", options)
+    expect lasts <= Clock.monotonic() - began < lasts + 200ms
+  })
+}
+
+test "that wait's extra time changes no status, and an interrupt ends it" {
+  with_overdue_standard([], Outage { lasts: 1h }, () => {
+    process = start_command("{command} {brief_outage}")
+    wait(6s)
+    expect column("status") == "passed passed valid valid passed"
+    process.signal(:int)
+    expect process.wait_for_exit(100ms) == 130
+    expect process.stdout() == "the run was interrupted: 2 valid, 3 passed\n"
+  })
+}
+
+test "an outage doesn't keep a run open that's owed nothing" {
+  with_quick_water(() => {
+    Instrument.plan("S2", [reads_at_once("10") + says(["HANGUP"])])
+    Instrument.plan_outage(Outage { lasts: 1h })
+    began = Clock.monotonic()
+    expect_run(0, both_valid, brief_outage)
+    expect Clock.monotonic() - began < 200ms
+  })
+}
