@@ -1277,3 +1277,28 @@ test "an outage doesn't keep a run open that's owed nothing" {
     expect Clock.monotonic() - began < 200ms
   })
 }
+
+type Tenths = Int where 1 <= it <= 19
+type OutageSeconds = Int where 0 <= it <= 8
+
+test "whenever an outage comes, a run never succeeds while a failure that was in time is held back" (
+  fails_after: Tenths,
+  hangs_up_after: Tenths,
+  seconds: OutageSeconds,
+  accepts: Bool,
+  is_last: Bool,
+) {
+  with_quick_batch(() => {
+    // Both times count from the timeout, so they're within the wait.
+    first: fake_instrument.Script = [
+      (0s, "INJECTED ID"),
+      (2s + 100ms * fails_after, "RESULT ID 12"),
+      (2s + 100ms * hangs_up_after + 50ms, "HANGUP"),
+    ]
+    Instrument.plan(if is_last { "S5" } else { "S3" }, [first, reads_at_once("10")])
+    Instrument.plan_outage(Outage { lasts: 1s * seconds + 500ms, accepts })
+    result = run_command("{command} {short_waits} --outage-timeout 5500ms")
+    can_be_heard = fails_after <= hangs_up_after or seconds < 5
+    expect result.exit_code == if can_be_heard { 1 } else { 4 }
+  })
+}
