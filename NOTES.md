@@ -22,7 +22,8 @@ Rules 1 to 11 hold within each run, and the rest hold across the runs of a batch
 8. A vial that gave a reading isn't injected again, and the report never rounds or rewrites that reading.
    Nor does it replace the first reading to be heard, unless a result fails a check. A below-detection
    reading never costs a sample a retry, and is never shown without its `<`.
-9. A check's failing result that arrives while the run waits for it always invalidates its samples.
+9. A check's failing result that arrives while the run waits for it always invalidates its samples. That
+   wait never runs out during an outage.
 10. An outage never uses an attempt of a vial that wasn't sent.
 11. Every run ends, whatever the instrument or the connection does.
 12. A sample is valid only by a reading and passing standards from one and the same run.
@@ -75,7 +76,9 @@ The rest:
   `--retry-delay 0s` there's no pause, so that can happen on each connection that's accepted and closed.
 - An outage that's there from the start counts from then. The first try for a connection gets a second
   even if `--outage-timeout` is less, and one that gets no answer can last 10 seconds.
-- A vial isn't due during the pause after a fault, so an outage doesn't end the run until that's over.
+- A vial isn't due during the pause after a fault, so it doesn't end the run in an outage until that's over.
+- Once an outage is drawing out a passed check's wait, its timeout ends the run even if other readings are
+  still awaited. A loss that's noticed only after the wait's end, as during a slow save, draws it out too.
 - A halted run waits for the readings that are on their way, and an interrupted one doesn't.
 - If the report can't be saved during the run, that's logged and the run goes on. It's tried again
   every 30 seconds, and until then the file may call samples `valid` that no longer are.

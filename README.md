@@ -50,7 +50,8 @@ goes on. A sample that runs out of retries is left behind, and a check that does
 
 A check can pass on a retry while an attempt that timed out still has no `RESULT` or `FAULT`. That one
 could yet fail it, so the run doesn't end until one more `--result-timeout` has gone by, counted from
-that attempt's timeout or from its late `INJECTED`. The wait changes no status, and an interrupt ends it.
+that attempt's timeout or from its late `INJECTED`. If that wait would end during an outage, it lasts
+until the outage is over. The wait changes no status, and an interrupt ends it.
 
 ## The report
 A CSV file with each vial's status, reading and history of attempts. It's saved before the first
@@ -165,8 +166,9 @@ An *outage* begins when a connection is lost or can't be made. It uses no attemp
 tries again about once a second, while injections that were sent time out as usual. Once a lost
 connection is back, nothing is injected for `--retry-delay`, so that owed results are heard first, and
 the outage is over if it lasts through that pause. The run's first connection needs no pause. If an
-outage has lasted for `--outage-timeout`, there's no connection and a vial is due, the run ends with the
-statuses that an interrupt would give, and says `the instrument couldn't be reached`.
+outage has lasted for `--outage-timeout`, there's no connection, and a vial is due or the outage is drawing
+out the wait for a passed check's overdue reading, the run ends with the statuses that an interrupt would
+give, and says `the instrument couldn't be reached`.
 
 ## What's proved
 These hold for every batch, and for any replies in any order. They're about calls that return, so they
@@ -202,13 +204,15 @@ The order of injections is the order in which they're requested, and the instrum
   and position, and there are no other commands. After its first try for a connection, the run never asks
   to wait past the time when something is due.
 - Nothing is injected without a connection, or during the pause after a reconnection. The run gives up on
-  the instrument only when a vial is due, there's no connection, and the outage has timed out. A connection
-  that closes during its pause doesn't start the outage afresh. Noticing that a connection is lost or
-  back, and timing the outage and the pause from those moments, are only tested.
+  the instrument only when there's no connection, the outage has timed out, and a vial is due or the
+  outage is drawing out a passed check's wait. A connection that closes during its pause doesn't start the
+  outage afresh. Noticing that a connection is lost or back, and timing the outage and the pause from those
+  moments, are only tested.
 - Unless it's interrupted or gives up, the run goes on until a check halts it, or every vial has a reading
   or has had all of its retries. Even then it finishes its waits, including the extra one for a check that
-  passed on a retry. Replies can change its records only a limited number of times, so they can't keep it
-  going. That the waits and outages themselves end on time is only tested.
+  passed on a retry, which never runs out during an outage. Replies can change its records only a limited
+  number of times, so they can't keep it going. That the waits and outages themselves end on time is only
+  tested.
 
 **The verdicts**
 - A check has passed exactly when it has a reading, none of its results fails it, and none is awaited.

@@ -78,13 +78,14 @@ fn play(edit run: Run, kinds: [Kind], fates: [Fate]) -> List<Shot> {
     }
 
     _ = run.expire(now)
+    run.observe(:first, now)
     if run.start_next(now) is some(injection) {
       expect not shots.any(shot => is_failure(shot))
       expect not shots.any(shot => shot.injection.index == injection.index and shot.was_read)
       fate = fates.get(shots.size) else Fate.prompt
       if fate is :fault { _ = run.hear(injection, :fault("jam"), now) }
       shots.push(Shot { injection, kind: kinds[injection.index], fate, began: now })
-    } else if run.wake_time(now) is some(wake_time) {
+    } else if run.wake_time() is some(wake_time) {
       expect wake_time > now
       now = min(wake_time, shots.map(shot => shot.due()).min() else forever)
     } else {

@@ -406,20 +406,30 @@ pub fn Record.expire(edit self, attempt: Size, now: Duration, result_timeout: Du
   true
 }
 
-// Until when the run has to stay open for a result that could fail this check after all.
-pub fn Record.listen_until(self) -> Duration? {
-  claim every now: Duration { @is_owed_at(now) == (result is some(time) and now < time) }
+// When the next wait for one of this check's overdue results ends, of those that go past `time`.
+pub fn Record.wait_end_after(self, time: Duration) -> Duration? {
+  claim @is_owed_at(time) == (@is_passed_check() and result is not none)
+  claim every now: Duration {
+    @has_wait_ending(time, now) == (result is some(end) and now >= end)
+  }
 
-  if not @is_passed_check() { return none }
+  if not @is_check() { return none }
   @attempts
-    .filter_map(each => if each is :unconfirmed(until) | :overdue(until) {
+    .filter_map(each => if each is :unconfirmed(until) | :overdue(until) and time < until {
       some(until)
     } else {
       none
     })
-    .max()
+    .min()
 }
 
+pub spec fn Record.has_wait_ending(self, after: Duration, now: Duration) -> Bool {
+  @is_check() and any attempt in @attempts {
+    attempt is :unconfirmed(until) | :overdue(until) and after < until <= now
+  }
+}
+
+// Whether the run has to stay open for a result that could fail this check after all.
 pub spec fn Record.is_owed_at(self, now: Duration) -> Bool {
   @is_passed_check() and any attempt in @attempts {
     attempt is :unconfirmed(until) | :overdue(until) and now < until

@@ -194,5 +194,5 @@ test "whatever is said of one injection, its row shows any conflict, which decid
     some(if first is :lamp | :door { limits.retry_delay } else { 0s })
   }
 
-  expect run.wake_time(0s) == retry_time
+  expect run.wake_time() == retry_time
 }

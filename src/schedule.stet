@@ -23,6 +23,7 @@ pub type Run {
   pub readonly limits: Limits,
   pub readonly records: List<Record>,
   pub readonly contact: Contact = :lost(0s),
+  steady_at: Duration = 0s,  // The last time that there was no outage.
   paused_until: Duration = 0s,
 }
   // No vial is injected more often than the retries allow.
@@ -58,6 +59,9 @@ pub type Run {
 
   // Nor do the limits.
   claim every method { @limits == old @limits }
+
+  // No wait for an overdue result runs out during an outage.
+  claim every method { @steady_at == old @steady_at or @contact is :steady }
 
   // Nothing but a failing result takes back a check's pass.
   claim every method {
@@ -141,9 +145,10 @@ spec fn Run.has_given_up_on(self, record: Record) -> Bool {
   record.attempts.size == @limits.retries + 1 and not record.has_result()
 }
 
-// Whether the run may end by this time.
-pub spec fn Run.is_over(self, now: Duration) -> Bool {
-  @is_finished() and every record in @records { not record.is_owed_at(now) }
+// Whether the run may end. A wait is over only if the instrument could be heard at its end or
+// since.
+pub spec fn Run.is_over(self) -> Bool {
+  @is_finished() and every record in @records { not record.is_owed_at(@steady_at) }
 }
 
 // Whether nothing is awaited, and either a check has stopped the run, or every vial has a reading
@@ -294,16 +299,24 @@ fn Run.has_started(self, injection: Injection) -> Bool {
 pub fn Run.observe(edit self, connection: Connection, now: Duration) {
   claim @contact == (old @contact).after(connection, now, @limits.retry_delay)
   claim @records == old @records and @paused_until == old @paused_until
+  claim if @contact is :steady { @steady_at == now }
 
   @contact = @contact.after(connection, now, @limits.retry_delay)
+  if @contact is :steady { @steady_at = now }
 }
 
 // Whether the run has to give up on the instrument.
 pub fn Run.is_cut_off(self, now: Duration) -> Bool {
   claim result
-    == (@contact is :lost(since) and now >= since + @limits.outage_timeout and @has_vial_due(now))
+    == (@contact is :lost(since)
+      and now >= since + @limits.outage_timeout
+      and (@has_vial_due(now) or @is_in_extra_time(now)))
 
-  @contact is :lost(_) and @turn_time() is some(time) and now >= time
+  @contact is :lost(_) and sooner(@turn_time(), @wait_time()) is some(time) and now >= time
+}
+
+fn sooner(one: Duration?, other: Duration?) -> Duration? {
+  if one is some(a) and other is some(b) { min(a, b) } else { one else other }
 }
 
 // When the next vial is injected, or in an outage, when the run gives up on it.
@@ -392,19 +405,20 @@ pub spec fn Run.has_work_at(self, now: Duration) -> Bool {
 
 // When there will next be something to do, if the instrument says nothing. It's none once the run
 // is over. A halted run still waits for the readings that are on their way.
-pub fn Run.wake_time(self, heard_until: Duration) -> Duration? {
+pub fn Run.wake_time(self) -> Duration? {
   // The run never ends with work left, and never waits with none.
-  claim (result is none) == @is_over(heard_until)
+  claim (result is none) == @is_over()
 
   // It sleeps until just the moment when something is due, or it may end.
   claim if result is some(time) {
-    every now: Duration { (@has_work_at(now) or @is_over(now)) == (now >= time) }
+    every now: Duration { (@has_work_at(now) or @has_wait_due(now)) == (now >= time) }
   }
 
-  time = @work_time() else try @closing_time(heard_until)
+  work_time = @work_time()
+  if work_time is none and @owed_time() is none { return none }
 
   // The end of the pause ends the outage, even if no vial is waiting for it.
-  if @contact is :pausing(_, until) { min(time, until) } else { time }
+  sooner(work_time, if @contact is :pausing(_, until) { until } else { @wait_time() })
 }
 
 // The next deadline, or the next vial's turn if that's sooner.
@@ -421,15 +435,47 @@ fn Run.work_time(self) -> Duration? {
   times.min()
 }
 
-// When the last wait for a passed check's result ends, or none if it has by now.
-fn Run.closing_time(self, now: Duration) -> Duration? {
-  claim (result is none) == every record in @records { not record.is_owed_at(now) }
-  claim if result is some(time) {
-    every then: Duration {
-      (then >= time) == every record in @records { not record.is_owed_at(then) }
-    }
+// Whether a wait for a check's overdue result needs attention by this time. Its end is noted even
+// before that check has passed, so that a later outage can't draw it out.
+pub spec fn Run.has_wait_due(self, now: Duration) -> Bool {
+  match @contact {
+    :steady => any record in @records { record.has_wait_ending(@steady_at, now) }
+    :lost(since) => @is_in_extra_time(now) and now >= since + @limits.outage_timeout
+    :pausing(_, _) => false
+  }
+}
+
+// Whether a wait for a passed check's result would be over by this time, but for an outage.
+spec fn Run.is_in_extra_time(self, now: Duration) -> Bool {
+  any record in @records {
+    record.is_passed_check() and record.has_wait_ending(@steady_at, now)
+  }
+}
+
+// When the next wait for a check's overdue result ends, or in an outage, when the run gives up on
+// it.
+fn Run.wait_time(self) -> Duration? {
+  claim every now: Duration { @has_wait_due(now) == (result is some(time) and now >= time) }
+
+  match @contact {
+    :steady => @records.filter_map(record => record.wait_end_after(@steady_at)).min()
+    :lost(since) => max(try @owed_time(), since + @limits.outage_timeout)
+    :pausing(_, _) => none
+  }
+}
+
+// When the next wait for a passed check's result would end, or none if they're all over.
+fn Run.owed_time(self) -> Duration? {
+  claim (result is none) == every record in @records { not record.is_owed_at(@steady_at) }
+  claim every now: Duration {
+    @is_in_extra_time(now) == (result is some(time) and now >= time)
   }
 
-  time = try @records.filter_map(record => record.listen_until()).max()
-  if now < time { time } else { none }
+  @records
+    .filter_map(record => if record.is_passed_check() {
+      record.wait_end_after(@steady_at)
+    } else {
+      none
+    })
+    .min()
 }

@@ -82,7 +82,7 @@ pub fn Supervisor.supervise(edit self) -> Stage {
   // It stops only when it's interrupted or cut off, or has no work left.
   claim (result is :interrupted and last is_interrupted returned true)
     or (result is :unreachable and last Run.is_cut_off returned true)
-    or (result is :ended and @run.is_over(@heard_until))
+    or (result is :ended and @run.is_over())
 
   // However short the outage timeout is, the first connection gets a fair try.
   @link.connect(max(@run.limits.outage_timeout, reconnect_interval))
@@ -115,14 +115,14 @@ pub fn Supervisor.close(edit self) {
 
 // When the schedule or the report next needs attention. It's none once the run is over.
 fn Supervisor.wake_time(self) -> Duration? {
-  claim (result is none) == @run.is_over(@heard_until)
+  claim (result is none) == @run.is_over()
   claim if result is some(time) {
     every now: Duration {
-      (@run.has_work_at(now) or @run.is_over(now) or now >= @save_time) == (now >= time)
+      (@run.has_work_at(now) or @run.has_wait_due(now) or now >= @save_time) == (now >= time)
     }
   }
 
-  min(try @run.wake_time(@heard_until), @save_time)
+  min(try @run.wake_time(), @save_time)
 }
 
 // Keeps the report current, in case the process is killed or the power fails. A full disk is no
