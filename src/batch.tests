@@ -53,3 +53,20 @@ test "a position is listed once, and can't smuggle in a command" {
 test "a row that isn't a vial is refused with its line" {
   expect refusal(each("B,rinse,,,1", "B,blank", "\"B")).contains("line 2")
 }
+
+test "a line break in a cell is refused, with the line where its row begins" {
+  (text, line) = each(
+    (
+      "{header.trim()},client\nS,standard,,1,5%,\nA,sample,,,,\nB,sample,,,,\"\nC,sample,,,,\"\nT,standard,,1,5%,\n",
+      4,
+    ),
+    ("{header}S1,standard,,1,5%\nW1,sample,\"North\rwell\",,\nS2,standard,,1,5%\n", 3),
+  )
+  expect parse(text) fails BadBatch { message: "line {line}: a cell has a line break in it" }
+}
+
+test "commas and quotes in names are still taken" {
+  rows = "S1,standard,,1,5%\r\nW1,sample,\"North, 6\"\" pipe\",,\r\nW2,sample,\"\"\"\",,\r\n"
+  batch = parse("{header.trim()}\r\n{rows}S2,standard,,1,5%\r\n")
+  expect batch.map(vial => copy vial.name) == ["", "North, 6\" pipe", "\"", ""]
+}

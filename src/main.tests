@@ -1302,3 +1302,22 @@ test "whenever an outage comes, a run never succeeds while a failure that was in
     expect result.exit_code == if can_be_heard { 1 } else { 4 }
   })
 }
+
+const ditto_rows = """
+  B0,blank,Water,,0.05
+  S1,standard,Nitrate,10,5%
+  W1,sample,North,,
+  W2,sample,",,
+  S2,standard,Nitrate,10,5%
+  W3,sample,",,
+  S3,standard,Nitrate,10,5%
+
+  """
+
+test "a batch with ditto marks is refused, in a dry run or a resume too" {
+  with_rows(ditto_rows, () => {
+    write_file("r1.csv", water_report)
+    arguments = each(command.replace("report.csv", "r2.csv"), resuming(2))
+    expect_refusal(arguments, "batch.csv: line 5: a cell has a line break")
+  })
+}
