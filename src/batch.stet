@@ -13,6 +13,9 @@ pub fn parse(text: Str) -> List<Vial> {
     result.size > 0 and has_brackets(result) and is_sound(result)
   }
 
+  // No row is hidden inside another, as it would be between two ditto marks.
+  claim if succeeds and csv.rows(text, ',') returns found { has_single_lines(found) }
+
   batch = read_vials(text) catch e {
     fail match e {
       BadBatch(bad) => bad
@@ -24,6 +27,12 @@ pub fn parse(text: Str) -> List<Vial> {
   if batch.is_empty() { fail BadBatch { message: "the batch has no vials" } }
   check_brackets(batch)
   batch
+}
+
+spec fn has_single_lines(rows: [List<Text>]) -> Bool {
+  every row in rows {
+    every cell in row { not cell.has('\r') and not cell.has('\n') }
+  }
 }
 
 // Whether each position is listed once, and each check's limits make sense.

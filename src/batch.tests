@@ -70,3 +70,42 @@ test "commas and quotes in names are still taken" {
   batch = parse("{header.trim()}\r\n{rows}S2,standard,,1,5%\r\n")
   expect batch.map(vial => copy vial.name) == ["", "North, 6\" pipe", "\"", ""]
 }
+
+table Cell     | written: Str    | has_break: Bool {
+  plain        | "North"         | false
+  quoted       | `"6"" pipe, N"` | false
+  ditto        | `"`             | false
+  quoted_lf    | "\"a\nb\""      | true
+  quoted_crlf  | "\"a\r\nb\""    | true
+  quoted_cr    | "\"a\rb\""      | true
+  only_a_break | "\"\n\""        | true
+  bare_cr      | "a\rb"          | true
+}
+
+// A row's name, and its cell in a column that the program doesn't use.
+data Typed { name: Cell?, client: Cell? }
+
+type TypedRows = List<Typed> where 1 <= it.size <= 5
+
+test "whatever is typed in its cells, an accepted batch has a vial for each line" (
+  heading: Cell?,
+  rows: TypedRows,
+  is_crlf: Bool,
+) {
+  var lines: List<Text> = ["{header.trim()},{heading?.written else "client"}"]
+  var cells: List<List<Cell?>> = [[heading]]
+  for at, row in rows {
+    lines.push("B{at},blank,{row.name?.written else ""},,1,{row.client?.written else ""}")
+    cells.push([row.name, row.client])
+  }
+
+  has_ditto = cells.any(row => row.has(:ditto))
+  first_break = cells.find_where(row => row.any(cell => cell?.has_break == true))
+  batch = parse(lines.join(if is_crlf { "\r\n" } else { "\n" })) catch e {
+    expect has_ditto
+      or (first_break is some(at) and e.message == "line {at + 1}: a cell has a line break in it")
+    return
+  }
+
+  expect batch.size == rows.size and first_break is none
+}
