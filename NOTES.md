@@ -15,7 +15,8 @@ Rules 1 to 11 hold within each run, and the rest hold across the runs of a batch
    makes up for it. Nor is a check ever injected again after a damaged result.
 5. Vials are injected one at a time, no more often than the retries allow, and never outside the
    bracket that the batch puts them in.
-6. However the run ends, the report has one row for every vial.
+6. However the run ends, the report has one row for every vial. No row of an accepted batch is hidden inside
+   another.
 7. A check's reading passes exactly when the number that the instrument sent is within the limits. A
    below-detection reading passes exactly when every concentration that it allows is, so it never passes
    a standard.
@@ -85,6 +86,8 @@ The rest:
 - Even on a working disk, a report that a kill leaves behind can be one step out of date, so a `pending`
   vial with no attempts may have been injected.
 - The report is UTF-8 with no byte-order mark, so Excel has to be told its encoding to show a `µ`.
+- A batch's line break is reported before any fault in its values, and a heading can't have one either. An
+  old report whose names have line breaks can't be resumed, since no batch that's accepted matches it.
 - A standard's tolerance has to be under 100%, and a sample can't have one.
 - A cell of the report that a spreadsheet would run as a formula gets a `'` in front. A reading never
   does. An old report's cells are copied as they are, so one that was typed in by hand gets none.

@@ -35,7 +35,9 @@ once the report is saved. A summary that can't be printed changes no exit code.
 ## The batch
 A CSV file with a row for each vial, in the order of injection. `vial` is the position that the
 instrument is sent, and each is listed once. Every sample needs a standard somewhere before it and
-after it. Numbers have up to six decimal places, and no `<`.
+after it. Numbers have up to six decimal places, and no `<`. **No cell can hold a line break,** whether CR
+or LF, in any column. That's what two lone `"`s make of the rows between them, so such a batch is refused.
+Commas and quotes are fine in a quoted cell, as in `"North, 6"" pipe"`.
 
     vial,kind,name,expected,tolerance
     1,blank,Reagent water,,0.05
@@ -221,7 +223,8 @@ The order of injections is the order in which they're requested, and the instrum
   has every check before them. When a check fails, exactly the samples that were tried since the last
   passing standard before it are invalid. Each of the other statuses is given exactly when it applies.
 - A batch that's accepted has a standard on both sides of each sample, each position once, and limits
-  that make sense. That its vials are the file's, and that a good file is accepted, are only tested.
+  that make sense. No cell of its file has a line break, so no row is hidden inside another. That its vials
+  are the file's, and that a good file is accepted, are only tested.
 
 **The report**
 - It has a row for each vial, in order, with that vial's own status and reading. The reading has the

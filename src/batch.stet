@@ -16,6 +16,7 @@ pub fn parse(text: Str) -> List<Vial> {
   // No row is hidden inside another, as it would be between two ditto marks.
   claim if succeeds and csv.rows(text, ',') returns found { has_single_lines(found) }
 
+  check_line_breaks(text)
   batch = read_vials(text) catch e {
     fail match e {
       BadBatch(bad) => bad
@@ -48,6 +49,26 @@ spec fn has_sound_limits(role: Role) -> Bool {
     :blank(limit) => limit >= 0
     :standard(expected, tolerance) => expected > 0 and 0 <= tolerance < 100
   }
+}
+
+// This comes before the other checks, since a row that has swallowed others may fail any of them.
+fn check_line_breaks(text: Str) {
+  claim if succeeds and csv.rows(text, ',') returns found { has_single_lines(found) }
+
+  var reader = csv.reader(text, ',')
+  loop {
+    has_row = reader.next() catch e {
+      has_break = e.kind is :bare_cr or e.line > reader.line
+      fail if has_break { line_break(reader.line) } else { BadBatch { message: "{e}" } }
+    }
+
+    if not has_row { return }
+    if reader.row.any(cell => cell.has('\r') or cell.has('\n')) { fail line_break(reader.line) }
+  }
+}
+
+fn line_break(line: Size) -> BadBatch {
+  BadBatch { message: "line {line}: a cell has a line break in it" }
 }
 
 fn read_vials(text: Str) -> List<Vial> {

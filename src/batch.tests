@@ -46,8 +46,9 @@ test "limits that make no sense are refused" {
 
 test "a position is listed once, and can't smuggle in a command" {
   expect refusal("B,blank,,,1\nB,blank,,,1") == "line 3: vial B is listed twice"
-  position = each("", "B 1", "\"B\nINJECT 1 A\"")
+  position = each("", "B 1", "B\tINJECT")
   expect refusal("{position},blank,,,1").contains("has to be one word of printable ASCII")
+  expect refusal("\"B\nINJECT 1 A\",blank,,,1") == "line 2: a cell has a line break in it"
 }
 
 test "a row that isn't a vial is refused with its line" {
@@ -63,6 +64,11 @@ test "a line break in a cell is refused, with the line where its row begins" {
     ("{header}S1,standard,,1,5%\nW1,sample,\"North\rwell\",,\nS2,standard,,1,5%\n", 3),
   )
   expect parse(text) fails BadBatch { message: "line {line}: a cell has a line break in it" }
+}
+
+test "a line break is named even if it leaves its row malformed" {
+  next_row = each("B2,blank,,\",1", "B2,blank,\"Well, deep\",,1")
+  expect refusal("\nB1,blank,\",,1\n{next_row}") == "line 3: a cell has a line break in it"
 }
 
 test "commas and quotes in names are still taken" {
