@@ -1321,3 +1321,48 @@ test "a batch with ditto marks is refused, in a dry run or a resume too" {
     expect_refusal(arguments, "batch.csv: line 5: a cell has a line break")
   })
 }
+
+// W1's first reading times out, and comes while S2's is awaited.
+fn with_late_sample(first: Str, retry: List<Text>, standard: Str, scene: fn()) {
+  with_quick_water(() => {
+    Instrument.plan("W1", [[(0s, "INJECTED ID"), (2500ms, "RESULT ID {first}")], says(retry)])
+    Instrument.plan("S2", [[(0s, "INJECTED ID"), (1s, "RESULT ID {standard}")]])
+    scene()
+  })
+}
+
+test "a sample's note says when two of its attempts read differently" {
+  (first, retry, row) = each(
+    ("50", "<0.01", "valid|<0.01|readings differ|2|read 50; read <0.01"),
+    ("3.0", "3", "valid|3||2|read 3; read 3"),
+  )
+  with_late_sample(first, ["RESULT ID {retry}"], "10", () => {
+    expect_run(0, both_valid, brief_outage)
+    expect row_of("W1") == row
+  })
+}
+
+test "that comes after the note's other text, and before any conflict" {
+  with_late_sample("50", ["RESULT ID <0.01", "FAULT ID lamp"], "12", () => {
+    expect_run(1, both_invalid, brief_outage)
+    note = "standard S2 failed; readings differ; conflicting replies"
+    expect row_of("W1") == "invalid|<0.01|{note}|2|read 50; read <0.01, then fault (lamp)"
+  })
+}
+
+test "a report whose readings differ, or whose check's result was damaged, is resumed as any other" {
+  differing =
+    water_report.replace("<0.01,,1,read <0.01", "<0.01,readings differ,2,read 50; read <0.01")
+  halted = water_report
+    .replace("valid,<0.01,,", "invalid,<0.01,standard S2 failed,")
+    .replace(
+      water_report.lines()[5],
+      "S2,standard,Nitrate,failed,,expected 10 within 5%,1,{was_damaged}",
+    )
+  with_rows(water_rows, () => {
+    write_file("r1.csv", differing)
+    expect_resume(2, "--dry-run", 0, south_again)
+    write_file("r1.csv", halted)
+    expect_refusal(resuming(2), "standard S2 failed in run 1, so give --reason")
+  })
+}
