@@ -193,6 +193,11 @@ fn rows(records: [Record], stage: Stage) -> List<Row> {
       }
   }
 
+  // Nobody is given one of a sample's readings with no warning that another has a different value.
+  claim every i, record in records {
+    if not record.is_check() and has_two_values(record) { has_warning(result[i].note) }
+  }
+
   judged = verdicts.judge(records)
   outcome = outcome_of(records, stage)
   List.filled_by(records.size, i => {
@@ -210,6 +215,22 @@ fn rows(records: [Record], stage: Stage) -> List<Row> {
       history: history_text(record),
     }
   })
+}
+
+spec fn has_two_values(record: Record) -> Bool {
+  any first in record.attempts {
+    any second in record.attempts {
+      first is :read(one)
+        and second is :read(other)
+        and (one.floor != other.floor
+          or one.ceiling != other.ceiling
+          or one.is_below_detection != other.is_below_detection)
+    }
+  }
+}
+
+spec fn has_warning(note: Str) -> Bool {
+  note.ends_with("readings differ") or note.ends_with("readings differ; conflicting replies")
 }
 
 // A report that's saved during the run is what a kill leaves behind. It can be a step out of date,

@@ -1,4 +1,4 @@
-import ./fixtures { connected_run, inject, limits, measure, reading_of, run_of }
+import ./fixtures { batch_of, connected_run, inject, limits, measure, reading_of, run_of }
 import ./protocol
 import ./schedule { Run }
 import ./vials { Vial }
@@ -195,4 +195,30 @@ test "whatever is said of one injection, its row shows any conflict, which decid
   }
 
   expect run.wake_time() == retry_time
+}
+
+type Retries = List<Said?> where 1 <= it.size <= 4
+
+test "whatever its attempts give, a sample's note says exactly when their readings differ" (
+  answers: Retries,
+  is_check: Bool,
+  stage: Stage,
+) {
+  position = if is_check { "S" } else { "a" }
+  var record = Record.new(batch_of(position)[0])
+  for at in 0..answers.size {
+    record.begin_attempt(1m)
+    _ = record.expire(at, 1m, 10m)
+  }
+
+  var shown = Set<Text>()
+  for at, answer in answers {
+    said = answer else continue
+    reply = protocol.parse_reply("ab", said.line.replace("ID", "ab-1-1")) else panic("it's a reply")
+    _ = record.hear(at, reply.news, 20m)
+    if said.reading != "" { shown.add(said.reading) }
+  }
+
+  note = rows([record], stage)[0].note
+  expect note.split_text("; ").has("readings differ") == (not is_check and shown.size > 1)
 }
