@@ -22,7 +22,8 @@ Rules 1 to 11 hold within each run, and the rest hold across the runs of a batch
    a standard.
 8. A vial that gave a reading isn't injected again, and the report never rounds or rewrites that reading.
    Nor does it replace the first reading to be heard, unless a result fails a check. A below-detection
-   reading never costs a sample a retry, and is never shown without its `<`.
+   reading never costs a sample a retry, and is never shown without its `<`. A sample whose attempts read
+   differently always has a note that says so.
 9. A check's failing result that arrives while the run waits for it always invalidates its samples. That
    wait never runs out during an outage.
 10. An outage never uses an attempt of a vial that wasn't sent.
@@ -60,6 +61,8 @@ The rest:
   fails the check. A `FAULT` that comes after either doesn't pause the run.
 - Two readings of one attempt conflict exactly when they're shown differently. So `<0.01` conflicts with
   `0.01`, `0.005` and `<0.02`, but not with `< 1.0e-2`.
+- `readings differ` compares each attempt's own reading. A result that came after its attempt's first `FAULT`
+  or `RESULT` isn't that, and gives only `conflicting replies`.
 - An `INJECTED` that comes after its timeout starts the wait for a reading. If its check has already
   passed, that changes no status and holds up no injection, though a failing result still counts.
   Otherwise a check doesn't pass until that wait is over.

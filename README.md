@@ -66,6 +66,10 @@ If the instrument contradicts itself about an attempt, the history gives its fir
 the first later one that's worded differently, and the result that failed the check if that's neither,
 as in `read 10, then fault (lamp), then read 12`. The row's note then ends with `conflicting replies`.
 
+A sample can have two readings, if one that timed out comes after all. The first to be heard is the one that's
+reported. If they're shown differently, its note says `readings differ`, whatever its status. That comes after
+any other text, but before `conflicting replies`, joined by `; `.
+
 | Status | Meaning |
 |-|-|
 | `valid` | A sample with a reading. The standards on both sides passed, as did every check before them |
@@ -230,6 +234,8 @@ The order of injections is the order in which they're requested, and the instrum
 - It has a row for each vial, in order, with that vial's own status and reading. The reading has the
   value that was sent, with its `<` if it had one, and a failed check is never shown with one that would
   pass it. Once a vial has a reading, it stays the same unless a result fails the check.
+- If two of a sample's attempts have readings that are 1e-14 or more apart, or only one of them has a `<`,
+  its note says `readings differ`. Smaller differences, and that no other row says so, are only tested.
 - The CSV text reads back as those rows, apart from the `'` that stops a spreadsheet from running a cell
   as a formula. If a reading is spelled like `-5.e-17`, with a point right before the `e`, that's checked on
   every save instead. Which cells get a `'` is only tested.
@@ -251,6 +257,6 @@ The order of injections is the order in which they're requested, and the instrum
 - A dry run or a refused resume saves nothing and connects to nothing.
 
 The rest is only tested: the options, the connection and its lines, signals, the log, the summary, a dry
-run's list, the report's kinds, notes, histories and conflicts, and what a kill or a failing disk leaves.
+run's list, the report's kinds, other notes, histories and conflicts, and what a kill or a failing disk leaves.
 Tests play the instrument, with generated readings, spacing, damage, contradictions, faults, outages, kills,
 disk failures and chains of resumes, and test/run.sh uses real sockets and signals.

@@ -326,7 +326,7 @@ test "a valid sample keeps its reading when an earlier injection's comes late" {
     Instrument.plan("a", [[(0s, "INJECTED ID"), (2500ms, "RESULT ID 1")], reads_at_once("2")])
     Instrument.plan("b", [[(0s, "INJECTED ID"), (1s, "RESULT ID 2")]])
     expect_run(0, "the run is complete: 2 valid, 3 passed", short_waits)
-    expect row_of("a") == "valid|2||2|read 1; read 2"
+    expect row_of("a") == "valid|2|readings differ|2|read 1; read 2"
   })
 }
 

@@ -215,6 +215,13 @@ pub fn Record.reading(self) -> Reading? {
   if failure is :read(reading) { reading } else { none }
 }
 
+// Whether two of its attempts have readings that the report words differently.
+pub fn Record.has_differing_readings(self) -> Bool {
+  @attempts.any(first => @attempts.any(second => {
+    first is :read(one) and second is :read(other) and not one.is_worded_like(other)
+  }))
+}
+
 // What there is to tell of one attempt, in the order in which it was heard.
 pub fn Record.history(self, attempt: Size) -> List<Attempt> {
   require attempt < @attempts.size

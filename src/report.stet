@@ -210,7 +210,7 @@ fn rows(records: [Record], stage: Stage) -> List<Row> {
       name: record.vial.name,
       status: if pending { "pending" } else { judged[i].name },
       reading: record.reading().map(reading => reading_text(reading)) else "",
-      note: with_conflicts(note, record),
+      note: with_warnings(note, record),
       attempts: record.attempts.size,
       history: history_text(record),
     }
@@ -248,9 +248,23 @@ fn note_for(record: Record, verdict: Verdict, outcome: Outcome) -> Text {
   }
 }
 
-fn with_conflicts(note: Str, record: Record) -> Text {
-  if record.conflicts.all(conflict => conflict is none) { return note }
-  if note.is_empty() { "conflicting replies" } else { "{note}; conflicting replies" }
+fn with_warnings(take note: Text, record: Record) -> Text {
+  claim if not record.is_check() and has_two_values(record) { has_warning(result) }
+
+  if not record.is_check() and record.has_differing_readings() {
+    add_remark(edit note, "readings differ")
+  }
+
+  if record.conflicts.any(conflict => conflict is not none) {
+    add_remark(edit note, "conflicting replies")
+  }
+
+  note
+}
+
+fn add_remark(edit note: Text, remark: Str) {
+  if not note.is_empty() { note.add("; ") }
+  note.add(remark)
 }
 
 fn history_text(record: Record) -> Text {
