@@ -34,3 +34,77 @@ test "the first connection gets a fair try and needs no pause, even after an out
   expect supervisor.supervise() is :ended and supervisor.run.records[0].attempts.size == 1
   expect (supervisor.now() - 1s * refusals).round_down(100ms) == 2200ms
 }
+
+// An instrument and a log. S1's first reading times out, and every other injection reads 10 at
+// once. After S1's retry, something arrives while each line of the log is held up: first a line of
+// chatter each time, and in the end S1's failure.
+type HeldLog {
+  chatter: Size,  // How many lines of the log get chatter.
+  backlog: Size,  // How many bytes come just ahead of the failure.
+  arrived: List<u8> = [],
+  read_up_to: Size = 0,
+  ids: List<Text> = [],
+  has_failed: Bool = false,
+  late_commands: Size = 0,
+}
+
+HeldLog is Log {
+  fn line(edit self, _line: LogLine) {
+    if @ids.size < 2 or @has_failed { return }
+    if @chatter > 0 {
+      @chatter -= 1
+      @arrived.extend("TRACE 1 0.0123456\n")
+    } else {
+      @arrived.extend("{"x".repeat(@backlog)}\nRESULT {@ids[0]} 12\n")
+      @has_failed = true
+    }
+  }
+
+  forward record, is_enabled
+}
+
+fn HeldLog.hand_over(edit self, edit into: List<u8>, max_bytes: Int) -> Int {
+  piece = @arrived[@read_up_to..].first_items(min(max_bytes, 65_536))
+  into.extend(piece)
+  @read_up_to += piece.size
+  piece.size
+}
+
+HeldLog is Net {
+  fn write(edit self, _c: net.Conn, bytes: [u8]) -> Net.write {
+    id = bytes.words().get(1)?.utf8_lossy() else panic("a command has an id")
+    @arrived.extend(if @ids.is_empty() { "INJECTED {id}\n" } else { "RESULT {id} 10\n" })
+    @ids.push(id)
+    if @has_failed { @late_commands += 1 }
+    :sent
+  }
+
+  fn read(edit self, _c: net.Conn, edit into: List<u8>, max_bytes: Int) -> Net.read {
+    count = @hand_over(edit into, max_bytes)
+    if count > 0 { :ok(count) } else { :timed_out }
+  }
+
+  fn read_some(edit self, _c: net.Conn, edit into: List<u8>, max_bytes: Int) -> Net.read_some {
+    :ok(@hand_over(edit into, max_bytes))
+  }
+
+  forward connect, close, listen, listen_as, accept, connect_public, write_pieces, write_counted
+  forward peek, write_some, wait_for_any, wait_for_close, bytes_written, unacked_bytes, peer_key
+  forward cancel_on_close, shutdown, cancel_holder, reset_on_close, is_open, keep_open
+  forward attach_to_task
+}
+
+fn expect_no_late_injection(chatter: Size, backlog: Size) {
+  _listener = net.listen("127.0.0.1", 7000)
+  peer = settings.parse_peer("127.0.0.1:7000") else panic("it's valid")
+  run = Run.new(batch_of("S1 a b c d e f g h S2"), limits)
+  var supervisor = Supervisor.new(run, Link.new(peer), "report.csv", none)
+  var held = HeldLog { chatter, backlog }
+  with Net, Log = edit held { expect supervisor.supervise() is :ended }
+  expect held.has_failed and held.late_commands == 0
+  expect supervisor.run.records[0].has_failed()
+}
+
+test "a failure that arrives while chatter is being logged stops the next injection" {
+  expect_no_late_injection(chatter: 4, backlog: 0)
+}
