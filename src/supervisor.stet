@@ -61,6 +61,13 @@ pub fn Supervisor.supervise(edit self) -> Stage {
   claim Supervisor.inject.calls.size
     == Run.start_next.calls.count(call => call.result is some(some(_)))
 
+  // The log and the disk can hold it up for any time, so it reads again between them and a command.
+  claim before Supervisor.inject(_, _) {
+    (after Log.line(_) returned _ { Net.read_some called })
+      and (after io.save(_, _) returned _ { Net.read_some called })
+      and after io.save(_, _) failed _ { Net.read_some called }
+  }
+
   // The schedule is given the real connection, and the real time.
   claim before Run.observe(_, connection, _) {
     last Link.state returned state and connection == state

@@ -108,3 +108,13 @@ fn expect_no_late_injection(chatter: Size, backlog: Size) {
 test "a failure that arrives while chatter is being logged stops the next injection" {
   expect_no_late_injection(chatter: 4, backlog: 0)
 }
+
+type Chatter = Int where 0 <= it <= 25  // The run logs more lines than this.
+type Pieces = Int where 0 <= it <= 3
+
+test "whichever line of the log is held up, and whatever piles up, no injection follows a failure" (
+  chatter: Chatter,
+  megabytes: Pieces,
+) {
+  expect_no_late_injection(chatter, backlog: megabytes << 20)
+}
