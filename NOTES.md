@@ -10,7 +10,7 @@ Rules 1 to 11 hold within each run, and the rest hold across the runs of a batch
 
 1. A sample is called valid only if it has a reading, and the standards before and after it passed.
 2. When a check fails, every sample injected since the last passing standard is called invalid.
-3. Once a check has failed, no other injection starts.
+3. Once a check's failure has arrived, no other injection starts, however long the log or the disk was held up.
 4. A reading that's out of tolerance stands. The vial isn't injected again, and no other reading
    makes up for it. Nor is a check ever injected again after a damaged result.
 5. Vials are injected one at a time, no more often than the retries allow, and never outside the
@@ -83,6 +83,9 @@ The rest:
 - A vial isn't due during the pause after a fault, so it doesn't end the run in an outage until that's over.
 - Once an outage is drawing out a passed check's wait, its timeout ends the run even if other readings are
   still awaited. A loss that's noticed only after the wait's end, as during a slow save, draws it out too.
+- A log that isn't being read holds the run up. All that arrived meanwhile is then heard before anything is
+  injected or times out, as is a signal. An instrument that's still ahead after 64 MB is taken to be one that
+  never stops, and the run goes on by what it has read, so that it still ends.
 - A halted run waits for the readings that are on their way, and an interrupted one doesn't.
 - If the report can't be saved during the run, that's logged and the run goes on. It's tried again
   every 30 seconds, and until then the file may call samples `valid` that no longer are.

@@ -198,8 +198,9 @@ The order of injections is the order in which they're requested, and the instrum
 - News of one injection decides nothing of another. Its first result or fault is kept, even after a
   timeout, and gives way only to a result that fails the check.
 - A result that's out of tolerance or isn't a number fails its check however late in the run it's heard,
-  and the failure is never undone. No injection starts after that. Hearing what has arrived before each
-  injection is only tested, and nothing is heard once the run has ended.
+  and the failure is never undone. No injection starts after that, and the connection is always read
+  between a write to the log or the report and the next injection. That it's read to the end of what has
+  arrived is only tested, and nothing is heard once the run has ended.
 
 **The schedule**
 - No injection starts until the last one has been answered or has timed out, or during the pause after
@@ -259,4 +260,5 @@ The order of injections is the order in which they're requested, and the instrum
 The rest is only tested: the options, the connection and its lines, signals, the log, the summary, a dry
 run's list, the report's kinds, other notes, histories and conflicts, and what a kill or a failing disk leaves.
 Tests play the instrument, with generated readings, spacing, damage, contradictions, faults, outages, kills,
-disk failures and chains of resumes, and test/run.sh uses real sockets and signals.
+disk failures and chains of resumes, and the scripts in test/ use real sockets, signals and a log that's
+held up.

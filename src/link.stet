@@ -16,6 +16,8 @@ pub type Link {
   connection: net.Conn? = none,
   splitter: Splitter,
   is_unanswered: Bool = false,  // Nothing has arrived since this connection's last command.
+  // The last read stopped at its limit, so more may be waiting.
+  pub readonly is_behind: Bool = false,
   was_lost: Bool = false,
   last_try: MonotonicTime? = none,
 }
@@ -56,6 +58,10 @@ pub fn Link.send(edit self, command: Str) {
 // Waits up to `patience` for something to arrive, and returns all the lines that have. With no
 // connection it tries for one instead, so a call never both loses a connection and replaces it.
 pub fn Link.receive(edit self, patience: Duration) -> List<Line> {
+  claim if patience == 0s and @state() is not :closed {
+    Net.read_some called and Log.line never called
+  }
+
   if @cut_line() is some(line) { return [line] }
 
   var bytes = List<u8>()
@@ -70,6 +76,7 @@ pub fn Link.receive(edit self, patience: Duration) -> List<Line> {
 
   @read_waiting_bytes(edit bytes)
   if not bytes.is_empty() { @is_unanswered = false }
+  @is_behind = bytes.size >= max_burst_bytes
   var lines = @splitter.feed(bytes)
   if @cut_line() is some(line) { lines.push(line) }
   lines

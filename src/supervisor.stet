@@ -14,6 +14,11 @@ import ./schedule { Injection, Run }
 // How long after a save has failed it's tried again, if no news comes first.
 const save_retry_delay = 30s
 
+// How many times in a row the loop goes back to read more of a backlog. At two bursts each, that's
+// 64 MB, which is more than a system holds for a connection. A device that's still ahead by then
+// may never stop, and mustn't keep the run from ending.
+const max_rounds_behind = 32
+
 pub type Supervisor {
   pub readonly run: Run,
   link: Link,
@@ -23,6 +28,8 @@ pub type Supervisor {
   began: MonotonicTime,
   heard_until: Duration = 0s,     // What had arrived by this time has been read.
   save_time: Duration = forever,  // When the report is next saved, if it's out of date.
+  // Writing the log can block, so its lines wait here for a time when that does no harm.
+  unlogged: List<LogLine> = [],
 }
   // The run is never swapped for another, which could forget a failure.
   claim every method {
@@ -93,14 +100,24 @@ pub fn Supervisor.supervise(edit self) -> Stage {
 
   // However short the outage timeout is, the first connection gets a fair try.
   @link.connect(max(@run.limits.outage_timeout, reconnect_interval))
+  var rounds_behind = 0
   loop {
-    // What has arrived is heard first, since it may forbid the next injection.
+    @listen(0s)
+    @write_log()
+    _ = tasks.sleep(1us)  // A signal that came meanwhile only arrives at a wait, and 0s won't do.
+
+    // What has arrived by now is heard first, since it may forbid the next injection. Nothing that
+    // can block comes between the two.
     @listen(0s)
     if is_interrupted() { return :interrupted }
+    rounds_behind = if @link.is_behind { rounds_behind + 1 } else { 0 }
+    if 0 < rounds_behind <= max_rounds_behind { continue }
+
     @expire()
     @run.observe(@link.state(), @heard_until)
 
     if @save_time <= @now() {
+      @write_log()
       @save_progress()  // That takes time, so the loop listens again before it injects.
     } else if @run.start_next(@now()) is some(injection) {
       @inject(injection)
@@ -108,6 +125,7 @@ pub fn Supervisor.supervise(edit self) -> Stage {
       return :unreachable
     } else {
       wake_time = @wake_time() else return :ended
+      @write_log()
       @listen(wake_time - @now())
     }
   }
@@ -118,6 +136,12 @@ pub fn Supervisor.supervise(edit self) -> Stage {
 pub fn Supervisor.close(edit self) {
   @link.close()
   @listen(0s)
+  @write_log()
+}
+
+fn Supervisor.write_log(edit self) {
+  for line in @unlogged { Log.line(line) }
+  @unlogged.clear()
 }
 
 // When the schedule or the report next needs attention. It's none once the run is over.
@@ -143,6 +167,10 @@ fn Supervisor.save_progress(edit self) {
 }
 
 fn Supervisor.expire(edit self) {
+  claim if @link.state() is not :closed {
+    (old @link).state() is not :closed and Log.line never called
+  }
+
   for injection in @run.expire(@now()) {
     @announce(injection)
     attempt = @run.records[injection.index].attempts[injection.attempt]
@@ -152,6 +180,9 @@ fn Supervisor.expire(edit self) {
 
 fn Supervisor.inject(edit self, injection: Injection) {
   proved require @link.state() is not :closed
+
+  // Nothing holds the command up.
+  claim before Link.send(_, _) { Log.line never called and io.save never called }
 
   // The command names this injection, and its own vial.
   claim Link.send.calls.size == 1
@@ -176,6 +207,11 @@ fn Supervisor.listen(edit self, patience: Duration) {
       and lines.get(protocol.parse_line.calls.size) == line
   }
 
+  // Nothing can hold it up once it has read a connection that's still open.
+  claim if patience == 0s and @link.state() is not :closed {
+    Net.read_some called and Log.line never called
+  }
+
   // The clock is read first, so that no wait ends with its last moments unheard.
   claim before Link.receive(_, _) { Supervisor.now called }
   claim Supervisor.now.calls.size > 0 and Supervisor.now.calls[0].result == @heard_until
@@ -198,7 +234,7 @@ fn Supervisor.listen(edit self, patience: Duration) {
   @heard_until = @now()
   for line in @link.receive(patience) {
     reply = protocol.parse_line(@tag, line)
-    if not (reply is some(Reply { injection, news }) and @hear(injection, news)) { ignore(line) }
+    if not (reply is some(Reply { injection, news }) and @hear(injection, news)) { @ignore(line) }
     @hear_damage(line, reply)
   }
 }
@@ -213,11 +249,11 @@ fn Supervisor.hear_damage(edit self, line: Line, reply: Reply?) {
   }
 }
 
-fn ignore(line: Line) {
+fn Supervisor.ignore(edit self, line: Line) {
   match line {
-    :whole(text) => if not text.is_blank() { Log.line("ignored {text}") }
-    :overlong(_, _) => Log.line("ignored a line of over {max_line_bytes} bytes")
-    :cut_short(text) => Log.line("ignored {text}, which was cut short")
+    :whole(text) => if not text.is_blank() { @unlogged.push("ignored {text}") }
+    :overlong(_, _) => @unlogged.push("ignored a line of over {max_line_bytes} bytes")
+    :cut_short(text) => @unlogged.push("ignored {text}, which was cut short")
   }
 }
 
@@ -242,7 +278,7 @@ fn Supervisor.announce(edit self, injection: Injection) {
     ""
   }
 
-  Log.line(
+  @unlogged.push(
     system.unquoted_line(
       "{Clock.now()} {record.vial.title()}, attempt {injection.attempt + 1}: {report.describe(latest)}{remark}"
     )

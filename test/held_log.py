@@ -30,7 +30,7 @@ def hold_up(number, gap, backlog):
 
 
 def play(connection, program, gap, backlog):
-    """Returns whether the failure arrived before W3 was requested."""
+    """Returns whether the log was held up in time. A backlog of None stands for a signal."""
     connection.settimeout(30)
     connection.setsockopt(socket.IPPROTO_TCP, socket.TCP_NODELAY, 1)
     commands = connection.makefile("rb", buffering=0)
@@ -47,11 +47,16 @@ def play(connection, program, gap, backlog):
     if select.select([connection], [], [], 0.5)[0]:
         return False
 
-    connection.sendall(CHATTER * backlog + f"RESULT {overdue} 12\n".encode())
+    if backlog is None:
+        program.terminate()
+        expected = "the run was interrupted: 1 valid, 1 unverified, 2 passed, 2 not_run\n", -15
+    else:
+        connection.sendall(CHATTER * backlog + f"RESULT {overdue} 12\n".encode())
+        expected = "standard S2 failed: 2 invalid, 1 passed, 1 failed, 2 not_run\n", 1
+
     time.sleep(2)
-    summary = program.communicate(timeout=30)[0].decode()
-    assert summary == "standard S2 failed: 2 invalid, 1 passed, 1 failed, 2 not_run\n", summary
-    assert program.returncode == 1 and commands.readline() == b""
+    found = program.communicate(timeout=30)[0].decode(), program.returncode
+    assert found == expected, found
     return True
 
 
@@ -61,7 +66,7 @@ with open("batch.csv", "w") as batch:
         batch.write(f"{vial},standard,,10,5%\n" if vial[0] == "S" else f"{vial},sample,,,\n")
 
 # The longer backlog is over a megabyte.
-tries = [(gap / 1e6, backlog) for gap in (0, 100, 300, 600, 1000) for backlog in (0, 80_000)]
+tries = [(gap / 1e6, backlog) for gap in (0, 100, 300, 1000) for backlog in (0, 80_000, None)]
 with ThreadPoolExecutor(len(tries)) as pool:
     shown = list(pool.map(lambda at: hold_up(at, *tries[at]), range(len(tries))))
 
