@@ -27,6 +27,9 @@ table Fate        | confirms: Duration | delay: Duration | is_bad: Bool {
   tardy           | 2m                 | 4m              | false
   tardy_bad       | 8m                 | 18m             | true
   tardy_lost      | 8m                 | forever         | false
+  damaged         | 0s                 | 2m              | false
+  late_damaged    | 0s                 | 13m             | false
+  bare_damaged    | forever            | 30s             | false
 }
 
 type Kinds = List<Kind> where it.size <= 8
@@ -39,11 +42,12 @@ data Shot {
   began: Duration,
   was_confirmed: Bool = false,
   was_read: Bool = false,
+  was_damaged: Bool = false,
 }
 
 // When the instrument next has something to say about it.
 fn Shot.due(self) -> Duration {
-  if @was_read { return forever }
+  if @was_read or @was_damaged { return forever }
   @began + if @was_confirmed { @fate.delay } else { min(@fate.confirms, @fate.delay) }
 }
 
@@ -69,6 +73,9 @@ fn play(edit run: Run, kinds: [Kind], fates: [Fate]) -> List<Shot> {
       if not shot.was_confirmed and shot.fate.confirms < shot.fate.delay {
         _ = run.hear(shot.injection, :injected, now)
         shot.was_confirmed = true
+      } else if shot.fate is :damaged | :late_damaged | :bare_damaged {
+        _ = run.hear(shot.injection, :damaged, now)
+        shot.was_damaged = true
       } else {
         good = if shot.kind is :blank { Amount(0) } else { Amount(10) }
         reading = reading_of(if shot.fate.is_bad { 50 } else { good })
@@ -100,8 +107,9 @@ fn play(edit run: Run, kinds: [Kind], fates: [Fate]) -> List<Shot> {
   panic("the run never ended")
 }
 
+// This instrument never sends a damaged result again.
 fn is_failure(shot: Shot) -> Bool {
-  shot.kind is not :sample and shot.was_read and shot.fate.is_bad
+  shot.kind is not :sample and (shot.was_damaged or (shot.was_read and shot.fate.is_bad))
 }
 
 // Whether this is an unanswered injection of a check that passed by another.
