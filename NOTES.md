@@ -4,6 +4,9 @@
 - **Should a check's timeout cut short a line that hasn't ended?** It doesn't, since the rest may be on its
   way. So after `RESULT id 12` with no LF, on a connection that stays open, the check is retried. It still
   fails, once that line is ended by the next reply or cut short.
+- **Which gives way when an instrument never stops talking, rule 3 or rule 11?** Rule 3 does. If 64 MB have
+  been read without catching up, the run goes on by what it has read so far, so that it still ends. A failure
+  behind such a flood counts only once it's reached.
 
 ## Rules that must always hold
 Rules 1 to 11 hold within each run, and the rest hold across the runs of a batch that's resumed.
@@ -80,12 +83,12 @@ The rest:
   `--retry-delay 0s` there's no pause, so that can happen on each connection that's accepted and closed.
 - An outage that's there from the start counts from then. The first try for a connection gets a second
   even if `--outage-timeout` is less, and one that gets no answer can last 10 seconds.
-- A vial isn't due during the pause after a fault, so it doesn't end the run in an outage until that's over.
+- A vial isn't due during the pause after a fault, so an outage doesn't end the run for its sake until
+  that's over.
 - Once an outage is drawing out a passed check's wait, its timeout ends the run even if other readings are
   still awaited. A loss that's noticed only after the wait's end, as during a slow save, draws it out too.
-- A log that isn't being read holds the run up. All that arrived meanwhile is then heard before anything is
-  injected or times out, as is a signal. An instrument that's still ahead after 64 MB is taken to be one that
-  never stops, and the run goes on by what it has read, so that it still ends.
+- A log that isn't being read holds the run up. Any lines or signal that came meanwhile are then heard before
+  anything is injected or times out.
 - A halted run waits for the readings that are on their way, and an interrupted one doesn't.
 - If the report can't be saved during the run, that's logged and the run goes on. It's tried again
   every 30 seconds, and until then the file may call samples `valid` that no longer are.

@@ -200,7 +200,7 @@ The order of injections is the order in which they're requested, and the instrum
 - A result that's out of tolerance or isn't a number fails its check however late in the run it's heard,
   and the failure is never undone. No injection starts after that, and the connection is always read
   between a write to the log or the report and the next injection. That it's read to the end of what has
-  arrived is only tested, and nothing is heard once the run has ended.
+  arrived, up to 64 MB, is only tested, and nothing is heard once the run has ended.
 
 **The schedule**
 - No injection starts until the last one has been answered or has timed out, or during the pause after
