@@ -21,8 +21,11 @@ pub fn stays_silent() -> Script { [] }
 // What it does after a HANGUP. For this long it refuses connections, or else closes each at once.
 pub data Outage { lasts: Duration = 0s, accepts: Bool = false }
 
-// A vial whose scripts have run out reads well: 10 for a standard, 0 for a blank and 3 for a
-// sample.
+pub fn good_reading(position: Str) -> Str {
+  if position.starts_with("S") { "10" } else if position.starts_with("B") { "0" } else { "3" }
+}
+
+// A vial whose scripts have run out gives its good reading.
 pub type Bench {
   scripts: Map<Text, List<Script>> = Map(),
   positions: List<Text> = [],
@@ -72,9 +75,7 @@ pub fn Bench.begin(
     return scripts.remove(0)
   }
 
-  reads(
-    if position.starts_with("S") { "10" } else if position.starts_with("B") { "0" } else { "3" }
-  )
+  reads(good_reading(position))
 }
 
 // Lines that aren't due yet, or that came due with nobody connected, the soonest first.

@@ -7,32 +7,48 @@ import server/scenarios {
   run_command,
 }
 import ./fake_instrument {
-  Bench, Instrument, Outage, faults, loses_result, reads, reads_at_once, says, stays_silent,
+  Bench, Instrument, Outage, faults, good_reading, loses_result, reads, reads_at_once, says,
+  stays_silent,
 }
-import ./fixtures { complete_report, failed_report, nitrate_batch }
+import ./fixtures { batch_of, complete_report, failed_report, nitrate_batch }
 
 with scenarios, Instrument = Bench.new()
 
 const command = "batch.csv --instrument 127.0.0.1:7000 --report report.csv"
 
-// The batch has a vial for each word. S is a standard of 10 within 5%, and B is a blank.
-fn with_batch(positions: Str, scene: fn()) {
-  var rows = ""
-  for position in positions.words() {
-    rows += match position[0] {
-      'S' => "{position},standard,,10,5%\n"
-      'B' => "{position},blank,,,0.1\n"
-      else => "{position},sample,,,\n"
-    }
-  }
-
-  with_rows(rows, scene)
+// Plays a scene on a machine that has batch.csv, and any old report in r1.csv.
+fn with_files(batch_text: Str, old_text: Str? = none, scene: fn()) {
+  var files: List<(Str, [u8])> = [("batch.csv", batch_text)]
+  if old_text is some(text) { files.push(("r1.csv", text)) }
+  scenarios.run(main, autostart: false, files: files, beside: fake_instrument.serve, scene)
 }
 
-fn with_rows(rows: Str, scene: fn()) {
-  text = "vial,kind,name,expected,tolerance\n{rows}"
-  files: [(Str, [u8])] = [("batch.csv", text)]
-  scenarios.run(main, autostart: false, files: files, beside: fake_instrument.serve, scene)
+const batch_headings = "vial,kind,name,expected,tolerance\n"
+
+// The batch is the one that `batch_of` makes of these words.
+fn with_batch(positions: Str, scene: fn()) {
+  rows = batch_of(positions).map(vial => {
+    limits = match vial.role {
+      :sample => ","
+      :blank(limit) => ",{limit}"
+      :standard(expected, tolerance) => "{expected},{tolerance}%"
+    }
+
+    "{vial.position},{vial.role.kind()},{vial.name},{limits}\n"
+  })
+
+  with_files(batch_headings + rows.join(""), scene)
+}
+
+// Each vial's first injection gives its good reading at once, unless the scene has other plans.
+fn with_quick_batch(positions: Str, scene: fn()) {
+  with_batch(positions, () => {
+    for position in positions.words() {
+      Instrument.plan(position, [reads_at_once(good_reading(position))])
+    }
+
+    scene()
+  })
 }
 
 // One column of a report, with a space between its cells.
@@ -63,15 +79,6 @@ fn expect_run(exit_code: Int, summary: Str, options: Str = "") {
 }
 
 const short_waits = "--inject-timeout 1s --result-timeout 2s --retry-delay 500ms"
-
-// Five vials that are answered at once, unless the scene has other plans. The samples read 2.
-fn with_quick_batch(scene: fn()) {
-  with_batch("S1 a S3 b S5", () => {
-    for standard in ["S1", "S3", "S5"] { Instrument.plan(standard, [reads_at_once("10")]) }
-    for sample in ["a", "b"] { Instrument.plan(sample, [reads_at_once("2")]) }
-    scene()
-  })
-}
 
 test "samples are injected while earlier results are awaited, and those may come in any order" {
   with_batch("B1 S1 a b c S2", () => {
@@ -109,7 +116,7 @@ fn run_with_readings(readings: Str, exit_code: Int, summary: Str) -> Text {
 }
 
 fn four_vials(limits: Str = "10,5%") -> Text {
-  "S1,standard,,{limits}\nA,sample,,,\nB,blank,,,0.05\nS2,standard,,{limits}\n"
+  "{batch_headings}S1,standard,,{limits}\nA,sample,,,\nB,blank,,,0.05\nS2,standard,,{limits}\n"
 }
 
 const all_good = "the run is complete: 1 valid, 3 passed"
@@ -117,7 +124,7 @@ const unreachable = "the instrument couldn't be reached"
 const last_failed = "standard S2 failed: 1 invalid, 2 passed, 1 failed"
 
 test "a reading with many digits counts, and is reported and logged as it was written" {
-  with_rows(four_vials(), () => {
+  with_files(four_vials(), () => {
     readings = "10 2.3456789 -5.551115123125783e-17 9.999999999999998"
     log = run_with_readings(readings, 0, all_good)
     expect column("reading") == readings
@@ -127,7 +134,7 @@ test "a reading with many digits counts, and is reported and logged as it was wr
 }
 
 test "only a reading that needs over six places is reported as it was written" {
-  with_rows(four_vials(), () => {
+  with_files(four_vials(), () => {
     barely = "9.50000000000000000000000000000000000000001"
     _ = run_with_readings("{barely} 1.2e-9 0 10.500000000", 0, all_good)
     expect column("reading") == "{barely} 1.2e-9 0 10.5"
@@ -135,7 +142,7 @@ test "only a reading that needs over six places is reported as it was written" {
 }
 
 test "a reading isn't rounded into tolerance" {
-  with_rows(four_vials(), () => {
+  with_files(four_vials(), () => {
     _ = run_with_readings("10 3 0 10.5000001", 1, last_failed)
     expect column("reading") == "10 3 0 10.5000001"
     expect column("history") == "read 10 read 3 read 0 read 10.5000001"
@@ -143,7 +150,7 @@ test "a reading isn't rounded into tolerance" {
 }
 
 test "a limit that has over six places is exact too" {
-  with_rows(four_vials("0.000003,50%"), () => {
+  with_files(four_vials("0.000003,50%"), () => {
     _ = run_with_readings("0.0000045 3 0 1.4999999e-6", 1, last_failed)
     expect column("status") == "passed invalid passed failed"
   })
@@ -155,7 +162,7 @@ test "a batch's numbers can have six places, and no more" {
     ("S1,standard,Nitrate,10,5.0000001%", "tolerance"),
     ("B1,blank,Water,,0.0000001", "tolerance"),
   )
-  with_rows("{row}\n", () => {
+  with_files("{batch_headings}{row}\n", () => {
     result = run_command(command)
     expect result.exit_code == 2 and result.stdout == "" and result.stderr.contains(problem)
   })
@@ -163,7 +170,7 @@ test "a batch's numbers can have six places, and no more" {
 
 test "a batch with six places in its limits is run" {
   rows = "S1,standard,Nitrate,10.000001,2.000001%\nA,sample,Well,,\nS2,standard,Nitrate,10,5%\n"
-  with_rows(rows, () => {
+  with_files(batch_headings + rows, () => {
     options = "--retries 1 --retry-delay 0s --outage-timeout 1s"
     result = run_command("{command.replace("7000", "1")} {options}")
     expect result.stdout == "{unreachable}: 3 not_run\n" and result.exit_code == 4
@@ -275,18 +282,18 @@ test "the run stays open for a passed standard's overdue reading" {
     ("BUSY", 0, "passed valid passed valid passed", "10", 4s),
     ("INJECTED ID", 0, "passed valid passed valid passed", "10", 4s),
   )
-  with_quick_batch(() => {
+  with_quick_batch("S1 a S3 b S5", () => {
     Instrument.plan("S5", [[(0s, "INJECTED ID"), (3s, late)], reads_at_once("10")])
     began = Clock.monotonic()
     expect run_command("{command} {short_waits}").exit_code == exit_code
     expect lasts <= Clock.monotonic() - began < lasts + 200ms
-    expect column("status") == statuses and column("reading") == "10 2 10 2 {reading}"
+    expect column("status") == statuses and column("reading") == "10 3 10 3 {reading}"
   })
 }
 
 test "that wait counts from the injection's timeout, or else from its late INJECTED" {
   (late, lasts) = each(("BUSY", 3s), ("INJECTED ID", 4500ms))
-  with_quick_batch(() => {
+  with_quick_batch("S1 a S3 b S5", () => {
     Instrument.plan("S3", [[(2500ms, late)], reads_at_once("10")])
     began = Clock.monotonic()
     expect_run(0, "the run is complete: 2 valid, 3 passed", short_waits)
@@ -295,7 +302,7 @@ test "that wait counts from the injection's timeout, or else from its late INJEC
 }
 
 test "that wait changes no status, and an interrupt ends it" {
-  with_quick_batch(() => {
+  with_quick_batch("S1 a S3 b S5", () => {
     Instrument.plan("S5", [says(["INJECTED ID"]), reads_at_once("10")])
     process = start_command("{command} {short_waits}")
     wait(3s)
@@ -307,7 +314,7 @@ test "that wait changes no status, and an interrupt ends it" {
 }
 
 test "a late INJECTED for a standard that has passed changes no status, and holds nothing up" {
-  with_quick_batch(() => {
+  with_quick_batch("S1 a S3 b S5", () => {
     Instrument.plan("S3", [[(2s, "INJECTED ID")], reads_at_once("10")])
     Instrument.plan("b", [[(0s, "INJECTED ID"), (1800ms, "RESULT ID 2")]])
     Instrument.plan("S5", [reads_at_once("12")])
@@ -317,12 +324,12 @@ test "a late INJECTED for a standard that has passed changes no status, and hold
     expect process.wait_for_exit(1s) == 130
     expect column("status") == "passed valid passed invalid failed"
     expect Instrument.injected() == "S1 a S3 S3 b S5" and Instrument.gaps().last() == 1800ms
-    expect column("history") == "read 10 read 2 injected; read 10 read 2 read 12"
+    expect column("history") == "read 10 read 3 injected; read 10 read 2 read 12"
   })
 }
 
 test "a valid sample keeps its reading when an earlier injection's comes late" {
-  with_quick_batch(() => {
+  with_quick_batch("S1 a S3 b S5", () => {
     Instrument.plan("a", [[(0s, "INJECTED ID"), (2500ms, "RESULT ID 1")], reads_at_once("2")])
     Instrument.plan("b", [[(0s, "INJECTED ID"), (1s, "RESULT ID 2")]])
     expect_run(0, "the run is complete: 2 valid, 3 passed", short_waits)
@@ -333,7 +340,7 @@ test "a valid sample keeps its reading when an earlier injection's comes late" {
 test "a standard's history shows the first contradiction, and the result that failed it" {
   (last, exit_code, status, ending) =
     each(("BUSY", 0, "passed|10", ""), ("RESULT ID 12", 1, "failed|12", ", then read 12"))
-  with_quick_batch(() => {
+  with_quick_batch("S1 a S3 b S5", () => {
     lines = "RESULT ID 10\nRESULT ID 10.0\nFAULT ID lamp\nFAULT ID door\n{last}"
     Instrument.plan("S1", [says(["INJECTED ID", lines])])
     expect run_command("{command} {short_waits}").exit_code == exit_code
@@ -343,7 +350,7 @@ test "a standard's history shows the first contradiction, and the result that fa
 }
 
 test "a sample's second result is saved and logged as a conflict, and changes nothing else" {
-  with_quick_batch(() => {
+  with_quick_batch("S1 a S3 b S5", () => {
     Instrument.plan("a", [[(0s, "RESULT ID 2"), (500ms, "RESULT ID 7")]])
     Instrument.plan("S3", [[(0s, "INJECTED ID"), (1s, "RESULT ID 10")]])
     process = start_command("{command} {short_waits}")
@@ -361,11 +368,11 @@ test "a standard's result fails it even if it has tabs, or its line is too long"
     ("RESULT\tID\t12", "12", "read 12"),
     ("RESULT ID 12.{"0".repeat(5000)}", "", "not a number (its line is too long)"),
   )
-  with_quick_batch(() => {
+  with_quick_batch("S1 a S3 b S5", () => {
     Instrument.plan("S3", [says(["INJECTED ID", line]), reads_at_once("10")])
     expect_run(1, "standard S3 failed: 1 invalid, 1 passed, 1 failed, 2 not_run", short_waits)
-    expect Instrument.injected() == "S1 a S3" and column("reading") == "10 2 {reading}  "
-    expect column("history") == "read 10 read 2 {history}  "
+    expect Instrument.injected() == "S1 a S3" and column("reading") == "10 3 {reading}  "
+    expect column("history") == "read 10 read 3 {history}  "
   })
 }
 
@@ -416,7 +423,7 @@ test "a minute's outage doesn't end the run, or use up a standard's attempts" {
 }
 
 test "after a lost connection, what's owed is heard before anything is injected" {
-  with_quick_batch(() => {
+  with_quick_batch("S1 a S3 b S5", () => {
     Instrument.plan("a", [says(["INJECTED ID", "HANGUP", "RESULT ID 2"])])
     Instrument.plan_outage(Outage { lasts: 1s })
     options = "{short_waits.replace("2s", "5s")} --retries 0"
@@ -427,7 +434,7 @@ test "after a lost connection, what's owed is heard before anything is injected"
 }
 
 test "a failure that was owed during an outage stops the next injection" {
-  with_quick_batch(() => {
+  with_quick_batch("S1 a S3 b S5", () => {
     Instrument.plan("S3", [
       [(0s, "INJECTED ID"), (2500ms, "RESULT ID 12")],
       says(["RESULT ID 10", "HANGUP"]),
@@ -473,7 +480,7 @@ test "an instrument that isn't there is tried once a second, until the outage ha
 }
 
 test "an outage that goes on ends the run, even if connections are accepted and closed" {
-  with_quick_batch(() => {
+  with_quick_batch("S1 a S3 b S5", () => {
     Instrument.plan("a", [says(["INJECTED ID", "HANGUP"])])
     Instrument.plan_outage(Outage { lasts: 1h, accepts: each(false, true) })
     options = "{short_waits.replace("500ms", each("500ms", "30s"))} --outage-timeout 2s"
@@ -702,12 +709,6 @@ test "an interrupt during a slow save still gets a final report" {
   })
 }
 
-// The nitrate batch, with this text in r1.csv.
-fn with_old_report(text: Str, scene: fn()) {
-  files: [(Str, [u8])] = [("batch.csv", nitrate_batch), ("r1.csv", text)]
-  scenarios.run(main, autostart: false, files: files, beside: fake_instrument.serve, scene)
-}
-
 // The command for this run, which resumes the report of the one before.
 fn resuming(run: Int) -> Text {
   "batch.csv --instrument 127.0.0.1:7000 --report r{run}.csv --resume r{run - 1}.csv"
@@ -745,7 +746,7 @@ const failed_again =
   "standard S2 failed: 2 passed, 1 failed, 7 not_run; 2 of 5 samples valid in all"
 
 test "a resumed run injects the outstanding samples and their checks, and adds to the report" {
-  with_old_report(failed_report, () => {
+  with_files(nitrate_batch, failed_report, () => {
     expect_resume(2, new_lamp, 0, all_valid)
     expect Instrument.injected() == ten_vials
     expect added_rows(2).map(row => copy row[0]).join(" ") == ten_vials
@@ -757,7 +758,7 @@ test "a resumed run injects the outstanding samples and their checks, and adds t
 }
 
 test "a resumed run's failure leaves earlier samples valid, and its report can be resumed" {
-  with_old_report(failed_report, () => {
+  with_files(nitrate_batch, failed_report, () => {
     Instrument.plan("S2", [reads("12")])
     expect_resume(2, new_lamp, 1, failed_again)
     expect added_statuses(2) == "passed passed failed{" not_run".repeat(7)}"
@@ -772,7 +773,7 @@ test "a resumed run's failure leaves earlier samples valid, and its report can b
 }
 
 test "a resumed run that was killed is resumed with no reason" {
-  with_old_report(failed_report, () => {
+  with_files(nitrate_batch, failed_report, () => {
     Instrument.plan("W5", [loses_result()])
     process = start_command("{resuming(2)} {new_lamp}")
     wait(20m)
@@ -787,8 +788,7 @@ test "a resumed run that was killed is resumed with no reason" {
 }
 
 test "a cell keeps its one mark, or its lack of one, through any number of resumes" {
-  with_rows("", () => {
-    write_file("batch.csv", nitrate_batch.replace("North", `"=North, ""µ"""`))
+  with_files(nitrate_batch.replace("North", `"=North, ""µ"""`), () => {
     Instrument.plan("S1", [says(["RESULT ID 10\nFAULT ID lamp"])])
     Instrument.plan("W1", [reads("-5.e-17")])
     Instrument.plan("S2", [reads("10"), reads("12")])
@@ -806,12 +806,17 @@ test "a cell keeps its one mark, or its lack of one, through any number of resum
 
 test "a resumed run that reaches no instrument leaves the same vials to run" {
   unread = `"W2","sample","South","no_reading","","","3","fault (jam); fault (jam); fault (jam)"`
-  with_old_report(complete_report.replace("W2,sample,South,valid,2,,1,read 2", unread), () => {
-    result = run_command("{resuming(2).replace("7000", "1")} --outage-timeout 1s")
-    expect result.stdout == "{unreachable}: 5 not_run; 4 of 5 samples valid in all\n"
-    expect result.exit_code == 4 and added_statuses(2) == "not_run not_run not_run not_run not_run"
-    expect_resume(3, "--dry-run", 0, "blank B0\nstandard S1\nsample W2\nstandard S2\nblank B2")
-  })
+  with_files(
+    nitrate_batch,
+    complete_report.replace("W2,sample,South,valid,2,,1,read 2", unread),
+    () => {
+      result = run_command("{resuming(2).replace("7000", "1")} --outage-timeout 1s")
+      expect result.stdout == "{unreachable}: 5 not_run; 4 of 5 samples valid in all\n"
+      expect result.exit_code == 4
+        and added_statuses(2) == "not_run not_run not_run not_run not_run"
+      expect_resume(3, "--dry-run", 0, "blank B0\nstandard S1\nsample W2\nstandard S2\nblank B2")
+    },
+  )
 }
 
 test "a dry run of a resume lists just the vials that would run again" {
@@ -822,7 +827,7 @@ test "a dry run of a resume lists just the vials that would run again" {
     (failed_report, new_lamp, "standard S2\nblank B2\nsample W3\nblank BX\nsample W4\n"),
     (killed[..], "", ""),
   )
-  with_old_report(text, () => {
+  with_files(nitrate_batch, text, () => {
     listed = "blank B0\nstandard S1\n{middle}standard S3\nsample W5\nstandard S4"
     expect_resume(2, "{options} --dry-run", 0, listed)
     expect read_file("r2.csv") is none and Instrument.injected() == ""
@@ -839,7 +844,7 @@ fn expect_refusal(arguments: Str, words: Str) {
 }
 
 test "a reason is refused if it's missing after a failure, blank, or has no resume" {
-  with_old_report(failed_report, () => {
+  with_files(nitrate_batch, failed_report, () => {
     expect_refusal(resuming(2), "r1.csv: standard S3 failed in run 1, so give --reason")
     for blank in ["", " \t", "\u{a0}\u{3000}"] {
       expect_refusal("{resuming(2)} --reason '{blank}'", "can't be blank")
@@ -853,7 +858,7 @@ test "a reason is refused if it's missing after a failure, blank, or has no resu
 }
 
 test "an old report that can't be read, or doesn't fit the batch, is refused" {
-  with_old_report(complete_report, () => {
+  with_files(nitrate_batch, complete_report, () => {
     arguments = "{resuming(2)} {new_lamp}"
     expect_refusal(resuming(2), "nothing to resume")
     expect_refusal(arguments.replace("r1", "nowhere"), "\"nowhere.csv\": no such file or folder")
@@ -872,14 +877,14 @@ test "an old report that can't be read, or doesn't fit the batch, is refused" {
 }
 
 test "the old report can't be the new one" {
-  with_old_report(failed_report, () => {
+  with_files(nitrate_batch, failed_report, () => {
     expect run_command("{resuming(2).replace("r2", "r1")} {new_lamp}").exit_code == 2
     expect report_of(1) == failed_report and Instrument.injected() == ""
   })
 }
 
 test "a resumed report that can't be saved is printed with its earlier rows" {
-  with_old_report(failed_report, () => {
+  with_files(nitrate_batch, failed_report, () => {
     process = start_command("{resuming(2)} {new_lamp}")
     wait(1m)
     set_disk_fault(:full)
@@ -893,7 +898,7 @@ test "a resumed report that can't be saved is printed with its earlier rows" {
 }
 
 test "whatever fails in a resumed run, no earlier row is lost or changed" {
-  with_old_report(failed_report, () => {
+  with_files(nitrate_batch, failed_report, () => {
     Instrument.plan("B0", List.filled(3, reads("12")))
     _ = simulate(() => run_command("{resuming(2)} {new_lamp} --result-timeout 5m"))
     expect report_of(1) == failed_report
@@ -924,8 +929,7 @@ data Night { troubled: VialIndex, trouble: Trouble, ending: Ending, ends_after: 
 test "however each run ends, its report is resumed, with just the samples that aren't valid" (
   nights: [Night; 3],
 ) {
-  with_rows("", () => {
-    write_file("batch.csv", nitrate_batch)
+  with_files(nitrate_batch, () => {
     var outstanding: List<Text> = ["W1", "W2", "W3", "W4", "W5"]
     for at, night in nights {
       run = at + 1
@@ -969,7 +973,8 @@ test "however each run ends, its report is resumed, with just the samples that a
   })
 }
 
-const water_rows = """
+const water_batch = """
+  vial,kind,name,expected,tolerance
   B0,blank,Water,,0.05
   S1,standard,Nitrate,10,5%
   W1,sample,North,,
@@ -979,7 +984,7 @@ const water_rows = """
   """
 
 test "clean water passes its blank, and its sample is valid with no retry" {
-  with_rows(water_rows, () => {
+  with_files(water_batch, () => {
     for position in ["B0", "W1"] { Instrument.plan(position, [reads("<0.01")]) }
     expect_run(0, "the run is complete: 2 valid, 3 passed")
     expect Instrument.injected() == "B0 S1 W1 W2 S2"
@@ -990,7 +995,7 @@ test "clean water passes its blank, and its sample is valid with no retry" {
 }
 
 test "a detection limit is reported and logged as any reading is, right after its <" {
-  with_rows(water_rows, () => {
+  with_files(water_batch, () => {
     Instrument.plan("W1", [reads("< 1.0e-2")])
     Instrument.plan("W2", [reads("<5e-7")])
     Instrument.plan("S2", [reads("12")])
@@ -1003,7 +1008,7 @@ test "a detection limit is reported and logged as any reading is, right after it
 }
 
 test "a < with no limit above zero still costs a sample an attempt" {
-  with_rows(water_rows, () => {
+  with_files(water_batch, () => {
     Instrument.plan("W1", [reads("<LOD"), reads("<0"), reads("<0.01")])
     expect_run(0, "the run is complete: 2 valid, 3 passed")
     expect row_of("W1") == "valid|<0.01||3|not a number (<LOD); not a number (<0); read <0.01"
@@ -1011,7 +1016,7 @@ test "a < with no limit above zero still costs a sample an attempt" {
 }
 
 test "a detection limit conflicts with a measurement of the same number" {
-  with_rows(water_rows, () => {
+  with_files(water_batch, () => {
     Instrument.plan("W1", [reads("<0.01") + [(3m, "RESULT ID 0.01")]])
     expect_run(0, "the run is complete: 2 valid, 3 passed")
     expect row_of("W1") == "valid|<0.01|conflicting replies|1|read <0.01, then read 0.01"
@@ -1021,7 +1026,7 @@ test "a detection limit conflicts with a measurement of the same number" {
 test "a check fails, with no retry, on a detection limit that leaves it in doubt" {
   (check, sent, limits, injected) =
     each(("B0", "<0.1", "0 within 0.05", "B0"), ("S2", "<10", "10 within 5%", "B0 S1 W1 W2 S2"))
-  with_rows(water_rows, () => {
+  with_files(water_batch, () => {
     Instrument.plan(check, [reads(sent)])
     expect run_command(command).exit_code == 1 and Instrument.injected() == injected
     expect row_of(check) == "failed|{sent}|expected {limits}|1|read {sent}"
@@ -1043,8 +1048,7 @@ const water_report = """
 const south_again = "blank B0\nstandard S1\nsample W2\nstandard S2"
 
 test "a report with below-detection readings is resumed, and keeps them" {
-  with_rows(water_rows, () => {
-    write_file("r1.csv", water_report)
+  with_files(water_batch, water_report, () => {
     expect_resume(2, "--dry-run", 0, south_again)
     result = run_command("{resuming(2).replace("7000", "1")} --outage-timeout 1s")
     expect result.stdout == "{unreachable}: 4 not_run; 1 of 2 samples valid in all\n"
@@ -1065,10 +1069,7 @@ test "an old report's detection limits are judged as the instrument's are" {
     (water_report.replace("passed,<0.01", "passed,<0.1"), "B0 in run 1 is marked passed"),
     (water_report.replace("passed,10", "passed,<10"), "S1 in run 1 is marked passed"),
   )
-  with_rows(water_rows, () => {
-    write_file("r1.csv", text)
-    expect_refusal(resuming(2), words)
-  })
+  with_files(water_batch, text, () => { expect_refusal(resuming(2), words) })
 }
 
 test "a report from when <0.01 wasn't a number keeps its statuses" {
@@ -1082,8 +1083,7 @@ test "a report from when <0.01 wasn't a number keeps its statuses" {
     S2,standard,Nitrate,not_run,,blank B0 failed,0,
 
     """
-  with_rows(water_rows, () => {
-    write_file("r1.csv", unread)
+  with_files(water_batch, unread, () => {
     expect_resume(2, "--dry-run", 0, south_again)
     write_file("r1.csv", halted)
     expect_refusal(resuming(2), "blank B0 failed in run 1, so give --reason")
@@ -1095,17 +1095,6 @@ const both_invalid = "standard S2 failed: 2 invalid, 2 passed, 1 failed"
 const both_valid = "the run is complete: 2 valid, 3 passed"
 const was_damaged = "not a number (its line was damaged)"
 
-// The water batch, whose vials are answered at once unless the scene has other plans.
-fn with_quick_water(scene: fn()) {
-  with_rows(water_rows, () => {
-    for (position, reading) in [("B0", "0"), ("S1", "10"), ("W1", "3"), ("W2", "3"), ("S2", "10")] {
-      Instrument.plan(position, [reads_at_once(reading)])
-    }
-
-    scene()
-  })
-}
-
 test "a standard whose result was damaged fails, and isn't retried" {
   script = each(
     says(["INJECTED ID", "RESULT ID 12...", "HANGUP"]),
@@ -1113,7 +1102,7 @@ test "a standard whose result was damaged fails, and isn't retried" {
     says(["INJECTED ID", "RESULT ID<0.01"]),
     says(["INJECTED IDRESULT ID 12"]),
   )
-  with_quick_water(() => {
+  with_quick_batch("B0 S1 W1 W2 S2", () => {
     Instrument.plan("S2", [script, reads_at_once("10")])
     expect_run(1, both_invalid, brief_outage)
     expect Instrument.injected() == "B0 S1 W1 W2 S2"
@@ -1127,7 +1116,7 @@ test "a damaged result that's sent again in time is judged as usual" {
     says(["INJECTED ID", "TRACE sending RESULT ID 10", "RESULT ID 10"]),
     says(["INJECTED ID", "RESULT ID 10", "TRACE sending RESULT ID 10"]),
   )
-  with_quick_water(() => {
+  with_quick_batch("B0 S1 W1 W2 S2", () => {
     Instrument.plan("S2", [script])
     expect_run(0, both_valid, brief_outage)
     expect row_of("S2") == "passed|10|expected 10 within 5%|1|read 10"
@@ -1135,7 +1124,7 @@ test "a damaged result that's sent again in time is judged as usual" {
 }
 
 test "a damaged result of an attempt that has timed out fails its standard as it arrives" {
-  with_quick_water(() => {
+  with_quick_batch("B0 S1 W1 W2 S2", () => {
     Instrument.plan("S2", [[(0s, "INJECTED ID"), (2500ms, "\0RESULT ID 10")], reads_at_once("10")])
     began = Clock.monotonic()
     expect_run(1, both_invalid, brief_outage)
@@ -1145,7 +1134,7 @@ test "a damaged result of an attempt that has timed out fails its standard as it
 }
 
 test "a sample's damaged result is only a lost one" {
-  with_quick_water(() => {
+  with_quick_batch("B0 S1 W1 W2 S2", () => {
     Instrument.plan("W1", [says(["INJECTED ID", "\0RESULT ID 3"]), reads_at_once("3")])
     expect_run(0, both_valid, brief_outage)
     expect row_of("W1") == "valid|3||2|reading timed out; read 3"
@@ -1187,8 +1176,7 @@ test "however a check's failing result is damaged around its id, it fails and is
   line = "{lead_text(lead)}RESULT{before.first_bytes(3000)}ID{after}12{padding} {tail}"
   lines: List<Text> = if is_cut_short { ["{line}...", "HANGUP"] } else { [line] }
   (check, good) = if is_blank { ("B2", "0") } else { ("S2", "10") }
-  with_batch("S1 a {check}{if is_blank { " S3" } else { "" }}", () => {
-    for position in ["S1", "a", "S3"] { Instrument.plan(position, [reads_at_once("10")]) }
+  with_quick_batch("S1 a {check}{if is_blank { " S3" } else { "" }}", () => {
     script = says(prelude.lines) + lines.map(each => (prelude.delay, copy each))
     Instrument.plan(check, [script, reads_at_once(good)])
     expect run_command("{command} {brief_outage}").exit_code == 1
@@ -1199,7 +1187,7 @@ test "however a check's failing result is damaged around its id, it fails and is
 
 test "a damaged result and a fault fail a standard in either order, and its history has both" {
   (damaged, fault) = ("\0RESULT ID 12", "FAULT ID lamp")
-  with_quick_water(() => {
+  with_quick_batch("B0 S1 W1 W2 S2", () => {
     Instrument.plan("S2", [each(says([damaged, fault]), says([fault, damaged]))])
     expect_run(1, both_invalid, brief_outage)
     note = "expected 10 within 5%; conflicting replies"
@@ -1208,14 +1196,14 @@ test "a damaged result and a fault fail a standard in either order, and its hist
 }
 
 test "a result whose line still hasn't ended when the run does is damaged" {
-  with_quick_water(() => {
+  with_quick_batch("B0 S1 W1 W2 S2", () => {
     Instrument.plan("S2", [[(0s, "INJECTED ID"), (3s, "RESULT ID 12...")], reads_at_once("10")])
     expect_run(1, both_invalid, brief_outage)
   })
 }
 
 test "a result that comes in pieces isn't damaged" {
-  with_quick_water(() => {
+  with_quick_batch("B0 S1 W1 W2 S2", () => {
     Instrument.plan("S2", [[(0s, "INJECTED ID"), (0s, "RESULT ID 1..."), (1s, "0")]])
     expect_run(0, both_valid, brief_outage)
   })
@@ -1224,7 +1212,7 @@ test "a result that comes in pieces isn't damaged" {
 // S2's first reading times out, its retry passes, and the connection closes, all after 2 seconds.
 // The wait for that first reading would end after 4. The instrument has `owed` to send for it.
 fn with_overdue_standard(owed: List<Text>, outage: Outage, scene: fn()) {
-  with_quick_water(() => {
+  with_quick_batch("B0 S1 W1 W2 S2", () => {
     late = owed.map(line => (2500ms, copy line))
     Instrument.plan("S2", [says(["INJECTED ID"]) + late, reads_at_once("10") + says(["HANGUP"])])
     Instrument.plan_outage(outage)
@@ -1269,7 +1257,7 @@ test "that wait's extra time changes no status, and an interrupt ends it" {
 }
 
 test "an outage doesn't keep a run open that's owed nothing" {
-  with_quick_water(() => {
+  with_quick_batch("B0 S1 W1 W2 S2", () => {
     Instrument.plan("S2", [reads_at_once("10") + says(["HANGUP"])])
     Instrument.plan_outage(Outage { lasts: 1h })
     began = Clock.monotonic()
@@ -1288,7 +1276,7 @@ test "whenever an outage comes, a run never succeeds while a failure that was in
   accepts: Bool,
   is_last: Bool,
 ) {
-  with_quick_batch(() => {
+  with_quick_batch("S1 a S3 b S5", () => {
     // Both times count from the timeout, so they're within the wait.
     first: fake_instrument.Script = [
       (0s, "INJECTED ID"),
@@ -1303,7 +1291,8 @@ test "whenever an outage comes, a run never succeeds while a failure that was in
   })
 }
 
-const ditto_rows = """
+const ditto_batch = """
+  vial,kind,name,expected,tolerance
   B0,blank,Water,,0.05
   S1,standard,Nitrate,10,5%
   W1,sample,North,,
@@ -1315,8 +1304,7 @@ const ditto_rows = """
   """
 
 test "a batch with ditto marks is refused, in a dry run or a resume too" {
-  with_rows(ditto_rows, () => {
-    write_file("r1.csv", water_report)
+  with_files(ditto_batch, water_report, () => {
     arguments = each(command.replace("report.csv", "r2.csv"), resuming(2))
     expect_refusal(arguments, "batch.csv: line 5: a cell has a line break")
   })
@@ -1324,7 +1312,7 @@ test "a batch with ditto marks is refused, in a dry run or a resume too" {
 
 // W1's first reading times out, and comes while S2's is awaited.
 fn with_late_sample(first: Str, retry: List<Text>, standard: Str, scene: fn()) {
-  with_quick_water(() => {
+  with_quick_batch("B0 S1 W1 W2 S2", () => {
     Instrument.plan("W1", [[(0s, "INJECTED ID"), (2500ms, "RESULT ID {first}")], says(retry)])
     Instrument.plan("S2", [[(0s, "INJECTED ID"), (1s, "RESULT ID {standard}")]])
     scene()
@@ -1359,8 +1347,7 @@ test "a report whose readings differ, or whose check's result was damaged, is re
       water_report.lines()[5],
       "S2,standard,Nitrate,failed,,expected 10 within 5%,1,{was_damaged}",
     )
-  with_rows(water_rows, () => {
-    write_file("r1.csv", differing)
+  with_files(water_batch, differing, () => {
     expect_resume(2, "--dry-run", 0, south_again)
     write_file("r1.csv", halted)
     expect_refusal(resuming(2), "standard S2 failed in run 1, so give --reason")
