@@ -72,10 +72,22 @@ fn row_of(position: Str) -> Text {
   row[3..].join("|")
 }
 
-fn expect_run(exit_code: Int, summary: Str, options: Str = "") {
-  result = run_command("{command} {options}")
+// Runs the program to its end. It has to leave any report that it resumes as it was.
+fn expect_run(arguments: Str, exit_code: Int, summary: Str, logged: [Text] = []) {
+  old_path = arguments.cut_text("--resume ").1?.words().first()
+  old_text = old_path.map(path => read_file(path) else panic("there's no report to resume"))
+  result = run_command(arguments)
   expect result.stdout == "{summary}\n"
   expect result.exit_code == exit_code
+  for text in logged { expect result.stderr.contains(text) }
+  if old_path is some(path) { expect read_file(path) == old_text }
+}
+
+// The slack is for the simulated disk and network.
+fn expect_to_last(length: Duration, action: fn()) {
+  began = Clock.monotonic()
+  action()
+  expect length <= Clock.monotonic() - began < length + 200ms
 }
 
 const short_waits = "--inject-timeout 1s --result-timeout 2s --retry-delay 500ms"
@@ -85,11 +97,11 @@ test "samples are injected while earlier results are awaited, and those may come
     Instrument.plan("a", [reads("1", 9m)])
     Instrument.plan("b", [reads("2", 8m)])
     Instrument.plan("c", [reads("3", 7m)])
-    began = Clock.monotonic()
-    expect_run(0, "the run is complete: 3 valid, 3 passed")
+
+    // One at a time, they would take 30 minutes.
+    expect_to_last(15m, () => expect_run(command, 0, "the run is complete: 3 valid, 3 passed"))
     expect Instrument.injected() == "B1 S1 a b c S2"
     expect column("reading") == "0 10 1 2 3 10"
-    expect Clock.monotonic() - began < 16m  // One at a time, they would take 30 minutes.
   })
 }
 
@@ -97,26 +109,24 @@ test "a check that fails halts the run, and isn't retried" {
   (check, kind) = each(("S3", "standard"), ("B1", "blank"))
   with_batch("S1 a S2 b c {check} d S4", () => {
     Instrument.plan(check, [reads(each("10.500001", "OVER"))])
-    expect_run(1, "{kind} {check} failed: 1 valid, 2 invalid, 2 passed, 1 failed, 2 not_run")
+    summary = "{kind} {check} failed: 1 valid, 2 invalid, 2 passed, 1 failed, 2 not_run"
+    expect_run(command, 1, summary)
     expect Instrument.injected() == "S1 a S2 b c {check}"
     expect column("status") == "passed valid passed invalid invalid failed not_run not_run"
   })
 }
 
-// Runs S1, A, a blank B and S2, with one word of `readings` for each, and returns the log.
-fn run_with_readings(readings: Str, exit_code: Int, summary: Str) -> Text {
-  for i, position in ["S1", "A", "B", "S2"] {
-    Instrument.plan(position, [reads(readings.words().get(i) else panic("each vial has a word"))])
-  }
+// The batch is S1, A, a blank B and S2. Each has to be injected once, and sends one of `readings`.
+fn with_readings(readings: Str, limits: Str = "10,5%", scene: fn()) {
+  rows = "S1,standard,,{limits}\nA,sample,,,\nB,blank,,,0.05\nS2,standard,,{limits}\n"
+  with_files(batch_headings + rows, () => {
+    for i, position in ["S1", "A", "B", "S2"] {
+      Instrument.plan(position, [reads(readings.words().get(i) else panic("each vial has a word"))])
+    }
 
-  result = run_command(command)
-  expect result.stdout == "{summary}\n" and result.exit_code == exit_code
-  expect Instrument.injected() == "S1 A B S2"
-  result.stderr
-}
-
-fn four_vials(limits: Str = "10,5%") -> Text {
-  "{batch_headings}S1,standard,,{limits}\nA,sample,,,\nB,blank,,,0.05\nS2,standard,,{limits}\n"
+    scene()
+    expect Instrument.injected() == "S1 A B S2"
+  })
 }
 
 const all_good = "the run is complete: 1 valid, 3 passed"
@@ -124,34 +134,34 @@ const unreachable = "the instrument couldn't be reached"
 const last_failed = "standard S2 failed: 1 invalid, 2 passed, 1 failed"
 
 test "a reading with many digits counts, and is reported and logged as it was written" {
-  with_files(four_vials(), () => {
-    readings = "10 2.3456789 -5.551115123125783e-17 9.999999999999998"
-    log = run_with_readings(readings, 0, all_good)
+  readings = "10 2.3456789 -5.551115123125783e-17 9.999999999999998"
+  with_readings(readings, () => {
+    logged = readings.words().map(reading => ": read {reading}\n")
+    expect_run(command, 0, all_good, logged)
     expect column("reading") == readings
     expect column("history") == readings.words().map(reading => "read {reading}").join(" ")
-    expect readings.words().all(reading => log.contains(": read {reading}\n"))
   })
 }
 
 test "only a reading that needs over six places is reported as it was written" {
-  with_files(four_vials(), () => {
-    barely = "9.50000000000000000000000000000000000000001"
-    _ = run_with_readings("{barely} 1.2e-9 0 10.500000000", 0, all_good)
+  barely = "9.50000000000000000000000000000000000000001"
+  with_readings("{barely} 1.2e-9 0 10.500000000", () => {
+    expect_run(command, 0, all_good)
     expect column("reading") == "{barely} 1.2e-9 0 10.5"
   })
 }
 
 test "a reading isn't rounded into tolerance" {
-  with_files(four_vials(), () => {
-    _ = run_with_readings("10 3 0 10.5000001", 1, last_failed)
+  with_readings("10 3 0 10.5000001", () => {
+    expect_run(command, 1, last_failed)
     expect column("reading") == "10 3 0 10.5000001"
     expect column("history") == "read 10 read 3 read 0 read 10.5000001"
   })
 }
 
 test "a limit that has over six places is exact too" {
-  with_files(four_vials("0.000003,50%"), () => {
-    _ = run_with_readings("0.0000045 3 0 1.4999999e-6", 1, last_failed)
+  with_readings("0.0000045 3 0 1.4999999e-6", "0.000003,50%", () => {
+    expect_run(command, 1, last_failed)
     expect column("status") == "passed invalid passed failed"
   })
 }
@@ -172,8 +182,7 @@ test "a batch with six places in its limits is run" {
   rows = "S1,standard,Nitrate,10.000001,2.000001%\nA,sample,Well,,\nS2,standard,Nitrate,10,5%\n"
   with_files(batch_headings + rows, () => {
     options = "--retries 1 --retry-delay 0s --outage-timeout 1s"
-    result = run_command("{command.replace("7000", "1")} {options}")
-    expect result.stdout == "{unreachable}: 3 not_run\n" and result.exit_code == 4
+    expect_run("{command.replace("7000", "1")} {options}", 4, "{unreachable}: 3 not_run")
   })
 }
 
@@ -182,7 +191,7 @@ test "faults and timeouts are retried" {
     trouble = each(faults("jam"), loses_result(), stays_silent())
     Instrument.plan("a", [trouble])
     Instrument.plan("S2", [trouble, trouble])
-    expect_run(0, "the run is complete: 1 valid, 2 passed")
+    expect_run(command, 0, "the run is complete: 1 valid, 2 passed")
     expect Instrument.injected() == "S1 a a S2 S2 S2"
   })
 }
@@ -198,7 +207,7 @@ test "each wait lasts as long as its option says, even if a line comes just befo
       [(10s, "INJECTED ID"), (10s + result_timeout - 500ms, "BUSY")],
       [(1s, "FAULT ID jam"), (1s + retry_delay - 500ms, "BUSY")],
     ])
-    expect_run(0, "the run is complete: 1 passed", "--retries 3 {options}")
+    expect_run("{command} --retries 3 {options}", 0, "the run is complete: 1 passed")
     expect Instrument.gaps() == [inject_timeout, 10s + result_timeout, 1s + retry_delay]
     expect column("history") == "injection timed out; reading timed out; fault (jam); read 10"
   })
@@ -220,7 +229,7 @@ test "lines that arrive together are all heard, in order, before anything is inj
   with_batch("S1 a S2 b S3", () => {
     Instrument.plan("a", [[(1s, "INJECTED ID\nRESULT ID 1\nRESULT ID 2\nFAULT ID late")]])
     Instrument.plan("S2", [[(1s, "INJECTED ID\nRESULT ID 10\nBUSY\nRESULT ID 12")]])
-    expect_run(1, "standard S2 failed: 1 invalid, 1 passed, 1 failed, 2 not_run")
+    expect_run(command, 1, "standard S2 failed: 1 invalid, 1 passed, 1 failed, 2 not_run")
     expect Instrument.injected() == "S1 a S2" and column("reading") == "10 1 12  "
   })
 }
@@ -251,7 +260,8 @@ test "a reading that times out doesn't cost the connection that the next vial is
 test "a sample that runs out of retries is left behind" {
   with_batch("S1 a b S2", () => {
     Instrument.plan("a", [loses_result(), faults("empty")])
-    expect_run(4, "some samples gave no reading: 1 valid, 2 passed, 1 no_reading", "--retries 1")
+    summary = "some samples gave no reading: 1 valid, 2 passed, 1 no_reading"
+    expect_run("{command} --retries 1", 4, summary)
     expect Instrument.injected() == "S1 a b a S2"
   })
 }
@@ -260,7 +270,7 @@ test "a standard that runs out of retries halts the run" {
   with_batch("S1 a S2 b S3", () => {
     Instrument.plan("S2", [loses_result()])
     summary = "standard S2 gave no reading: 1 unverified, 1 passed, 1 no_reading, 2 not_run"
-    expect_run(4, summary, "--retries 0")
+    expect_run("{command} --retries 0", 4, summary)
     expect Instrument.injected() == "S1 a S2"
   })
 }
@@ -268,7 +278,7 @@ test "a standard that runs out of retries halts the run" {
 test "a standard's failure counts even if it comes after its retry has passed" {
   with_batch("S1 a S2 b c S3", () => {
     Instrument.plan("S2", [reads("12", 32m + 15s)])
-    expect_run(1, "standard S2 failed: 2 invalid, 1 passed, 1 failed, 2 not_run")
+    expect_run(command, 1, "standard S2 failed: 2 invalid, 1 passed, 1 failed, 2 not_run")
     expect Instrument.injected() == "S1 a S2 S2 b"
     expect column("status") == "passed invalid failed invalid not_run not_run"
   })
@@ -284,9 +294,10 @@ test "the run stays open for a passed standard's overdue reading" {
   )
   with_quick_batch("S1 a S3 b S5", () => {
     Instrument.plan("S5", [[(0s, "INJECTED ID"), (3s, late)], reads_at_once("10")])
-    began = Clock.monotonic()
-    expect run_command("{command} {short_waits}").exit_code == exit_code
-    expect lasts <= Clock.monotonic() - began < lasts + 200ms
+    expect_to_last(lasts, () => {
+      expect run_command("{command} {short_waits}").exit_code == exit_code
+    })
+
     expect column("status") == statuses and column("reading") == "10 3 10 3 {reading}"
   })
 }
@@ -295,9 +306,8 @@ test "that wait counts from the injection's timeout, or else from its late INJEC
   (late, lasts) = each(("BUSY", 3s), ("INJECTED ID", 4500ms))
   with_quick_batch("S1 a S3 b S5", () => {
     Instrument.plan("S3", [[(2500ms, late)], reads_at_once("10")])
-    began = Clock.monotonic()
-    expect_run(0, "the run is complete: 2 valid, 3 passed", short_waits)
-    expect lasts <= Clock.monotonic() - began < lasts + 200ms
+    summary = "the run is complete: 2 valid, 3 passed"
+    expect_to_last(lasts, () => expect_run("{command} {short_waits}", 0, summary))
   })
 }
 
@@ -332,7 +342,7 @@ test "a valid sample keeps its reading when an earlier injection's comes late" {
   with_quick_batch("S1 a S3 b S5", () => {
     Instrument.plan("a", [[(0s, "INJECTED ID"), (2500ms, "RESULT ID 1")], reads_at_once("2")])
     Instrument.plan("b", [[(0s, "INJECTED ID"), (1s, "RESULT ID 2")]])
-    expect_run(0, "the run is complete: 2 valid, 3 passed", short_waits)
+    expect_run("{command} {short_waits}", 0, "the run is complete: 2 valid, 3 passed")
     expect row_of("a") == "valid|2|readings differ|2|read 1; read 2"
   })
 }
@@ -370,7 +380,8 @@ test "a standard's result fails it even if it has tabs, or its line is too long"
   )
   with_quick_batch("S1 a S3 b S5", () => {
     Instrument.plan("S3", [says(["INJECTED ID", line]), reads_at_once("10")])
-    expect_run(1, "standard S3 failed: 1 invalid, 1 passed, 1 failed, 2 not_run", short_waits)
+    summary = "standard S3 failed: 1 invalid, 1 passed, 1 failed, 2 not_run"
+    expect_run("{command} {short_waits}", 1, summary)
     expect Instrument.injected() == "S1 a S3" and column("reading") == "10 3 {reading}  "
     expect column("history") == "read 10 read 3 {history}  "
   })
@@ -408,7 +419,7 @@ test "results are still collected after the connection drops, and noise is ignor
   with_batch("S1 a S2", () => {
     noise = "RESULT 0000000000-3-1 99"
     Instrument.plan("a", [[(1s, "INJECTED ID"), (2s, noise), (3s, "HANGUP"), (4s, "RESULT ID 3")]])
-    expect_run(0, "the run is complete: 1 valid, 2 passed")
+    expect_run(command, 0, "the run is complete: 1 valid, 2 passed")
     expect Instrument.injected() == "S1 a S2"
   })
 }
@@ -417,7 +428,7 @@ test "a minute's outage doesn't end the run, or use up a standard's attempts" {
   with_batch("S1 a S2", () => {
     Instrument.plan("a", [[(1s, "RESULT ID 3"), (1s, "HANGUP")]])
     Instrument.plan_outage(Outage { lasts: 70s })
-    expect_run(0, "the run is complete: 1 valid, 2 passed")
+    expect_run(command, 0, "the run is complete: 1 valid, 2 passed")
     expect column("history") == "read 10 read 3 read 10"
   })
 }
@@ -427,7 +438,7 @@ test "after a lost connection, what's owed is heard before anything is injected"
     Instrument.plan("a", [says(["INJECTED ID", "HANGUP", "RESULT ID 2"])])
     Instrument.plan_outage(Outage { lasts: 1s })
     options = "{short_waits.replace("2s", "5s")} --retries 0"
-    expect_run(0, "the run is complete: 2 valid, 3 passed", options)
+    expect_run("{command} {options}", 0, "the run is complete: 2 valid, 3 passed")
     expect column("attempts") == "1 1 1 1 1"
     expect 500ms <= Instrument.connection_ages()[0] < 600ms
   })
@@ -440,7 +451,8 @@ test "a failure that was owed during an outage stops the next injection" {
       says(["RESULT ID 10", "HANGUP"]),
     ])
     Instrument.plan_outage(Outage { lasts: 1s })
-    expect_run(1, "standard S3 failed: 1 invalid, 1 passed, 1 failed, 2 not_run", short_waits)
+    summary = "standard S3 failed: 1 invalid, 1 passed, 1 failed, 2 not_run"
+    expect_run("{command} {short_waits}", 1, summary)
   })
 }
 
@@ -456,7 +468,7 @@ test "whenever an outage comes, it only delays the run" (
     Instrument.plan("S1", [reads("10", 20s) + [(1s * starts + 500ms, "HANGUP")]])
     Instrument.plan("a", [faults("jam")])
     Instrument.plan_outage(Outage { lasts: 1s * lasts, accepts })
-    expect_run(0, "the run is complete: 2 valid, 2 passed")
+    expect_run(command, 0, "the run is complete: 2 valid, 2 passed")
     expect Instrument.injected() == "S1 a a b S2"
     expect column("history") == "read 10 fault (jam); read 3 read 3 read 10"
     expect Instrument.connection_ages().all(age => age >= 30s)
@@ -470,11 +482,12 @@ test "an instrument that isn't there is tried once a second, until the outage ha
     ("--inject-timeout 100ms --result-timeout 100ms --outage-timeout 1500ms", 1500ms),
   )
   with_batch("B1 S1 a b S2", () => {
-    began = Clock.monotonic()
-    result = run_command("{command.replace("7000", "1")} {options}")
-    expect lasts <= Clock.monotonic() - began < lasts + 200ms
-    expect result.stdout == "{unreachable}: 5 not_run\n" and result.exit_code == 4
-    expect (result.stderr.count("can't reach the instrument") - lasts.seconds()).abs() <= 1
+    expect_to_last(lasts, () => {
+      result = run_command("{command.replace("7000", "1")} {options}")
+      expect result.stdout == "{unreachable}: 5 not_run\n" and result.exit_code == 4
+      expect (result.stderr.count("can't reach the instrument") - lasts.seconds()).abs() <= 1
+    })
+
     expect column("vial").words().all(vial => row_of(vial) == "not_run||{unreachable}|0|")
   })
 }
@@ -484,9 +497,8 @@ test "an outage that goes on ends the run, even if connections are accepted and 
     Instrument.plan("a", [says(["INJECTED ID", "HANGUP"])])
     Instrument.plan_outage(Outage { lasts: 1h, accepts: each(false, true) })
     options = "{short_waits.replace("500ms", each("500ms", "30s"))} --outage-timeout 2s"
-    began = Clock.monotonic()
-    expect_run(4, "{unreachable}: 1 passed, 1 no_reading, 3 not_run", options)
-    expect 2s <= Clock.monotonic() - began < 2200ms
+    summary = "{unreachable}: 1 passed, 1 no_reading, 3 not_run"
+    expect_to_last(2s, () => expect_run("{command} {options}", 4, summary))
     expect row_of("a") == "no_reading|||1|reading timed out"
   })
 }
@@ -495,7 +507,7 @@ test "a command that was lost with one connection doesn't cost the next, and wit
   with_batch("S1", () => {
     Instrument.plan("S1", [says(["HANGUP"])])
     Instrument.plan_outage(Outage { lasts: 4m + 50s })
-    expect_run(0, "the run is complete: 1 passed", "--outage-timeout 1m")
+    expect_run("{command} --outage-timeout 1m", 0, "the run is complete: 1 passed")
   })
 }
 
@@ -731,13 +743,6 @@ fn added_rows(run: Int) -> List<List<Text>> {
 
 fn added_statuses(run: Int) -> Text { added_rows(run).map(row => copy row[3]).join(" ") }
 
-fn expect_resume(run: Int, options: Str, exit_code: Int, summary: Str) {
-  old_text = report_of(run - 1)
-  result = run_command("{resuming(run)} {options}")
-  expect result.stdout == "{summary}\n" and result.exit_code == exit_code
-  expect report_of(run - 1) == old_text
-}
-
 const new_lamp = "--reason 'new lamp'"
 const ten_vials = "B0 S1 S2 B2 W3 BX W4 S3 W5 S4"
 const all_valid = "the run is complete: 3 valid, 7 passed; 5 of 5 samples valid in all"
@@ -747,7 +752,7 @@ const failed_again =
 
 test "a resumed run injects the outstanding samples and their checks, and adds to the report" {
   with_files(nitrate_batch, failed_report, () => {
-    expect_resume(2, new_lamp, 0, all_valid)
+    expect_run("{resuming(2)} {new_lamp}", 0, all_valid)
     expect Instrument.injected() == ten_vials
     expect added_rows(2).map(row => copy row[0]).join(" ") == ten_vials
     expect report_of(2).lines().filter(line => line.starts_with("W3,")) == [
@@ -760,13 +765,13 @@ test "a resumed run injects the outstanding samples and their checks, and adds t
 test "a resumed run's failure leaves earlier samples valid, and its report can be resumed" {
   with_files(nitrate_batch, failed_report, () => {
     Instrument.plan("S2", [reads("12")])
-    expect_resume(2, new_lamp, 1, failed_again)
+    expect_run("{resuming(2)} {new_lamp}", 1, failed_again)
     expect added_statuses(2) == "passed passed failed{" not_run".repeat(7)}"
 
     refused = run_command(resuming(3))
     expect refused.exit_code == 2
       and refused.stderr.contains("S2 failed in run 2, so give --reason")
-    expect_resume(3, new_lamp, 0, all_valid)
+    expect_run("{resuming(3)} {new_lamp}", 0, all_valid)
     expect Instrument.injected() == "B0 S1 S2 {ten_vials}"
     expect added_rows(3).size == 10 and report_of(3).lines().size == 1 + 32
   })
@@ -781,7 +786,8 @@ test "a resumed run that was killed is resumed with no reason" {
     expect added_statuses(2)
       == "passed passed passed passed valid passed valid passed pending pending"
 
-    expect_resume(3, "", 0, "the run is complete: 1 valid, 4 passed; 5 of 5 samples valid in all")
+    summary = "the run is complete: 1 valid, 4 passed; 5 of 5 samples valid in all"
+    expect_run(resuming(3), 0, summary)
     expect Instrument.injected() == "B0 S1 S2 B2 W3 BX W4 S3 W5 B0 S1 S3 W5 S4"
     expect added_rows(3).all(row => row[9] == "")
   })
@@ -795,8 +801,8 @@ test "a cell keeps its one mark, or its lack of one, through any number of resum
     Instrument.plan("S3", [reads(each("12", "OVER"))])
     expect run_command(command.replace("report.csv", "r1.csv")).exit_code == 1
 
-    expect_resume(2, "--reason '=lamp, \"B\"'", 1, failed_again)
-    expect_resume(3, new_lamp, 0, all_valid)
+    expect_run("{resuming(2)} --reason '=lamp, \"B\"'", 1, failed_again)
+    expect_run("{resuming(3)} {new_lamp}", 0, all_valid)
     expect added_rows(2).all(row => row[9] == "'=lamp, \"B\"") and added_rows(3).size == 10
     rows = csv.rows(report_of(3), ',')
     expect rows[2][5] == "expected 10 within 5%; conflicting replies"
@@ -806,17 +812,14 @@ test "a cell keeps its one mark, or its lack of one, through any number of resum
 
 test "a resumed run that reaches no instrument leaves the same vials to run" {
   unread = `"W2","sample","South","no_reading","","","3","fault (jam); fault (jam); fault (jam)"`
-  with_files(
-    nitrate_batch,
-    complete_report.replace("W2,sample,South,valid,2,,1,read 2", unread),
-    () => {
-      result = run_command("{resuming(2).replace("7000", "1")} --outage-timeout 1s")
-      expect result.stdout == "{unreachable}: 5 not_run; 4 of 5 samples valid in all\n"
-      expect result.exit_code == 4
-        and added_statuses(2) == "not_run not_run not_run not_run not_run"
-      expect_resume(3, "--dry-run", 0, "blank B0\nstandard S1\nsample W2\nstandard S2\nblank B2")
-    },
-  )
+  old_text = complete_report.replace("W2,sample,South,valid,2,,1,read 2", unread)
+  with_files(nitrate_batch, old_text, () => {
+    arguments = "{resuming(2).replace("7000", "1")} --outage-timeout 1s"
+    expect_run(arguments, 4, "{unreachable}: 5 not_run; 4 of 5 samples valid in all")
+    expect added_statuses(2) == "not_run not_run not_run not_run not_run"
+    listed = "blank B0\nstandard S1\nsample W2\nstandard S2\nblank B2"
+    expect_run("{resuming(3)} --dry-run", 0, listed)
+  })
 }
 
 test "a dry run of a resume lists just the vials that would run again" {
@@ -829,7 +832,7 @@ test "a dry run of a resume lists just the vials that would run again" {
   )
   with_files(nitrate_batch, text, () => {
     listed = "blank B0\nstandard S1\n{middle}standard S3\nsample W5\nstandard S4"
-    expect_resume(2, "{options} --dry-run", 0, listed)
+    expect_run("{resuming(2)} {options} --dry-run", 0, listed)
     expect read_file("r2.csv") is none and Instrument.injected() == ""
   })
 }
@@ -986,7 +989,7 @@ const water_batch = """
 test "clean water passes its blank, and its sample is valid with no retry" {
   with_files(water_batch, () => {
     for position in ["B0", "W1"] { Instrument.plan(position, [reads("<0.01")]) }
-    expect_run(0, "the run is complete: 2 valid, 3 passed")
+    expect_run(command, 0, "the run is complete: 2 valid, 3 passed")
     expect Instrument.injected() == "B0 S1 W1 W2 S2"
     expect row_of("B0") == "passed|<0.01|expected 0 within 0.05|1|read <0.01"
     expect row_of("W1") == "valid|<0.01||1|read <0.01"
@@ -999,18 +1002,19 @@ test "a detection limit is reported and logged as any reading is, right after it
     Instrument.plan("W1", [reads("< 1.0e-2")])
     Instrument.plan("W2", [reads("<5e-7")])
     Instrument.plan("S2", [reads("12")])
-    result = run_command(command)
-    expect result.stdout == "standard S2 failed: 2 invalid, 2 passed, 1 failed\n"
-    expect result.exit_code == 1 and column("reading") == "0 10 <0.01 <5e-7 12"
-    expect result.stderr.contains("sample W1, attempt 1: read <0.01\n")
-    expect result.stderr.contains("sample W2, attempt 1: read <5e-7\n")
+    logged: List<Text> = [
+      "sample W1, attempt 1: read <0.01\n",
+      "sample W2, attempt 1: read <5e-7\n",
+    ]
+    expect_run(command, 1, both_invalid, logged)
+    expect column("reading") == "0 10 <0.01 <5e-7 12"
   })
 }
 
 test "a < with no limit above zero still costs a sample an attempt" {
   with_files(water_batch, () => {
     Instrument.plan("W1", [reads("<LOD"), reads("<0"), reads("<0.01")])
-    expect_run(0, "the run is complete: 2 valid, 3 passed")
+    expect_run(command, 0, "the run is complete: 2 valid, 3 passed")
     expect row_of("W1") == "valid|<0.01||3|not a number (<LOD); not a number (<0); read <0.01"
   })
 }
@@ -1018,7 +1022,7 @@ test "a < with no limit above zero still costs a sample an attempt" {
 test "a detection limit conflicts with a measurement of the same number" {
   with_files(water_batch, () => {
     Instrument.plan("W1", [reads("<0.01") + [(3m, "RESULT ID 0.01")]])
-    expect_run(0, "the run is complete: 2 valid, 3 passed")
+    expect_run(command, 0, "the run is complete: 2 valid, 3 passed")
     expect row_of("W1") == "valid|<0.01|conflicting replies|1|read <0.01, then read 0.01"
   })
 }
@@ -1049,13 +1053,12 @@ const south_again = "blank B0\nstandard S1\nsample W2\nstandard S2"
 
 test "a report with below-detection readings is resumed, and keeps them" {
   with_files(water_batch, water_report, () => {
-    expect_resume(2, "--dry-run", 0, south_again)
-    result = run_command("{resuming(2).replace("7000", "1")} --outage-timeout 1s")
-    expect result.stdout == "{unreachable}: 4 not_run; 1 of 2 samples valid in all\n"
-    expect result.exit_code == 4
+    expect_run("{resuming(2)} --dry-run", 0, south_again)
+    arguments = "{resuming(2).replace("7000", "1")} --outage-timeout 1s"
+    expect_run(arguments, 4, "{unreachable}: 4 not_run; 1 of 2 samples valid in all")
     expect added_rows(2).map(row => "{row[0]} {row[3]}")
       == ["B0 not_run", "S1 not_run", "W2 not_run", "S2 not_run"]
-    expect_resume(3, "--dry-run", 0, south_again)
+    expect_run("{resuming(3)} --dry-run", 0, south_again)
   })
 }
 
@@ -1084,7 +1087,7 @@ test "a report from when <0.01 wasn't a number keeps its statuses" {
 
     """
   with_files(water_batch, unread, () => {
-    expect_resume(2, "--dry-run", 0, south_again)
+    expect_run("{resuming(2)} --dry-run", 0, south_again)
     write_file("r1.csv", halted)
     expect_refusal(resuming(2), "blank B0 failed in run 1, so give --reason")
   })
@@ -1104,7 +1107,7 @@ test "a standard whose result was damaged fails, and isn't retried" {
   )
   with_quick_batch("B0 S1 W1 W2 S2", () => {
     Instrument.plan("S2", [script, reads_at_once("10")])
-    expect_run(1, both_invalid, brief_outage)
+    expect_run("{command} {brief_outage}", 1, both_invalid)
     expect Instrument.injected() == "B0 S1 W1 W2 S2"
     expect row_of("S2") == "failed||expected 10 within 5%|1|{was_damaged}"
   })
@@ -1118,7 +1121,7 @@ test "a damaged result that's sent again in time is judged as usual" {
   )
   with_quick_batch("B0 S1 W1 W2 S2", () => {
     Instrument.plan("S2", [script])
-    expect_run(0, both_valid, brief_outage)
+    expect_run("{command} {brief_outage}", 0, both_valid)
     expect row_of("S2") == "passed|10|expected 10 within 5%|1|read 10"
   })
 }
@@ -1126,9 +1129,7 @@ test "a damaged result that's sent again in time is judged as usual" {
 test "a damaged result of an attempt that has timed out fails its standard as it arrives" {
   with_quick_batch("B0 S1 W1 W2 S2", () => {
     Instrument.plan("S2", [[(0s, "INJECTED ID"), (2500ms, "\0RESULT ID 10")], reads_at_once("10")])
-    began = Clock.monotonic()
-    expect_run(1, both_invalid, brief_outage)
-    expect 2500ms <= Clock.monotonic() - began < 2700ms
+    expect_to_last(2500ms, () => expect_run("{command} {brief_outage}", 1, both_invalid))
     expect row_of("S2") == "failed||expected 10 within 5%|2|{was_damaged}; read 10"
   })
 }
@@ -1136,7 +1137,7 @@ test "a damaged result of an attempt that has timed out fails its standard as it
 test "a sample's damaged result is only a lost one" {
   with_quick_batch("B0 S1 W1 W2 S2", () => {
     Instrument.plan("W1", [says(["INJECTED ID", "\0RESULT ID 3"]), reads_at_once("3")])
-    expect_run(0, both_valid, brief_outage)
+    expect_run("{command} {brief_outage}", 0, both_valid)
     expect row_of("W1") == "valid|3||2|reading timed out; read 3"
   })
 }
@@ -1189,7 +1190,7 @@ test "a damaged result and a fault fail a standard in either order, and its hist
   (damaged, fault) = ("\0RESULT ID 12", "FAULT ID lamp")
   with_quick_batch("B0 S1 W1 W2 S2", () => {
     Instrument.plan("S2", [each(says([damaged, fault]), says([fault, damaged]))])
-    expect_run(1, both_invalid, brief_outage)
+    expect_run("{command} {brief_outage}", 1, both_invalid)
     note = "expected 10 within 5%; conflicting replies"
     expect row_of("S2") == "failed||{note}|1|fault (lamp), then {was_damaged}"
   })
@@ -1198,14 +1199,14 @@ test "a damaged result and a fault fail a standard in either order, and its hist
 test "a result whose line still hasn't ended when the run does is damaged" {
   with_quick_batch("B0 S1 W1 W2 S2", () => {
     Instrument.plan("S2", [[(0s, "INJECTED ID"), (3s, "RESULT ID 12...")], reads_at_once("10")])
-    expect_run(1, both_invalid, brief_outage)
+    expect_run("{command} {brief_outage}", 1, both_invalid)
   })
 }
 
 test "a result that comes in pieces isn't damaged" {
   with_quick_batch("B0 S1 W1 W2 S2", () => {
     Instrument.plan("S2", [[(0s, "INJECTED ID"), (0s, "RESULT ID 1..."), (1s, "0")]])
-    expect_run(0, both_valid, brief_outage)
+    expect_run("{command} {brief_outage}", 0, both_valid)
   })
 }
 
@@ -1222,26 +1223,24 @@ fn with_overdue_standard(owed: List<Text>, outage: Outage, scene: fn()) {
 
 test "a failure that's held back by an outage is heard, though the wait for it would have ended" {
   with_overdue_standard(["RESULT ID 12"], Outage { lasts: 3s }, () => {
-    expect_run(1, both_invalid, brief_outage)
+    expect_run("{command} {brief_outage}", 1, both_invalid)
     expect row_of("S2").starts_with("failed|12|")
   })
 }
 
 test "with nothing held back, that wait ends with the outage" {
   with_overdue_standard([], Outage { lasts: 2500ms }, () => {
-    began = Clock.monotonic()
-    expect_run(0, both_valid, brief_outage)
-    expect 5500ms <= Clock.monotonic() - began < 5700ms  // It connects after 5 seconds.
+    // It connects after 5 seconds.
+    expect_to_last(5500ms, () => expect_run("{command} {brief_outage}", 0, both_valid))
   })
 }
 
 test "that wait gives up on an outage that doesn't end" {
   with_overdue_standard([], Outage { lasts: 1h, accepts: each(false, true) }, () => {
     (outage_timeout, lasts) = each((5s, 7s), (1s, 4s))
-    began = Clock.monotonic()
     options = "{short_waits} --outage-timeout {outage_timeout}"
-    expect_run(4, "{unreachable}: 2 valid, 3 passed", options)
-    expect lasts <= Clock.monotonic() - began < lasts + 200ms
+    summary = "{unreachable}: 2 valid, 3 passed"
+    expect_to_last(lasts, () => expect_run("{command} {options}", 4, summary))
   })
 }
 
@@ -1260,9 +1259,7 @@ test "an outage doesn't keep a run open that's owed nothing" {
   with_quick_batch("B0 S1 W1 W2 S2", () => {
     Instrument.plan("S2", [reads_at_once("10") + says(["HANGUP"])])
     Instrument.plan_outage(Outage { lasts: 1h })
-    began = Clock.monotonic()
-    expect_run(0, both_valid, brief_outage)
-    expect Clock.monotonic() - began < 200ms
+    expect_to_last(0s, () => expect_run("{command} {brief_outage}", 0, both_valid))
   })
 }
 
@@ -1325,14 +1322,14 @@ test "a sample's note says when two of its attempts read differently" {
     ("3.0", "3", "valid|3||2|read 3; read 3"),
   )
   with_late_sample(first, ["RESULT ID {retry}"], "10", () => {
-    expect_run(0, both_valid, brief_outage)
+    expect_run("{command} {brief_outage}", 0, both_valid)
     expect row_of("W1") == row
   })
 }
 
 test "that comes after the note's other text, and before any conflict" {
   with_late_sample("50", ["RESULT ID <0.01", "FAULT ID lamp"], "12", () => {
-    expect_run(1, both_invalid, brief_outage)
+    expect_run("{command} {brief_outage}", 1, both_invalid)
     note = "standard S2 failed; readings differ; conflicting replies"
     expect row_of("W1") == "invalid|<0.01|{note}|2|read 50; read <0.01, then fault (lamp)"
   })
@@ -1348,7 +1345,7 @@ test "a report whose readings differ, or whose check's result was damaged, is re
       "S2,standard,Nitrate,failed,,expected 10 within 5%,1,{was_damaged}",
     )
   with_files(water_batch, differing, () => {
-    expect_resume(2, "--dry-run", 0, south_again)
+    expect_run("{resuming(2)} --dry-run", 0, south_again)
     write_file("r1.csv", halted)
     expect_refusal(resuming(2), "standard S2 failed in run 1, so give --reason")
   })
