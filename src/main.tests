@@ -302,7 +302,7 @@ test "the run stays open for a passed standard's overdue reading" {
   })
 }
 
-test "that wait counts from the injection's timeout, or else from its late INJECTED" {
+test "the wait for an unconfirmed injection counts from its timeout, or else its late INJECTED" {
   (late, lasts) = each(("BUSY", 3s), ("INJECTED ID", 4500ms))
   with_quick_batch("S1 a S3 b S5", () => {
     Instrument.plan("S3", [[(2500ms, late)], reads_at_once("10")])
@@ -311,7 +311,7 @@ test "that wait counts from the injection's timeout, or else from its late INJEC
   })
 }
 
-test "that wait changes no status, and an interrupt ends it" {
+test "the wait for an overdue reading changes no status, and an interrupt ends it" {
   with_quick_batch("S1 a S3 b S5", () => {
     Instrument.plan("S5", [says(["INJECTED ID"]), reads_at_once("10")])
     process = start_command("{command} {short_waits}")
@@ -1228,14 +1228,14 @@ test "a failure that's held back by an outage is heard, though the wait for it w
   })
 }
 
-test "with nothing held back, that wait ends with the outage" {
+test "with nothing held back, the wait for an overdue reading ends with the outage" {
   with_overdue_standard([], Outage { lasts: 2500ms }, () => {
     // It connects after 5 seconds.
     expect_to_last(5500ms, () => expect_run("{command} {brief_outage}", 0, both_valid))
   })
 }
 
-test "that wait gives up on an outage that doesn't end" {
+test "the wait for an overdue reading gives up on an outage that doesn't end" {
   with_overdue_standard([], Outage { lasts: 1h, accepts: each(false, true) }, () => {
     (outage_timeout, lasts) = each((5s, 7s), (1s, 4s))
     options = "{short_waits} --outage-timeout {outage_timeout}"
@@ -1244,7 +1244,7 @@ test "that wait gives up on an outage that doesn't end" {
   })
 }
 
-test "that wait's extra time changes no status, and an interrupt ends it" {
+test "an overdue reading's extra time in an outage changes no status, and an interrupt ends it" {
   with_overdue_standard([], Outage { lasts: 1h }, () => {
     process = start_command("{command} {brief_outage}")
     wait(6s)
@@ -1327,7 +1327,7 @@ test "a sample's note says when two of its attempts read differently" {
   })
 }
 
-test "that comes after the note's other text, and before any conflict" {
+test "a note says that readings differ after its other text, and before any conflict" {
   with_late_sample("50", ["RESULT ID <0.01", "FAULT ID lamp"], "12", () => {
     expect_run("{command} {brief_outage}", 1, both_invalid)
     note = "standard S2 failed; readings differ; conflicting replies"

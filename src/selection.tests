@@ -23,7 +23,7 @@ table Slot    | letter: Str | is_check: Bool {
   outstanding | "o"         | false
 }
 
-// The ticket's rule, word for word.
+// The vials that README.md lists under "Resuming a batch", chosen just as it says.
 fn indexes_by_the_rule(slots: [Slot]) -> List<Int> {
   var sets = List<List<Int>>()
   for at, slot in slots {
