@@ -91,3 +91,24 @@ pub const complete_report = failed_report
   .replace("read 12", "read 10")
   .replace("Reservoir,not_run,,standard S3 failed,0,", "Reservoir,valid,2,,1,read 2")
   .replace("not_run,,standard S3 failed,0,", "passed,10,expected 10 within 5%,1,read 10")
+
+pub const water_batch = """
+  vial,kind,name,expected,tolerance
+  B0,blank,Water,,0.05
+  S1,standard,Nitrate,10,5%
+  W1,sample,North,,
+  W2,sample,South,,
+  S2,standard,Nitrate,10,5%
+
+  """
+
+// That batch's report, from a run in which W2 gave no reading.
+pub const water_report = """
+  vial,kind,name,status,reading,note,attempts,history
+  B0,blank,Water,passed,<0.01,expected 0 within 0.05,1,read <0.01
+  S1,standard,Nitrate,passed,10,expected 10 within 5%,1,read 10
+  W1,sample,North,valid,<0.01,,1,read <0.01
+  W2,sample,South,no_reading,,,3,fault (jam); fault (jam); fault (jam)
+  S2,standard,Nitrate,passed,10,expected 10 within 5%,1,read 10
+
+  """

@@ -3,30 +3,37 @@ import csv
 import tasks
 import unix
 import server/scenarios {
-  CommandResult, power_loss, read_file, set_disk_fault, start_command, wait, write_file, checkpoint,
-  run_command,
+  CommandResult, power_loss, read_file, run_command, set_disk_fault, start_command, wait,
+  write_file,
 }
 import ./fake_instrument {
   Bench, Instrument, Outage, faults, good_reading, loses_result, reads, reads_at_once, says,
   stays_silent,
 }
-import ./fixtures { batch_of, complete_report, failed_report, nitrate_batch }
+import ./fixtures {
+  batch_of, complete_report, failed_report, nitrate_batch, water_batch, water_report,
+}
 
 with scenarios, Instrument = Bench.new()
 
-const command = "batch.csv --instrument 127.0.0.1:7000 --report report.csv"
+pub const command = "batch.csv --instrument 127.0.0.1:7000 --report report.csv"
+pub const short_waits = "--inject-timeout 1s --result-timeout 2s --retry-delay 500ms"
+pub const brief_outage = "{short_waits} --outage-timeout 5s"
+pub const batch_headings = "vial,kind,name,expected,tolerance\n"
+pub const both_valid = "the run is complete: 2 valid, 3 passed"
+pub const both_invalid = "standard S2 failed: 2 invalid, 2 passed, 1 failed"
+pub const unreachable = "the instrument couldn't be reached"
+pub const was_damaged = "not a number (its line was damaged)"
 
 // Plays a scene on a machine that has batch.csv, and any old report in r1.csv.
-fn with_files(batch_text: Str, old_text: Str? = none, scene: fn()) {
+pub fn with_files(batch_text: Str, old_text: Str? = none, scene: fn()) {
   var files: List<(Str, [u8])> = [("batch.csv", batch_text)]
   if old_text is some(text) { files.push(("r1.csv", text)) }
   scenarios.run(main, autostart: false, files: files, beside: fake_instrument.serve, scene)
 }
 
-const batch_headings = "vial,kind,name,expected,tolerance\n"
-
 // The batch is the one that `batch_of` makes of these words.
-fn with_batch(positions: Str, scene: fn()) {
+pub fn with_batch(positions: Str, scene: fn()) {
   rows = batch_of(positions).map(vial => {
     limits = match vial.role {
       :sample => ","
@@ -41,7 +48,7 @@ fn with_batch(positions: Str, scene: fn()) {
 }
 
 // Each vial's first injection gives its good reading at once, unless the scene has other plans.
-fn with_quick_batch(positions: Str, scene: fn()) {
+pub fn with_quick_batch(positions: Str, scene: fn()) {
   with_batch(positions, () => {
     for position in positions.words() {
       Instrument.plan(position, [reads_at_once(good_reading(position))])
@@ -51,29 +58,13 @@ fn with_quick_batch(positions: Str, scene: fn()) {
   })
 }
 
-// One column of a report, with a space between its cells.
-fn column_of(report_text: Str, name: Str) -> Text {
-  var reader = csv.named_reader(report_text, ','), cells = List<Text>()
-  while reader.next() {
-    cells.push(reader.get(name) else panic("there's no such column"))
-  }
-
-  cells.join(" ")
-}
-
-fn column(name: Str) -> Text {
-  column_of(read_file("report.csv") else panic("there's no report"), name)
-}
-
-// A vial's status, reading, note, attempts and history.
-fn row_of(position: Str) -> Text {
-  rows = csv.rows(read_file("report.csv") else panic("there's no report"), ',')
-  row = rows.first_where(each => each[0] == position) else panic("there's no such vial")
-  row[3..].join("|")
+// The command for this run, which resumes the report of the one before.
+pub fn resuming(run: Int) -> Text {
+  "batch.csv --instrument 127.0.0.1:7000 --report r{run}.csv --resume r{run - 1}.csv"
 }
 
 // Runs the program to its end. It has to leave any report that it resumes as it was.
-fn expect_run(arguments: Str, exit_code: Int, summary: Str, logged: [Text] = []) {
+pub fn expect_run(arguments: Str, exit_code: Int, summary: Str, logged: [Text] = []) {
   old_path = arguments.cut_text("--resume ").1?.words().first()
   old_text = old_path.map(path => read_file(path) else panic("there's no report to resume"))
   result = run_command(arguments)
@@ -83,87 +74,41 @@ fn expect_run(arguments: Str, exit_code: Int, summary: Str, logged: [Text] = [])
   if old_path is some(path) { expect read_file(path) == old_text }
 }
 
+// Runs a resume that has to be refused with these words, whether or not it's a dry run.
+pub fn expect_refusal(arguments: Str, words: Str) {
+  injected = Instrument.injected()
+  result = run_command(arguments)
+  expect result.exit_code == 2 and result.stdout == "" and result.stderr.contains(words)
+  expect run_command("--dry-run {arguments}") == result
+  expect read_file("r2.csv") is none and Instrument.injected() == injected
+}
+
 // The slack is for the simulated disk and network.
-fn expect_to_last(length: Duration, action: fn()) {
+pub fn expect_to_last(length: Duration, action: fn()) {
   began = Clock.monotonic()
   action()
   expect length <= Clock.monotonic() - began < length + 200ms
 }
 
-const short_waits = "--inject-timeout 1s --result-timeout 2s --retry-delay 500ms"
+// One column of a report, with a space between its cells.
+pub fn column_of(report_text: Str, name: Str) -> Text {
+  var reader = csv.named_reader(report_text, ','), cells = List<Text>()
+  while reader.next() {
+    cells.push(reader.get(name) else panic("there's no such column"))
+  }
 
-test "samples are injected while earlier results are awaited, and those may come in any order" {
-  with_batch("B1 S1 a b c S2", () => {
-    Instrument.plan("a", [reads("1", 9m)])
-    Instrument.plan("b", [reads("2", 8m)])
-    Instrument.plan("c", [reads("3", 7m)])
-
-    // One at a time, they would take 30 minutes.
-    expect_to_last(15m, () => expect_run(command, 0, "the run is complete: 3 valid, 3 passed"))
-    expect Instrument.injected() == "B1 S1 a b c S2"
-    expect column("reading") == "0 10 1 2 3 10"
-  })
+  cells.join(" ")
 }
 
-test "a check that fails halts the run, and isn't retried" {
-  (check, kind) = each(("S3", "standard"), ("B1", "blank"))
-  with_batch("S1 a S2 b c {check} d S4", () => {
-    Instrument.plan(check, [reads(each("10.500001", "OVER"))])
-    summary = "{kind} {check} failed: 1 valid, 2 invalid, 2 passed, 1 failed, 2 not_run"
-    expect_run(command, 1, summary)
-    expect Instrument.injected() == "S1 a S2 b c {check}"
-    expect column("status") == "passed valid passed invalid invalid failed not_run not_run"
-  })
+pub fn column(name: Str) -> Text {
+  column_of(read_file("report.csv") else panic("there's no report"), name)
 }
 
-// The batch is S1, A, a blank B and S2. Each has to be injected once, and sends one of `readings`.
-fn with_readings(readings: Str, limits: Str = "10,5%", scene: fn()) {
-  rows = "S1,standard,,{limits}\nA,sample,,,\nB,blank,,,0.05\nS2,standard,,{limits}\n"
-  with_files(batch_headings + rows, () => {
-    for i, position in ["S1", "A", "B", "S2"] {
-      Instrument.plan(position, [reads(readings.words().get(i) else panic("each vial has a word"))])
-    }
-
-    scene()
-    expect Instrument.injected() == "S1 A B S2"
-  })
-}
-
-const all_good = "the run is complete: 1 valid, 3 passed"
-const unreachable = "the instrument couldn't be reached"
-const last_failed = "standard S2 failed: 1 invalid, 2 passed, 1 failed"
-
-test "a reading with many digits counts, and is reported and logged as it was written" {
-  readings = "10 2.3456789 -5.551115123125783e-17 9.999999999999998"
-  with_readings(readings, () => {
-    logged = readings.words().map(reading => ": read {reading}\n")
-    expect_run(command, 0, all_good, logged)
-    expect column("reading") == readings
-    expect column("history") == readings.words().map(reading => "read {reading}").join(" ")
-  })
-}
-
-test "only a reading that needs over six places is reported as it was written" {
-  barely = "9.50000000000000000000000000000000000000001"
-  with_readings("{barely} 1.2e-9 0 10.500000000", () => {
-    expect_run(command, 0, all_good)
-    expect column("reading") == "{barely} 1.2e-9 0 10.5"
-  })
-}
-
-test "a reading isn't rounded into tolerance" {
-  with_readings("10 3 0 10.5000001", () => {
-    expect_run(command, 1, last_failed)
-    expect column("reading") == "10 3 0 10.5000001"
-    expect column("history") == "read 10 read 3 read 0 read 10.5000001"
-  })
-}
-
-test "a limit that has over six places is exact too" {
-  with_readings("0.0000045 3 0 1.4999999e-6", "0.000003,50%", () => {
-    expect_run(command, 1, last_failed)
-    expect column("status") == "passed invalid passed failed"
-  })
+// A vial's status, reading, note, attempts and history.
+pub fn row_of(position: Str) -> Text {
+  rows = csv.rows(read_file("report.csv") else panic("there's no report"), ',')
+  row = rows.first_where(each => each[0] == position) else panic("there's no such vial")
+  row[3..].join("|")
 }
 
 test "a batch's numbers can have six places, and no more" {
@@ -186,33 +131,6 @@ test "a batch with six places in its limits is run" {
   })
 }
 
-test "faults and timeouts are retried" {
-  with_batch("S1 a S2", () => {
-    trouble = each(faults("jam"), loses_result(), stays_silent())
-    Instrument.plan("a", [trouble])
-    Instrument.plan("S2", [trouble, trouble])
-    expect_run(command, 0, "the run is complete: 1 valid, 2 passed")
-    expect Instrument.injected() == "S1 a a S2 S2 S2"
-  })
-}
-
-test "each wait lasts as long as its option says, even if a line comes just before its end" {
-  (options, inject_timeout, result_timeout, retry_delay) = each(
-    ("", 5m, 30m, 30s),
-    ("--inject-timeout 40s --result-timeout 7m --retry-delay 3s", 40s, 7m, 3s),
-  )
-  with_batch("S1", () => {
-    Instrument.plan("S1", [
-      [(inject_timeout - 500ms, "BUSY")],
-      [(10s, "INJECTED ID"), (10s + result_timeout - 500ms, "BUSY")],
-      [(1s, "FAULT ID jam"), (1s + retry_delay - 500ms, "BUSY")],
-    ])
-    expect_run("{command} --retries 3 {options}", 0, "the run is complete: 1 passed")
-    expect Instrument.gaps() == [inject_timeout, 10s + result_timeout, 1s + retry_delay]
-    expect column("history") == "injection timed out; reading timed out; fault (jam); read 10"
-  })
-}
-
 test "the report on disk shows each request and each timeout as it happens" {
   with_batch("S1 a b S2", () => {
     Instrument.plan("a", [loses_result()])
@@ -225,28 +143,6 @@ test "the report on disk shows each request and each timeout as it happens" {
   })
 }
 
-test "lines that arrive together are all heard, in order, before anything is injected" {
-  with_batch("S1 a S2 b S3", () => {
-    Instrument.plan("a", [[(1s, "INJECTED ID\nRESULT ID 1\nRESULT ID 2\nFAULT ID late")]])
-    Instrument.plan("S2", [[(1s, "INJECTED ID\nRESULT ID 10\nBUSY\nRESULT ID 12")]])
-    expect_run(command, 1, "standard S2 failed: 1 invalid, 1 passed, 1 failed, 2 not_run")
-    expect Instrument.injected() == "S1 a S2" and column("reading") == "10 1 12  "
-  })
-}
-
-test "a result that's owed to an earlier run doesn't pass this run's standard" {
-  with_batch("S1 a S2", () => {
-    Instrument.plan("S1", [reads("10", 2m), loses_result()])
-    earlier = start_command(command.replace("report.csv", "earlier.csv"))
-    wait(1m)
-    earlier.signal(:kill)
-
-    result = run_command("{command} --retries 0")
-    expect result.stdout == "standard S1 gave no reading: 1 no_reading, 2 not_run\n"
-    expect result.stderr.count("ignored \"RESULT ") == 1 and Instrument.injected() == "S1 S1"
-  })
-}
-
 test "a reading that times out doesn't cost the connection that the next vial is using" {
   with_batch("S1 a b S2", () => {
     Instrument.plan("a", [loses_result()])
@@ -254,24 +150,6 @@ test "a reading that times out doesn't cost the connection that the next vial is
     result = run_command("{command} --result-timeout 3m")
     expect result.exit_code == 0 and Instrument.injected() == "S1 a b a S2"
     expect not result.stderr.contains("lost the connection")
-  })
-}
-
-test "a sample that runs out of retries is left behind" {
-  with_batch("S1 a b S2", () => {
-    Instrument.plan("a", [loses_result(), faults("empty")])
-    summary = "some samples gave no reading: 1 valid, 2 passed, 1 no_reading"
-    expect_run("{command} --retries 1", 4, summary)
-    expect Instrument.injected() == "S1 a b a S2"
-  })
-}
-
-test "a standard that runs out of retries halts the run" {
-  with_batch("S1 a S2 b S3", () => {
-    Instrument.plan("S2", [loses_result()])
-    summary = "standard S2 gave no reading: 1 unverified, 1 passed, 1 no_reading, 2 not_run"
-    expect_run("{command} --retries 0", 4, summary)
-    expect Instrument.injected() == "S1 a S2"
   })
 }
 
@@ -721,11 +599,6 @@ test "an interrupt during a slow save still gets a final report" {
   })
 }
 
-// The command for this run, which resumes the report of the one before.
-fn resuming(run: Int) -> Text {
-  "batch.csv --instrument 127.0.0.1:7000 --report r{run}.csv --resume r{run - 1}.csv"
-}
-
 fn report_of(run: Int) -> Text { read_file("r{run}.csv") else panic("there's no report") }
 
 // The rows that this run's report adds, after all of the earlier ones, which have to be unchanged.
@@ -835,15 +708,6 @@ test "a dry run of a resume lists just the vials that would run again" {
     expect_run("{resuming(2)} {options} --dry-run", 0, listed)
     expect read_file("r2.csv") is none and Instrument.injected() == ""
   })
-}
-
-// Runs a resume that has to be refused with these words, whether or not it's a dry run.
-fn expect_refusal(arguments: Str, words: Str) {
-  injected = Instrument.injected()
-  result = run_command(arguments)
-  expect result.exit_code == 2 and result.stdout == "" and result.stderr.contains(words)
-  expect run_command("--dry-run {arguments}") == result
-  expect read_file("r2.csv") is none and Instrument.injected() == injected
 }
 
 test "a reason is refused if it's missing after a failure, blank, or has no resume" {
@@ -976,49 +840,6 @@ test "however each run ends, its report is resumed, with just the samples that a
   })
 }
 
-const water_batch = """
-  vial,kind,name,expected,tolerance
-  B0,blank,Water,,0.05
-  S1,standard,Nitrate,10,5%
-  W1,sample,North,,
-  W2,sample,South,,
-  S2,standard,Nitrate,10,5%
-
-  """
-
-test "clean water passes its blank, and its sample is valid with no retry" {
-  with_files(water_batch, () => {
-    for position in ["B0", "W1"] { Instrument.plan(position, [reads("<0.01")]) }
-    expect_run(command, 0, "the run is complete: 2 valid, 3 passed")
-    expect Instrument.injected() == "B0 S1 W1 W2 S2"
-    expect row_of("B0") == "passed|<0.01|expected 0 within 0.05|1|read <0.01"
-    expect row_of("W1") == "valid|<0.01||1|read <0.01"
-    expect_refusal(resuming(2).replace("r1", "report"), "nothing to resume")
-  })
-}
-
-test "a detection limit is reported and logged as any reading is, right after its <" {
-  with_files(water_batch, () => {
-    Instrument.plan("W1", [reads("< 1.0e-2")])
-    Instrument.plan("W2", [reads("<5e-7")])
-    Instrument.plan("S2", [reads("12")])
-    logged: List<Text> = [
-      "sample W1, attempt 1: read <0.01\n",
-      "sample W2, attempt 1: read <5e-7\n",
-    ]
-    expect_run(command, 1, both_invalid, logged)
-    expect column("reading") == "0 10 <0.01 <5e-7 12"
-  })
-}
-
-test "a < with no limit above zero still costs a sample an attempt" {
-  with_files(water_batch, () => {
-    Instrument.plan("W1", [reads("<LOD"), reads("<0"), reads("<0.01")])
-    expect_run(command, 0, "the run is complete: 2 valid, 3 passed")
-    expect row_of("W1") == "valid|<0.01||3|not a number (<LOD); not a number (<0); read <0.01"
-  })
-}
-
 test "a detection limit conflicts with a measurement of the same number" {
   with_files(water_batch, () => {
     Instrument.plan("W1", [reads("<0.01") + [(3m, "RESULT ID 0.01")]])
@@ -1026,28 +847,6 @@ test "a detection limit conflicts with a measurement of the same number" {
     expect row_of("W1") == "valid|<0.01|conflicting replies|1|read <0.01, then read 0.01"
   })
 }
-
-test "a check fails, with no retry, on a detection limit that leaves it in doubt" {
-  (check, sent, limits, injected) =
-    each(("B0", "<0.1", "0 within 0.05", "B0"), ("S2", "<10", "10 within 5%", "B0 S1 W1 W2 S2"))
-  with_files(water_batch, () => {
-    Instrument.plan(check, [reads(sent)])
-    expect run_command(command).exit_code == 1 and Instrument.injected() == injected
-    expect row_of(check) == "failed|{sent}|expected {limits}|1|read {sent}"
-    expect not column("status").words().has("valid")
-    expect_refusal(resuming(2).replace("r1", "report"), "{check} failed in run 1, so give --reason")
-  })
-}
-
-const water_report = """
-  vial,kind,name,status,reading,note,attempts,history
-  B0,blank,Water,passed,<0.01,expected 0 within 0.05,1,read <0.01
-  S1,standard,Nitrate,passed,10,expected 10 within 5%,1,read 10
-  W1,sample,North,valid,<0.01,,1,read <0.01
-  W2,sample,South,no_reading,,,3,fault (jam); fault (jam); fault (jam)
-  S2,standard,Nitrate,passed,10,expected 10 within 5%,1,read 10
-
-  """
 
 const south_again = "blank B0\nstandard S1\nsample W2\nstandard S2"
 
@@ -1092,11 +891,6 @@ test "a report from when <0.01 wasn't a number keeps its statuses" {
     expect_refusal(resuming(2), "blank B0 failed in run 1, so give --reason")
   })
 }
-
-const brief_outage = "{short_waits} --outage-timeout 5s"
-const both_invalid = "standard S2 failed: 2 invalid, 2 passed, 1 failed"
-const both_valid = "the run is complete: 2 valid, 3 passed"
-const was_damaged = "not a number (its line was damaged)"
 
 test "a standard whose result was damaged fails, and isn't retried" {
   script = each(
