@@ -1,9 +1,9 @@
-// These tests run the real main on a simulated machine, against a fake instrument.
+// A scene runs the real main on a simulated machine, against a fake instrument. These are the
+// helpers that scenes share. The scenes themselves are in scenes/, with a file for each subject.
 import csv
-import tasks
-import server/scenarios { CommandResult, read_file, run_command, write_file }
+import server/scenarios { read_file, run_command }
 import ./fake_instrument { Bench, Instrument, good_reading, reads_at_once }
-import ./fixtures { batch_of, water_report }
+import ./fixtures { batch_of }
 
 with scenarios, Instrument = Bench.new()
 
@@ -100,97 +100,4 @@ pub fn row_of(position: Str) -> Text {
   rows = csv.rows(read_file("report.csv") else panic("there's no report"), ',')
   row = rows.first_where(each => each[0] == position) else panic("there's no such vial")
   row[3..].join("|")
-}
-
-test "a batch's numbers can have six places, and no more" {
-  (row, problem) = each(
-    ("S1,standard,Nitrate,10.0000001,5%", "expected"),
-    ("S1,standard,Nitrate,10,5.0000001%", "tolerance"),
-    ("B1,blank,Water,,0.0000001", "tolerance"),
-  )
-  with_files("{batch_headings}{row}\n", () => {
-    result = run_command(command)
-    expect result.exit_code == 2 and result.stdout == "" and result.stderr.contains(problem)
-  })
-}
-
-test "a batch with six places in its limits is run" {
-  rows = "S1,standard,Nitrate,10.000001,2.000001%\nA,sample,Well,,\nS2,standard,Nitrate,10,5%\n"
-  with_files(batch_headings + rows, () => {
-    options = "--retries 1 --retry-delay 0s --outage-timeout 1s"
-    expect_run("{command.replace("7000", "1")} {options}", 4, "{unreachable}: 3 not_run")
-  })
-}
-
-test "a wrong batch or option is refused before anything is injected" {
-  with_batch("a S1", () => {
-    expect run_command(command) == CommandResult {
-      exit_code: 2,
-      stderr: "autosampler: batch.csv: the sample in vial a has no standard before it\n",
-    }
-
-    expect run_command(command.replace("batch", "nowhere")) == CommandResult {
-      exit_code: 2,
-      stderr: "autosampler: \"nowhere.csv\": no such file or folder\n",
-    }
-
-    expect run_command("{command} --result-timeout 0s").stderr.contains("has to be above 0s")
-    expect run_command("{command} --outage-timeout 0s").stderr.contains("has to be above 0s")
-    expect run_command("{command} --outage-timeout soon").stderr.contains("--outage-timeout")
-    expect run_command("{command} --retry-delay=-1s").stderr.contains("has to be a length of time")
-    expect Instrument.injected() == ""
-  })
-}
-
-test "a dry run lists the vials, and leaves the instrument and the report's path alone" {
-  with_batch("B1 S1 a S2", () => {
-    had: Text? = each(none, some("last night"))
-    if had is some(text) { write_file("report.csv", text) }
-    expect run_command("{command} --dry-run")
-      == CommandResult { exit_code: 0, stdout: "blank B1\nstandard S1\nsample a\nstandard S2\n" }
-    expect read_file("report.csv") == had and Instrument.injected() == ""
-  })
-}
-
-test "a dry run refuses a wrong batch or option as a real one does" {
-  (positions, options) = each(("a S1", ""), ("S1 a S2", "--result-timeout 0s"))
-  with_batch(positions, () => {
-    result = run_command("{command} {options} --dry-run")
-    expect result.exit_code == 2 and result == run_command("{command} {options}")
-  })
-}
-
-test "a file that's already there is never overwritten" {
-  with_batch("S1 a S2", () => {
-    write_file("report.csv", "last night")
-    expect run_command(command.replace("report.csv", each("report.csv", "batch.csv"))).exit_code
-      == 2
-    expect read_file("report.csv") == "last night" and Instrument.injected() == ""
-  })
-}
-
-test "of two runs that are started with one report, only one injects" {
-  with_batch("S1 a S2", () => {
-    codes = simulate(only: [], () => tasks.map_index(2, _ => run_command(command).exit_code))
-    expect codes.sorted() == [0, 2] and Instrument.injected() == "S1 a S2"
-  })
-}
-
-const ditto_batch = """
-  vial,kind,name,expected,tolerance
-  B0,blank,Water,,0.05
-  S1,standard,Nitrate,10,5%
-  W1,sample,North,,
-  W2,sample,",,
-  S2,standard,Nitrate,10,5%
-  W3,sample,",,
-  S3,standard,Nitrate,10,5%
-
-  """
-
-test "a batch with ditto marks is refused, in a dry run or a resume too" {
-  with_files(ditto_batch, water_report, () => {
-    arguments = each(command.replace("report.csv", "r2.csv"), resuming(2))
-    expect_refusal(arguments, "batch.csv: line 5: a cell has a line break")
-  })
 }
