@@ -134,3 +134,19 @@ fn talk(connection: net.Conn, edit outbox: Outbox, reopened: MonotonicTime?) -> 
 
   false
 }
+
+// A device that never stops talking, and never replies. Each read finds this piece waiting.
+pub data Flood { piece: Text }
+
+pub Flood is Net {
+  fn read_some(self, _c: net.Conn, edit into: List<u8>, max_bytes: Int) -> Net.read_some {
+    bytes = @piece.bytes.first_items(max_bytes)
+    into.extend(bytes)
+    :ok(bytes.size)
+  }
+
+  forward connect, write, read, close, listen, listen_as, accept, connect_public, write_pieces
+  forward write_counted, peek, write_some, wait_for_any, wait_for_close, bytes_written
+  forward unacked_bytes, peer_key, cancel_on_close, shutdown, cancel_holder, reset_on_close
+  forward is_open, keep_open, attach_to_task
+}

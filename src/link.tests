@@ -1,4 +1,5 @@
 import fake_net
+import ./fake_instrument { Flood }
 import ./lines { max_line_bytes }
 
 with fake_net
@@ -113,25 +114,9 @@ test "a line can have 4,096 bytes with its ending, and no more" {
   expect link.receive(0s) is [:overlong(_, _), :whole(text)] and text == longest
 }
 
-// A device that always has more to say.
-type Chatter {}
-
-Chatter is Net {
-  fn read_some(self, _c: net.Conn, edit into: List<u8>, max_bytes: Int) -> Net.read_some {
-    count = min(max_bytes, 4000)
-    into.extend("{"x".repeat(count - 1)}\n")
-    :ok(count)
-  }
-
-  forward connect, write, read, close, listen, listen_as, accept, connect_public, write_pieces
-  forward write_counted, peek, write_some, wait_for_any, wait_for_close, bytes_written
-  forward unacked_bytes, peer_key, cancel_on_close, shutdown, cancel_holder, reset_on_close
-  forward is_open, keep_open, attach_to_task
-}
-
 test "a device that never stops talking can't keep the loop from its deadlines" {
   _listener = net.listen("127.0.0.1", 7000)
   var link = connected_link()
   link.send("hello\n")
-  with Net = Chatter {} { expect not link.receive(0s).is_empty() }
+  with Net = Flood { piece: "{"x".repeat(3999)}\n" } { expect not link.receive(0s).is_empty() }
 }

@@ -2,6 +2,7 @@ import fake_net { ConnectOutcome, Network }
 import net
 import settings
 import system { FakeDisk }
+import ./fake_instrument { Flood }
 import ./fixtures { batch_of, limits }
 import ./schedule { Limits }
 
@@ -119,24 +120,9 @@ test "whichever line of the log is held up, and whatever piles up, no injection 
   expect_no_late_injection(chatter, backlog: megabytes << 20)
 }
 
-// A device that never stops talking, and never replies.
-type Flood {}
-
-Flood is Net {
-  fn read_some(self, _c: net.Conn, edit into: List<u8>, max_bytes: Int) -> Net.read_some {
-    into.grow_by(max_bytes, 'x')
-    :ok(max_bytes)
-  }
-
-  forward connect, write, read, close, listen, listen_as, accept, connect_public, write_pieces
-  forward write_counted, peek, write_some, wait_for_any, wait_for_close, bytes_written
-  forward unacked_bytes, peer_key, cancel_on_close, shutdown, cancel_holder, reset_on_close
-  forward is_open, keep_open, attach_to_task
-}
-
 test "a backlog that never ends doesn't keep the run from ending" {
   _listener = net.listen("127.0.0.1", 7000)
   var supervisor = supervisor_with(1m)
-  with Net = Flood {} { expect supervisor.supervise() is :ended }
+  with Net = Flood { piece: "x".repeat(1 << 20) } { expect supervisor.supervise() is :ended }
   expect supervisor.run.records[0].attempts is [:unconfirmed(_)]
 }
