@@ -112,3 +112,14 @@ pub const water_report = """
   S2,standard,Nitrate,passed,10,expected 10 within 5%,1,read 10
 
   """
+
+pub const two_group_batch = """
+  vial,kind,name,expected,tolerance
+  B0,blank,Water,,0.05
+  S1,standard,Nitrate,10,5%
+  W1,sample,North,,
+  S2,standard,Nitrate,10,5%
+  W2,sample,South,,
+  S3,standard,Nitrate,10,5%
+
+  """

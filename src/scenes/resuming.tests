@@ -5,7 +5,9 @@ import server/scenarios {
 }
 import ../batch
 import ../fake_instrument { Bench, Instrument, faults, loses_result, reads, says }
-import ../fixtures { complete_report, failed_report, nitrate_batch, water_batch, water_report }
+import ../fixtures {
+  complete_report, failed_report, nitrate_batch, two_group_batch, water_batch, water_report,
+}
 import ../main {
   command, expect_refusal, expect_run, resuming, unreachable, was_damaged, with_files,
 }
@@ -19,6 +21,18 @@ const south_again = "blank B0\nstandard S1\nsample W2\nstandard S2"
 
 const failed_again =
   "standard S2 failed: 2 passed, 1 failed, 7 not_run; 2 of 5 samples valid in all"
+
+// The two-group batch's report, from a run in which S2 failed.
+const halted_report = """
+  vial,kind,name,status,reading,note,attempts,history
+  B0,blank,Water,passed,0,expected 0 within 0.05,1,read 0
+  S1,standard,Nitrate,passed,10,expected 10 within 5%,1,read 10
+  W1,sample,North,invalid,2,standard S2 failed,1,read 2
+  S2,standard,Nitrate,failed,12,expected 10 within 5%,1,read 12
+  W2,sample,South,not_run,,standard S2 failed,0,
+  S3,standard,Nitrate,not_run,,standard S2 failed,0,
+
+  """
 
 fn report_of(run: Int) -> Text { read_file("r{run}.csv") else panic("there's no report") }
 
@@ -121,6 +135,35 @@ test "a dry run of a resume lists just the vials that would run again" {
     listed = "blank B0\nstandard S1\n{middle}standard S3\nsample W5\nstandard S4"
     expect_run("{resuming(2)} {options} --dry-run", 0, listed)
     expect read_file("r2.csv") is none and Instrument.injected() == ""
+  })
+}
+
+test "the limits of a check that wasn't reached can be changed before a resume" {
+  widened = two_group_batch.replace("S3,standard,Nitrate,10,5%", "S3,standard,Nitrate,10,10%")
+  with_files(widened, halted_report, () => {
+    listed = "blank B0\nstandard S1\nsample W1\nstandard S2\nsample W2\nstandard S3"
+    expect_run("{resuming(2)} {new_lamp} --dry-run", 0, listed)
+    expect read_file("r2.csv") is none
+  })
+}
+
+test "a report of two runs is resumed only if they're numbered 1 and 2" {
+  lines = halted_report.lines()
+  first_run = "{lines[0]},run,reason\n" + lines[1..].map(line => "{line},1,\n").join("")
+  second_run = """
+    B0,blank,Water,passed,0,expected 0 within 0.05,1,read 0,2,new lamp
+    S1,standard,Nitrate,passed,10,expected 10 within 5%,1,read 10,2,new lamp
+    W1,sample,North,valid,2,,1,read 2,2,new lamp
+    S2,standard,Nitrate,passed,10,expected 10 within 5%,1,read 10,2,new lamp
+    W2,sample,South,no_reading,,,1,fault (jam),2,new lamp
+    S3,standard,Nitrate,passed,10,expected 10 within 5%,1,read 10,2,new lamp
+
+    """
+  with_files(two_group_batch, first_run + second_run, () => {
+    listed = "blank B0\nstandard S1\nstandard S2\nsample W2\nstandard S3"
+    expect_run("{resuming(2)} --dry-run", 0, listed)
+    write_file("r1.csv", first_run + second_run.replace("2,new lamp", "3,new lamp"))
+    expect_refusal(resuming(2), "numbered in order")
   })
 }
 
@@ -230,6 +273,20 @@ test "an old report's detection limits are judged as the instrument's are" {
     (water_report.replace("passed,10", "passed,<10"), "S1 in run 1 is marked passed"),
   )
   with_files(water_batch, text, () => { expect_refusal(resuming(2), words) })
+}
+
+test "of two closing standards in a row, the first alone settles the samples" {
+  batch_text = two_group_batch.replace(
+    "W2,sample,South,,\nS3,standard,Nitrate,10,5%",
+    "S9,standard,High,50,5%",
+  )
+  with_files(batch_text, () => {
+    Instrument.plan("W1", [reads("2")])
+    Instrument.plan("S9", [reads("60")])
+    summary = "standard S9 failed: 1 valid, 3 passed, 1 failed"
+    expect_run(command.replace("report.csv", "r1.csv"), 1, summary)
+    expect_refusal(resuming(2), "nothing to resume")
+  })
 }
 
 test "the old report can't be the new one" {

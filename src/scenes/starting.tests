@@ -2,7 +2,7 @@
 import tasks
 import server/scenarios { CommandResult, read_file, run_command, write_file }
 import ../fake_instrument { Bench, Instrument }
-import ../fixtures { water_report }
+import ../fixtures { two_group_batch, water_report }
 import ../main {
   batch_headings, command, expect_refusal, expect_run, resuming, unreachable, with_batch,
   with_files,
@@ -66,6 +66,30 @@ test "a batch with ditto marks is refused, in a dry run or a resume too" {
   with_files(ditto_batch, water_report, () => {
     arguments = each(command.replace("report.csv", "r2.csv"), resuming(2))
     expect_refusal(arguments, "batch.csv: line 5: a cell has a line break")
+  })
+}
+
+test "a batch is refused for a vial that's listed twice, or a last sample with only a blank after it" {
+  (last_row, words) = each(
+    ("S1,standard,Nitrate,10,5%", "line 7: vial S1 is listed twice"),
+    ("B3,blank,Water,,0.05", "vial W2 has no standard after it"),
+  )
+  with_files(two_group_batch.replace("S3,standard,Nitrate,10,5%", last_row), () => {
+    expect_refusal(command.replace("report.csv", "r2.csv"), words)
+  })
+}
+
+test "a batch can have a byte-order mark, padded cells, and other columns in any order" {
+  lines: List<Text> = [
+    "\u{feff}kind,vial,client,name,tolerance,expected",
+    "blank,B0,,Water,0.05,0",
+    " standard , S1 ,,Nitrate, 5% , 10 ",
+    "sample,A:1,Town,North,,",
+    "standard,S2,,Nitrate,5%,10",
+  ]
+  with_files(lines.join("\r\n"), () => {
+    expect_run("{command} --dry-run", 0, "blank B0\nstandard S1\nsample A:1\nstandard S2")
+    expect read_file("report.csv") is none
   })
 }
 
