@@ -2,9 +2,9 @@
 import ./readings { Reading }
 import ./vials { Vial, Role }
 
-// Times are measured from the start of the run. If its check has passed, the run stays open for an
-// attempt that has timed out, up to `until`.
-pub type Attempt =
+// How far an attempt has got. Times are measured from the start of the run. If its check has
+// passed, the run stays open for an attempt that has timed out, up to `until`.
+pub type State =
   | injecting(deadline: Duration)
   | analyzing(deadline: Duration)
   | trailing(deadline: Duration)  // It's analyzing, but its check had passed, so no vial waits.
@@ -15,7 +15,7 @@ pub type Attempt =
   | unreadable(text: Text)  // The result wasn't a number, was too large or was damaged.
 
 // What a check's attempt comes to if its result was damaged, and isn't sent again in time.
-const lost_result = Attempt.unreadable("its line was damaged")
+const lost_result = State.unreadable("its line was damaged")
 
 // What the instrument can say about an attempt.
 pub type News =
@@ -26,7 +26,7 @@ pub type News =
   | damaged  // A line had its result, but couldn't be taken as that.
 
 // What an attempt would be if this were its first result or fault.
-fn News.outcome(self) -> Attempt? {
+fn News.outcome(self) -> State? {
   match self {
     :injected | :damaged => none
     :fault(reason) => :faulted(reason)
@@ -36,25 +36,26 @@ fn News.outcome(self) -> Attempt? {
 }
 
 // An attempt's first result or fault, and the first later one that the report words differently.
-pub data Conflict { first: Attempt, second: Attempt }
+pub data Conflict { first: State, second: State }
 
-pub fn Attempt.deadline(self) -> Duration? {
+pub fn State.deadline(self) -> Duration? {
   if self is :injecting(time) | :analyzing(time) | :trailing(time) { time } else { none }
 }
 
 // Whether the instrument has yet to give its last word on this attempt.
-pub fn Attempt.is_open(self) -> Bool {
+pub fn State.is_open(self) -> Bool {
   self is :injecting(_) | :analyzing(_) | :trailing(_) | :unconfirmed(_) | :overdue(_)
 }
 
-// Whether it has timed out or faulted, with no result.
-fn Attempt.has_lapsed(self) -> Bool {
+// Whether it has timed out or faulted, with no result. A trailing attempt has timed out too, as an
+// unconfirmed one. No vial waits for it, so its damaged result gets no time to be sent again.
+fn State.has_lapsed(self) -> Bool {
   self is :trailing(_) | :unconfirmed(_) | :overdue(_) | :faulted(_)
 }
 
 // A result that isn't a number may be the analyzer's way to say "over range". So it fails a check,
 // since a retry would be one in hopes of a pass.
-pub fn Attempt.fails_check(self, role: Role) -> Bool {
+pub fn State.fails_check(self, role: Role) -> Bool {
   claim if self is :read(reading) { result == not role.accepts(reading) }
   claim if self is :unreadable(_) { result == role.is_check() }
   claim if self is not (:read(_) | :unreadable(_)) { not result }
@@ -69,10 +70,10 @@ pub fn Attempt.fails_check(self, role: Role) -> Bool {
 
 // Returns what this attempt becomes, or none if the news changes nothing. The instrument's first
 // fault or result stands, unless a later result fails the check.
-fn Attempt.after(self, news: News, record: Record, result_deadline: Duration) -> Attempt? {
+fn State.after(self, news: News, record: Record, result_deadline: Duration) -> State? {
   role = record.vial.role
   if @fails_check(role) { return none }
-  next: Attempt = match news {
+  next: State = match news {
     :injected if self is :unconfirmed(_) and record.is_passed_check() => :trailing(result_deadline)
     :injected if self is :injecting(_) | :unconfirmed(_) => :analyzing(result_deadline)
     else => try news.outcome()
@@ -82,7 +83,7 @@ fn Attempt.after(self, news: News, record: Record, result_deadline: Duration) ->
 }
 
 // Returns the conflict if this attempt has had its answer, and `second` is another.
-fn Attempt.conflict_with(self, second: Attempt) -> Conflict? {
+fn State.conflict_with(self, second: State) -> Conflict? {
   if @is_open() { return none }
   is_same = if self is :read(one) and second is :read(other) {
     one.is_worded_like(other)
@@ -94,7 +95,7 @@ fn Attempt.conflict_with(self, second: Attempt) -> Conflict? {
 }
 
 // How many more times an attempt can change. None ever goes back.
-pub spec fn changes_left(attempt: Attempt, role: Role) -> Int {
+pub spec fn changes_left(attempt: State, role: Role) -> Int {
   claim 0 <= result <= 5
 
   match attempt {
@@ -108,7 +109,7 @@ pub spec fn changes_left(attempt: Attempt, role: Role) -> Int {
 
 pub type Record {
   pub readonly vial: Vial,
-  pub readonly attempts: List<Attempt> = [],
+  pub readonly attempts: List<State> = [],
   // There's one for each attempt. They decide nothing.
   pub readonly conflicts: List<Conflict?> = [],
   // For each attempt of a check, whether a damaged result came while it had no proper one.
@@ -163,14 +164,8 @@ pub fn Record.has_failed(self) -> Bool { @attempts.any(attempt => attempt.fails_
 
 // A late reading can overtake a retry. The retry could still fail, so it has to end first.
 pub fn Record.has_passed(self) -> Bool {
-  // A pass takes a real reading, and every reading has to be within the limits.
-  claim if result {
-    (any attempt in @attempts { attempt is :read(_) }) and every attempt in @attempts {
-      if attempt is :read(reading) { @vial.role.accepts(reading) }
-    }
-  }
-
-  // That's all that it takes, along with no result that isn't a number, and none still on its way.
+  // A pass takes a real reading. Every result has to be a reading within the limits, and none can
+  // still be on its way.
   claim result
     == ((any attempt in @attempts { attempt is :read(_) }) and every attempt in @attempts {
       match attempt {
@@ -223,10 +218,10 @@ pub fn Record.has_differing_readings(self) -> Bool {
 }
 
 // What there is to tell of one attempt, in the order in which it was heard.
-pub fn Record.history(self, attempt: Size) -> List<Attempt> {
+pub fn Record.history(self, attempt: Size) -> List<State> {
   require attempt < @attempts.size
 
-  var history: List<Attempt> = if @conflicts[attempt] is some(conflict) {
+  var history: List<State> = if @conflicts[attempt] is some(conflict) {
     [conflict.first, conflict.second]
   } else {
     []
@@ -267,13 +262,13 @@ pub fn Record.begin_attempt(edit self, deadline: Duration) {
   @damaged.push(false)
 }
 
-// Whether this record's attempt that `was` one thing may be `now` another, after this news.
+// Whether this record's attempt may go from the state `was` to `next` on this news.
 pub spec fn takes_in(
   record: Record,
-  was: Attempt,
+  was: State,
   was_damaged: Bool,
   news: News,
-  now: Attempt,
+  next: State,
   due: Duration,
 ) -> Bool {
   role = record.vial.role
@@ -281,30 +276,31 @@ pub spec fn takes_in(
   // A check's damaged result fails it along with a timeout or a fault, and does nothing else.
   if news is :damaged {
     is_late = was is :unconfirmed(_) | :trailing(_) | :overdue(_) | :faulted(_)
-    return now == if is_late and role is not :sample { lost_result } else { was }
+    return next == if is_late and role is not :sample { lost_result } else { was }
   }
 
   if was_damaged and news is :fault(_) and was is :injecting(_) | :analyzing(_) {
-    return now == lost_result
+    return next == lost_result
   }
 
   match was {
     // The first result or fault is kept just as it came, even after a timeout.
     :injecting(_) | :unconfirmed(_) | :analyzing(_) | :trailing(_) | :overdue(_) => match news {
-      :result(reading) => now == :read(reading)
-      :garbled(text) => now == :unreadable(text)
-      :fault(reason) => now == :faulted(reason)
-      :injected if was is :unconfirmed(_) and record.is_passed_check() => now == :trailing(due)
+      :result(reading) => next == :read(reading)
+      :garbled(text) => next == :unreadable(text)
+      :fault(reason) => next == :faulted(reason)
+      :injected if was is :unconfirmed(_) and record.is_passed_check() => next == :trailing(due)
       // Saying so twice doesn't put off the reading's deadline.
-      :injected => now == if was is :injecting(_) | :unconfirmed(_) { :analyzing(due) } else { was }
-      :damaged => now == was
+      :injected => next
+        == if was is :injecting(_) | :unconfirmed(_) { :analyzing(due) } else { was }
+      :damaged => next == was
     }
     // It then stands, unless a result fails a check that this attempt hadn't failed.
     :read(_) | :unreadable(_) | :faulted(_) => match news {
-      _ if was.fails_check(role) => now == was
-      :result(reading) if not role.accepts(reading) => now == :read(reading)
-      :garbled(text) if role is not :sample => now == :unreadable(text)
-      else => now == was
+      _ if was.fails_check(role) => next == was
+      :result(reading) if not role.accepts(reading) => next == :read(reading)
+      :garbled(text) if role is not :sample => next == :unreadable(text)
+      else => next == was
     }
   }
 }
@@ -375,11 +371,11 @@ pub fn Record.hear(edit self, attempt: Size, news: News, result_deadline: Durati
 // What an attempt is at this time, if nothing is heard. It times out at its deadline, and no
 // sooner. The run may stay open for one more result timeout, which a trailing attempt has just had.
 pub spec fn aged(
-  attempt: Attempt,
+  attempt: State,
   is_damaged: Bool,
   now: Duration,
   result_timeout: Duration,
-) -> Attempt {
+) -> State {
   if is_damaged and attempt is :injecting(time) | :analyzing(time) and now >= time {
     return lost_result
   }

@@ -1,7 +1,7 @@
 // The report: a CSV row for each vial, and a line that says how the run ended.
 import csv
 import ./readings { Reading }
-import ./records { Attempt, Record }
+import ./records { State, Record }
 import ./sheet
 import ./verdicts { Verdict }
 import ./vials { Amount, Role, has_brackets }
@@ -325,7 +325,7 @@ fn reading_text(reading: Reading) -> Text {
   if reading.is_below_detection { "<{number}" } else { number }
 }
 
-pub fn describe(attempt: Attempt) -> Text {
+pub fn describe(attempt: State) -> Text {
   // Nobody who reads a history or the log can take a detection limit for a measured amount.
   claim if attempt is :read(reading) and reading.is_below_detection { result.starts_with("read <") }
 

@@ -260,11 +260,11 @@ pub fn Run.hear(edit self, injection: Injection, news: News, now: Duration) -> B
   // News of one injection leaves every other alone, of this vial or another.
   claim every i, record in old @records {
     @records[i].attempts.size == record.attempts.size and every k, was in record.attempts {
-      now_is = @records[i].attempts[k]
+      next = @records[i].attempts[k]
       if i == injection.index and k == injection.attempt {
-        takes_in(record, was, record.damaged[k], news, now_is, now + @limits.result_timeout)
+        takes_in(record, was, record.damaged[k], news, next, now + @limits.result_timeout)
       } else {
-        now_is == was
+        next == was
       }
     }
   }
