@@ -25,18 +25,16 @@ pub type News =
   | garbled(text: Text)
   | damaged  // A line had its result, but couldn't be taken as that.
 
-// What an attempt would be if this were its first result or fault.
-fn News.outcome(self) -> State? {
-  match self {
-    :injected | :damaged => none
-    :fault(reason) => :faulted(reason)
-    :result(reading) => :read(reading)
-    :garbled(text) => :unreadable(text)
-  }
-}
-
 // An attempt's first result or fault, and the first later one that the report words differently.
 pub data Conflict { first: State, second: State }
+
+// One try at injecting a vial and reading it.
+pub data Attempt {
+  state: State,
+  conflict: Conflict? = none,  // It's only reported, and decides nothing.
+  // It's a check's, and a damaged result came while it had no proper one.
+  is_damaged: Bool = false,
+}
 
 pub fn State.deadline(self) -> Duration? {
   if self is :injecting(time) | :analyzing(time) | :trailing(time) { time } else { none }
@@ -68,20 +66,6 @@ pub fn State.fails_check(self, role: Role) -> Bool {
   }
 }
 
-// Returns what this attempt becomes, or none if the news changes nothing. The instrument's first
-// fault or result stands, unless a later result fails the check.
-fn State.after(self, news: News, record: Record, result_deadline: Duration) -> State? {
-  role = record.vial.role
-  if @fails_check(role) { return none }
-  next: State = match news {
-    :injected if self is :unconfirmed(_) and record.is_passed_check() => :trailing(result_deadline)
-    :injected if self is :injecting(_) | :unconfirmed(_) => :analyzing(result_deadline)
-    else => try news.outcome()
-  }
-
-  if @is_open() or next.fails_check(role) { next } else { none }
-}
-
 // Returns the conflict if this attempt has had its answer, and `second` is another.
 fn State.conflict_with(self, second: State) -> Conflict? {
   if @is_open() { return none }
@@ -94,45 +78,93 @@ fn State.conflict_with(self, second: State) -> Conflict? {
   if is_same { none } else { Conflict { first: self, second } }
 }
 
-// How many more times an attempt can change. None ever goes back.
-pub spec fn changes_left(attempt: State, role: Role) -> Int {
-  claim 0 <= result <= 5
+// Returns what this attempt of the record's becomes, which may be just what it was.
+fn Attempt.after(self, news: News, record: Record, result_deadline: Duration) -> Attempt {
+  role = record.vial.role
+  match news {
+    :injected if @state is :unconfirmed(_) and record.is_passed_check() => Attempt {
+      ..self,
+      state: :trailing(result_deadline),
+    }
+    :injected if @state is :injecting(_) | :unconfirmed(_) => Attempt {
+      ..self,
+      state: :analyzing(result_deadline),
+    }
+    :result(reading) => @with_answer(:read(reading), role)
+    :garbled(text) => @with_answer(:unreadable(text), role)
+    :fault(reason) => @with_answer(:faulted(reason), role).failed_if_lost(role)
+    :damaged if role.is_check() and @state is not (:read(_) | :unreadable(_)) =>
+      Attempt { ..self, is_damaged: true }.failed_if_lost(role)
+    :injected | :damaged => self
+  }
+}
 
-  match attempt {
+// The first fault or result stands, unless a later result is the first to fail the check.
+fn Attempt.with_answer(self, answer: State, role: Role) -> Attempt {
+  is_taken = @state.is_open() or (answer.fails_check(role) and not @state.fails_check(role))
+  Attempt {
+    state: if is_taken { answer } else { @state },
+    conflict: @conflict else @state.conflict_with(answer),
+    is_damaged: @is_damaged,
+  }
+}
+
+// A damaged result is lost once its attempt has lapsed. That counts as one more answer, so a fault
+// stays in the history.
+fn Attempt.failed_if_lost(self, role: Role) -> Attempt {
+  if @is_damaged and @state.has_lapsed() { @with_answer(lost_result, role) } else { self }
+}
+
+// What there is to tell of it, in the order in which it was heard.
+pub fn Attempt.history(self) -> List<State> {
+  var history: List<State> = if @conflict is some(conflict) {
+    [conflict.first, conflict.second]
+  } else {
+    []
+  }
+
+  history.push_unique(@state)
+  history
+}
+
+// How many more times an attempt can change. Its state never goes back, and it gets a conflict or
+// a damaged result only once.
+pub spec fn changes_left(attempt: Attempt, role: Role) -> Int {
+  claim 0 <= result <= 7
+
+  states_left = match attempt.state {
     :injecting(_) => 5
     :unconfirmed(_) => 4
     :analyzing(_) | :trailing(_) => 3
     :overdue(_) => 2
-    :faulted(_) | :read(_) | :unreadable(_) => if attempt.fails_check(role) { 0 } else { 1 }
+    :faulted(_) | :read(_) | :unreadable(_) => if attempt.state.fails_check(role) { 0 } else { 1 }
   }
+
+  states_left
+    + (if attempt.conflict is none { 1 } else { 0 })
+    + if attempt.is_damaged { 0 } else { 1 }
 }
 
 pub type Record {
   pub readonly vial: Vial,
-  pub readonly attempts: List<State> = [],
-  // There's one for each attempt. They decide nothing.
-  pub readonly conflicts: List<Conflict?> = [],
-  // For each attempt of a check, whether a damaged result came while it had no proper one.
-  pub readonly damaged: List<Bool> = [],
+  pub readonly attempts: List<Attempt> = [],
   first_heard: Reading? = none,
 }
-  claim @conflicts.size == @attempts.size and @damaged.size == @attempts.size
-
   // After a damaged result, a check's attempt can only wait for a proper one, or fail.
-  claim every k, attempt in @attempts {
-    if @damaged[k] {
-      @is_check() and attempt is :injecting(_) | :analyzing(_) | :read(_) | :unreadable(_)
+  claim every attempt in @attempts {
+    if attempt.is_damaged {
+      @is_check() and attempt.state is :injecting(_) | :analyzing(_) | :read(_) | :unreadable(_)
     }
   }
 
   claim every method {
-    every k, was_damaged in old @damaged {
-      if was_damaged { k < @damaged.size and @damaged[k] }
+    every k, was in old @attempts {
+      if was.is_damaged { k < @attempts.size and @attempts[k].is_damaged }
     }
   }
 
   claim if not @has_failed() {
-    if @first_heard is some(reading) { @attempts.has(:read(reading)) } else { not @has_reading() }
+    if @first_heard is some(reading) { @has_read(reading) } else { not @has_reading() }
   }
 
   // Nothing takes back a reading or a failure.
@@ -151,24 +183,29 @@ pub fn Record.new(vial: Vial) -> Record { Record { vial } }
 
 pub fn Record.is_check(self) -> Bool { @vial.role.is_check() }
 pub fn Record.is_standard(self) -> Bool { @vial.role is :standard(_, _) }
-pub fn Record.is_injecting(self) -> Bool { @attempts.any(attempt => attempt is :injecting(_)) }
 
-pub fn Record.is_awaited(self) -> Bool {
-  @attempts.any(each => each is :injecting(_) | :analyzing(_))
+pub fn Record.is_injecting(self) -> Bool {
+  @attempts.any(attempt => attempt.state is :injecting(_))
 }
 
-pub fn Record.has_reading(self) -> Bool { @attempts.any(attempt => attempt is :read(_)) }
+pub fn Record.is_awaited(self) -> Bool {
+  @attempts.any(each => each.state is :injecting(_) | :analyzing(_))
+}
+
+pub fn Record.has_reading(self) -> Bool { @attempts.any(attempt => attempt.state is :read(_)) }
 pub fn Record.has_result(self) -> Bool { @has_reading() or @has_failed() }
 
-pub fn Record.has_failed(self) -> Bool { @attempts.any(attempt => attempt.fails_check(@vial.role)) }
+pub fn Record.has_failed(self) -> Bool {
+  @attempts.any(attempt => attempt.state.fails_check(@vial.role))
+}
 
 // A late reading can overtake a retry. The retry could still fail, so it has to end first.
 pub fn Record.has_passed(self) -> Bool {
   // A pass takes a real reading. Every result has to be a reading within the limits, and none can
   // still be on its way.
   claim result
-    == ((any attempt in @attempts { attempt is :read(_) }) and every attempt in @attempts {
-      match attempt {
+    == ((any attempt in @attempts { attempt.state is :read(_) }) and every attempt in @attempts {
+      match attempt.state {
         :read(reading) => @vial.role.accepts(reading)
         :unreadable(_) => @vial.role is :sample
         :injecting(_) | :analyzing(_) => false
@@ -191,44 +228,37 @@ pub fn Record.needs_injection(self, retries: Size) -> Bool {
 pub fn Record.reading(self) -> Reading? {
   claim every k, attempt in @attempts {
     role = @vial.role
-    if attempt.fails_check(role) and every j in 0..k { not @attempts[j].fails_check(role) } {
-      if attempt is :read(reading) { result == reading } else { result is none }
+    if attempt.state.fails_check(role)
+        and every j in 0..k { not @attempts[j].state.fails_check(role) } {
+      if attempt.state is :read(reading) { result == reading } else { result is none }
     }
   }
 
   // It's never made up, and it's left out only if there's none or a check's result wasn't a number.
   claim if result is some(reading) {
-    @attempts.has(:read(reading))
+    @has_read(reading)
   } else {
-    not @has_reading() or (@is_check() and any attempt in @attempts { attempt is :unreadable(_) })
+    not @has_reading()
+      or (@is_check() and any attempt in @attempts { attempt.state is :unreadable(_) })
   }
 
   // A failed check is never shown with a reading that's within its limits.
   claim if result is some(reading) { @vial.role.accepts(reading) == not @has_failed() }
 
-  failure = @attempts.first_where(each => each.fails_check(@vial.role)) else return @first_heard
-  if failure is :read(reading) { reading } else { none }
+  failure =
+    @attempts.first_where(each => each.state.fails_check(@vial.role)) else return @first_heard
+  if failure.state is :read(reading) { reading } else { none }
 }
 
 // Whether two of its attempts have readings that the report words differently.
 pub fn Record.has_differing_readings(self) -> Bool {
   @attempts.any(first => @attempts.any(second => {
-    first is :read(one) and second is :read(other) and not one.is_worded_like(other)
+    first.state is :read(one) and second.state is :read(other) and not one.is_worded_like(other)
   }))
 }
 
-// What there is to tell of one attempt, in the order in which it was heard.
-pub fn Record.history(self, attempt: Size) -> List<State> {
-  require attempt < @attempts.size
-
-  var history: List<State> = if @conflicts[attempt] is some(conflict) {
-    [conflict.first, conflict.second]
-  } else {
-    []
-  }
-
-  history.push_unique(@attempts[attempt])
-  history
+spec fn Record.has_read(self, reading: Reading) -> Bool {
+  any attempt in @attempts { attempt.state == :read(reading) }
 }
 
 // Other modules' claims use the same words as their code, so a slip in one would change both. This
@@ -238,39 +268,39 @@ pub proof fn words_mean_what_they_say(record: Record, retries: Size) {
   spec attempts = record.attempts
   claim record.is_check() == (role is :blank(_) | :standard(_, _))
   claim record.is_standard() == (role is not (:sample | :blank(_)))
-  claim record.is_injecting() == any attempt in attempts { attempt is :injecting(_) }
-  claim record.is_awaited() == any attempt in attempts { attempt is :injecting(_) | :analyzing(_) }
+  claim record.is_injecting() == any attempt in attempts { attempt.state is :injecting(_) }
+  claim record.is_awaited()
+    == any attempt in attempts { attempt.state is :injecting(_) | :analyzing(_) }
   claim record.is_passed_check() == (role is not :sample and record.has_passed())
-  claim record.has_reading() == any attempt in attempts { attempt is :read(_) }
+  claim record.has_reading() == any attempt in attempts { attempt.state is :read(_) }
   claim record.has_failed()
     == (role is not :sample and any attempt in attempts {
-      attempt is :unreadable(_) or (attempt is :read(reading) and not role.accepts(reading))
+      attempt.state is :unreadable(_)
+        or (attempt.state is :read(reading) and not role.accepts(reading))
     })
 
   claim record.has_result() == any attempt in attempts {
-    attempt is :read(_) or (attempt is :unreadable(_) and role is not :sample)
+    attempt.state is :read(_) or (attempt.state is :unreadable(_) and role is not :sample)
   }
 
   claim record.needs_injection(retries) == (not record.has_result() and attempts.size < 1 + retries)
 }
 
 pub fn Record.begin_attempt(edit self, deadline: Duration) {
-  claim @attempts == old @attempts + [:injecting(deadline)]
+  claim @attempts == old @attempts + [Attempt { state: :injecting(deadline) }]
 
-  @attempts.push(:injecting(deadline))
-  @conflicts.push(none)
-  @damaged.push(false)
+  @attempts.push(Attempt { state: :injecting(deadline) })
 }
 
-// Whether this record's attempt may go from the state `was` to `next` on this news.
+// Whether this news may take this attempt of the record's to the state `next`.
 pub spec fn takes_in(
   record: Record,
-  was: State,
-  was_damaged: Bool,
+  attempt: Attempt,
   news: News,
   next: State,
   due: Duration,
 ) -> Bool {
+  was = attempt.state
   role = record.vial.role
 
   // A check's damaged result fails it along with a timeout or a fault, and does nothing else.
@@ -279,7 +309,7 @@ pub spec fn takes_in(
     return next == if is_late and role is not :sample { lost_result } else { was }
   }
 
-  if was_damaged and news is :fault(_) and was is :injecting(_) | :analyzing(_) {
+  if attempt.is_damaged and news is :fault(_) and was is :injecting(_) | :analyzing(_) {
     return next == lost_result
   }
 
@@ -305,9 +335,10 @@ pub spec fn takes_in(
   }
 }
 
-// Returns whether the news changed anything.
-pub fn Record.hear(edit self, attempt: Size, news: News, result_deadline: Duration) -> Bool {
-  require attempt < @attempts.size
+// Takes in news of the attempt at this index, and returns whether that changed anything.
+pub fn Record.hear(edit self, at: Size, news: News, result_deadline: Duration) -> Bool {
+  require at < @attempts.size
+  spec was = (old @attempts)[at]
   claim @attempts.size == old @attempts.size
 
   // A reading outside a check's limits always fails it, however late it is.
@@ -317,88 +348,60 @@ pub fn Record.hear(edit self, attempt: Size, news: News, result_deadline: Durati
   claim if news is :garbled(_) and @vial.role is not :sample { @has_failed() }
 
   // A check's damaged result is remembered, unless that attempt has had a proper one.
-  claim @damaged
-    == if news is :damaged
+  claim @attempts[at].is_damaged
+    == (was.is_damaged
+      or (news is :damaged
         and @vial.role is not :sample
-        and (old @attempts)[attempt] is not (:read(_) | :unreadable(_)) {
-          (old @damaged).with_item_at(attempt, true)
-        } else {
-          old @damaged
-        }
+        and was.state is not (:read(_) | :unreadable(_))))
 
   // A check that hadn't failed does so only by a bad or a damaged result, and only a proper result
   // gives a reading.
   claim if @has_failed() and not (old self).has_failed() {
     news is :garbled(_)
       or (news is :result(reading) and not @vial.role.accepts(reading))
-      or (@damaged[attempt] and news is :damaged | :fault(_))
+      or (@attempts[at].is_damaged and news is :damaged | :fault(_))
   }
 
-  claim if @attempts[attempt] is :read(reading) {
-    news == :result(reading) or (old @attempts)[attempt] == :read(reading)
+  claim if @attempts[at].state is :read(reading) {
+    news == :result(reading) or was.state == :read(reading)
   }
 
-  claim @attempts == (old @attempts).with_item_at(attempt, @attempts[attempt])
+  claim @attempts == (old @attempts).with_item_at(at, @attempts[at])
   claim result == (self != old self)
-  claim takes_in(
-    old self,
-    (old @attempts)[attempt],
-    (old @damaged)[attempt],
-    news,
-    @attempts[attempt],
-    result_deadline,
-  )
+  claim takes_in(old self, was, news, @attempts[at].state, result_deadline)
 
-  was = @attempts[attempt]
-  is_damaged = @damaged[attempt]
-    or (news is :damaged and @is_check() and was is not (:read(_) | :unreadable(_)))
-  var next = was.after(news, self, result_deadline) else was
-  var conflict = if news.outcome() is some(second) { was.conflict_with(second) } else { none }
-  if is_damaged and next.has_lapsed() {
-    conflict = next.conflict_with(lost_result)  // This keeps a fault in the history.
-    next = lost_result
-  }
-
-  is_new_conflict = @conflicts[attempt] is none and conflict is not none
-  if not is_new_conflict and next == was and is_damaged == @damaged[attempt] { return false }
-  if is_new_conflict { @conflicts[attempt] = conflict }
-  if @first_heard is none and next is :read(reading) { @first_heard = reading }
-  @attempts[attempt] = next
-  @damaged[attempt] = is_damaged
+  next = @attempts[at].after(news, self, result_deadline)
+  if next == @attempts[at] { return false }
+  if @first_heard is none and next.state is :read(reading) { @first_heard = reading }
+  @attempts[at] = next
   true
 }
 
 // What an attempt is at this time, if nothing is heard. It times out at its deadline, and no
 // sooner. The run may stay open for one more result timeout, which a trailing attempt has just had.
-pub spec fn aged(
-  attempt: State,
-  is_damaged: Bool,
-  now: Duration,
-  result_timeout: Duration,
-) -> State {
-  if is_damaged and attempt is :injecting(time) | :analyzing(time) and now >= time {
-    return lost_result
+pub spec fn aged(attempt: Attempt, now: Duration, result_timeout: Duration) -> Attempt {
+  state: State = match attempt.state {
+    :injecting(time) | :analyzing(time) if now >= time and attempt.is_damaged => lost_result
+    :injecting(time) if now >= time => :unconfirmed(time + result_timeout)
+    :analyzing(time) if now >= time => :overdue(time + result_timeout)
+    :trailing(time) if now >= time => :overdue(time)
+    else => attempt.state
   }
 
-  if attempt is :injecting(time) and now >= time { return :unconfirmed(time + result_timeout) }
-  if attempt is :analyzing(time) and now >= time { return :overdue(time + result_timeout) }
-  if attempt is :trailing(time) and now >= time { return :overdue(time) }
-  attempt
+  Attempt { ..attempt, state }
 }
 
-// Stops waiting for this attempt if its deadline has come, and returns whether it did.
-pub fn Record.expire(edit self, attempt: Size, now: Duration, result_timeout: Duration) -> Bool {
-  require attempt < @attempts.size
+// Times out the attempt at this index if its deadline has come, and returns whether it did.
+pub fn Record.expire(edit self, at: Size, now: Duration, result_timeout: Duration) -> Bool {
+  require at < @attempts.size
   claim @attempts.size == old @attempts.size
-  claim @damaged == old @damaged
-  claim @attempts == (old @attempts).with_item_at(
-    attempt,
-    aged((old @attempts)[attempt], @damaged[attempt], now, result_timeout),
-  )
-  claim result == (@attempts[attempt] != (old @attempts)[attempt])
+  claim @attempts
+    == (old @attempts).with_item_at(at, aged((old @attempts)[at], now, result_timeout))
+  claim result == (@attempts[at].state != (old @attempts)[at].state)
 
-  @attempts[attempt] = match @attempts[attempt] {
-    :injecting(deadline) | :analyzing(deadline) if deadline <= now and @damaged[attempt] =>
+  edit attempt = @attempts[at]
+  attempt.state = match attempt.state {
+    :injecting(deadline) | :analyzing(deadline) if deadline <= now and attempt.is_damaged =>
       lost_result
     :injecting(deadline) if deadline <= now => :unconfirmed(deadline + result_timeout)
     :analyzing(deadline) if deadline <= now => :overdue(deadline + result_timeout)
@@ -418,7 +421,7 @@ pub fn Record.wait_end_after(self, time: Duration) -> Duration? {
 
   if not @is_check() { return none }
   @attempts
-    .filter_map(each => if each is :unconfirmed(until) | :overdue(until) and time < until {
+    .filter_map(each => if each.state is :unconfirmed(until) | :overdue(until) and time < until {
       some(until)
     } else {
       none
@@ -428,13 +431,13 @@ pub fn Record.wait_end_after(self, time: Duration) -> Duration? {
 
 pub spec fn Record.has_wait_ending(self, after: Duration, now: Duration) -> Bool {
   @is_check() and any attempt in @attempts {
-    attempt is :unconfirmed(until) | :overdue(until) and after < until <= now
+    attempt.state is :unconfirmed(until) | :overdue(until) and after < until <= now
   }
 }
 
 // Whether the run has to stay open for a result that could fail this check after all.
 pub spec fn Record.is_owed_at(self, now: Duration) -> Bool {
   @is_passed_check() and any attempt in @attempts {
-    attempt is :unconfirmed(until) | :overdue(until) and now < until
+    attempt.state is :unconfirmed(until) | :overdue(until) and now < until
   }
 }

@@ -9,18 +9,20 @@ fn started(role: Role) -> Record {
   record
 }
 
+fn Record.states(self) -> List<State> { @attempts.map(attempt => attempt.state) }
+
 test "an attempt times out at its deadline, and a late reading still counts" {
   var record = started(:sample)
   expect record.hear(0, :injected, 10m)
   expect not record.expire(0, 10m - 1us, 9m) and record.is_awaited()
-  expect record.expire(0, 10m, 9m) and record.attempts == [:overdue(19m)]
+  expect record.expire(0, 10m, 9m) and record.states() == [:overdue(19m)]
   expect record.needs_injection(1) and not record.needs_injection(0)
   expect record.hear(0, :result(reading_of(3)), 20m) and not record.needs_injection(1)
 }
 
 test "a late confirmation starts the wait for a reading, but only once" {
   var record = started(:sample)
-  expect record.expire(0, 1m, 9m) and record.attempts == [:unconfirmed(10m)]
+  expect record.expire(0, 1m, 9m) and record.states() == [:unconfirmed(10m)]
   expect record.hear(0, :injected, 10m) and not record.hear(0, :injected, 11m)
   expect record.expire(0, 10m, 9m) and not record.hear(0, :injected, 12m)
 }
@@ -49,7 +51,7 @@ test "a result after a fault counts only if it fails the check" {
   var record = started(standard)
   expect record.hear(0, :fault("bubble"), 9m)
   expect record.hear(0, :result(reading_of(10)), 9m) and record.needs_injection(1)
-  expect record.attempts == [:faulted("bubble")]
+  expect record.states() == [:faulted("bubble")]
   expect record.hear(0, :result(reading_of(2)), 9m) and record.has_failed()
   expect not record.hear(0, each(News.result(reading_of(10)), :fault("oops")), 9m)
 }
@@ -65,7 +67,7 @@ test "a reading stands against whatever else is said of its attempt, short of a 
   expect record.hear(0, :result(reading_of(10)), 9m)
   news = each(News.result(reading_of(10.1)), :fault("oops"), :injected)
   expect record.hear(0, news, 9m) == (news is not :injected) and not record.hear(0, news, 9m)
-  expect record.attempts == [:read(reading_of(10))]
+  expect record.states() == [:read(reading_of(10))]
 }
 
 test "a second result for the same attempt can still fail a check" {

@@ -220,8 +220,8 @@ fn rows(records: [Record], stage: Stage) -> List<Row> {
 spec fn has_two_values(record: Record) -> Bool {
   any first in record.attempts {
     any second in record.attempts {
-      first is :read(one)
-        and second is :read(other)
+      first.state is :read(one)
+        and second.state is :read(other)
         and (one.floor != other.floor
           or one.ceiling != other.ceiling
           or one.is_below_detection != other.is_below_detection)
@@ -255,7 +255,7 @@ fn with_warnings(take note: Text, record: Record) -> Text {
     add_remark(edit note, "readings differ")
   }
 
-  if record.conflicts.any(conflict => conflict is not none) {
+  if record.attempts.any(attempt => attempt.conflict is not none) {
     add_remark(edit note, "conflicting replies")
   }
 
@@ -269,9 +269,9 @@ fn add_remark(edit note: Text, remark: Str) {
 
 fn history_text(record: Record) -> Text {
   var text = ""
-  for attempt in 0..record.attempts.size {
-    if attempt > 0 { text.add("; ") }
-    for at, step in record.history(attempt) {
+  for k, attempt in record.attempts {
+    if k > 0 { text.add("; ") }
+    for at, step in attempt.history() {
       if at > 0 { text.add(", then ") }
       text.add(describe(step))
     }
@@ -325,11 +325,11 @@ fn reading_text(reading: Reading) -> Text {
   if reading.is_below_detection { "<{number}" } else { number }
 }
 
-pub fn describe(attempt: State) -> Text {
+pub fn describe(state: State) -> Text {
   // Nobody who reads a history or the log can take a detection limit for a measured amount.
-  claim if attempt is :read(reading) and reading.is_below_detection { result.starts_with("read <") }
+  claim if state is :read(reading) and reading.is_below_detection { result.starts_with("read <") }
 
-  match attempt {
+  match state {
     :injecting(_) => "injection requested"
     :analyzing(_) | :trailing(_) => "injected"
     :unconfirmed(_) => "injection timed out"

@@ -5,7 +5,7 @@
 // It waits for the vials before it, and those after it wait for it to pass. So however late a retry
 // comes, it's in the same bracket as the first attempt.
 import ./contact { Connection, Contact }
-import ./records { News, Record, aged, changes_left, takes_in }
+import ./records { Attempt, News, Record, aged, changes_left, takes_in }
 import ./vials { Vial }
 
 pub data Limits {
@@ -33,7 +33,7 @@ pub type Run {
   claim every i, one in @records {
     every j, other in @records {
       every k, attempt in one.attempts {
-        if attempt is :injecting(_) and other.is_injecting() {
+        if attempt.state is :injecting(_) and other.is_injecting() {
           i == j and k == one.attempts.size - 1
         }
       }
@@ -76,11 +76,11 @@ pub type Run {
   claim every method {
     every i, record in old @records {
       every k, was in record.attempts {
-        if was is :read(reading) {
+        if was.state is :read(reading) {
           k < @records[i].attempts.size
-            and (@records[i].attempts[k] == was
+            and (@records[i].attempts[k].state == was.state
               or (record.vial.role.accepts(reading)
-                and @records[i].attempts[k].fails_check(record.vial.role)))
+                and @records[i].attempts[k].state.fails_check(record.vial.role)))
         }
       }
     }
@@ -92,8 +92,7 @@ pub type Run {
     @records == old @records or steps_left(@records, @limits) < steps_left(old @records, @limits)
   }
 
-// How many more times the records can change. Starting an attempt is one change, and it has 7 more,
-// of which one is a conflict and one a damaged result.
+// How many more times the records can change. Starting an attempt is one change, and it has 7 more.
 spec fn steps_left(records: [Record], limits: Limits) -> Int {
   records.sum(record => steps_left_for(record, limits))
 }
@@ -103,8 +102,6 @@ spec fn steps_left_for(record: Record, limits: Limits) -> Int {
 
   8 * max(limits.retries + 1 - record.attempts.size, 0)
     + record.attempts.sum(attempt => changes_left(attempt, record.vial.role))
-    + record.conflicts.count(conflict => conflict is none)
-    + record.damaged.count(is_damaged => not is_damaged)
 }
 
 pub proof fn steps_run_out(run: Run) { claim steps_left(run.records, run.limits) >= 0 }
@@ -161,7 +158,7 @@ spec fn Run.is_finished(self) -> Bool {
   is_done = every record in @records { record.has_reading() or @has_given_up_on(record) }
   (is_halted or is_done) and every record in @records {
     every attempt in record.attempts {
-      attempt is not (:injecting(_) | :analyzing(_) | :trailing(_))
+      attempt.state is not (:injecting(_) | :analyzing(_) | :trailing(_))
     }
   }
 }
@@ -200,7 +197,7 @@ pub fn Run.start_next(edit self, now: Duration) -> Injection? {
       // A vial that has a reading, good or bad, isn't injected again.
       and not (old @records)[index].has_result()
       // Nor is a check that has had a damaged result.
-      and not (old @records)[index].damaged.has(true)
+      and not (old @records)[index].attempts.any(each => each.is_damaged)
       // Every check before it has passed.
       and (every i in 0..index {
         if @records[i].is_check() { @records[i].has_passed() }
@@ -223,7 +220,8 @@ pub fn Run.start_next(edit self, now: Duration) -> Injection? {
   // The new attempt has the whole of its time, and no other is touched.
   claim every i, record in old @records {
     if result is some(injection) and injection.index == i {
-      @records[i].attempts == record.attempts + [:injecting(now + @limits.inject_timeout)]
+      @records[i].attempts
+        == record.attempts + [Attempt { state: :injecting(now + @limits.inject_timeout) }]
     } else {
       @records[i] == record
     }
@@ -254,7 +252,9 @@ pub fn Run.hear(edit self, injection: Injection, news: News, now: Duration) -> B
   // A damaged result is never shrugged off by a check that could still be retried.
   claim if @has_started(injection) and news is :damaged {
     record = @records[injection.index]
-    if record.is_check() { record.has_result() or record.damaged[injection.attempt] }
+    if record.is_check() {
+      record.has_result() or record.attempts[injection.attempt].is_damaged
+    }
   }
 
   // News of one injection leaves every other alone, of this vial or another.
@@ -262,7 +262,7 @@ pub fn Run.hear(edit self, injection: Injection, news: News, now: Duration) -> B
     @records[i].attempts.size == record.attempts.size and every k, was in record.attempts {
       next = @records[i].attempts[k]
       if i == injection.index and k == injection.attempt {
-        takes_in(record, was, record.damaged[k], news, next, now + @limits.result_timeout)
+        takes_in(record, was, news, next.state, now + @limits.result_timeout)
       } else {
         next == was
       }
@@ -284,7 +284,7 @@ pub fn Run.hear(edit self, injection: Injection, news: News, now: Duration) -> B
   edit record = @records[injection.index]
 
   // A fault is likely to affect the next vial too, so all of them wait.
-  if news is :fault(_) and record.attempts[injection.attempt].is_open() {
+  if news is :fault(_) and record.attempts[injection.attempt].state.is_open() {
     @paused_until = now + @limits.retry_delay
   }
 
@@ -372,29 +372,22 @@ pub fn Run.expire(edit self, now: Duration) -> List<Injection> {
 
 // Whether time has passed for the first `count` of a record's attempts, and the rest are as before.
 spec fn has_aged(was: Record, record: Record, now: Duration, limits: Limits, count: Int) -> Bool {
-  record.attempts.size == was.attempts.size
-    and record.damaged == was.damaged
-    and every k, attempt in was.attempts {
-      record.attempts[k]
-        == if k < count {
-          aged(attempt, was.damaged[k], now, limits.result_timeout)
-        } else {
-          attempt
-        }
-    }
+  record.attempts.size == was.attempts.size and every k, attempt in was.attempts {
+    record.attempts[k]
+      == if k < count { aged(attempt, now, limits.result_timeout) } else { attempt }
+  }
 }
 
+// Whether this injection's state has changed.
 spec fn is_changed(before: [Record], after: [Record], injection: Injection) -> Bool {
-  before.get(injection.index)?.attempts.get(injection.attempt)
-    != after.get(injection.index)?.attempts.get(injection.attempt)
+  before.get(injection.index)?.attempts.get(injection.attempt)?.state
+    != after.get(injection.index)?.attempts.get(injection.attempt)?.state
 }
 
 // Whether a wait has run out by this time, or a vial can be started or has to be given up on.
 pub spec fn Run.has_work_at(self, now: Duration) -> Bool {
   (any record in @records {
-    any k, attempt in record.attempts {
-      aged(attempt, record.damaged[k], now, @limits.result_timeout) != attempt
-    }
+    any attempt in record.attempts { aged(attempt, now, @limits.result_timeout) != attempt }
   })
     or match @contact {
       :steady => @has_vial_due(now)
@@ -430,7 +423,7 @@ fn Run.work_time(self) -> Duration? {
         or (@contact is :pausing(_, until) and now >= until))
   }
 
-  var times = @records.flat_map(record => record.attempts.filter_map(each => each.deadline()))
+  var times = @records.flat_map(record => record.attempts.filter_map(each => each.state.deadline()))
   if @turn_time() is some(time) { times.push(time) }
   times.min()
 }

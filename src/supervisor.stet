@@ -174,7 +174,7 @@ fn Supervisor.expire(edit self) {
   for injection in @run.expire(@now()) {
     @announce(injection)
     attempt = @run.records[injection.index].attempts[injection.attempt]
-    if attempt is :unconfirmed(_) { @link.drop_if_silent() }
+    if attempt.state is :unconfirmed(_) { @link.drop_if_silent() }
   }
 }
 
@@ -267,12 +267,13 @@ fn Supervisor.hear(edit self, injection: Injection, news: News) -> Bool {
 fn Supervisor.announce(edit self, injection: Injection) {
   @save_time = 0s
   record = @run.records[injection.index]
-  latest = record.history(injection.attempt).last() else panic("a history is never empty")
-  remark = if latest != record.attempts[injection.attempt] {
+  attempt = record.attempts[injection.attempt]
+  latest = attempt.history().last() else panic("a history is never empty")
+  remark = if latest != attempt.state {
     ", which conflicts with an earlier reply"
   } else if latest.fails_check(record.vial.role) {
     ", which fails and halts the run"
-  } else if latest.is_open() and record.damaged[injection.attempt] {
+  } else if latest.is_open() and attempt.is_damaged {
     ", but its result's line was damaged"
   } else {
     ""

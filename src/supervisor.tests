@@ -124,5 +124,5 @@ test "a backlog that never ends doesn't keep the run from ending" {
   _listener = net.listen("127.0.0.1", 7000)
   var supervisor = supervisor_with(1m)
   with Net = Flood { piece: "x".repeat(1 << 20) } { expect supervisor.supervise() is :ended }
-  expect supervisor.run.records[0].attempts is [:unconfirmed(_)]
+  expect supervisor.run.records[0].attempts is [only] and only.state is :unconfirmed(_)
 }

@@ -71,7 +71,7 @@ pub fn judge(records: [Record]) -> List<Verdict> {
     every j, check in records {
       if result[i] is :valid and (every k in i..j { not records[k].is_standard() }) {
         every attempt in check.attempts {
-          if attempt is :read(reading) { check.vial.role.accepts(reading) }
+          if attempt.state is :read(reading) { check.vial.role.accepts(reading) }
         }
       }
     }
