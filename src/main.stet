@@ -63,7 +63,7 @@ type Delay = Duration where it >= 0s, "can't be negative"
 type Reason = Text where not unicode.trim(it).is_empty(), "can't be blank"
 
 // How long the last save may take after a signal.
-const grace = 30s
+const last_save_limit = 30s
 
 table exit_code_of(outcome: Outcome) -> u8 {
   :complete        => 0
@@ -180,7 +180,7 @@ fn main() -> u8 {
     outage_timeout: options.outage_timeout,
   }
 
-  (exit_code, received) = sockets.until_signal([:int, :term, :hup, :quit], grace, () => {
+  (exit_code, received) = sockets.until_signal([:int, :term, :hup, :quit], last_save_limit, () => {
     run_batch(
       Run.new(plan.vials, limits),
       options.instrument,

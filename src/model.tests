@@ -52,7 +52,7 @@ fn Shot.due(self) -> Duration {
 }
 
 // Until when, at the least, the run has to listen for it, if its check has passed.
-fn Shot.owed_until(self) -> Duration {
+fn Shot.grace_end(self) -> Duration {
   since = if not @was_confirmed {
     limits.inject_timeout
   } else if @fate.confirms > limits.inject_timeout {
@@ -97,7 +97,7 @@ fn play(edit run: Run, kinds: [Kind], fates: [Fate]) -> List<Shot> {
       now = min(wake_time, shots.map(shot => shot.due()).min() else forever)
     } else {
       for shot in shots {
-        if is_owed(shots, shot) { expect now >= shot.owed_until() }
+        if keeps_run_open(shots, shot) { expect now >= shot.grace_end() }
       }
 
       return shots
@@ -113,7 +113,7 @@ fn is_failure(shot: Shot) -> Bool {
 }
 
 // Whether this is an unanswered injection of a check that passed by another.
-fn is_owed(shots: [Shot], shot: Shot) -> Bool {
+fn keeps_run_open(shots: [Shot], shot: Shot) -> Bool {
   index = shot.injection.index
   shot.kind is not :sample
     and not shot.was_read

@@ -2,14 +2,17 @@
 import ./readings { Reading }
 import ./vials { Vial, Role }
 
-// How far an attempt has got. Times are measured from the start of the run. If its check has
-// passed, the run stays open for an attempt that has timed out, up to `until`.
+// How far an attempt has got. Times are measured from the start of the run.
+//
+// An attempt times out at its `deadline`. A check's then has a *grace period*, up to `grace_end`.
+// If that check passes on a retry, the run stays open that long for a result that could still fail
+// it.
 pub type State =
   | injecting(deadline: Duration)
   | analyzing(deadline: Duration)
-  | trailing(deadline: Duration)  // It's analyzing, but its check had passed, so no vial waits.
-  | unconfirmed(until: Duration)  // The injection timed out, though it may have happened.
-  | overdue(until: Duration)      // The reading timed out, though it may still come.
+  | trailing(deadline: Duration)      // It's analyzing, but its check had passed, so no vial waits.
+  | unconfirmed(grace_end: Duration)  // The injection timed out, though it may have happened.
+  | overdue(grace_end: Duration)      // The reading timed out, though it may still come.
   | faulted(reason: Text)
   | read(reading: Reading)
   | unreadable(text: Text)  // The result wasn't a number, was too large or was damaged.
@@ -378,7 +381,7 @@ pub fn Record.hear(edit self, at: Size, news: News, result_deadline: Duration) -
 }
 
 // What an attempt is at this time, if nothing is heard. It times out at its deadline, and no
-// sooner. The run may stay open for one more result timeout, which a trailing attempt has just had.
+// sooner. Its grace period is one more result timeout, which a trailing attempt has just had.
 pub spec fn aged(attempt: Attempt, now: Duration, result_timeout: Duration) -> Attempt {
   state: State = match attempt.state {
     :injecting(time) | :analyzing(time) if now >= time and attempt.is_damaged => lost_result
@@ -412,32 +415,32 @@ pub fn Record.expire(edit self, at: Size, now: Duration, result_timeout: Duratio
   true
 }
 
-// When the next wait for one of this check's overdue results ends, of those that go past `time`.
-pub fn Record.wait_end_after(self, time: Duration) -> Duration? {
-  claim @is_owed_at(time) == (@is_passed_check() and result is not none)
+// When the next of this check's grace periods ends, of those that go past `time`.
+pub fn Record.grace_end_after(self, time: Duration) -> Duration? {
+  claim @keeps_run_open_at(time) == (@is_passed_check() and result is not none)
   claim every now: Duration {
-    @has_wait_ending(time, now) == (result is some(end) and now >= end)
+    @has_grace_ending(time, now) == (result is some(end) and now >= end)
   }
 
   if not @is_check() { return none }
   @attempts
-    .filter_map(each => if each.state is :unconfirmed(until) | :overdue(until) and time < until {
-      some(until)
+    .filter_map(each => if each.state is :unconfirmed(end) | :overdue(end) and time < end {
+      some(end)
     } else {
       none
     })
     .min()
 }
 
-pub spec fn Record.has_wait_ending(self, after: Duration, now: Duration) -> Bool {
+pub spec fn Record.has_grace_ending(self, after: Duration, now: Duration) -> Bool {
   @is_check() and any attempt in @attempts {
-    attempt.state is :unconfirmed(until) | :overdue(until) and after < until <= now
+    attempt.state is :unconfirmed(end) | :overdue(end) and after < end <= now
   }
 }
 
-// Whether the run has to stay open for a result that could fail this check after all.
-pub spec fn Record.is_owed_at(self, now: Duration) -> Bool {
+// Whether this is a passed check that's still in a grace period.
+pub spec fn Record.keeps_run_open_at(self, now: Duration) -> Bool {
   @is_passed_check() and any attempt in @attempts {
-    attempt.state is :unconfirmed(until) | :overdue(until) and now < until
+    attempt.state is :unconfirmed(end) | :overdue(end) and now < end
   }
 }

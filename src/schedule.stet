@@ -1,5 +1,5 @@
-// Decides which vial is injected next, and when to stop waiting. It uses no ports, and its times
-// are measured from the start of the run.
+// Decides which vial is injected next, and when the run next has something to do. It uses no ports,
+// and its times are measured from the start of the run.
 //
 // Samples overlap: one is injected while earlier ones are still being analyzed. A check runs alone.
 // It waits for the vials before it, and those after it wait for it to pass. So however late a retry
@@ -23,8 +23,8 @@ pub type Run {
   pub readonly limits: Limits,
   pub readonly records: List<Record>,
   pub readonly contact: Contact = :lost(0s),
-  steady_at: Duration = 0s,  // The last time that there was no outage.
-  paused_until: Duration = 0s,
+  steady_at: Duration = 0s,     // The last time that there was no outage.
+  paused_until: Duration = 0s,  // The end of the pause after a fault.
 }
   // No vial is injected more often than the retries allow.
   claim every record in @records { record.attempts.size <= @limits.retries + 1 }
@@ -60,7 +60,7 @@ pub type Run {
   // Nor do the limits.
   claim every method { @limits == old @limits }
 
-  // No wait for an overdue result runs out during an outage.
+  // No grace period runs out during an outage.
   claim every method { @steady_at == old @steady_at or @contact is :steady }
 
   // Nothing but a failing result takes back a check's pass.
@@ -142,10 +142,10 @@ spec fn Run.has_given_up_on(self, record: Record) -> Bool {
   record.attempts.size == @limits.retries + 1 and not record.has_result()
 }
 
-// Whether the run may end. A wait is over only if the instrument could be heard at its end or
-// since.
+// Whether the run may end. A grace period is over only if the instrument could be heard at its end
+// or since.
 pub spec fn Run.is_over(self) -> Bool {
-  @is_finished() and every record in @records { not record.is_owed_at(@steady_at) }
+  @is_finished() and every record in @records { not record.keeps_run_open_at(@steady_at) }
 }
 
 // Whether nothing is awaited, and either a check has stopped the run, or every vial has a reading
@@ -305,31 +305,7 @@ pub fn Run.observe(edit self, connection: Connection, now: Duration) {
   if @contact is :steady { @steady_at = now }
 }
 
-// Whether the run has to give up on the instrument.
-pub fn Run.is_cut_off(self, now: Duration) -> Bool {
-  claim result
-    == (@contact is :lost(since)
-      and now >= since + @limits.outage_timeout
-      and (@has_vial_due(now) or @is_in_extra_time(now)))
-
-  @contact is :lost(_) and sooner(@turn_time(), @wait_time()) is some(time) and now >= time
-}
-
-fn sooner(one: Duration?, other: Duration?) -> Duration? {
-  if one is some(a) and other is some(b) { min(a, b) } else { one else other }
-}
-
-// When the next vial is injected, or in an outage, when the run gives up on it.
-fn Run.turn_time(self) -> Duration? {
-  if @next_vial() is none { return none }
-  match @contact {
-    :steady => @paused_until
-    :lost(since) => max(@paused_until, since + @limits.outage_timeout)
-    :pausing(_, until) => until
-  }
-}
-
-// Stops waiting for the injections whose deadlines have come, and returns them.
+// Times out the injections whose deadlines have come, and returns them.
 pub fn Run.expire(edit self, now: Duration) -> List<Injection> {
   claim @paused_until == old @paused_until
   claim every i, record in old @records {
@@ -384,16 +360,47 @@ spec fn is_changed(before: [Record], after: [Record], injection: Injection) -> B
     != after.get(injection.index)?.attempts.get(injection.attempt)?.state
 }
 
-// Whether a wait has run out by this time, or a vial can be started or has to be given up on.
-pub spec fn Run.has_work_at(self, now: Duration) -> Bool {
-  (any record in @records {
+// Whether an attempt times out by this time.
+spec fn Run.has_timeout_due(self, now: Duration) -> Bool {
+  any record in @records {
     any attempt in record.attempts { aged(attempt, now, @limits.result_timeout) != attempt }
-  })
-    or match @contact {
-      :steady => @has_vial_due(now)
-      :lost(since) => @has_vial_due(now) and now >= since + @limits.outage_timeout
-      :pausing(_, until) => now >= until
-    }
+  }
+}
+
+// Whether a check's grace period ends by this time. That's noted even before the check has passed,
+// so that a later outage can't draw it out.
+spec fn Run.has_grace_ending(self, now: Duration) -> Bool {
+  any record in @records { record.has_grace_ending(@steady_at, now) }
+}
+
+// Whether a passed check's grace period would be over by this time, but for an outage.
+spec fn Run.is_in_extra_time(self, now: Duration) -> Bool {
+  any record in @records {
+    record.is_passed_check() and record.has_grace_ending(@steady_at, now)
+  }
+}
+
+// Whether there's no connection, the outage has timed out, and it's holding the run up.
+spec fn Run.has_to_give_up(self, now: Duration) -> Bool {
+  @contact is :lost(since)
+    and now >= since + @limits.outage_timeout
+    and (@has_vial_due(now) or @is_in_extra_time(now))
+}
+
+// Whether there's something to do by this time, if the instrument says nothing.
+pub spec fn Run.has_work_at(self, now: Duration) -> Bool {
+  @has_timeout_due(now) or match @contact {
+    :steady => @has_vial_due(now) or @has_grace_ending(now)
+    :lost(_) => @has_to_give_up(now)
+    :pausing(_, until) => now >= until
+  }
+}
+
+// Whether the run has to give up on the instrument.
+pub fn Run.is_cut_off(self, now: Duration) -> Bool {
+  claim result == @has_to_give_up(now)
+
+  @give_up_time() is some(time) and now >= time
 }
 
 // When there will next be something to do, if the instrument says nothing. It's none once the run
@@ -404,71 +411,73 @@ pub fn Run.wake_time(self) -> Duration? {
 
   // It sleeps until just the moment when something is due, or it may end.
   claim if result is some(time) {
-    every now: Duration { (@has_work_at(now) or @has_wait_due(now)) == (now >= time) }
+    every now: Duration { @has_work_at(now) == (now >= time) }
   }
 
-  work_time = @work_time()
-  if work_time is none and @owed_time() is none { return none }
+  deadline = @next_deadline()
+  vial_due = @vial_due_time()
+  prove (deadline is none and vial_due is none) == @is_finished()
+  if deadline is none and vial_due is none and @next_passed_grace_end() is none { return none }
 
-  // The end of the pause ends the outage, even if no vial is waiting for it.
-  sooner(work_time, if @contact is :pausing(_, until) { until } else { @wait_time() })
+  sooner(deadline, match @contact {
+    :steady => sooner(vial_due, @next_grace_end())
+    :lost(_) => @give_up_time()
+    :pausing(_, until) => until  // That ends the outage, even if no vial is waiting for it.
+  })
 }
 
-// The next deadline, or the next vial's turn if that's sooner.
-fn Run.work_time(self) -> Duration? {
-  claim (result is none) == @is_finished()
+// When the next attempt times out.
+fn Run.next_deadline(self) -> Duration? {
   claim every now: Duration {
-    @has_work_at(now)
-      == ((result is some(time) and now >= time)
-        or (@contact is :pausing(_, until) and now >= until))
+    @has_timeout_due(now) == (result is some(time) and now >= time)
   }
 
-  var times = @records.flat_map(record => record.attempts.filter_map(each => each.state.deadline()))
-  if @turn_time() is some(time) { times.push(time) }
-  times.min()
+  @records.flat_map(record => record.attempts.filter_map(each => each.state.deadline())).min()
 }
 
-// Whether a wait for a check's overdue result needs attention by this time. Its end is noted even
-// before that check has passed, so that a later outage can't draw it out.
-pub spec fn Run.has_wait_due(self, now: Duration) -> Bool {
-  match @contact {
-    :steady => any record in @records { record.has_wait_ending(@steady_at, now) }
-    :lost(since) => @is_in_extra_time(now) and now >= since + @limits.outage_timeout
-    :pausing(_, _) => false
+// When the next vial is due, whether or not the instrument can be reached.
+fn Run.vial_due_time(self) -> Duration? {
+  claim every now: Duration { @has_vial_due(now) == (result is some(time) and now >= time) }
+
+  @next_vial().map(_ => @paused_until)
+}
+
+// When any check's grace period next ends.
+fn Run.next_grace_end(self) -> Duration? {
+  claim every now: Duration {
+    @has_grace_ending(now) == (result is some(time) and now >= time)
   }
+
+  @records.filter_map(record => record.grace_end_after(@steady_at)).min()
 }
 
-// Whether a wait for a passed check's result would be over by this time, but for an outage.
-spec fn Run.is_in_extra_time(self, now: Duration) -> Bool {
-  any record in @records {
-    record.is_passed_check() and record.has_wait_ending(@steady_at, now)
-  }
-}
-
-// When the next wait for a check's overdue result ends, or in an outage, when the run gives up on
-// it.
-fn Run.wait_time(self) -> Duration? {
-  claim every now: Duration { @has_wait_due(now) == (result is some(time) and now >= time) }
-
-  match @contact {
-    :steady => @records.filter_map(record => record.wait_end_after(@steady_at)).min()
-    :lost(since) => max(try @owed_time(), since + @limits.outage_timeout)
-    :pausing(_, _) => none
-  }
-}
-
-// When the next wait for a passed check's result would end, or none if they're all over.
-fn Run.owed_time(self) -> Duration? {
-  claim (result is none) == every record in @records { not record.is_owed_at(@steady_at) }
+// When a passed check's grace period next ends. Only those keep the run open.
+fn Run.next_passed_grace_end(self) -> Duration? {
+  claim (result is none) == every record in @records { not record.keeps_run_open_at(@steady_at) }
   claim every now: Duration {
     @is_in_extra_time(now) == (result is some(time) and now >= time)
   }
 
   @records
     .filter_map(record => if record.is_passed_check() {
-      record.wait_end_after(@steady_at)
+      record.grace_end_after(@steady_at)
     } else {
       none
     })
     .min()
+}
+
+// When the run gives up on the instrument. It's none with a connection, or with nothing to hold up.
+fn Run.give_up_time(self) -> Duration? {
+  claim every now: Duration {
+    @has_to_give_up(now) == (result is some(time) and now >= time)
+  }
+
+  :lost(since) = @contact else return none
+  held_up_from = try sooner(@vial_due_time(), @next_passed_grace_end())
+  max(held_up_from, since + @limits.outage_timeout)
+}
+
+fn sooner(one: Duration?, other: Duration?) -> Duration? {
+  if one is some(a) and other is some(b) { min(a, b) } else { one else other }
 }

@@ -144,7 +144,7 @@ test "the end of a pause is noticed even if no vial is waiting for it" {
   expect run.wake_time() == 1m + 30s
 }
 
-// S1 has passed on its retry, and the wait for its first reading would end after 20 minutes.
+// S1 has passed on its retry, and its first attempt's grace period would end after 20 minutes.
 fn run_with_overdue_standard(positions: Str) -> Run {
   var run = run_of(positions)
   _ = inject(edit run, "S1")
@@ -153,7 +153,7 @@ fn run_with_overdue_standard(positions: Str) -> Run {
   run
 }
 
-test "a wait that ended before an outage isn't drawn out by it" {
+test "a grace period that ended before an outage isn't drawn out by it" {
   var run = run_with_overdue_standard("S1 S2")
   last = inject(edit run, "S2", 19m)
   expect run.wake_time() == 20m
@@ -164,7 +164,7 @@ test "a wait that ended before an outage isn't drawn out by it" {
   expect run.wake_time() is none
 }
 
-test "a wait isn't over if the connection may have been lost before its end" {
+test "a grace period isn't over if the connection may have been lost before its end" {
   var run = run_with_overdue_standard("S1")
   run.observe(:closed, 21m)
   expect run.wake_time() == 26m and not run.is_cut_off(26m - 1us) and run.is_cut_off(26m)
@@ -174,7 +174,7 @@ test "a wait isn't over if the connection may have been lost before its end" {
   expect run.wake_time() is none
 }
 
-test "the run gives up in a wait's extra time, even if another reading is awaited" {
+test "the run gives up in a grace period's extra time, even if another reading is awaited" {
   var run = run_with_overdue_standard("S1 S2")
   _ = inject(edit run, "S2", 12m)
   run.observe(:closed, 13m)

@@ -149,7 +149,7 @@ fn Supervisor.wake_time(self) -> Duration? {
   claim (result is none) == @run.is_over()
   claim if result is some(time) {
     every now: Duration {
-      (@run.has_work_at(now) or @run.has_wait_due(now) or now >= @save_time) == (now >= time)
+      (@run.has_work_at(now) or now >= @save_time) == (now >= time)
     }
   }
 
@@ -212,7 +212,7 @@ fn Supervisor.listen(edit self, patience: Duration) {
     Net.read_some called and Log.line never called
   }
 
-  // The clock is read first, so that no wait ends with its last moments unheard.
+  // The clock is read first, so that no grace period ends with its last moments unheard.
   claim before Link.receive(_, _) { Supervisor.now called }
   claim Supervisor.now.calls.size > 0 and Supervisor.now.calls[0].result == @heard_until
 

@@ -45,7 +45,7 @@ test "the run stays open for a passed standard's overdue reading" {
   })
 }
 
-test "the wait for an unconfirmed injection counts from its timeout, or else its late INJECTED" {
+test "a check's grace period counts from its injection's timeout, or else from a late INJECTED" {
   (late, lasts) = each(("BUSY", 3s), ("INJECTED ID", 4500ms))
   with_quick_batch("S1 a S3 b S5", () => {
     Instrument.plan("S3", [[(2500ms, late)], reads_at_once("10")])
@@ -54,7 +54,7 @@ test "the wait for an unconfirmed injection counts from its timeout, or else its
   })
 }
 
-test "the wait for an overdue reading changes no status, and an interrupt ends it" {
+test "a check's grace period changes no status, and an interrupt ends it" {
   with_quick_batch("S1 a S3 b S5", () => {
     Instrument.plan("S5", [says(["INJECTED ID"]), reads_at_once("10")])
     process = start_command("{command} {short_waits}")

@@ -15,7 +15,7 @@ type Tenths = Int where 1 <= it <= 19
 type OutageSeconds = Int where 0 <= it <= 8
 
 // S2's first reading times out, its retry passes, and the connection closes, all after 2 seconds.
-// The wait for that first reading would end after 4. The instrument has `owed` to send for it.
+// That first attempt's grace period would end after 4. The instrument has `owed` to send for it.
 fn with_overdue_standard(owed: List<Text>, outage: Outage, scene: fn()) {
   with_quick_batch("B0 S1 W1 W2 S2", () => {
     late = owed.map(line => (2500ms, copy line))
@@ -139,7 +139,7 @@ test "an interrupt during an outage ends the run at once, and uses no attempt" {
   })
 }
 
-test "an outage doesn't keep a run open that's owed nothing" {
+test "an outage doesn't keep a run open that has no result to wait for" {
   with_quick_batch("B0 S1 W1 W2 S2", () => {
     Instrument.plan("S2", [reads_at_once("10") + says(["HANGUP"])])
     Instrument.plan_outage(Outage { lasts: 1h })
@@ -147,21 +147,21 @@ test "an outage doesn't keep a run open that's owed nothing" {
   })
 }
 
-test "a failure that's held back by an outage is heard, though the wait for it would have ended" {
+test "a failure that's held back by an outage is heard, though its grace period would have ended" {
   with_overdue_standard(["RESULT ID 12"], Outage { lasts: 3s }, () => {
     expect_run("{command} {brief_outage}", 1, both_invalid)
     expect row_of("S2").starts_with("failed|12|")
   })
 }
 
-test "with nothing held back, the wait for an overdue reading ends with the outage" {
+test "with nothing held back, a check's grace period ends with the outage" {
   with_overdue_standard([], Outage { lasts: 2500ms }, () => {
     // It connects after 5 seconds.
     expect_to_last(5500ms, () => expect_run("{command} {brief_outage}", 0, both_valid))
   })
 }
 
-test "the wait for an overdue reading gives up on an outage that doesn't end" {
+test "a check's grace period gives up on an outage that doesn't end" {
   with_overdue_standard([], Outage { lasts: 1h, accepts: each(false, true) }, () => {
     (outage_timeout, lasts) = each((5s, 7s), (1s, 4s))
     options = "{short_waits} --outage-timeout {outage_timeout}"
@@ -170,7 +170,7 @@ test "the wait for an overdue reading gives up on an outage that doesn't end" {
   })
 }
 
-test "an overdue reading's extra time in an outage changes no status, and an interrupt ends it" {
+test "a grace period's extra time in an outage changes no status, and an interrupt ends it" {
   with_overdue_standard([], Outage { lasts: 1h }, () => {
     process = start_command("{command} {brief_outage}")
     wait(6s)
@@ -189,7 +189,7 @@ test "whenever an outage comes, a run never succeeds while a failure that was in
   is_last: Bool,
 ) {
   with_quick_batch("S1 a S3 b S5", () => {
-    // Both times count from the timeout, so they're within the wait.
+    // Both times count from the timeout, so they're within the grace period.
     first: fake_instrument.Script = [
       (0s, "INJECTED ID"),
       (2s + 100ms * fails_after, "RESULT ID 12"),
