@@ -136,12 +136,13 @@ fn talk(connection: net.Conn, edit outbox: Outbox, reopened: MonotonicTime?) -> 
 }
 
 // A device that never stops talking, and never replies. Each read finds this piece waiting.
-pub data Flood { piece: Text }
+pub data Flood { piece: Text, bytes_read: Int = 0 }
 
 pub Flood is Net {
-  fn read_some(self, _c: net.Conn, edit into: List<u8>, max_bytes: Int) -> Net.read_some {
+  fn read_some(edit self, _c: net.Conn, edit into: List<u8>, max_bytes: Int) -> Net.read_some {
     bytes = @piece.bytes.first_items(max_bytes)
     into.extend(bytes)
+    @bytes_read += bytes.size
     :ok(bytes.size)
   }
 

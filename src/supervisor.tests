@@ -123,6 +123,10 @@ test "whichever line of the log is held up, and whatever piles up, no injection 
 test "a backlog that never ends doesn't keep the run from ending" {
   _listener = net.listen("127.0.0.1", 7000)
   var supervisor = supervisor_with(1m)
-  with Net = Flood { piece: "x".repeat(1 << 20) } { expect supervisor.supervise() is :ended }
+  var flood = Flood { piece: "x".repeat(1 << 20) }
+  with Net = edit flood { expect supervisor.supervise() is :ended }
   expect supervisor.run.records[0].attempts is [only] and only.state is :unconfirmed(_)
+
+  // It tries to catch up once, and not again before each decision.
+  expect 64 << 20 <= flood.bytes_read < 128 << 20
 }

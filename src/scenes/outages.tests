@@ -1,7 +1,7 @@
 // Connections that are lost or can't be made, and what that does to the run's waits.
 import server/scenarios { run_command, start_command, wait }
 import ../fake_instrument {
-  Bench, Instrument, Outage, faults, loses_result, reads, reads_at_once, says,
+  Bench, Instrument, Outage, faults, loses_result, reads, reads_at_once, says, stays_silent,
 }
 import ../main {
   both_invalid, both_valid, brief_outage, column, command, expect_run, expect_to_last, row_of,
@@ -32,6 +32,22 @@ test "a reading that times out doesn't cost the connection that the next vial is
     result = run_command("{command} --result-timeout 3m")
     expect result.exit_code == 0 and Instrument.injected() == "S1 a b a S2"
     expect not result.stderr.contains("lost the connection")
+  })
+}
+
+test "the log has a dropped connection just before the timeout that it was dropped for" {
+  with_quick_batch("S1", () => {
+    Instrument.plan("S1", [stays_silent(), says(["RESULT ID 10"])])
+    log = run_command("{command} {short_waits}").stderr
+    expect log.lines().map(line => line.cut_text("standard S1, ").1 else line) == [
+      "connected to the instrument",
+      "attempt 1: injection requested",
+      "lost the connection to the instrument",
+      "attempt 1: injection timed out",
+      "connected to the instrument",
+      "attempt 2: injection requested",
+      "attempt 2: read 10",
+    ]
   })
 }
 
