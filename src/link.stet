@@ -15,6 +15,7 @@ pub type Link {
   peer: settings.Peer,
   connection: net.Conn? = none,
   splitter: Splitter,
+  unreturned: List<Line> = [],  // The lines that `receive` has yet to return.
   is_unanswered: Bool = false,  // Nothing has arrived since this connection's last command.
   // The last read stopped at its limit, so more may be waiting.
   pub readonly is_behind: Bool = false,
@@ -55,46 +56,38 @@ pub fn Link.send(edit self, command: Str) {
   if Net.write(connection, command) is not :sent { Log.line("a command may not have been sent") }
 }
 
-// Waits up to `patience` for something to arrive, and returns all the lines that have. With no
-// connection it tries for one instead, so a call never both loses a connection and replaces it.
+// Returns all the lines that have arrived. With a connection, it first waits up to `patience` for
+// something to.
 pub fn Link.receive(edit self, patience: Duration) -> List<Line> {
   claim if patience == 0s and @state() is not :closed {
     Net.read_some called and Log.line never called
   }
 
-  if @cut_line() is some(line) { return [line] }
-
   var bytes = List<u8>()
-  if patience > 0s {
-    if @connection is some(connection) {
-      answer = tasks.limit_waits(patience, () => Net.read(connection, edit bytes, max_burst_bytes))
-      if answer is :closed | :malformed { @disconnect() }
-    } else {
-      @connect(patience)
-    }
-  }
-
-  @read_waiting_bytes(edit bytes)
+  is_lost = @connection is some(connection) and not read_burst(connection, edit bytes, patience)
   if not bytes.is_empty() { @is_unanswered = false }
   @is_behind = bytes.size >= max_burst_bytes
-  var lines = @splitter.feed(bytes)
-  if @cut_line() is some(line) { lines.push(line) }
-  lines
+  @unreturned.append(@splitter.feed(bytes))
+  if is_lost { @disconnect() }
+  replace(edit @unreturned, [])
 }
 
-// Half a line mustn't be lost with its connection, nor be finished by the next one.
-fn Link.cut_line(edit self) -> Line? {
-  if @connection is none { @splitter.cut() } else { none }
-}
+// Returns whether the connection is still open.
+fn read_burst(connection: net.Conn, edit bytes: List<u8>, patience: Duration) -> Bool {
+  if patience > 0s {
+    answer = tasks.limit_waits(patience, () => Net.read(connection, edit bytes, max_burst_bytes))
+    if answer is :closed | :malformed { return false }
+  }
 
-fn Link.read_waiting_bytes(edit self, edit bytes: List<u8>) {
-  while @connection is some(connection) and bytes.size < max_burst_bytes {
+  while bytes.size < max_burst_bytes {
     match Net.read_some(connection, edit bytes, max_burst_bytes) {
-      :ok(0) => return
+      :ok(0) => return true
       :ok(_) => {}
-      :closed | :broken => @disconnect()
+      :closed | :broken => return false
     }
   }
+
+  true
 }
 
 // Call this when a command has timed out. A connection can die without a sign, and every retry
@@ -107,11 +100,15 @@ pub fn Link.drop_if_silent(edit self) {
   }
 }
 
-// If that cuts a line short, `receive` still returns it.
-pub fn Link.close(edit self) { @connection = none }
+// Half a line mustn't be lost with its connection, nor be finished by the next one. So it's cut
+// short here, and `receive` returns it.
+pub fn Link.close(edit self) {
+  @connection = none
+  if @splitter.cut() is some(line) { @unreturned.push(line) }
+}
 
 fn Link.disconnect(edit self) {
-  @connection = none
+  @close()
   @is_unanswered = false
   @was_lost = true
   Log.line("lost the connection to the instrument")

@@ -24,7 +24,8 @@ test "an instrument that isn't there is tried once a second" {
   var link = new_link()
   began = Clock.monotonic()
   for _ in 0..6 {
-    expect link.receive(1m).is_empty() and link.state() is :closed
+    link.connect(1m)
+    expect link.receive(0s).is_empty() and link.state() is :closed
   }
 
   expect Net.connect.calls.size == 6 and 5s <= Clock.monotonic() - began < 5100ms
@@ -55,7 +56,8 @@ test "a lost connection is opened again, and the line that it cut short is marke
   expect link.receive(1s) == [:whole("whole"), :cut_short("RESULT x 10")]
 
   expect link.state() is :closed
-  expect link.receive(5s).is_empty() and link.state() is :reopened
+  link.connect(5s)
+  expect link.receive(0s).is_empty() and link.state() is :reopened
   second = accept(listener)
   second.add("RESULT x 105\n")
   expect link.receive(1s) == [:whole("RESULT x 105")]
@@ -85,7 +87,8 @@ test "a line that's cut short by dropping a silent connection isn't lost" {
 
   link.send("hello\n")
   link.drop_if_silent()
-  expect link.receive(5s) == [:cut_short("RESULT x 10")]
+  if each(false, true) { link.connect(5s) }
+  expect link.receive(0s) == [:cut_short("RESULT x 10")]
 }
 
 test "a silent connection is reset, so that its command can't be delivered out of turn" {

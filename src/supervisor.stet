@@ -85,9 +85,16 @@ pub fn Supervisor.supervise(edit self) -> Stage {
   claim before Run.expire(_, time) { last Supervisor.now returned now and time == now }
   claim before Run.hear(_, _, _, time) { last Supervisor.now returned now and time == now }
 
-  // It waits only until something is due.
+  // After its first try for a connection, it waits only until something is due.
   claim before Supervisor.listen(_, patience) {
     patience == 0s
+      or (last Supervisor.wake_time returned some(time)
+        and last Supervisor.now returned now
+        and patience == time - now)
+  }
+
+  claim before Link.connect(_, patience) {
+    Link.connect never called
       or (last Supervisor.wake_time returned some(time)
         and last Supervisor.now returned now
         and patience == time - now)
@@ -126,8 +133,18 @@ pub fn Supervisor.supervise(edit self) -> Stage {
     } else {
       wake_time = @wake_time() else return :ended
       @write_log()
-      @listen(wake_time - @now())
+      @wait(wake_time - @now())
     }
+  }
+}
+
+// Waits up to `patience` for news, or for a connection if there's none. Only this opens one again,
+// so the schedule has always seen the loss of the last.
+fn Supervisor.wait(edit self, patience: Duration) {
+  if @link.state() is :closed and patience > 0s {
+    @link.connect(patience)
+  } else {
+    @listen(patience)
   }
 }
 
