@@ -21,6 +21,7 @@ pub type Link {
   pub readonly is_behind: Bool = false,
   was_lost: Bool = false,
   last_try: MonotonicTime? = none,
+  unlogged: List<LogLine> = [],  // Only the supervisor writes the log.
 }
 
 pub fn Link.new(peer: settings.Peer) -> Link { Link { peer, splitter: Splitter.new() } }
@@ -28,6 +29,8 @@ pub fn Link.new(peer: settings.Peer) -> Link { Link { peer, splitter: Splitter.n
 pub fn Link.state(self) -> Connection {
   if @connection is none { :closed } else if @was_lost { :reopened } else { :first }
 }
+
+pub fn Link.take_unlogged(edit self) -> List<LogLine> { replace(edit @unlogged, []) }
 
 // Tries once for a connection, if its turn comes within `patience`.
 pub fn Link.connect(edit self, patience: Duration) {
@@ -39,11 +42,11 @@ pub fn Link.connect(edit self, patience: Duration) {
 
     @last_try = Clock.monotonic()
     @connection = net.connect(@peer.host, @peer.port) catch e {
-      if e.cause is not :stopped { Log.line("can't reach the instrument: {e}") }
+      if e.cause is not :stopped { @unlogged.push("can't reach the instrument: {e}") }
       return
     }
 
-    Log.line("connected to the instrument")
+    @unlogged.push("connected to the instrument")
   })
 }
 
@@ -53,15 +56,16 @@ pub fn Link.send(edit self, command: Str) {
 
   @is_unanswered = true
   connection = @connection else panic("the caller has seen to that")
-  if Net.write(connection, command) is not :sent { Log.line("a command may not have been sent") }
+  if Net.write(connection, command) is not :sent {
+    @unlogged.push("a command may not have been sent")
+  }
 }
 
 // Returns all the lines that have arrived. With a connection, it first waits up to `patience` for
 // something to.
 pub fn Link.receive(edit self, patience: Duration) -> List<Line> {
-  claim if patience == 0s and @state() is not :closed {
-    Net.read_some called and Log.line never called
-  }
+  claim if patience == 0s and @state() is not :closed { Net.read_some called }
+  claim Log.line never called
 
   var bytes = List<u8>()
   is_lost = @connection is some(connection) and not read_burst(connection, edit bytes, patience)
@@ -111,5 +115,5 @@ fn Link.disconnect(edit self) {
   @close()
   @is_unanswered = false
   @was_lost = true
-  Log.line("lost the connection to the instrument")
+  @unlogged.push("lost the connection to the instrument")
 }

@@ -28,8 +28,7 @@ pub type Supervisor {
   began: MonotonicTime,
   heard_until: Duration = 0s,     // What had arrived by this time has been read.
   save_time: Duration = forever,  // When the report is next saved, if it's out of date.
-  // Writing the log can block, so its lines wait here for a time when that does no harm.
-  unlogged: List<LogLine> = [],
+  unlogged: List<LogLine> = [],   // The lines that are waiting for `write_log`.
 }
   // The run is never swapped for another, which could forget a failure.
   claim every method {
@@ -67,6 +66,9 @@ pub fn Supervisor.supervise(edit self) -> Stage {
   // And all that it starts is sent, once.
   claim Supervisor.inject.calls.size
     == Run.start_next.calls.count(call => call.result is some(some(_)))
+
+  // The log is written in one place.
+  claim never uses Log except [Supervisor.write_log]
 
   // The log and the disk can hold it up for any time, so it reads again between them and a command.
   claim before Supervisor.inject(_, _) {
@@ -126,6 +128,7 @@ pub fn Supervisor.supervise(edit self) -> Stage {
     if @save_time <= @now() {
       @write_log()
       @save_progress()  // That takes time, so the loop listens again before it injects.
+      @write_log()
     } else if @run.start_next(@now()) is some(injection) {
       @inject(injection)
     } else if @run.is_cut_off(@now()) {
@@ -156,7 +159,11 @@ pub fn Supervisor.close(edit self) {
   @write_log()
 }
 
+// Writing the log can block, so every line waits in an `unlogged` list, here or in the link, and
+// this is called where blocking does no harm. The link's lines go first, so that a lost connection
+// is logged ahead of what came with it.
 fn Supervisor.write_log(edit self) {
+  for line in @link.take_unlogged() { Log.line(line) }
   for line in @unlogged { Log.line(line) }
   @unlogged.clear()
 }
@@ -179,14 +186,13 @@ fn Supervisor.save_progress(edit self) {
   @save_time = forever
   io.save(@report_path, report.contents(@run.records, :running, @resumption)) catch e {
     @save_time = @now() + save_retry_delay
-    if not is_interrupted() { Log.line("the report is out of date: {e}") }
+    if not is_interrupted() { @unlogged.push("the report is out of date: {e}") }
   }
 }
 
 fn Supervisor.expire(edit self) {
-  claim if @link.state() is not :closed {
-    (old @link).state() is not :closed and Log.line never called
-  }
+  claim if @link.state() is not :closed { (old @link).state() is not :closed }
+  claim Log.line never called
 
   for injection in @run.expire(@now()) {
     @announce(injection)
@@ -224,10 +230,9 @@ fn Supervisor.listen(edit self, patience: Duration) {
       and lines.get(protocol.parse_line.calls.size) == line
   }
 
-  // Nothing can hold it up once it has read a connection that's still open.
-  claim if patience == 0s and @link.state() is not :closed {
-    Net.read_some called and Log.line never called
-  }
+  // It reads a connection that's still open, and the log can't hold it up.
+  claim if patience == 0s and @link.state() is not :closed { Net.read_some called }
+  claim Log.line never called
 
   // The clock is read first, so that no grace period ends with its last moments unheard.
   claim before Link.receive(_, _) { Supervisor.now called }
