@@ -7,16 +7,16 @@ import tasks
 import ./lines { Line, max_line_bytes }
 import ./link { Link, reconnect_interval }
 import ./protocol { Reply }
-import ./records { News }
+import ./records { News, Record }
 import ./report { Resumption, Stage }
 import ./schedule { Injection, Run }
 
 // How long after a save has failed it's tried again, if no news comes first.
 const save_retry_delay = 30s
 
-// How many times in a row the loop goes back to read more of a backlog. At two bursts each, that's
-// 64 MB, which is more than a system holds for a connection. A device that's still ahead by then
-// may never stop, and mustn't keep the run from ending.
+// How many rounds in a row `catch_up` goes back to read more of a backlog. At two bursts each,
+// that's 64 MB, which is more than a system holds for a connection. A device that's still ahead by
+// then may never stop, and mustn't keep the run from ending.
 const max_rounds_behind = 32
 
 pub type Supervisor {
@@ -27,6 +27,7 @@ pub type Supervisor {
   tag: Text,
   began: MonotonicTime,
   heard_until: Duration = 0s,     // What had arrived by this time has been read.
+  rounds_behind: Int = 0,         // How many rounds in a row have left a backlog.
   save_time: Duration = forever,  // When the report is next saved, if it's out of date.
   unlogged: List<LogLine> = [],   // The lines that are waiting for `write_log`.
 }
@@ -109,18 +110,11 @@ pub fn Supervisor.supervise(edit self) -> Stage {
 
   // However short the outage timeout is, the first connection gets a fair try.
   @link.connect(max(@run.limits.outage_timeout, reconnect_interval))
-  var rounds_behind = 0
   loop {
-    @listen(0s)
-    @write_log()
-    _ = tasks.sleep(1us)  // A signal that came meanwhile only arrives at a wait, and 0s won't do.
-
-    // What has arrived by now is heard first, since it may forbid the next injection. Nothing that
-    // can block comes between the two.
-    @listen(0s)
+    // What has arrived is heard first, since it may forbid the next injection. Nothing that can
+    // block comes between the two.
+    @catch_up()
     if is_interrupted() { return :interrupted }
-    rounds_behind = if @link.is_behind { rounds_behind + 1 } else { 0 }
-    if 0 < rounds_behind <= max_rounds_behind { continue }
 
     @expire()
     @run.observe(@link.state(), @heard_until)
@@ -138,6 +132,20 @@ pub fn Supervisor.supervise(edit self) -> Stage {
       @write_log()
       @wait(wake_time - @now())
     }
+  }
+}
+
+// Writes the log, and then hears all that has arrived, including any signal. Once a backlog has
+// outlasted its limit, each call takes just one round until that backlog is gone.
+fn Supervisor.catch_up(edit self) {
+  loop {
+    @listen(0s)
+    @write_log()
+    _ = tasks.sleep(1us)  // A signal that came meanwhile only arrives at a wait, and 0s won't do.
+    @listen(0s)           // More may have come while the log was blocked.
+
+    @rounds_behind = if @link.is_behind { @rounds_behind + 1 } else { 0 }
+    if @rounds_behind == 0 or @rounds_behind > max_rounds_behind or is_interrupted() { return }
   }
 }
 
@@ -195,7 +203,7 @@ fn Supervisor.expire(edit self) {
   claim Log.line never called
 
   for injection in @run.expire(@now()) {
-    @announce(injection)
+    @note_change(injection)
     attempt = @run.records[injection.index].attempts[injection.attempt]
     if attempt.state is :unconfirmed(_) { @link.drop_if_silent() }
   }
@@ -217,7 +225,7 @@ fn Supervisor.inject(edit self, injection: Injection) {
   position = @run.records[injection.index].vial.position
   command = protocol.inject_command(@tag, injection, position)
   tasks.limit_waits(@run.limits.inject_timeout, () => @link.send(command))
-  @announce(injection)
+  @note_change(injection)
 }
 
 fn Supervisor.listen(edit self, patience: Duration) {
@@ -281,15 +289,19 @@ fn Supervisor.ignore(edit self, line: Line) {
 
 fn Supervisor.hear(edit self, injection: Injection, news: News) -> Bool {
   is_new = @run.hear(injection, news, @now())
-  if is_new { @announce(injection) }
+  if is_new { @note_change(injection) }
   is_new
 }
 
-// Logs what has just happened to this injection, and has the report saved again.
-fn Supervisor.announce(edit self, injection: Injection) {
+// Every change to an attempt has to reach both the report and the log.
+fn Supervisor.note_change(edit self, injection: Injection) {
   @save_time = 0s
-  record = @run.records[injection.index]
-  attempt = record.attempts[injection.attempt]
+  @unlogged.push(log_line(@run.records[injection.index], injection.attempt, Clock.now()))
+}
+
+// Says what has just happened to the attempt at this index.
+fn log_line(record: Record, at: Size, time: Moment) -> LogLine {
+  attempt = record.attempts[at]
   latest = attempt.history().last() else panic("a history is never empty")
   remark = if latest != attempt.state {
     ", which conflicts with an earlier reply"
@@ -301,9 +313,7 @@ fn Supervisor.announce(edit self, injection: Injection) {
     ""
   }
 
-  @unlogged.push(
-    system.unquoted_line(
-      "{Clock.now()} {record.vial.title()}, attempt {injection.attempt + 1}: {report.describe(latest)}{remark}"
-    )
+  system.unquoted_line(
+    "{time} {record.vial.title()}, attempt {at + 1}: {report.describe(latest)}{remark}"
   )
 }
