@@ -8,11 +8,13 @@ import tasks
 import unicode
 import ./batch
 import ./link { Link }
-import ./old_report
+import ./old_report { Refusal }
+import ./outcomes { Outcome, Stage, outcome_of }
 import ./records { Record }
-import ./report { Outcome, Resumption, Stage }
+import ./report { Resumption }
 import ./resume { Plan }
 import ./schedule { Limits, Run }
+import ./summary { summarize }
 import ./supervisor { Supervisor }
 import ./vials { Vial }
 
@@ -111,12 +113,12 @@ fn finish(records: [Record], stage: Stage, report_path: Path, resumption: Resump
   // The exit code is 3 if that wasn't saved, and otherwise says how the run went.
   claim (result == 3) == not (io.save returned _)
   claim if result != 3 {
-    (result == 0) == (report.outcome_of(records, stage) is :complete)
+    (result == 0) == (outcome_of(records, stage) is :complete)
       and (result == 1) == any record in records { record.has_failed() }
   }
 
   text = report.contents(records, stage, resumption)
-  summary = report.summary(records, stage, resumption)
+  summary = summarize(records, stage, resumption)
   io.save(report_path, text) catch e {
     io.write_stdout(text) catch _ {
       return complain(3, "the final report was lost: {e}. {summary}")
@@ -129,7 +131,7 @@ fn finish(records: [Record], stage: Stage, report_path: Path, resumption: Resump
   }
 
   io.write_stdout("{summary}\n") catch e { Log.line("the summary can't be printed: {e}") }
-  exit_code_of(report.outcome_of(records, stage))
+  exit_code_of(outcome_of(records, stage))
 }
 
 fn preview(chosen: [Vial]) -> u8 {
@@ -159,9 +161,9 @@ fn plan_run(whole: [Vial], options: Options) -> Plan {
   }
 
   file = options.resume else return Plan { vials: whole, resumption: none }
-  text = io.read_text(file.path()) catch e { fail old_report.Refusal { message: "{e}" } }
+  text = io.read_text(file.path()) catch e { fail Refusal { message: "{e}" } }
   resume.plan(whole, old_report.parse(text), options.reason) catch e {
-    fail old_report.Refusal { message: "{file}: {e.message}" }
+    fail Refusal { message: "{file}: {e.message}" }
   }
 }
 

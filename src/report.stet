@@ -1,21 +1,10 @@
-// The report: a CSV row for each vial, and a line that says how the run ended.
+// The report, which has a CSV row for each vial.
 import csv
-import ./readings { Reading }
-import ./records { State, Record }
+import ./outcomes { Outcome, Stage, outcome_of }
+import ./records { Record }
 import ./sheet
 import ./verdicts { Verdict }
-import ./vials { Amount, Role, has_brackets }
-
-pub type Stage = running | ended | interrupted | unreachable
-
-// How a run that's no longer running turned out. The text names a check, as in "standard S2".
-pub type Outcome =
-  | complete
-  | check_failed(Text)
-  | interrupted
-  | unreachable
-  | check_unread(Text)
-  | samples_unread
+import ./wording
 
 data Row {
   vial: Text,
@@ -34,61 +23,6 @@ pub data Resumption {
   earlier_valid: Size,
   run: Size,
   reason: Text,
-}
-
-pub fn outcome_of(records: [Record], stage: Stage) -> Outcome {
-  claim (result is :check_failed(_)) == records.any(record => record.has_failed())
-  claim if result is :complete {
-    every record in records { record.has_reading() and not record.has_failed() }
-  }
-
-  // A run that wasn't cut short is complete exactly when all of its verdicts are good.
-  claim if has_brackets(records.map(record => record.vial)) {
-    (result is :complete)
-      == (stage is not (:interrupted | :unreachable)
-        and every verdict in verdicts.judge(records) { verdict is :valid | :passed })
-  }
-
-  claim (result is :interrupted) == (stage is :interrupted and result is not :check_failed(_))
-  claim (result is :unreachable) == (stage is :unreachable and result is not :check_failed(_))
-
-  if records.first_where(each => each.has_failed()) is some(check) {
-    return :check_failed(check.vial.title())
-  }
-
-  if stage is :interrupted { return :interrupted }
-  if stage is :unreachable { return :unreachable }
-  if records.first_where(each => each.is_check() and not each.has_passed()) is some(check) {
-    return :check_unread(check.vial.title())
-  }
-
-  if records.all(each => each.has_reading()) { :complete } else { :samples_unread }
-}
-
-fn Outcome.describe(self) -> Text {
-  match self {
-    :complete => "the run is complete"
-    :check_failed(check) => "{check} failed"
-    :interrupted => "the run was interrupted"
-    :unreachable => "the instrument couldn't be reached"
-    :check_unread(check) => "{check} gave no reading"
-    :samples_unread => "some samples gave no reading"
-  }
-}
-
-// Such as "standard S2 failed: 2 invalid, 1 passed, 1 failed".
-pub fn summary(records: [Record], stage: Stage, resumption: Resumption?) -> Text {
-  judged = verdicts.judge(records)
-  counts = Verdict.all
-    .filter(verdict => judged.has(verdict))
-    .map(verdict => "{judged.count(each => each == verdict)} {verdict.name}")
-  own = "{outcome_of(records, stage).describe()}: {counts.join(", ")}"
-  earlier = resumption?.earlier_valid else return own
-
-  // Each of the batch's samples is either valid already or in this run.
-  valid = earlier + judged.count(verdict => verdict is :valid)
-  samples = earlier + records.count(record => not record.is_check())
-  "{own}; {valid} of {samples} samples valid in all"
 }
 
 pub const headings: List<Text> = [
@@ -187,7 +121,7 @@ fn rows(records: [Record], stage: Stage) -> List<Row> {
     result[i].name == record.vial.name
       and result[i].attempts == record.attempts.size
       and if record.reading() is some(reading) {
-        shows(result[i].reading, reading)
+        wording.shows(result[i].reading, reading)
       } else {
         result[i].reading == ""
       }
@@ -209,7 +143,7 @@ fn rows(records: [Record], stage: Stage) -> List<Row> {
       kind: record.vial.role.kind(),
       name: record.vial.name,
       status: if pending { "pending" } else { judged[i].name },
-      reading: record.reading().map(reading => reading_text(reading)) else "",
+      reading: record.reading().map(reading => wording.reading_text(reading)) else "",
       note: with_warnings(note, record),
       attempts: record.attempts.size,
       history: history_text(record),
@@ -242,7 +176,7 @@ fn is_pending(verdict: Verdict, stage: Stage) -> Bool {
 fn note_for(record: Record, verdict: Verdict, outcome: Outcome) -> Text {
   match verdict {
     :valid => ""
-    :passed | :failed => limits_text(record.vial.role)
+    :passed | :failed => wording.limits_text(record.vial.role)
     :no_reading => ""  // Its history says why.
     :invalid | :unverified | :not_run => outcome.describe()
   }
@@ -273,69 +207,9 @@ fn history_text(record: Record) -> Text {
     if k > 0 { text.add("; ") }
     for at, step in attempt.history() {
       if at > 0 { text.add(", then ") }
-      text.add(describe(step))
+      text.add(wording.describe(step))
     }
   }
 
   text
-}
-
-pub fn limits_text(role: Role) -> Text {
-  match role {
-    :sample => ""
-    :blank(limit) => "expected 0 within {amount_text(limit)}"
-    :standard(expected, tolerance) =>
-      "expected {amount_text(expected)} within {tolerance.text().without_trailing_zeros()}%"
-  }
-}
-
-fn amount_text(amount: Amount) -> Text {
-  claim spells(result, amount.units)
-
-  amount.text().without_trailing_zeros()
-}
-
-// Whether a text is this many millionths, leaving out nothing but the point and zeros after it.
-spec fn spells(text: Str, millionths: Int) -> Bool {
-  in_full = fixed_point_text(millionths, 6)
-  left_out = in_full.size - text.size
-  0 <= left_out <= 7 and text + ".000000"[7 - left_out..] == in_full
-}
-
-// Whether a text is this reading's number, after a `<` if that's a detection limit.
-spec fn shows(text: Str, reading: Reading) -> Bool {
-  if not reading.is_below_detection { return shows_number(text, reading) }
-  text.strip_prefix("<") is some(limit) and shows_number(limit, reading)
-}
-
-// Whether a text has exactly this reading's number, in plain form if six places are enough.
-spec fn shows_number(text: Str, reading: Reading) -> Bool {
-  if reading.floor == reading.ceiling and reading.floor % 100_000_000 == 0 {
-    spells(text, reading.floor / 100_000_000)
-  } else {
-    text == reading.written
-  }
-}
-
-// A number that needs more than six places is shown as the instrument wrote it.
-fn reading_text(reading: Reading) -> Text {
-  claim shows(result, reading)
-
-  number = if reading.amount() is some(amount) { amount_text(amount) } else { reading.written }
-  if reading.is_below_detection { "<{number}" } else { number }
-}
-
-pub fn describe(state: State) -> Text {
-  // Nobody who reads a history or the log can take a detection limit for a measured amount.
-  claim if state is :read(reading) and reading.is_below_detection { result.starts_with("read <") }
-
-  match state {
-    :injecting(_) => "injection requested"
-    :analyzing(_) | :trailing(_) => "injected"
-    :unconfirmed(_) => "injection timed out"
-    :overdue(_) => "reading timed out"
-    :faulted(reason) => "fault ({reason})"
-    :read(reading) => "read {reading_text(reading)}"
-    :unreadable(text) => "not a number ({text})"
-  }
 }

@@ -1,7 +1,10 @@
 import ./fixtures { batch_of, connected_run, inject, limits, measure, reading_of, run_of }
+import ./outcomes { Stage, outcome_of }
 import ./protocol
+import ./readings { Reading }
 import ./schedule { Run }
-import ./vials { Vial }
+import ./summary { summarize }
+import ./vials { Amount, Vial }
 
 test "a halted run's report says what happened to every vial" {
   var run = run_of("B1 S1 a S2 b S3")
@@ -23,7 +26,7 @@ test "a halted run's report says what happened to every vial" {
     S3,standard,,not_run,,standard S2 failed,0,
 
     """
-  expect summary(run.records, :ended, none)
+  expect summarize(run.records, :ended, none)
     == "standard S2 failed: 1 invalid, 2 passed, 1 failed, 2 not_run"
 
   // An interrupt doesn't hide the failure.
@@ -51,7 +54,7 @@ test "a resumed run's rows follow the earlier ones, and its summary ends with th
     S3,standard,,pending,,the run hadn't ended,0,,2,new lamp
 
     """
-  expect summary(run.records, :interrupted, resumption)
+  expect summarize(run.records, :interrupted, resumption)
     == "the run was interrupted: 1 valid, 2 passed, 2 not_run; 6 of 7 samples valid in all"
 }
 
@@ -128,17 +131,6 @@ test "each row's note says why it isn't valid" {
   why = "standard S2 gave no reading"
   expect rows(run.records, :ended).map(row => row.note)
     == ["expected 10 within 5%", why, "", why, why]
-}
-
-test "of two checks that failed, the earlier is named, since the invalid samples go back to it" {
-  var run = run_of("S1 a S2")
-  late = inject(edit run, "S1")
-  _ = run.expire(10m)
-  measure(edit run, "S1", 10, 10m)
-  measure(edit run, "a", 1, 10m)
-  measure(edit run, "S2", 12, 10m)
-  _ = run.hear(late, :result(reading_of(12)), 11m)
-  expect summary(run.records, :ended, none) == "standard S1 failed: 1 invalid, 2 failed"
 }
 
 table Said   | line: Str               | wording: Str          | reading: Str  | is_bad: Bool {

@@ -5,6 +5,7 @@ import ./report { Resumption }
 import ./selection
 import ./sheet
 import ./vials { Vial }
+import ./wording
 
 pub data Plan { vials: List<Vial>, resumption: Resumption? }
 
@@ -169,7 +170,7 @@ fn check_row(row: Row, vial: Vial) {
   }
 
   is_check = vial.role.is_check()
-  limits = report.limits_text(vial.role)
+  limits = wording.limits_text(vial.role)
   if is_check and row.verdict is some(:passed | :failed) and row.note.cut(';').0 != limits {
     fail refusal(row, "has the note \"{row.note}\", but the batch's limits are \"{limits}\"")
   }

@@ -2,14 +2,15 @@
 // deadlines, all in one task, so that each injection is decided on the latest news.
 import clock
 import io
-import system
 import tasks
 import ./lines { Line, max_line_bytes }
 import ./link { Link, reconnect_interval }
+import ./outcomes { Stage }
 import ./protocol { Reply }
-import ./records { News, Record }
-import ./report { Resumption, Stage }
+import ./records { News }
+import ./report { Resumption }
 import ./schedule { Injection, Run }
+import ./wording
 
 // How long after a save has failed it's tried again, if no news comes first.
 const save_retry_delay = 30s
@@ -296,24 +297,5 @@ fn Supervisor.hear(edit self, injection: Injection, news: News) -> Bool {
 // Every change to an attempt has to reach both the report and the log.
 fn Supervisor.note_change(edit self, injection: Injection) {
   @save_time = 0s
-  @unlogged.push(log_line(@run.records[injection.index], injection.attempt, Clock.now()))
-}
-
-// Says what has just happened to the attempt at this index.
-fn log_line(record: Record, at: Size, time: Moment) -> LogLine {
-  attempt = record.attempts[at]
-  latest = attempt.history().last() else panic("a history is never empty")
-  remark = if latest != attempt.state {
-    ", which conflicts with an earlier reply"
-  } else if latest.fails_check(record.vial.role) {
-    ", which fails and halts the run"
-  } else if latest.is_open() and attempt.is_damaged {
-    ", but its result's line was damaged"
-  } else {
-    ""
-  }
-
-  system.unquoted_line(
-    "{time} {record.vial.title()}, attempt {at + 1}: {report.describe(latest)}{remark}"
-  )
+  @unlogged.push(wording.log_line(@run.records[injection.index], injection.attempt, Clock.now()))
 }
