@@ -11,7 +11,7 @@ pub fn write(table: [List<Text>], number_column: Size) -> Text {
   claim is_csv(result)
   claim if csv.rows(result, ',') returns found { is_same_table(found, table) }
 
-  marked = write_with_marks(table)
+  marked = write_rows(table, adds_marks: true)
   unmark_numbers(marked, table, number_column) else marked
 }
 
@@ -26,7 +26,7 @@ pub fn write_again(table: [List<Text>], number_column: Size) -> Text {
   unmarked = table.map(row => row.map(cell => csv.unescape_formula(cell)))
   text = write(unmarked, number_column)
   found = csv.rows(text, ',') catch _ { panic("`write` gives CSV") }
-  if found == table { text } else { write_exactly(table) }
+  if found == table { text } else { write_rows(table, adds_marks: false) }
 }
 
 // Whether a reader accepts this text.
@@ -40,15 +40,22 @@ spec fn is_same_table(found: [List<Text>], table: [List<Text>]) -> Bool {
   }
 }
 
-fn write_with_marks(table: [List<Text>]) -> Text {
+fn write_rows(table: [List<Text>], adds_marks: Bool) -> Text {
   require every row in table { row.size > 0 }
   claim is_csv(result)
-  claim if csv.rows(result, ',') returns found { is_same_table(found, table) }
+  claim if csv.rows(result, ',') returns found {
+    if adds_marks { is_same_table(found, table) } else { found == table }
+  }
 
-  var writer = csv.Writer.for_people(',', line_ending: :lf)
+  var writer = if adds_marks {
+    csv.Writer.for_people(',', line_ending: :lf)
+  } else {
+    csv.Writer.for_programs(',', line_ending: :lf)
+  }
+
   for k, row in table {
-    invariant csv.is_written_table(writer.pending_text(), table[..k], ',', true)
-    invariant writer.escapes_formulas()
+    invariant csv.is_written_table(writer.pending_text(), table[..k], ',', adds_marks)
+    invariant writer.escapes_formulas() == adds_marks
       and writer.separator_byte() == ','
       and writer.is_between_rows()
 
@@ -58,24 +65,7 @@ fn write_with_marks(table: [List<Text>]) -> Text {
   }
 
   text = writer.take_text()
-  proof csv.written_table_reads_back(text, table, ',', true)
-  text
-}
-
-fn write_exactly(table: [List<Text>]) -> Text {
-  require every row in table { row.size > 0 }
-  claim is_csv(result)
-  claim if csv.rows(result, ',') returns found { found == table }
-
-  var writer = csv.Writer.for_programs(',', line_ending: :lf)
-  for k, row in table {
-    spec before = writer
-    writer.write_row(row)
-    proof csv.written_table_grows(writer.pending_text(), before.pending_text(), table, k, before)
-  }
-
-  text = writer.take_text()
-  proof csv.written_table_reads_back(text, table, ',', false)
+  proof csv.written_table_reads_back(text, table, ',', adds_marks)
   text
 }
 

@@ -12,7 +12,7 @@ test "each number loses its mark, and no other cell changes" (labels: List<Text>
     table.push([label, if k % 2 == 0 { "-{k}.e-17" } else { "{k}" }, "-{k}.e-17"])
   }
 
-  var expected = csv.rows(write_with_marks(table), ',')
+  var expected = csv.rows(write_rows(table, adds_marks: true), ',')
   for k, row in table { expected[k][1] = row[1] }
   expect csv.rows(write(table, 1), ',') == expected
 }
