@@ -67,7 +67,7 @@ fn expect_exact(role: Role, number: Integer, spelling: Spelling, is_below: Bool)
   reply = protocol.parse_reply("ab", "RESULT ab-1-1 {sent}") else panic("it's a reply")
   expect run.hear(injection, reply.news, 0s)
   [_, _, _, status, reading, _, _, history] =
-    csv.rows(report.render(run.records, :ended), ',')[1] else panic("a row has eight cells")
+    csv.rows(report.contents(run.records, :ended, none), ',')[1] else panic("a row has eight cells")
 
   (lowest, highest) = range_of_readings()
   zero = exactly(0)

@@ -1,7 +1,7 @@
 // Reads the report that a batch is resumed from. src/resume compares its rows with the batch.
 import csv
+import ./columns { Column, cell, first_headings, resumed_headings }
 import ./readings { Reading }
-import ./report
 import ./verdicts { Verdict }
 
 pub data Refusal { message: Text }
@@ -27,17 +27,17 @@ pub fn parse(text: Str) -> List<Row> {
 
   lines = csv.rows(text, ',') catch e { fail Refusal { message: "{e}" } }
   headings = lines.first() else fail Refusal { message: "it has no headings" }
-  if headings != report.headings and headings != report.resumed_headings {
+  if headings != first_headings and headings != resumed_headings {
     fail Refusal { message: "its headings aren't a report's" }
   }
 
   var rows = List<Row>()
   for line in lines[1..] {
     if line.size != headings.size {
-      fail Refusal { message: "vial {line[0]}'s row doesn't have {headings.size} cells" }
+      fail Refusal { message: "vial {cell(line, :vial)}'s row doesn't have {headings.size} cells" }
     }
 
-    cells = if headings == report.headings { line + ["1", ""] } else { line }
+    cells = if headings == first_headings { line + ["1", ""] } else { line }
     rows.push(parse_row(cells, rows.last()?.run else 0))
   }
 
@@ -51,18 +51,22 @@ spec fn Row.is_as_written(self) -> Bool {
     and "{@run}" == csv.unescape_formula(@cells[8])
 }
 
+// What was put in this cell, without any mark that guards a formula.
+fn value(cells: [Text], column: Column) -> Text { csv.unescape_formula(cell(cells, column)) }
+
 // `last_run` is the run of the row above, or 0 for the first row.
 fn parse_row(take cells: List<Text>, last_run: Size) -> Row {
+  require cells.size == resumed_headings.size
   claim if succeeds { result.cells == old cells and result.is_as_written() }
 
-  [vial, kind, name, status, reading, note, _, _, number, _] =
-    cells.map(cell => csv.unescape_formula(cell)) else panic("the caller has counted them")
-
+  vial = value(cells, :vial)
+  status = value(cells, :status)
   verdict = Verdict.from_name(status)
   if verdict is none and status != "pending" {
     fail Refusal { message: "vial {vial} has the unknown status \"{status}\"" }
   }
 
+  number = value(cells, :run)
   run = if last_run > 0 and number == "{last_run}" { last_run } else { last_run + 1 }
   if number != "{run}" {
     fail Refusal {
@@ -70,5 +74,14 @@ fn parse_row(take cells: List<Text>, last_run: Size) -> Row {
     }
   }
 
-  Row { vial, kind, name, verdict, reading: Reading.parse(reading), note, run, cells }
+  Row {
+    vial,
+    kind: value(cells, :kind),
+    name: value(cells, :name),
+    verdict,
+    reading: Reading.parse(value(cells, :reading)),
+    note: value(cells, :note),
+    run,
+    cells,
+  }
 }

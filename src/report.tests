@@ -6,6 +6,10 @@ import ./schedule { Run }
 import ./summary { summarize }
 import ./vials { Amount, Vial }
 
+fn cells_of(records: [Record], stage: Stage, column: Column) -> List<Text> {
+  rows(records, stage, none).map(row => copy cell(row, column))
+}
+
 test "a halted run's report says what happened to every vial" {
   var run = run_of("B1 S1 a S2 b S3")
   measure(edit run, "B1", -0.02)
@@ -16,7 +20,7 @@ test "a halted run's report says what happened to every vial" {
   measure(edit run, "S2", 12, 1m)
 
   // The writer may quote a whole row, as part of keeping formulas out of it.
-  expect render(run.records, :ended) == """
+  expect contents(run.records, :ended, none) == """
     vial,kind,name,status,reading,note,attempts,history
     "B1","blank","","passed","-0.02","expected 0 within 0.1","1","read -0.02"
     S1,standard,,passed,10.1,expected 10 within 5%,1,read 10.1
@@ -63,9 +67,8 @@ test "what's undecided is pending until the run ends" {
   measure(edit run, "S1", 10)
   measure(edit run, "a", 1)
   _ = inject(edit run, "b")
-  expect rows(run.records, :running).map(row => row.status).join(" ")
-    == "passed pending pending pending"
-  expect rows(run.records, :interrupted).map(row => row.status).join(" ")
+  expect cells_of(run.records, :running, :status).join(" ") == "passed pending pending pending"
+  expect cells_of(run.records, :interrupted, :status).join(" ")
     == "passed unverified no_reading not_run"
 }
 
@@ -80,7 +83,7 @@ test "of two readings, a failure is reported, or else the first to be heard" {
   _ = run.expire(10m)
   measure(edit run, position, second, 10m)
   _ = run.hear(late, :result(reading_of(first)), 11m)
-  expect rows(run.records, :ended)[0].reading == reported
+  expect cells_of(run.records, :ended, :reading)[0] == reported
 }
 
 test "a late reading that's heard before its retry's stands" {
@@ -90,7 +93,7 @@ test "a late reading that's heard before its retry's stands" {
   retry = inject(edit run, "a", 10m)
   expect run.hear(late, :result(reading_of(1)), 11m)
     and run.hear(retry, :result(reading_of(2)), 12m)
-  expect rows(run.records, :ended)[0].reading == "1"
+  expect cells_of(run.records, :ended, :reading)[0] == "1"
 }
 
 test "a reading isn't marked as a formula, though a name that looks like it still is" {
@@ -98,13 +101,13 @@ test "a reading isn't marked as a formula, though a name that looks like it stil
   var run = connected_run([Vial { position: "1", name: sent, role: :sample }])
   injection = inject(edit run, "1")
   _ = run.hear(injection, :result(Reading.parse(sent) else panic("it's a number")), 0s)
-  row = csv.rows(render(run.records, :ended), ',')[1]
+  row = csv.rows(contents(run.records, :ended, none), ',')[1]
   expect row[2] == "'{sent}" and row[4] == sent
 }
 
 test "no name adds a row, or runs as a formula" (name: Text) {
   run = Run.new([Vial { position: "1", name: "={name}", role: :sample }], limits)
-  table_rows = csv.rows(render(run.records, :ended), ',')
+  table_rows = csv.rows(contents(run.records, :ended, none), ',')
   expect table_rows.size == 2 and table_rows[1].size == 8 and table_rows[1][2].starts_with("'=")
 }
 
@@ -114,9 +117,9 @@ test "a check's result that isn't a number leaves its reading empty, despite a g
   _ = run.expire(10m)
   measure(edit run, "S", 10, 10m)
   _ = run.hear(late, :garbled("OVER"), 11m)
-  row = rows(run.records, :ended)[0]
-  expect row.status == "failed" and row.reading == ""
-  expect row.history == "not a number (OVER); read 10"
+  row = rows(run.records, :ended, none)[0]
+  expect cell(row, :status) == "failed" and cell(row, :reading) == ""
+  expect cell(row, :history) == "not a number (OVER); read 10"
 }
 
 test "each row's note says why it isn't valid" {
@@ -129,8 +132,7 @@ test "each row's note says why it isn't valid" {
   }
 
   why = "standard S2 gave no reading"
-  expect rows(run.records, :ended).map(row => row.note)
-    == ["expected 10 within 5%", why, "", why, why]
+  expect cells_of(run.records, :ended, :note) == ["expected 10 within 5%", why, "", why, why]
 }
 
 table Said   | line: Str               | wording: Str          | reading: Str  | is_bad: Bool {
@@ -173,13 +175,13 @@ test "whatever is said of one injection, its row shows any conflict, which decid
   }
 
   if failure is some(said) { told.push_unique(said.wording) }
-  row = rows(run.records, :ended)[0]
-  expect row.history == told.join(", then ")
-  expect row.note.ends_with("conflicting replies") == (told.size > 1)
+  row = rows(run.records, :ended, none)[0]
+  expect cell(row, :history) == told.join(", then ")
+  expect cell(row, :note).ends_with("conflicting replies") == (told.size > 1)
 
   // Only the first reply, or a failure, has a say in the reading, the retry and the pause.
-  expect row.reading == (failure else first).reading
-    and (row.status == "failed") == (failure is not none)
+  expect cell(row, :reading) == (failure else first).reading
+    and (cell(row, :status) == "failed") == (failure is not none)
   retry_time = if failure is not none or first.reading != "" {
     none
   } else {
@@ -211,6 +213,6 @@ test "whatever its attempts give, a sample's note says exactly when their readin
     if said.reading != "" { shown.add(said.reading) }
   }
 
-  note = rows([record], stage)[0].note
+  note = cells_of([record], stage, :note)[0]
   expect note.split_text("; ").has("readings differ") == (not is_check and shown.size > 1)
 }

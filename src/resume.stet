@@ -1,5 +1,6 @@
 // Checks an old report against the batch, and plans the run that follows it.
 import csv
+import ./columns { Column, resumed_headings }
 import ./old_report { Refusal, Row }
 import ./report { Resumption }
 import ./selection
@@ -103,9 +104,9 @@ fn carry_over(rows: [Row]) -> Text {
     found.size == 1 + rows.size and every k, row in rows { found[k + 1] == row.cells }
   }
 
-  var table: List<List<Text>> = [report.resumed_headings]
+  var table: List<List<Text>> = [resumed_headings]
   for row in rows { table.push(row.cells) }
-  sheet.write_again(table, report.reading_column)
+  sheet.write_again(table, Int(Column.reading))
 }
 
 // Checks each run by itself, and returns the positions of the valid samples.

@@ -34,7 +34,8 @@ pub spec fn is_csv(text: [u8]) -> Bool {
   csv.is_table(text.strip_prefix("\u{feff}") else text, ',', system.no_limit)
 }
 
-spec fn is_same_table(found: [List<Text>], table: [List<Text>]) -> Bool {
+// Whether these rows are the table's, once any marks are taken off.
+pub spec fn is_same_table(found: [List<Text>], table: [List<Text>]) -> Bool {
   found.size == table.size and every k, row in table {
     found[k].size == row.size and every j, cell in row { csv.unescape_formula(found[k][j]) == cell }
   }
