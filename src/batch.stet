@@ -1,10 +1,8 @@
 // Reads a batch file, and refuses one that couldn't give a valid result for each of its samples.
 import csv
-import ./vials { Amount, Percent, Position, Role, Vial, has_brackets }
+import ./vials { Amount, Kind, Percent, Position, Role, Vial, has_brackets }
 
 pub data BadBatch { message: Text }
-
-type Kind = sample | blank | standard
 
 data Row is csv.Csv { vial: Position, kind: Kind, name: Text, expected: Text, tolerance: Text }
 

@@ -32,7 +32,7 @@ pub fn with_batch(positions: Str, scene: fn()) {
       :standard(expected, tolerance) => "{expected},{tolerance}%"
     }
 
-    "{vial.position},{vial.role.kind()},{vial.name},{limits}\n"
+    "{vial.position},{vial.role.kind().name},{vial.name},{limits}\n"
   })
 
   with_files(batch_headings + rows.join(""), scene)

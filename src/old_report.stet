@@ -3,12 +3,13 @@ import csv
 import ./columns { Column, cell, first_headings, resumed_headings }
 import ./readings { Reading }
 import ./verdicts { Verdict }
+import ./vials { Kind }
 
 pub data Refusal { message: Text }
 
 pub data Row {
   vial: Text,
-  kind: Text,
+  kind: Kind?,  // An unknown kind matches no vial, so src/resume refuses it.
   name: Text,
   verdict: Verdict?,  // A pending row has none.
   reading: Reading?,
@@ -16,6 +17,12 @@ pub data Row {
   run: Size,
   cells: List<Text>,  // For the new report. Only these keep the marks that guard a formula.
 }
+
+pub fn Row.is_check(self) -> Bool { @kind != :sample }
+pub fn Row.is_standard(self) -> Bool { @kind == :standard }
+
+// Such as "standard S2", with the kind as it was written.
+pub fn Row.title(self) -> Text { "{value(@cells, :kind)} {@vial}" }
 
 pub fn parse(text: Str) -> List<Row> {
   // No row is dropped or altered.
@@ -76,7 +83,7 @@ fn parse_row(take cells: List<Text>, last_run: Size) -> Row {
 
   Row {
     vial,
-    kind: value(cells, :kind),
+    kind: Kind.from_name(value(cells, :kind)),
     name: value(cells, :name),
     verdict,
     reading: Reading.parse(value(cells, :reading)),

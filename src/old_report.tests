@@ -11,7 +11,7 @@ test "an eight-column report's rows become run 1, and keep their marks only in t
   expect parse("{start}{header}{ending}{cells.join(",")}{ending}") == [
     Row {
       vial: "@1",
-      kind: "sample",
+      kind: :sample,
       name: "=North",
       verdict: :valid,
       reading: Reading.parse("-5.e-17"),

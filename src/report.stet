@@ -91,7 +91,7 @@ fn cell_text(
 ) -> Text {
   match column {
     :vial => record.vial.position
-    :kind => record.vial.role.kind()
+    :kind => record.vial.role.kind().name
     :name => record.vial.name
     :status => verdict?.name else "pending"
     :reading => record.reading().map(reading => wording.reading_text(reading)) else ""

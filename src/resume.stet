@@ -32,7 +32,7 @@ pub fn plan(batch: [Vial], rows: [Row], reason: Text?) -> Plan {
   // A failure in the last run is never passed over without a reason.
   claim if succeeds and reason is none {
     every row in rows {
-      if row.verdict == :failed and row.kind != "sample" { row.run != rows[rows.size - 1].run }
+      if row.verdict == :failed and row.kind != :sample { row.run != rows[rows.size - 1].run }
     }
   }
 
@@ -51,7 +51,7 @@ pub fn plan(batch: [Vial], rows: [Row], reason: Text?) -> Plan {
   last_run = rows.last()?.run else panic("run 1 has a row for each vial")
   if reason is none and rows.first_where(row => is_failure_in(row, last_run)) is some(check) {
     fail Refusal {
-      message: "{check.kind} {check.vial} failed in run {last_run}, so give --reason to record what was put right",
+      message: "{check.title()} failed in run {last_run}, so give --reason to record what was put right",
     }
   }
 
@@ -76,13 +76,13 @@ spec fn is_borne_out(rows: [Row], at: Int) -> Bool {
 
   if rows[at].verdict != :valid { return true }
   rows[at].reading is not none
-    and (any i in 0..at { rows[i].kind == "standard" and is_clean_stretch(rows, i, at) })
-    and any i in at + 1..rows.size { rows[i].kind == "standard" and is_clean_stretch(rows, at, i) }
+    and (any i in 0..at { rows[i].kind == :standard and is_clean_stretch(rows, i, at) })
+    and any i in at + 1..rows.size { rows[i].kind == :standard and is_clean_stretch(rows, at, i) }
 }
 
 spec fn is_clean_stretch(rows: [Row], first: Int, last: Int) -> Bool {
   0 <= first <= last < rows.size and every i in first..=last {
-    rows[i].run == rows[first].run and (rows[i].kind == "sample" or rows[i].verdict == :passed)
+    rows[i].run == rows[first].run and (rows[i].kind == :sample or rows[i].verdict == :passed)
   }
 }
 
@@ -95,7 +95,7 @@ spec fn is_fair_pass(row: Row, batch: [Vial]) -> Bool {
 }
 
 fn is_failure_in(row: Row, run: Size) -> Bool {
-  row.run == run and row.kind != "sample" and row.verdict == :failed
+  row.run == run and row.is_check() and row.verdict == :failed
 }
 
 fn carry_over(rows: [Row]) -> Text {
@@ -195,13 +195,13 @@ fn check_brackets(rows: [Row]) {
     }
   }
 
-  first_doubt = rows.find_where(row => row.kind != "sample" and row.verdict != :passed)
+  first_doubt = rows.find_where(row => row.is_check() and row.verdict != :passed)
   good = rows[..first_doubt else rows.size]
-  opening = good.find_where(row => row.kind == "standard") else 0
-  closing = good.find_last_where(row => row.kind == "standard") else 0
+  opening = good.find_where(row => row.is_standard()) else 0
+  closing = good.find_last_where(row => row.is_standard()) else 0
   for at, row in rows {
     if row.verdict == :valid and not (opening < at < closing) {
-      doubt = if first_doubt is some(k) { "{rows[k].kind} {rows[k].vial}" } else { "its standards" }
+      doubt = if first_doubt is some(k) { rows[k].title() } else { "its standards" }
       fail refusal(row, "is marked valid, but that run doesn't show {doubt} as passed")
     }
   }
@@ -210,10 +210,10 @@ fn check_brackets(rows: [Row]) {
 // Whether this row is a standard that passed, as did every check before it.
 spec fn vouches(rows: [Row], at: Int) -> Bool {
   0 <= at < rows.size
-    and rows[at].kind == "standard"
-    and every i in 0..=at { rows[i].kind == "sample" or rows[i].verdict == :passed }
+    and rows[at].kind == :standard
+    and every i in 0..=at { rows[i].kind == :sample or rows[i].verdict == :passed }
 }
 
 fn refusal(row: Row, problem: Str) -> Refusal {
-  Refusal { message: "{row.kind} {row.vial} in run {row.run} {problem}" }
+  Refusal { message: "{row.title()} in run {row.run} {problem}" }
 }

@@ -16,7 +16,7 @@ fn with_second_run() -> Text {
   planned = plan_from(failed_report)
   var text = planned.resumption?.earlier_rows else panic("it's resumed")
   for vial in planned.vials {
-    text += "{vial.position},{vial.role.kind()},{vial.name},pending,,,0,,2,new lamp\n"
+    text += "{vial.position},{vial.role.kind().name},{vial.name},pending,,,0,,2,new lamp\n"
   }
 
   text
@@ -46,6 +46,13 @@ test "run 1 has the batch's vials, kinds and names, in order" {
     ("South", "East", "sample W2 in run 1 is named \"South\", but the batch has \"East\""),
   )
   expect answer(failed_report, nitrate_batch.replace(was, now)) == message
+}
+
+test "a row of an unknown kind is refused in its own words" {
+  expect answer(failed_report.replace("W1,sample", "W1,Sample"))
+    == "Sample W1 in run 1 is where sample W1 should be"
+  expect answer(failed_report + "R1,'=rinse,,pending,,,0,\n")
+    == "=rinse R1 in run 1 comes after that run's last vial"
 }
 
 test "a run has no rows missing, and none left over" {

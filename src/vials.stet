@@ -6,7 +6,10 @@ import ./readings { Reading, allows_only, steps_in }
 pub type Amount = Decimal(6)
 pub type Percent = Decimal(6)
 
-// Blanks and standards are both called checks.
+// Blanks and standards are both called checks. The batch and the report spell a kind by its name.
+pub type Kind = sample | blank | standard
+
+// A kind together with its limits.
 pub type Role = sample | blank(limit: Amount) | standard(expected: Amount, tolerance: Percent)
 
 // The instrument is sent this as one word of a command.
@@ -26,15 +29,15 @@ pub spec fn has_brackets(batch: [Vial]) -> Bool {
   }
 }
 
-pub fn Vial.title(self) -> Text { "{@role.kind()} {@position}" }
+pub fn Vial.title(self) -> Text { "{@role.kind().name} {@position}" }
 
 pub fn Role.is_check(self) -> Bool { self is not :sample }
 
-pub fn Role.kind(self) -> Str {
+pub fn Role.kind(self) -> Kind {
   match self {
-    :sample => "sample"
-    :blank(_) => "blank"
-    :standard(_, _) => "standard"
+    :sample => :sample
+    :blank(_) => :blank
+    :standard(_, _) => :standard
   }
 }
 
