@@ -4,7 +4,7 @@ import ./vials { Amount, Kind, Percent, Position, Role, Vial, has_brackets }
 
 pub data BadBatch { message: Text }
 
-data Row is csv.Csv { vial: Position, kind: Kind, name: Text, expected: Text, tolerance: Text }
+data BatchRow is csv.Csv { vial: Position, kind: Kind, name: Text, expected: Text, tolerance: Text }
 
 pub fn parse(text: Str) -> List<Vial> {
   claim if succeeds {
@@ -24,7 +24,7 @@ pub fn parse(text: Str) -> List<Vial> {
   }
 
   if batch.is_empty() { fail BadBatch { message: "the batch has no vials" } }
-  check_brackets(batch)
+  check_sample_brackets(batch)
   batch
 }
 
@@ -76,7 +76,7 @@ fn read_vials(text: Str) -> List<Vial> {
   while reader.next() {
     invariant is_sound(batch) and every vial in batch { positions.has(vial.position) }
 
-    row = reader.decode<Row>(csv.RecordOptions { trim_cells: true })
+    row = reader.decode<BatchRow>(csv.RecordOptions { trim_cells: true })
     role = row.role() catch problem {
       fail BadBatch { message: "line {reader.line}: {problem.message}" }
     }
@@ -99,7 +99,7 @@ table BadLimits   | message: Str {
   percentage      | "a standard's tolerance has to be from 0% to under 100%, such as 5%"
 }
 
-fn Row.role(self) -> Role {
+fn BatchRow.role(self) -> Role {
   // A check's limits are the ones that the analyst wrote.
   claim if succeeds {
     has_sound_limits(result) and match result {
@@ -140,7 +140,7 @@ fn parse_percent(text: Str) -> Percent? {
 
 // Each sample needs a standard somewhere before it and after it, so it's enough to look at the
 // ends.
-fn check_brackets(batch: [Vial]) {
+fn check_sample_brackets(batch: [Vial]) {
   claim succeeds == has_brackets(batch)
 
   if batch.first_where(vial => vial.role is not :blank(_)) is some(first)

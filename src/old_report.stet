@@ -7,7 +7,7 @@ import ./vials { Kind }
 
 pub data Refusal { message: Text }
 
-pub data Row {
+pub data OldRow {
   vial: Text,
   kind: Kind?,  // An unknown kind matches no vial, so src/resume refuses it.
   name: Text,
@@ -18,13 +18,13 @@ pub data Row {
   cells: List<Text>,  // For the new report. Only these keep the marks that guard a formula.
 }
 
-pub fn Row.is_check(self) -> Bool { @kind != :sample }
-pub fn Row.is_standard(self) -> Bool { @kind == :standard }
+pub fn OldRow.is_check(self) -> Bool { @kind != :sample }
+pub fn OldRow.is_standard(self) -> Bool { @kind == :standard }
 
 // Such as "standard S2", with the kind as it was written.
-pub fn Row.title(self) -> Text { "{value(@cells, :kind)} {@vial}" }
+pub fn OldRow.title(self) -> Text { "{value(@cells, :kind)} {@vial}" }
 
-pub fn parse(text: Str) -> List<Row> {
+pub fn parse(text: Str) -> List<OldRow> {
   // No row is dropped or altered.
   claim if succeeds and csv.rows(text, ',') returns found {
     found.size == 1 + result.size and every k, row in result {
@@ -38,7 +38,7 @@ pub fn parse(text: Str) -> List<Row> {
     fail Refusal { message: "its headings aren't a report's" }
   }
 
-  var rows = List<Row>()
+  var rows = List<OldRow>()
   for line in lines[1..] {
     if line.size != headings.size {
       fail Refusal { message: "vial {cell(line, :vial)}'s row doesn't have {headings.size} cells" }
@@ -51,7 +51,7 @@ pub fn parse(text: Str) -> List<Row> {
   rows
 }
 
-spec fn Row.is_as_written(self) -> Bool {
+spec fn OldRow.is_as_written(self) -> Bool {
   @cells.size == 10
     and @vial == csv.unescape_formula(@cells[0])
     and (@verdict?.name else "pending") == csv.unescape_formula(@cells[3])
@@ -62,7 +62,7 @@ spec fn Row.is_as_written(self) -> Bool {
 fn value(cells: [Text], column: Column) -> Text { csv.unescape_formula(cell(cells, column)) }
 
 // `last_run` is the run of the row above, or 0 for the first row.
-fn parse_row(take cells: List<Text>, last_run: Size) -> Row {
+fn parse_row(take cells: List<Text>, last_run: Size) -> OldRow {
   require cells.size == resumed_headings.size
   claim if succeeds { result.cells == old cells and result.is_as_written() }
 
@@ -81,7 +81,7 @@ fn parse_row(take cells: List<Text>, last_run: Size) -> Row {
     }
   }
 
-  Row {
+  OldRow {
     vial,
     kind: Kind.from_name(value(cells, :kind)),
     name: value(cells, :name),

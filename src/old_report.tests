@@ -9,7 +9,7 @@ test "an eight-column report's rows become run 1, and keep their marks only in t
   cells: List<Text> = ["'@1", "sample", "'=North", "valid", "-5.e-17", "", "1", "read -5.e-17"]
   (start, ending) = each(("", "\n"), ("\u{feff}", "\r\n"))
   expect parse("{start}{header}{ending}{cells.join(",")}{ending}") == [
-    Row {
+    OldRow {
       vial: "@1",
       kind: :sample,
       name: "=North",

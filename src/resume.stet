@@ -1,7 +1,7 @@
 // Checks an old report against the batch, and plans the run that follows it.
 import csv
 import ./columns { Column, resumed_headings }
-import ./old_report { Refusal, Row }
+import ./old_report { Refusal, OldRow }
 import ./report { Resumption }
 import ./selection
 import ./sheet
@@ -10,7 +10,7 @@ import ./wording
 
 pub data Plan { vials: List<Vial>, resumption: Resumption? }
 
-pub fn plan(batch: [Vial], rows: [Row], reason: Text?) -> Plan {
+pub fn plan(batch: [Vial], rows: [OldRow], reason: Text?) -> Plan {
   // A sample that the old report calls valid isn't run again, and every other sample is.
   claim if succeeds {
     (every vial in result.vials { batch.has(vial) }) and every vial in batch {
@@ -65,13 +65,13 @@ pub fn plan(batch: [Vial], rows: [Row], reason: Text?) -> Plan {
   Plan { vials: selection.choose(batch, valid), resumption }
 }
 
-spec fn calls_valid(rows: [Row], position: Str) -> Bool {
+spec fn calls_valid(rows: [OldRow], position: Str) -> Bool {
   any row in rows { row.vial == position and row.verdict == :valid }
 }
 
 // A valid row has a reading, and lies between two standards of its own run. Those passed, as did
 // every check between them.
-spec fn is_borne_out(rows: [Row], at: Int) -> Bool {
+spec fn is_borne_out(rows: [OldRow], at: Int) -> Bool {
   require 0 <= at < rows.size
 
   if rows[at].verdict != :valid { return true }
@@ -80,25 +80,25 @@ spec fn is_borne_out(rows: [Row], at: Int) -> Bool {
     and any i in at + 1..rows.size { rows[i].kind == :standard and is_clean_stretch(rows, at, i) }
 }
 
-spec fn is_clean_stretch(rows: [Row], first: Int, last: Int) -> Bool {
+spec fn is_clean_stretch(rows: [OldRow], first: Int, last: Int) -> Bool {
   0 <= first <= last < rows.size and every i in first..=last {
     rows[i].run == rows[first].run and (rows[i].kind == :sample or rows[i].verdict == :passed)
   }
 }
 
 // A passed row is one of these checks, and has a reading within its limits.
-spec fn is_fair_pass(row: Row, batch: [Vial]) -> Bool {
+spec fn is_fair_pass(row: OldRow, batch: [Vial]) -> Bool {
   if row.verdict != :passed { return true }
   row.reading is some(reading) and any vial in batch {
     vial.position == row.vial and vial.role is not :sample and vial.role.accepts(reading)
   }
 }
 
-fn is_failure_in(row: Row, run: Size) -> Bool {
+fn is_failure_in(row: OldRow, run: Size) -> Bool {
   row.run == run and row.is_check() and row.verdict == :failed
 }
 
-fn carry_over(rows: [Row]) -> Text {
+fn carry_over(rows: [OldRow]) -> Text {
   claim sheet.is_csv(result)
   claim if csv.rows(result, ',') returns found {
     found.size == 1 + rows.size and every k, row in rows { found[k + 1] == row.cells }
@@ -110,7 +110,7 @@ fn carry_over(rows: [Row]) -> Text {
 }
 
 // Checks each run by itself, and returns the positions of the valid samples.
-fn check_runs(batch: [Vial], rows: [Row]) -> Set<Text> {
+fn check_runs(batch: [Vial], rows: [OldRow]) -> Set<Text> {
   claim if succeeds {
     every position: Text { result.has(position) == calls_valid(rows, position) }
   }
@@ -143,7 +143,7 @@ fn check_runs(batch: [Vial], rows: [Row]) -> Set<Text> {
   }
 }
 
-fn check_run(rows: [Row], chosen: [Vial], run: Size) {
+fn check_run(rows: [OldRow], chosen: [Vial], run: Size) {
   claim if succeeds {
     every row in rows { is_fair_pass(row, chosen) }
   }
@@ -158,10 +158,10 @@ fn check_run(rows: [Row], chosen: [Vial], run: Size) {
   }
 
   if rows.get(chosen.size) is some(row) { fail refusal(row, "comes after that run's last vial") }
-  check_brackets(rows)
+  check_valid_rows(rows)
 }
 
-fn check_row(row: Row, vial: Vial) {
+fn check_row(row: OldRow, vial: Vial) {
   if row.vial != vial.position or row.kind != vial.role.kind() {
     fail refusal(row, "is where {vial.title()} should be")
   }
@@ -188,7 +188,7 @@ fn check_row(row: Row, vial: Vial) {
 
 // A run's checks are good up to the first that hasn't passed, and a valid sample has to lie between
 // two standards there.
-fn check_brackets(rows: [Row]) {
+fn check_valid_rows(rows: [OldRow]) {
   claim succeeds == every at, row in rows {
     if row.verdict == :valid {
       (any i in 0..at { vouches(rows, i) }) and any i in at + 1..rows.size { vouches(rows, i) }
@@ -208,12 +208,12 @@ fn check_brackets(rows: [Row]) {
 }
 
 // Whether this row is a standard that passed, as did every check before it.
-spec fn vouches(rows: [Row], at: Int) -> Bool {
+spec fn vouches(rows: [OldRow], at: Int) -> Bool {
   0 <= at < rows.size
     and rows[at].kind == :standard
     and every i in 0..=at { rows[i].kind == :sample or rows[i].verdict == :passed }
 }
 
-fn refusal(row: Row, problem: Str) -> Refusal {
+fn refusal(row: OldRow, problem: Str) -> Refusal {
   Refusal { message: "{row.title()} in run {row.run} {problem}" }
 }
