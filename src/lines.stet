@@ -25,14 +25,11 @@ pub type Splitter {
 
 pub fn Splitter.new() -> Splitter { Splitter {} }
 
-// Returns the lines that these bytes complete, without their endings.
-pub fn Splitter.feed(edit self, bytes: [u8]) -> List<Line> {
-  var lines = List<Line>()
+// Adds the lines that these bytes complete to `lines`, without their endings.
+pub fn Splitter.feed(edit self, bytes: [u8], edit lines: List<Line>) {
   for byte in bytes {
     if byte == '\n' { lines.push(@end_line()) } else { @keep(byte) }
   }
-
-  lines
 }
 
 // Call this when no more bytes will come. It returns the line that hadn't ended, if there is one.

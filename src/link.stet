@@ -61,8 +61,8 @@ pub fn Link.send(edit self, command: Str) {
   }
 }
 
-// Returns all the lines that have arrived. With a connection, it first waits up to `patience` for
-// something to.
+// Returns all the lines that have arrived. If there's a connection, it waits up to `patience` for
+// the first bytes.
 pub fn Link.receive(edit self, patience: Duration) -> List<Line> {
   claim if patience == 0s and @state() is not :closed { Net.read_some called }
   claim Log.line never called
@@ -71,7 +71,7 @@ pub fn Link.receive(edit self, patience: Duration) -> List<Line> {
   is_lost = @connection is some(connection) and not read_burst(connection, edit bytes, patience)
   if not bytes.is_empty() { @is_unanswered = false }
   @is_behind = bytes.size >= max_burst_bytes
-  @unreturned.append(@splitter.feed(bytes))
+  @splitter.feed(bytes, edit @unreturned)
   if is_lost { @disconnect() }
   replace(edit @unreturned, [])
 }

@@ -63,8 +63,9 @@ fn damaged_in(sent: Str) -> Text {
     for _ in 0..10 { record.begin_attempt(1m) }
   }
 
-  var splitter = Splitter.new()
-  [line] = splitter.feed("{sent}\n") else panic("it's one line")
+  var splitter = Splitter.new(), lines = List<Line>()
+  splitter.feed("{sent}\n", edit lines)
+  [line] = lines else panic("it's one line")
   damaged_results("ab", line, parse_line("ab", line), records)
     .map(each => id_of("ab", each))
     .join(" ")
