@@ -156,10 +156,25 @@ spec fn Run.is_finished(self) -> Bool {
   }
 
   is_done = every record in @records { record.has_reading() or @has_given_up_on(record) }
-  (is_halted or is_done) and every record in @records {
+  (is_halted or is_done) and @awaits_nothing()
+}
+
+spec fn Run.awaits_nothing(self) -> Bool {
+  every record in @records {
     every attempt in record.attempts {
       attempt.state is not (:injecting(_) | :analyzing(_) | :trailing(_))
     }
+  }
+}
+
+// A run never stalls. If it awaits nothing, then either a vial is ready or it's finished.
+proof fn idle_run_is_finished(run: Run) {
+  claim run.is_finished()
+    == (run.awaits_nothing() and every i in 0..run.records.size { not run.is_ready(i) })
+
+  // The first vial that needs an injection is ready, unless a check has halted the run.
+  if run.records.find_where(record => record.needs_injection(run.limits.retries)) is some(first) {
+    prove if run.awaits_nothing() { run.is_ready(first) or run.is_finished() }
   }
 }
 
@@ -416,7 +431,7 @@ pub fn Run.wake_time(self) -> Duration? {
 
   deadline = @next_deadline()
   vial_due = @vial_due_time()
-  prove (deadline is none and vial_due is none) == @is_finished()
+  proof idle_run_is_finished(self)
   if deadline is none and vial_due is none and @next_passed_grace_end() is none { return none }
 
   sooner(deadline, match @contact {
@@ -428,6 +443,7 @@ pub fn Run.wake_time(self) -> Duration? {
 
 // When the next attempt times out.
 fn Run.next_deadline(self) -> Duration? {
+  claim (result is none) == @awaits_nothing()
   claim every now: Duration {
     @has_timeout_due(now) == (result is some(time) and now >= time)
   }
@@ -437,6 +453,7 @@ fn Run.next_deadline(self) -> Duration? {
 
 // When the next vial is due, whether or not the instrument can be reached.
 fn Run.vial_due_time(self) -> Duration? {
+  claim (result is none) == every i in 0..@records.size { not @is_ready(i) }
   claim every now: Duration { @has_vial_due(now) == (result is some(time) and now >= time) }
 
   @next_vial().map(_ => @paused_until)
