@@ -15,6 +15,9 @@ pub proof fn headings_stay_the_same() {
   claim first_headings
     == ["vial", "kind", "name", "status", "reading", "note", "attempts", "history"]
   claim resumed_headings == first_headings + ["run", "reason"]
+
+  // A column's cells are found under its own heading.
+  claim every column: Column { cell(resumed_headings, column) == column.name }
 }
 
 pub fn cell(row: [Text], column: Column) -> Str {

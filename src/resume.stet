@@ -1,7 +1,7 @@
 // Checks an old report against the batch, and plans the run that follows it.
 import csv
 import ./columns { Column, resumed_headings }
-import ./old_report { Refusal, OldRow }
+import ./old_report { OldRow, Refusal }
 import ./report { Resumption }
 import ./selection
 import ./sheet

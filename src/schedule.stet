@@ -334,6 +334,7 @@ pub fn Run.expire(edit self, now: Duration) -> List<Injection> {
 
   var expired = List<Injection>()
   for index in 0..@records.size {
+    // Each timeout uses up one of the run's limited number of changes.
     invariant @records == old @records
       or steps_left(@records, @limits) < steps_left(old @records, @limits)
     invariant every i, record in old @records {

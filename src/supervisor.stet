@@ -121,8 +121,9 @@ pub fn Supervisor.supervise(edit self) -> Stage {
     @run.observe(@link.state(), @heard_until)
 
     if @save_time <= @now() {
+      // A save takes time, so the log doesn't wait for it, and the loop catches up again after it.
       @write_log()
-      @save_progress()  // That takes time, so the loop listens again before it injects.
+      @save_progress()
       @write_log()
     } else if @run.start_next(@now()) is some(injection) {
       @inject(injection)
