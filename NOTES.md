@@ -7,7 +7,7 @@ Rules 1 to 8 hold within each run, and the rest hold across the runs of a batch 
    the same run.
 2. When a check fails, every sample injected since the last passing standard before it is called invalid, even if
    that check's retry or later standards have passed in the meantime. That goes for any failing result that arrives
-   while the run waits for it, and the wait for an overdue one never runs out during an outage.
+   while the run waits for it, and a check's grace period never runs out during an outage.
 3. Once a check's failure has arrived, no other injection starts, however long the log or the disk was held up. The
    one exception is a failure that's behind more than 64 MB of backlog. After that much, the run goes on by what it
    has read, so that rule 8 holds, and the failure counts once it's reached.
@@ -39,8 +39,8 @@ Rules 1 to 8 hold within each run, and the rest hold across the runs of a batch 
 - A late reading counts for as long as the run goes on, though the run doesn't stay open for a sample's.
 - An `INJECTED` that comes after its timeout starts the wait for a reading. If its check has already passed, that
   changes no status and holds up no injection, though a failing result still counts. Otherwise the check doesn't pass
-  until that wait is over, a damaged result has that long to be sent again, and any further wait for an overdue
-  reading counts from the reading's timeout.
+  until that wait is over, a damaged result has that long to be sent again, and its grace period counts from the
+  reading's timeout.
 - A line that's cut short, by a lost connection or the end of the run, is never a reply, even if it was already too
   long. The log calls it ignored, as it does any line that isn't a reply to this run.
 - A damaged result may have no space before its id. If digits run on from the id, as in `RESULT id12`, it counts for
@@ -56,10 +56,9 @@ Rules 1 to 8 hold within each run, and the rest hold across the runs of a batch 
 - An outage that's there from the start counts from then. The first try for a connection gets a second even if
   `--outage-timeout` is less, and one that gets no answer can last 10 seconds.
 - A vial isn't due during the pause after a fault, so an outage doesn't end the run for its sake until that's over.
-- When the run gives up on an outage, it ends at once, even if readings are awaited or a passed check's is overdue.
-  That check's samples are still `valid`.
-- A loss that's noticed only after the end of the wait for an overdue reading, as during a slow save, draws that wait
-  out too.
+- When the run gives up on an outage, it ends at once, even if readings are awaited or a passed check is in its
+  grace period. That check's samples are still `valid`.
+- A loss that's noticed only after the end of a grace period, as during a slow save, draws that period out too.
 - A log that isn't being read holds the run up. Any lines or signal that came meanwhile are then heard before anything
   is injected or times out.
 - A halted run waits for the readings that are on their way, and an interrupted one doesn't.
